@@ -20,6 +20,9 @@ pub data Section { code: Code, course: Code, benches: Benches, meetings: Meeting
 pub type Prerequisites = List<Code> where it.size <= 20, "must have at most 20 courses"
 pub data Course { code: Code, prerequisites: Prerequisites = [] }
 
+// The courses that a student has already passed.
+pub type Completed = List<Code> where it.size <= 200, "must have at most 200 courses"
+
 pub type Courses = List<Course>
   where it.size <= 500 and are_distinct(it.map(course => course.code)),
     "must be at most 500 courses, each with its own code"

@@ -9,3 +9,39 @@ pub fn State.add_round(edit self, edit tx: Tx, _staff: Staff<Text>, take round: 
   @rounds.insert(id, round)
   id
 }
+
+// Returns a round that may still be changed.
+fn State.open_round(self, round_id: Str, now: Moment) -> Round {
+  round = error.found(@rounds.get(round_id))
+  if not round.is_open(now) { fail error.conflict("the round has closed", code: "closed") }
+  round
+}
+
+// Enrolls the account that has this name, or corrects what it has completed.
+pub fn State.enroll(
+  edit self,
+  tx: Tx,
+  _staff: Staff<Text>,
+  round_id: Str,
+  name: Str,
+  completed: Completed,
+) -> Enrollment {
+  _ = @open_round(round_id, tx.now)
+  member = tx.members.by_name(name)
+    else fail error.new(404, "nobody has joined by that name", code: "no_such_account")
+  is_new = not @enrollments.has((round_id, member.id))
+  if is_new and @enrollments.count_under(round_id) >= max_students {
+    fail error.conflict("the round has as many students as it can take", code: "round_full")
+  }
+
+  enrollment = Enrollment { name: member.name, completed }
+  @enrollments.put((round_id, member.id), enrollment)
+  enrollment
+}
+
+pub fn State.withdraw(edit self, tx: Tx, _staff: Staff<Text>, round_id: Str, name: Str) {
+  _ = @open_round(round_id, tx.now)
+  member = error.found(tx.members.by_name(name))
+  if not @enrollments.has((round_id, member.id)) { fail error.not_found() }
+  @enrollments.remove((round_id, member.id))
+}

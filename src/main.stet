@@ -11,11 +11,13 @@ import server/members
 import server/saved_state
 import ./accounts
 import ./rounds
-import ./state { database, staff_role }
+import ./state { database, max_students, staff_role }
+import ./students
 
 fn add_routes(edit router: http.Router<Text>) {
   accounts.add_routes(edit router)
   rounds.add_routes(edit router)
+  students.add_routes(edit router)
   router.health("/healthz", () => true)
 }
 
@@ -29,9 +31,12 @@ fn main() {
   port = settings.port("PORT") else 8080
   http_config = http.Config { max_body: 65_536, staff_role, logged_params: ["round"] }
 
+  // A whole class may join from behind the campus's one address.
+  accounts_options = members.Options { max_hourly_sign_ups_per_ip: max_students }
+
   // Check the settings first, since opening the data may upgrade it, and that can't be undone.
   http_config.validate(host)
-  with saved_state.Store = database.open() {
+  with saved_state.Store = database.open(saved_state.Options { members: accounts_options }) {
     members.add_admin_from_env("ADMIN_NAME", "ADMIN_PASSWORD", database, role: staff_role)
     cores.each(config.core_count(port), _ => {
       http.serve(

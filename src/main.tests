@@ -25,6 +25,19 @@ fn round_form(title: Str = "Spring", closes_in: Duration = day) -> Text {
     .finish()
 }
 
+// Returns the new round's path.
+fn open_round(staff: TestClient, title: Str = "Spring") -> Text {
+  "/rounds/{staff.post("/rounds", round_form(title)).text_at("id")}"
+}
+
+// Signs a student up, and has staff enroll them.
+fn enrolled(staff: TestClient, round: Str, name: Str, completed: [Str] = ["GEN"]) -> TestClient {
+  student = sign_up(name)
+  form = json.object().put("completed", completed.map(code => "{code}")).finish()
+  expect staff.put("{round}/students/{name}", form).status() == 200
+  student
+}
+
 // ## Rounds
 
 test "only staff can open a round" with scenarios {
@@ -52,5 +65,45 @@ test "a round that makes no sense is refused" with scenarios {
     for (right, wrong) in mistakes {
       expect staff.post("/rounds", round_form().replace(right, wrong)).status() == 400
     }
+  })
+}
+
+// ## Enrollment
+
+test "a student sees a round only while they're enrolled in it" with scenarios {
+  with_server(() => {
+    staff = log_in("staff")
+    (spring, autumn) = (open_round(staff), open_round(staff, "Autumn"))
+    ann = enrolled(staff, spring, "ann")
+
+    kill()
+    start([])
+    expect staff.get("/rounds").text_at("rounds.0.title") == "Autumn"
+    expect ann.get("/rounds").int_at("rounds.size") == 1
+    expect ann.get(spring).text_at("title") == "Spring" and ann.get(autumn).status() == 404
+    expect ann.get("{spring}/enrollment").text_at("completed.0") == "GEN"
+    expect staff.get("{spring}/students").text_at("students.0.name") == "ann"
+
+    expect staff.delete("{spring}/students/ann").status() == 204
+    expect ann.get(spring).status() == 404
+    expect staff.delete("{spring}/students/ann").status() == 404
+  })
+}
+
+test "staff enroll an account once, however its name is spelled, and only before closing"
+    with scenarios {
+  with_server(() => {
+    staff = log_in("staff")
+    round = open_round(staff)
+    ann = enrolled(staff, round, "ann")
+    form = `{"completed":[]}`
+    expect ann.put("{round}/students/ann", form).status() == 403
+    expect staff.put("{round}/students/nobody", form).text_at("error") == "no_such_account"
+    expect staff.put("{round}/students/ANN", form).text_at("name") == "ann"
+    expect staff.get("{round}/students").int_at("students.size") == 1
+
+    wait(day)
+    expect staff.put("{round}/students/ann", form).text_at("error") == "closed"
+    expect staff.delete("{round}/students/ann").text_at("error") == "closed"
   })
 }

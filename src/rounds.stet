@@ -1,11 +1,14 @@
 // The routes that set up and show rounds.
 import json { Json }
-import server/http { Created, Reply, Request, Response, Staff }
+import server/http { Created, MaybeStaff, Reply, Request, Response, Staff }
 import server/verbs { Verbs }
 import ./catalog { Catalog }
 import ./state { database, Round, Title }
 
 pub fn add_routes(edit router: http.Router<Text>) {
+  router.read("GET /rounds", list)
+  router.read("GET /rounds/:round", show)
+
   // This leaves room for the largest catalog.
   router.with(http.Options { max_body: 2_000_000 }, group => {
     group.write("POST /rounds", create)
@@ -24,5 +27,25 @@ fn create(staff: Staff<Text>, request: Request, form: RoundForm) -> Response {
     round = Round { title: form.title, closes_at: form.closes_at, catalog: form.catalog }
     id = state.add_round(edit tx, staff, round)
     Created(view(id, round)).respond()
+  })
+}
+
+fn show(viewer: MaybeStaff<Text>, request: Request, round: Str) -> RoundView {
+  database.read(request, state => view(round, state.round(viewer, round)))
+}
+
+data Paging is http.Query { from: Text = "" }
+data RoundSummary { id: Text, title: Text, closes_at: Moment }
+data RoundsView { rounds: List<RoundSummary>, next: Text? }
+RoundsView is Json { writes_null = true }
+
+fn list(viewer: MaybeStaff<Text>, request: Request, paging: Paging) -> RoundsView {
+  database.read(request, state => {
+    page = state.rounds_page(viewer, paging.from)
+    rounds = page.items.map(((id, round)) => {
+      RoundSummary { id, title: round.title, closes_at: round.closes_at }
+    })
+
+    RoundsView { rounds, next: page.next }
   })
 }

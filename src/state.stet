@@ -1,21 +1,39 @@
 // The stored data, and the rules that every change has to follow. The tables are private, so routes
-// reach them only through the methods in changes.stet.
-part changes
+// reach them only through the methods in access.stet and changes.stet.
+part access, changes
 
 import error
-import server/http { Staff }
+import server/http { MaybeStaff, SignedIn, Staff }
 import server/saved_state { Tx }
 import server/store
-import ./catalog { Catalog }
+import ./catalog { Catalog, Completed }
 
 pub const staff_role = 1
+pub const max_students = 5_000  // in one round
 
 pub type Title = Text where not it.is_blank() and it.size <= 200, "must be 1 to 200 bytes of text"
 
 // One allocation of places, such as a term's.
 pub data Round { title: Title, closes_at: Moment, catalog: Catalog }
 
-pub type State { rounds: store.Table<Text, Round> = store.Table() }
+fn Round.is_open(self, now: Moment) -> Bool { now < @closes_at }
+
+// Staff say what a student has completed, so that nobody can vouch for their own prerequisites.
+pub data Enrollment { name: Text, completed: Completed }
+
+data EnrollmentIndexes { student: store.Index<Text> }
+
+EnrollmentIndexes is store.Indexes<(Text, Text), Enrollment> {
+  fn add_keys(edit self, key: (Text, Text), _enrollment: Enrollment) { @student.add(key.1) }
+}
+
+// A student's rows are keyed by the round's id and then their own.
+pub type State {
+  rounds: store.Table<Text, Round> = store.Table(),
+  enrollments: store.Table<(Text, Text), Enrollment, store.InMemory, EnrollmentIndexes> =
+    store.Table(),
+}
+
 pub State is store.Tables
 
 pub const database = saved_state.Database<State>.new()
@@ -24,10 +42,20 @@ pub State is saved_state.Stored {
   keeps_members = true
 
   fn rules(before: State, after: State, edit tx: Tx) {
-    State { rounds } = after  // A new table won't compile until it's listed here.
+    State { rounds, enrollments } = after  // A new table won't compile until it's listed here.
     is_staff = tx.role >= staff_role
 
     only_staff_set_rounds = rounds.all_changes(before.rounds, (_, _, _) => is_staff)
     tx.guard_rule("only staff set up a round", only_staff_set_rounds)
+
+    only_staff_enroll = enrollments.all_changes(before.enrollments, ((round_id, _), _, _) => {
+      is_staff and before.is_open(round_id, tx.now)
+    })
+
+    tx.guard_rule("only staff enroll students, and only before closing", only_staff_enroll)
   }
+}
+
+fn State.is_open(self, round_id: Str, now: Moment) -> Bool {
+  @rounds.get(round_id) is some(round) and round.is_open(now)
 }

@@ -8,6 +8,18 @@ fn sample_round() -> Round {
   Round { title: "Spring", closes_at: closing_time, catalog: samples.chemistry() }
 }
 
+// Ann is enrolled in the round "r", which is open.
+fn open_state() -> State {
+  var state = State {}
+  state.rounds.put("r", sample_round())
+  add_student(edit state, "ann")
+  state
+}
+
+fn add_student(edit state: State, id: Str) {
+  state.enrollments.put(("r", id), Enrollment { name: id, completed: [] })
+}
+
 // Returns whether the rules let this user make this edit. The user "staff" has the staff role.
 fn is_allowed(
   before: State,
@@ -25,4 +37,13 @@ fn is_allowed(
 test "only staff set up a round" {
   expect is_allowed(State {}, "staff", state => state.rounds.put("r", sample_round()))
   expect not is_allowed(State {}, "ann", state => state.rounds.put("r", sample_round()))
+}
+
+test "only staff enroll students, and only before closing" {
+  expect is_allowed(open_state(), "staff", state => add_student(edit state, "bo"))
+  expect not is_allowed(open_state(), "bo", state => add_student(edit state, "bo"))
+  expect not is_allowed(open_state(), "staff", state => add_student(edit state, "bo"), closing_time)
+  expect not is_allowed(open_state(), "ann", state => {
+    state.enrollments.put(("r", "ann"), Enrollment { name: "ann", completed: ["GEN"] })
+  })
 }

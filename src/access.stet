@@ -1,0 +1,42 @@
+// Who may see what. State's tables are private, so routes get their rows from these methods.
+part of state
+
+// Shows that the caller is enrolled in a round. Only this module can make one.
+pub check Student { pub readonly round_id: Text, pub readonly id: Text }
+
+// To anyone who isn't enrolled, the round doesn't seem to exist.
+pub fn State.student(self, caller: SignedIn<Text>, round_id: Str) -> Student {
+  claim if succeeds { result.id == caller.id and result.round_id == round_id }
+  claim succeeds == @enrollments.has((round_id, caller.id))
+
+  if not @enrollments.has((round_id, caller.id)) { fail error.not_found() }
+  Student { round_id, id: caller.id }
+}
+
+pub fn State.round(self, viewer: MaybeStaff<Text>, round_id: Str) -> Round {
+  if viewer.staff is none { _ = @student(viewer.caller, round_id) }
+  error.found(@rounds.get(round_id))
+}
+
+// Returns a page of the rounds that the viewer may see, newest first.
+pub fn State.rounds_page(self, viewer: MaybeStaff<Text>, cursor: Str) -> store.Page<(Text, Round)> {
+  if viewer.staff is not none {
+    return @rounds.all().reversed().page(cursor, page_size, (id, round) => (id, round))
+  }
+
+  own = @enrollments.all_with_key(it => it.student, viewer.caller.id)
+  own.reversed().page(cursor, page_size, ((round_id, _), _) => {
+    (round_id, @rounds.get(round_id) else panic("a round is never removed"))
+  })
+}
+
+const page_size = 50
+
+pub fn State.own_enrollment(self, student: Student) -> Enrollment {
+  error.found(@enrollments.get((student.round_id, student.id)))
+}
+
+pub fn State.roster(self, _staff: Staff<Text>, round_id: Str) -> List<Enrollment> {
+  if not @rounds.has(round_id) { fail error.not_found() }
+  @enrollments.all().under(round_id).values()
+}

@@ -1,0 +1,51 @@
+// The routes by which staff say who takes part in a round.
+import json { Json }
+import server/http { Request, Response, SignedIn, Staff }
+import server/verbs { Verbs }
+import ./catalog { Code, Completed }
+import ./state { database, Enrollment }
+
+pub fn add_routes(edit router: http.Router<Text>) {
+  router.read("GET /rounds/:round/students", list)
+  router.write("PUT /rounds/:round/students/:name", enroll)
+  router.write("DELETE /rounds/:round/students/:name", withdraw)
+  router.read("GET /rounds/:round/enrollment", show_own)
+}
+
+data EnrollmentForm is Json { completed: Completed }
+data EnrollmentView is Json { name: Text, completed: List<Code> }
+data RosterView is Json { students: List<EnrollmentView> }
+
+fn view(enrollment: Enrollment) -> EnrollmentView {
+  EnrollmentView { name: enrollment.name, completed: enrollment.completed }
+}
+
+fn list(staff: Staff<Text>, request: Request, round: Str) -> RosterView {
+  database.read(request, state => {
+    students = state.roster(staff, round).map(enrollment => view(enrollment))
+    RosterView { students: students.sorted_by(student => student.name[..]) }
+  })
+}
+
+fn enroll(
+  staff: Staff<Text>,
+  request: Request,
+  round: Str,
+  name: Str,
+  form: EnrollmentForm,
+) -> Response {
+  database.write(request, staff, (state, tx) => {
+    http.json_of(200, view(state.enroll(tx, staff, round, name, form.completed)))
+  })
+}
+
+fn withdraw(staff: Staff<Text>, request: Request, round: Str, name: Str) -> Response {
+  database.write(request, staff, (state, tx) => {
+    state.withdraw(tx, staff, round, name)
+    http.empty(204)
+  })
+}
+
+fn show_own(caller: SignedIn<Text>, request: Request, round: Str) -> EnrollmentView {
+  database.read(request, state => view(state.own_enrollment(state.student(caller, round))))
+}

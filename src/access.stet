@@ -36,7 +36,16 @@ pub fn State.own_enrollment(self, student: Student) -> Enrollment {
   error.found(@enrollments.get((student.round_id, student.id)))
 }
 
-pub fn State.roster(self, _staff: Staff<Text>, round_id: Str) -> List<Enrollment> {
+pub fn State.own_preferences(self, student: Student) -> Preferences {
+  error.found(@preferences.get((student.round_id, student.id)))
+}
+
+// Staff may know whether a student has submitted, so as to remind them, but not what.
+pub data RosterEntry { enrollment: Enrollment, has_submitted: Bool }
+
+pub fn State.roster(self, _staff: Staff<Text>, round_id: Str) -> List<RosterEntry> {
   if not @rounds.has(round_id) { fail error.not_found() }
-  @enrollments.all().under(round_id).values()
+  @enrollments.all().under(round_id).to_list().map(((key, enrollment)) => {
+    RosterEntry { enrollment, has_submitted: @preferences.has(key) }
+  })
 }

@@ -36,3 +36,14 @@ pub data Catalog is Json { courses: Courses, sections: Sections }
     "must list the course of every section"
 
 pub fn are_distinct(codes: [Code]) -> Bool { Set.of(codes).size == codes.size }
+
+pub fn Catalog.find_section(self, code: Str) -> Int? {
+  @sections.find_where(section => section.code == code)
+}
+
+// A prerequisite has to be completed already. Taking it in the same round doesn't count.
+pub fn Catalog.is_qualified(self, completed: [Code], section: Section) -> Bool {
+  @courses.all(course => {
+    course.code != section.course or course.prerequisites.all(needed => completed.has(needed))
+  })
+}

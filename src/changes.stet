@@ -44,4 +44,13 @@ pub fn State.withdraw(edit self, tx: Tx, _staff: Staff<Text>, round_id: Str, nam
   member = error.found(tx.members.by_name(name))
   if not @enrollments.has((round_id, member.id)) { fail error.not_found() }
   @enrollments.remove((round_id, member.id))
+  @preferences.remove((round_id, member.id))
+}
+
+// Saves the caller's preferences, in place of any earlier ones.
+pub fn State.submit(edit self, tx: Tx, round_id: Str, wanted: Preferences) {
+  enrollment = error.found(@enrollments.get((round_id, tx.user_id)))
+  round = @open_round(round_id, tx.now)
+  wanted.check_against(round.catalog, enrollment.completed)
+  @preferences.put((round_id, tx.user_id), wanted)
 }

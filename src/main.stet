@@ -13,11 +13,13 @@ import ./accounts
 import ./rounds
 import ./state { database, max_students, staff_role }
 import ./students
+import ./submissions
 
 fn add_routes(edit router: http.Router<Text>) {
   accounts.add_routes(edit router)
   rounds.add_routes(edit router)
   students.add_routes(edit router)
+  submissions.add_routes(edit router)
   router.health("/healthz", () => true)
 }
 

@@ -1,7 +1,11 @@
 // These tests run the real server on a simulated network, disk and clock.
 import json
-import server/scenarios { TestClient, anonymous, as_user, day, kill, start, wait }
-import ./samples
+import server/access_test { Customer }
+import server/request_search
+import server/scenarios { Reply, TestClient, anonymous, as_user, day, kill, start, wait }
+import server/two_worlds
+import ./preferences { Adjustment, Preferences }
+import ./samples { wanting }
 
 fn with_server(scenario: fn()) {
   scenarios.run(main, settings: ["ADMIN_NAME=staff", "ADMIN_PASSWORD=staff password"], scenario)
@@ -36,6 +40,10 @@ fn enrolled(staff: TestClient, round: Str, name: Str, completed: [Str] = ["GEN"]
   form = json.object().put("completed", completed.map(code => "{code}")).finish()
   expect staff.put("{round}/students/{name}", form).status() == 200
   student
+}
+
+fn submit(student: TestClient, round: Str, wanted: Preferences) -> Reply {
+  student.put("{round}/preferences", json.encode(wanted))
 }
 
 // ## Rounds
@@ -105,5 +113,110 @@ test "staff enroll an account once, however its name is spelled, and only before
     wait(day)
     expect staff.put("{round}/students/ann", form).text_at("error") == "closed"
     expect staff.delete("{round}/students/ann").text_at("error") == "closed"
+  })
+}
+
+// ## Preferences
+
+test "a student can replace their preferences until closing" with scenarios {
+  with_server(() => {
+    staff = log_in("staff")
+    round = open_round(staff)
+    ann = enrolled(staff, round, "ann")
+    expect ann.get("{round}/preferences").status() == 404
+    expect staff.get("{round}/students").json_at("students.0.has_submitted") == "false"
+
+    second = wanting(2, [("ORG-B", 90), ("BIO-A", 10)], [("BIO-A", "ORG-B", -5)])
+    expect submit(ann, round, wanting(1, [("ORG-A", 50)])).status() == 204
+    expect submit(ann, round, second).status() == 204
+    expect submit(sign_up("bo"), round, second).status() == 404
+    expect staff.get("{round}/students").json_at("students.0.has_submitted") == "true"
+
+    wait(day)
+    expect submit(ann, round, wanting(1, [])).text_at("error") == "closed"
+    expect ann.get("{round}/preferences").body == json.encode(second)
+  })
+}
+
+test "preferences that make no sense are refused" with scenarios {
+  with_server(() => {
+    staff = log_in("staff")
+    round = open_round(staff)
+    ann = enrolled(staff, round, "ann", completed: [])
+    expect submit(ann, round, wanting(1, [("ART-A", 1)])).text_at("error") == "unknown_section"
+    unqualified = submit(ann, round, wanting(1, [("BIO-A", 1), ("ORG-A", 1)]))
+    expect unqualified.text_at("error") == "missing_prerequisite"
+    expect unqualified.text_at("field") == "short_list[1].section"
+
+    form = json.encode(wanting(2, [("BIO-A", 70), ("PHYS-A", 30)], [("BIO-A", "PHYS-A", 20)]))
+    mistakes = [
+      (`"score":70`, `"score":101`),
+      (`"score":70`, `"score":-1`),
+      (`"adjustment":20`, `"adjustment":201`),
+      (`"max_sections":2`, `"max_sections":5`),
+      (`"second":"PHYS-A"`, `"second":"BIO-A"`),
+      (`"second":"PHYS-A"`, `"second":"ORG-A"`),
+      (`"short_list":[`, `"short_list":[{"section":"BIO-A","score":1},`),
+      (`"pairs":[`, `"pairs":[{"first":"PHYS-A","second":"BIO-A","adjustment":1},`),
+    ]
+    for (right, wrong) in mistakes {
+      expect ann.put("{round}/preferences", form.replace(right, wrong)).status() == 400
+    }
+
+    expect ann.put("{round}/preferences", form).status() == 204
+  })
+}
+
+test "withdrawing a student deletes their preferences" with scenarios {
+  with_server(() => {
+    staff = log_in("staff")
+    round = open_round(staff)
+    ann = enrolled(staff, round, "ann")
+    expect submit(ann, round, wanting(1, [("ORG-A", 50)])).status() == 204
+    expect staff.delete("{round}/students/ann").status() == 204
+    expect staff.put("{round}/students/ann", `{"completed":[]}`).status() == 200
+    expect ann.get("{round}/preferences").status() == 404
+  })
+}
+
+// ## Who may see and do what
+
+// Each customer is a student with a round of their own.
+fn set_up_customer(name: Str) -> Customer {
+  staff = log_in("staff")
+  round = open_round(staff, "Term of {name}")
+  student = enrolled(staff, round, name)
+  pairs: List<(Str, Str, Adjustment)> = [("ORG-A", "BIO-A", 5), ("ORG-B", "BIO-A", -5)]
+  _ = submit(student, round, wanting(2, [("ORG-A", 50), ("ORG-B", 40), ("BIO-A", 20)], pairs))
+  spare = log_in(name)
+  Customer {
+    people: [student],
+    staff: [staff],
+    staff_only: ["POST /rounds", "/rounds/:round/students/*"],
+    leavers: [(spare, spare.new_request("POST", "/logout", ""))],
+  }
+}
+
+test "each route keeps students apart" with scenarios {
+  set_time_limit(5m)
+  access_test.run(with_server, set_up_customer)
+}
+
+test "no sequence of requests breaks a rule" (seed: request_search.Seed) with scenarios {
+  request_search.run(with_server, seed, set_up_customer)
+}
+
+test "neither staff nor a classmate can tell what a student asked for" with scenarios {
+  set_time_limit(5m)
+  two_worlds.run(with_server, worlds => {
+    staff = log_in("staff")
+    round = open_round(staff)
+    (ann, bo) = (enrolled(staff, round, "ann"), enrolled(staff, round, "bo"))
+    _ = worlds.secretly_either(
+      owner: ann,
+      outsiders: [bo, staff, anonymous()],
+      () => submit(ann, round, wanting(1, [("ORG-A", 90)])),
+      () => submit(ann, round, wanting(2, [("BIO-A", 10), ("PHYS-A", 20)])),
+    )
   })
 }

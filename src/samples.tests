@@ -1,6 +1,7 @@
 // Small catalogs and students that several modules' tests share.
 import time { TimeOfDay }
 import ./catalog { Benches, Catalog, Course, Meeting, Section, Weekday }
+import ./preferences { Adjustment, Pair, Preferences, Score, SectionCount, Wish }
 
 pub fn meeting(day: Weekday, start_hour: Int, end_hour: Int) -> Meeting {
   start = TimeOfDay.of(start_hour, 0, 0) else panic("not an hour")
@@ -27,5 +28,17 @@ pub fn chemistry() -> Catalog {
       section("PHYS-A", 2, :monday),
       section("BIO-A", 2, :friday),
     ],
+  }
+}
+
+pub fn wanting(
+  max_sections: SectionCount,
+  scores: [(Str, Score)],
+  pairs: [(Str, Str, Adjustment)] = [],
+) -> Preferences {
+  Preferences {
+    max_sections,
+    short_list: scores.map(((code, score)) => Wish { section: code, score }),
+    pairs: pairs.map(((first, second, adjustment)) => Pair { first, second, adjustment }),
   }
 }

@@ -7,6 +7,7 @@ import server/http { MaybeStaff, SignedIn, Staff }
 import server/saved_state { Tx }
 import server/store
 import ./catalog { Catalog, Completed }
+import ./preferences { Preferences }
 
 pub const staff_role = 1
 pub const max_students = 5_000  // in one round
@@ -32,6 +33,7 @@ pub type State {
   rounds: store.Table<Text, Round> = store.Table(),
   enrollments: store.Table<(Text, Text), Enrollment, store.InMemory, EnrollmentIndexes> =
     store.Table(),
+  preferences: store.Table<(Text, Text), Preferences> = store.Table(),
 }
 
 pub State is store.Tables
@@ -42,7 +44,8 @@ pub State is saved_state.Stored {
   keeps_members = true
 
   fn rules(before: State, after: State, edit tx: Tx) {
-    State { rounds, enrollments } = after  // A new table won't compile until it's listed here.
+    // A new table won't compile until it's listed here.
+    State { rounds, enrollments, preferences } = after
     is_staff = tx.role >= staff_role
 
     only_staff_set_rounds = rounds.all_changes(before.rounds, (_, _, _) => is_staff)
@@ -53,6 +56,15 @@ pub State is saved_state.Stored {
     })
 
     tx.guard_rule("only staff enroll students, and only before closing", only_staff_enroll)
+
+    // A withdrawn student's preferences go with their enrollment.
+    stay_sealed = preferences.all_changes(before.preferences, (key, _, submitted) => {
+      (round_id, student_id) = key
+      is_withdrawal = submitted is none and not enrollments.has(key)
+      before.is_open(round_id, tx.now) and (student_id == tx.user_id or is_withdrawal)
+    })
+
+    tx.guard_rule("only a student sets their preferences, and only before closing", stay_sealed)
   }
 }
 

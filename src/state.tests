@@ -47,3 +47,21 @@ test "only staff enroll students, and only before closing" {
     state.enrollments.put(("r", "ann"), Enrollment { name: "ann", completed: ["GEN"] })
   })
 }
+
+fn set_preferences(edit state: State, id: Str) {
+  state.preferences.put(("r", id), samples.wanting(1, [("BIO-A", 50)]))
+}
+
+test "only a student sets their preferences, and only before closing" {
+  var before = open_state()
+  expect is_allowed(before, "ann", state => set_preferences(edit state, "ann"))
+  expect not is_allowed(
+    before,
+    each("bo", "staff", ""),
+    state => set_preferences(edit state, "ann"),
+  )
+  expect not is_allowed(before, "ann", state => set_preferences(edit state, "ann"), closing_time)
+
+  set_preferences(edit before, "ann")
+  expect not is_allowed(before, "staff", state => state.preferences.remove(("r", "ann")))
+}

@@ -3,7 +3,7 @@ import json { Json }
 import server/http { Request, Response, SignedIn, Staff }
 import server/verbs { Verbs }
 import ./catalog { Code, Completed }
-import ./state { database, Enrollment }
+import ./state { database, Enrollment, RosterEntry }
 
 pub fn add_routes(edit router: http.Router<Text>) {
   router.read("GET /rounds/:round/students", list)
@@ -14,7 +14,8 @@ pub fn add_routes(edit router: http.Router<Text>) {
 
 data EnrollmentForm is Json { completed: Completed }
 data EnrollmentView is Json { name: Text, completed: List<Code> }
-data RosterView is Json { students: List<EnrollmentView> }
+data StudentView { name: Text, completed: List<Code>, has_submitted: Bool }
+data RosterView is Json { students: List<StudentView> }
 
 fn view(enrollment: Enrollment) -> EnrollmentView {
   EnrollmentView { name: enrollment.name, completed: enrollment.completed }
@@ -22,7 +23,10 @@ fn view(enrollment: Enrollment) -> EnrollmentView {
 
 fn list(staff: Staff<Text>, request: Request, round: Str) -> RosterView {
   database.read(request, state => {
-    students = state.roster(staff, round).map(enrollment => view(enrollment))
+    students = state.roster(staff, round).map((RosterEntry { enrollment, has_submitted }) => {
+      StudentView { name: enrollment.name, completed: enrollment.completed, has_submitted }
+    })
+
     RosterView { students: students.sorted_by(student => student.name[..]) }
   })
 }

@@ -1,0 +1,58 @@
+// A student's sealed short list. A timetable is worth the sum of its sections' scores, plus the
+// adjustment of each marked pair that it has both halves of.
+import error
+import json { Json }
+import ./catalog { Catalog, Code, are_distinct }
+
+// Every timetable that a short list allows is ranked, and these limits keep that to 2,517.
+pub const max_short_list = 16
+pub type SectionCount = Int where 1 <= it <= 4
+
+pub type Score = Int where 0 <= it <= 100
+pub data Wish { section: Code, score: Score }
+
+// The range lets a pair cancel, or double, two top scores.
+pub type Adjustment = Int where -200 <= it <= 200
+
+pub data Pair { first: Code, second: Code, adjustment: Adjustment }
+  where first != second, "must name two different sections"
+
+pub type ShortList = List<Wish>
+  where it.size <= max_short_list and are_distinct(it.map(wish => wish.section)),
+    "must be at most 16 different sections"
+
+pub type Pairs = List<Pair>
+  where Set.of(it.map(pair => pair.unordered())).size == it.size, "must not repeat a pair"
+
+pub data Preferences is Json {
+  max_sections: SectionCount,
+  short_list: ShortList,
+  pairs: Pairs = [],
+}
+  where pairs.all(pair => is_listed(short_list, pair.first) and is_listed(short_list, pair.second)),
+    "must only pair sections that are on the short list"
+
+fn is_listed(short_list: [Wish], section: Str) -> Bool {
+  short_list.any(wish => wish.section == section)
+}
+
+fn Pair.unordered(self) -> (Text, Text) {
+  if @first < @second { (@first, @second) } else { (@second, @first) }
+}
+
+// Refuses a short list that has a section which the student could never be given. Errors are
+// logged, so they point to the section by its position and don't name it.
+pub fn Preferences.check_against(self, catalog: Catalog, completed: [Code]) {
+  for position, wish in @short_list {
+    field = "short_list[{position}].section"
+    index = catalog.find_section(wish.section) else {
+      refusal = error.bad_request("the round has no such section", code: "unknown_section")
+      fail error.with_field(refusal, field)
+    }
+
+    if not catalog.is_qualified(completed, catalog.sections[index]) {
+      refusal = error.bad_request("you lack a prerequisite", code: "missing_prerequisite")
+      fail error.with_field(refusal, field)
+    }
+  }
+}

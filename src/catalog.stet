@@ -47,3 +47,55 @@ pub fn Catalog.is_qualified(self, completed: [Code], section: Section) -> Bool {
     course.code != section.course or course.prerequisites.all(needed => completed.has(needed))
   })
 }
+
+// One meeting may start at the moment that another ends.
+fn Meeting.overlaps(self, other: Meeting) -> Bool {
+  @day == other.day and @start < other.end and other.start < @end
+}
+
+// Returns true if no student may have both sections.
+pub fn Section.conflicts_with(self, other: Section) -> Bool {
+  claim if not result { are_compatible(self, other) }
+
+  @course == other.course
+    or @meetings.any(mine => other.meetings.any(theirs => mine.overlaps(theirs)))
+}
+
+// One student's sections, by their places in the catalog.
+pub type Timetable = Set<Int>
+
+// Returns the sections' codes, in the catalog's order.
+pub fn Catalog.codes(self, timetable: Timetable) -> List<Code> {
+  timetable.keys().sorted().map(index => @sections[index].code)
+}
+
+// ## The spec's rule for a timetable
+// Claims use these, which share no code with the functions above.
+
+pub spec fn Catalog.permits(self, completed: [Code], timetable: Timetable) -> Bool {
+  every first in timetable {
+    @admits(completed, first) and every second in timetable { @can_combine(first, second) }
+  }
+}
+
+// The section exists, and none of its prerequisites is missing.
+pub spec fn Catalog.admits(self, completed: [Code], index: Int) -> Bool {
+  0 <= index < @sections.size and every course in @courses {
+    if course.code == @sections[index].course {
+      every needed in course.prerequisites { completed.has(needed) }
+    }
+  }
+}
+
+pub spec fn Catalog.can_combine(self, first: Int, second: Int) -> Bool {
+  0 <= first < @sections.size
+    and 0 <= second < @sections.size
+    and (first == second or are_compatible(@sections[first], @sections[second]))
+}
+
+// The sections are of different courses, and on any day one is over before the other begins.
+pub spec fn are_compatible(first: Section, second: Section) -> Bool {
+  first.course != second.course and every a in first.meetings {
+    every b in second.meetings { a.day != b.day or a.end <= b.start or b.end <= a.start }
+  }
+}

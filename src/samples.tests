@@ -1,6 +1,7 @@
 // Small catalogs and students that several modules' tests share.
+import random { Rng }
 import time { TimeOfDay }
-import ./catalog { Benches, Catalog, Course, Meeting, Section, Weekday }
+import ./catalog { Benches, Catalog, Code, Course, Meeting, Section, Weekday }
 import ./preferences { Adjustment, Pair, Preferences, Score, SectionCount, Wish }
 
 pub fn meeting(day: Weekday, start_hour: Int, end_hour: Int) -> Meeting {
@@ -41,4 +42,49 @@ pub fn wanting(
     short_list: scores.map(((code, score)) => Wish { section: code, score }),
     pairs: pairs.map(((first, second, adjustment)) => Pair { first, second, adjustment }),
   }
+}
+
+// ## Random samples
+// These draw from few courses, days and scores, so that clashes, shortages and ties are common.
+
+pub fn random_catalog(edit rng: Rng) -> Catalog {
+  courses =
+    List.filled_by(5, i => Course { code: "C{i}", prerequisites: random_transcript(edit rng, 0.2) })
+  sections = List.filled_by(rng.between(0, 8), i => {
+    meetings = List.filled_by(rng.between(1, 2), _ => {
+      start = rng.between(9, 14)
+      meeting(Weekday.all[rng.below(4)], start, start + rng.between(1, 3))
+    })
+
+    Section { code: "S{i}", course: "C{rng.below(5)}", benches: rng.below(4), meetings }
+  })
+
+  Catalog { courses, sections }
+}
+
+pub fn random_transcript(edit rng: Rng, chance: F64 = 0.7) -> List<Code> {
+  var completed = List<Code>()
+  for code in ["GEN", "C0"] {
+    if rng.chance(chance) { completed.push(code) }
+  }
+
+  completed
+}
+
+pub fn random_wishes(edit rng: Rng, catalog: Catalog) -> Preferences {
+  var short_list = List<Wish>(), pairs = List<Pair>()
+  for each in catalog.sections {
+    if rng.chance(0.25) { continue }
+    for earlier in short_list {
+      adjustment = 40 * rng.between(-5, 5)
+      if rng.chance(0.2) {
+        pairs.push(Pair { first: each.code, second: earlier.section, adjustment })
+      }
+    }
+
+    short_list.push(Wish { section: each.code, score: 20 * rng.below(6) })
+  }
+
+  rng.shuffle(edit short_list)
+  Preferences { max_sections: rng.between(1, 4), short_list, pairs }
 }

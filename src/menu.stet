@@ -1,0 +1,151 @@
+// Every timetable that one student could be given, ranked by their preferences.
+import ./catalog { Catalog, Code, Timetable }
+import ./picks { Picks, picks_where }
+import ./preferences { Preferences, max_short_list }
+
+// A section on the short list. `index` is its place in the catalog.
+data Listed { index: Int, code: Text, score: Int }
+data MarkedPair { both: Picks, adjustment: Int }
+
+// `ranked` has the best timetable first.
+pub type Menu { listed: List<Listed>, pairs: List<MarkedPair>, ranked: List<Picks> }
+  where listed.size <= max_short_list
+
+// Everything on the menu is a timetable that this student may have.
+pub spec fn Menu.suits(self, catalog: Catalog, completed: [Code]) -> Bool {
+  (every each in @listed { catalog.admits(completed, each.index) })
+    and every picks in @ranked { has_no_conflict(catalog, @listed, picks) }
+}
+
+spec fn has_no_conflict(catalog: Catalog, listed: [Listed], picks: Picks) -> Bool {
+  listed.size <= max_short_list and every i, first in listed {
+    every j, second in listed {
+      if picks.has(i) and picks.has(j) { catalog.can_combine(first.index, second.index) }
+    }
+  }
+}
+
+pub fn Menu.new(catalog: Catalog, completed: [Code], wanted: Preferences) -> Menu {
+  claim result.suits(catalog, completed)
+
+  listed = available_wishes(catalog, completed, wanted)
+
+  // A pair drops out if either of its sections did.
+  pairs = wanted.pairs.filter_map(pair => {
+    both = picks_where(listed, each => each.code == pair.first or each.code == pair.second)
+    if both.size() == 2 { MarkedPair { both, adjustment: pair.adjustment } } else { none }
+  })
+
+  // The sort is stable, so a tie goes to the timetable that does without the later-listed section.
+  scores = by_position(listed, each => each.score)
+  var ranked = possible_picks(catalog, listed, wanted.max_sections)
+  ranked.sort_by_int(picks => -worth(picks, scores, pairs))
+  Menu { listed, pairs, ranked }
+}
+
+// Staff may have dropped a section, or corrected a transcript, since the student submitted.
+fn available_wishes(catalog: Catalog, completed: [Code], wanted: Preferences) -> List<Listed> {
+  claim result.size <= max_short_list
+  claim every each in result { catalog.admits(completed, each.index) }
+
+  wanted.short_list.filter_map(wish => {
+    index = try catalog.find_section(wish.section)
+    if not catalog.is_qualified(completed, catalog.sections[index]) { return none }
+    Listed { index, code: wish.section, score: wish.score }
+  })
+}
+
+fn possible_picks(catalog: Catalog, listed: [Listed], max_sections: Int) -> List<Picks> {
+  require listed.size <= max_short_list
+  proved require every each in listed { 0 <= each.index < catalog.sections.size }
+  claim every picks in result { has_no_conflict(catalog, listed, picks) }
+
+  conflicts = listed.map(each => conflicts_of(catalog, listed, each.index))
+  var possible = List<Picks>()
+  for bits in 0..(1 << listed.size) {
+    invariant every picks in possible { has_no_conflict(catalog, listed, picks) }
+
+    picks = Picks { bits: u16(bits) }
+    if picks.size() <= max_sections and avoids(picks, conflicts) { possible.push(picks) }
+  }
+
+  possible
+}
+
+// Returns the positions that can't be taken along with a section.
+fn conflicts_of(catalog: Catalog, listed: [Listed], index: Int) -> Picks {
+  require listed.size <= max_short_list, 0 <= index < catalog.sections.size
+  proved require every each in listed { 0 <= each.index < catalog.sections.size }
+  claim every position, other in listed {
+    result.has(position) or catalog.can_combine(index, other.index)
+  }
+
+  section = catalog.sections[index]
+  picks_where(listed, other => {
+    other.index != index and section.conflicts_with(catalog.sections[other.index])
+  })
+}
+
+fn avoids(picks: Picks, conflicts: [Picks]) -> Bool {
+  every position, others in conflicts { not (picks.has(position) and picks.has_any(others)) }
+}
+
+fn by_position(listed: [Listed], amount: fn(Listed) -> Int) -> [Int; max_short_list] {
+  var amounts = [0; max_short_list]
+  for position, each in listed { amounts[position] = amount(each) }
+  amounts
+}
+
+fn worth(picks: Picks, scores: [Int; max_short_list], pairs: [MarkedPair]) -> Int {
+  picks.total(scores)
+    + pairs.sum(pair => if picks.has_all(pair.both) { pair.adjustment } else { 0 })
+}
+
+// Returns what a timetable is worth to the student.
+pub fn Menu.score(self, timetable: Timetable) -> Int {
+  picks = picks_where(@listed, each => timetable.has(each.index))
+  worth(picks, by_position(@listed, each => each.score), @pairs)
+}
+
+// The timetable is one of those on the menu.
+spec fn Menu.is_made_from(self, picks: Picks, timetable: Timetable) -> Bool {
+  every index in timetable {
+    any position, each in @listed { picks.has(position) and each.index == index }
+  }
+}
+
+pub spec fn Menu.offers(self, timetable: Timetable) -> Bool {
+  any picks in @ranked { @is_made_from(picks, timetable) }
+}
+
+pub proof fn offers_only_valid_timetables(
+  menu: Menu,
+  catalog: Catalog,
+  completed: [Code],
+  timetable: Timetable,
+) {
+  require menu.suits(catalog, completed), menu.offers(timetable)
+  claim catalog.permits(completed, timetable)
+}
+
+fn Menu.timetable(self, picks: Picks) -> Timetable {
+  claim @is_made_from(picks, result)
+
+  var timetable = Timetable()
+  for position, each in @listed {
+    invariant @is_made_from(picks, timetable)
+
+    if picks.has(position) { timetable.add(each.index) }
+  }
+
+  timetable
+}
+
+// `prices` has one for each section of the catalog.
+pub fn Menu.best_affordable(self, prices: [Int], budget: Int) -> Timetable {
+  claim @offers(result)
+
+  listed_prices = by_position(@listed, each => prices[each.index])
+  best = @ranked.first_where(picks => picks.total(listed_prices) <= budget)
+  @timetable(best else panic("the empty timetable costs nothing"))
+}

@@ -1,0 +1,62 @@
+// A choice of sections from one short list, with a bit for each position. A large round ranks
+// millions of these.
+import ./preferences { max_short_list }
+
+pub type Position = Int where 0 <= it < max_short_list
+pub data Picks { bits: u16 }
+
+pub fn Picks.has(self, position: Position) -> Bool { (@bits >> position) & 1 == 1 }
+pub fn Picks.size(self) -> Int { @bits.count_ones() }
+pub fn Picks.has_all(self, other: Picks) -> Bool { @bits & other.bits == other.bits }
+
+pub fn Picks.has_any(self, other: Picks) -> Bool {
+  claim result == any position in 0..16 { @has(position) and other.has(position) } by bits
+
+  @bits & other.bits != 0
+}
+
+fn Picks.plus(self, added: Position) -> Picks {
+  claim every position in 0..16 {
+    result.has(position) == (@has(position) or position == added)
+  } by bits
+
+  Picks { bits: @bits | (u16(1) << added) }
+}
+
+// Picks the positions of the items that pass a test.
+pub fn picks_where<T>(items: [T], is_picked: pure fn(T) -> Bool) -> Picks {
+  require items.size <= max_short_list
+  claim every position, item in items { result.has(position) == is_picked(item) }
+
+  var picks = Picks { bits: 0 }
+  for position, item in items {
+    invariant every other in 0..16 {
+      picks.has(other) == (other < position and is_picked(items[other]))
+    }
+
+    if is_picked(item) { picks = picks.plus(position) }
+  }
+
+  picks
+}
+
+// Adds up the amounts at the picked positions. This is the price search's inner loop.
+pub fn Picks.total(self, amounts: [Int; max_short_list]) -> Int {
+  var total = 0, rest = @bits
+  while rest != 0 {
+    total += amounts[rest.trailing_zeros()]
+    rest &= rest - 1
+  }
+
+  total
+}
+
+test "a total has each picked amount once" (picks: Picks, amounts: [i32; max_short_list]) {
+  var expected = 0, widened = [0; max_short_list]
+  for position, amount in amounts {
+    widened[position] = amount
+    if picks.has(position) { expected += amount }
+  }
+
+  expect picks.total(widened) == expected
+}

@@ -88,3 +88,38 @@ pub fn random_wishes(edit rng: Rng, catalog: Catalog) -> Preferences {
   rng.shuffle(edit short_list)
   Preferences { max_sections: rng.between(1, 4), short_list, pairs }
 }
+
+// ## A realistic term
+
+// Each course has four sections, spread over 15 slots of the week.
+pub fn term_catalog(edit rng: Rng, sections: Size, benches: Benches) -> Catalog {
+  Catalog {
+    courses: List.filled_by(sections.ceil_div(4), i => Course { code: "C{i}" }),
+    sections: List.filled_by(sections, i => {
+      start = 9 + 3 * rng.below(3)
+      meetings: List<Meeting> = [meeting(Weekday.all[rng.below(5)], start, start + 3)]
+      Section { code: "S{i}", course: "C{i / 4}", benches, meetings }
+    }),
+  }
+}
+
+// Sections that come later in the catalog are more popular.
+pub fn term_wishes(edit rng: Rng, catalog: Catalog, listed: Size) -> Preferences {
+  var wishes = List<Wish>()
+  for index, each in catalog.sections {
+    wishes.push(Wish {
+      section: each.code,
+      score: 40 * index / catalog.sections.size + rng.below(60),
+    })
+  }
+
+  wishes.sort_by(wish => -wish.score)
+  wishes.truncate(listed)
+  pair = Pair {
+    first: wishes[0].section,
+    second: wishes[1].section,
+    adjustment: rng.between(-50, 50),
+  }
+
+  Preferences { max_sections: rng.between(1, 4), short_list: wishes, pairs: [pair] }
+}

@@ -27,19 +27,19 @@ pub fn draw_budgets(students: Size, edit rng: Rng) -> List<Budget> {
   budgets
 }
 
+pub spec fn holders(timetables: [Timetable], index: Int) -> Int {
+  timetables.count(timetable => timetable.has(index))
+}
+
 // Returns how many of the timetables have each section.
 pub fn demand(timetables: [Timetable], sections: Size) -> List<Int> {
   claim result.size == sections
-  claim every index, count in result {
-    count == timetables.count(timetable => timetable.has(index))
-  }
+  claim every index, count in result { count == holders(timetables, index) }
 
   var counts = List.filled(sections, 0)
   for done, timetable in timetables {
     invariant counts.size == sections
-    invariant every index, count in counts {
-      count == timetables[..done].count(each => each.has(index))
-    }
+    invariant every index, count in counts { count == holders(timetables[..done], index) }
 
     spec before = counts
     for index in timetable {
@@ -85,7 +85,7 @@ const attempts = 10
 const adjustments_per_attempt = 100
 
 // Returns the prices that came closest to clearing every section. Exact ones may not exist.
-pub fn find_prices(menus: [Menu], budgets: [Budget], benches: [Int]) -> List<Price> {
+pub fn find_prices(menus: [Menu], budgets: [Budget], benches: [Size]) -> List<Price> {
   var dials = benches.map(_ => Dial {})
   var best = dials.map(dial => dial.price), least_error = Int.max_value()
   for adjustment in 0..attempts * adjustments_per_attempt {

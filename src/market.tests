@@ -17,7 +17,7 @@ fn search(
   budgets: [Budget],
 ) -> (List<Price>, List<Timetable>) {
   menus = wanted.map(each => Menu(offered, ["GEN"], each))
-  prices = find_prices(menus, budgets, offered.sections.map(section => Int(section.benches)))
+  prices = find_prices(menus, budgets, offered.sections.map(section => Size(section.benches)))
   (prices, choices(menus, budgets, prices))
 }
 

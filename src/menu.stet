@@ -149,3 +149,13 @@ pub fn Menu.best_affordable(self, prices: [Int], budget: Int) -> Timetable {
   best = @ranked.first_where(picks => picks.total(listed_prices) <= budget)
   @timetable(best else panic("the empty timetable costs nothing"))
 }
+
+// Returns the best timetable whose sections all pass a test.
+pub fn Menu.best_among(self, is_available: pure fn(Int) -> Bool) -> Timetable {
+  claim @offers(result)
+  claim every index in result { is_available(index) }
+
+  unavailable = picks_where(@listed, each => not is_available(each.index))
+  best = @ranked.first_where(picks => not picks.has_any(unavailable))
+  @timetable(best else panic("the empty timetable is always available"))
+}

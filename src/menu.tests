@@ -59,3 +59,11 @@ test "no affordable timetable beats the one that's picked" (seed: u32) {
   expect menu.score(picked) == plain.score(offered, wanted, picked)
   expect affordable.all(other => plain.score(offered, wanted, other) <= menu.score(picked))
 }
+
+test "the best among some sections is the best buy when only those are affordable" (seed: u32) {
+  var rng = random.new(seed)
+  offered = samples.random_catalog(edit rng)
+  menu = Menu(offered, ["GEN", "C0"], samples.random_wishes(edit rng, offered))
+  prices = offered.sections.map(_ => rng.below(2))
+  expect menu.best_among(index => prices[index] == 0) == menu.best_affordable(prices, 0)
+}

@@ -56,6 +56,9 @@ pub fn demand(timetables: [Timetable], sections: Size) -> List<Int> {
 }
 
 pub fn choices(menus: [Menu], budgets: [Budget], prices: [Price]) -> List<Timetable> {
+  claim result.size == menus.size
+  claim every student, menu in menus { menu.offers(result[student]) }
+
   List.filled_by(menus.size, student => menus[student].best_affordable(prices, budgets[student]))
 }
 

@@ -103,8 +103,18 @@ fn worth(picks: Picks, scores: [Int; max_short_list], pairs: [MarkedPair]) -> In
 
 // Returns what a timetable is worth to the student.
 pub fn Menu.score(self, timetable: Timetable) -> Int {
-  picks = picks_where(@listed, each => timetable.has(each.index))
-  worth(picks, by_position(@listed, each => each.score), @pairs)
+  worth(@picks_of(timetable), by_position(@listed, each => each.score), @pairs)
+}
+
+fn Menu.picks_of(self, timetable: Timetable) -> Picks {
+  picks_where(@listed, each => timetable.has(each.index))
+}
+
+// Returns true if `first` is ranked above `second`. Ties are broken as they are in `ranked`.
+pub fn Menu.prefers(self, first: Timetable, second: Timetable) -> Bool {
+  claim if result { @score(first) >= @score(second) }
+
+  (-@score(first), @picks_of(first).bits) < (-@score(second), @picks_of(second).bits)
 }
 
 // The timetable is one of those on the menu.

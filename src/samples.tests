@@ -123,3 +123,15 @@ pub fn term_wishes(edit rng: Rng, catalog: Catalog, listed: Size) -> Preferences
 
   Preferences { max_sections: rng.between(1, 4), short_list: wishes, pairs: [pair] }
 }
+
+// Each student wants two of three one-bench sections, and has no use for just one. Any two of them
+// want the same bench, so no prices fill all three.
+pub fn no_clearing_prices() -> (Catalog, List<Preferences>) {
+  catalog = Catalog {
+    courses: [Course { code: "A" }, Course { code: "B" }, Course { code: "C" }],
+    sections: [section("A-1", 1, :monday), section("B-1", 1, :tuesday), section("C-1", 1, :friday)],
+  }
+
+  pairs = [("A-1", "B-1"), ("B-1", "C-1"), ("C-1", "A-1")]
+  (catalog, pairs.map(((a, b)) => wanting(2, [(a, 0), (b, 0)], [(a, b, 100)])))
+}

@@ -33,16 +33,17 @@ pub spec fn fits(timetables: [Timetable], benches: [Size]) -> Bool {
   every index, limit in benches { holders(timetables, index) <= limit }
 }
 
-// Each student has what they had, or something from their menu that they like better.
+// Each student has what they had, or something from their menu that scores at least as well.
 pub spec fn only_improves(menus: [Menu], before: [Timetable], after: [Timetable]) -> Bool {
   before.size == menus.size and after.size == menus.size and every student, menu in menus {
     identical(after[student], before[student])
-      or (menu.offers(after[student]) and menu.score(after[student]) > menu.score(before[student]))
+      or (menu.offers(after[student]) and menu.score(after[student]) >= menu.score(before[student]))
   }
 }
 
 // Gives each student in turn their best timetable from their own places and the empty benches,
-// until nobody can do better. That comes to an end, since every change raises a score.
+// until nobody can do better. That comes to an end, since every change moves a student up their
+// menu.
 pub fn offer(menus: [Menu], kept: [Timetable], benches: [Size], order: [Int]) -> List<Timetable> {
   require kept.size == menus.size
   proved require fits(kept, benches)
@@ -59,7 +60,7 @@ pub fn offer(menus: [Menu], kept: [Timetable], benches: [Size], order: [Int]) ->
     turn += 1
     (menu, held) = (menus[student], timetables[student])
     best = menu.best_among(index => held.has(index) or taken[index] < benches[index])
-    if menu.score(best) <= menu.score(held) { continue }
+    if not menu.prefers(best, held) { continue }
 
     // A bench that's given up in a full section goes to the front of the queue first.
     if held.any(index => not best.has(index) and taken[index] == benches[index]) { turn = 0 }

@@ -68,8 +68,7 @@ test "every offer goes to the first in the queue who can gain from it" (seed: u3
       expected[student].has(index) or expected.count(other => other.has(index)) < benches[index]
     }))
 
-    first =
-      order.first_where(i => menus[i].score(bests[i]) > menus[i].score(expected[i])) else break
+    first = order.first_where(i => bests[i] != expected[i]) else break
     expected[first] = bests[first]
   }
 

@@ -1,0 +1,102 @@
+// The whole allocation: budgets, prices, the repair and then spare places.
+import random
+import ./catalog { Catalog, Completed, Timetable }
+import ./market { Budget, Price }
+import ./menu { Menu, offers_only_valid_timetables }
+import ./preferences { Preferences }
+import ./repair
+import ./spare_places { Standing }
+
+pub data Applicant { completed: Completed, wanted: Preferences }
+
+// One student's sections after each stage: `bought` at the final prices, `kept` after the repair,
+// and `timetable` after the spare places.
+pub data Placement { budget: Budget, bought: Timetable, kept: Timetable, timetable: Timetable }
+
+// The places that the repair took away.
+pub fn Placement.lost(self) -> Timetable {
+  claim every index: Int {
+    result.has(index) == (@bought.has(index) and not @kept.has(index))
+  }
+
+  @bought.difference(@kept)
+}
+
+// `demand` is how many students bought the section at this price.
+pub data SectionOutcome { price: Price, demand: Int, filled: Int }
+
+// These are in the order of the catalog's sections, and of the applicants.
+pub data Allocation { sections: List<SectionOutcome>, placements: List<Placement> }
+
+// The same inputs always give the same allocation. `seed` decides the lottery for budgets.
+pub fn allocate(catalog: Catalog, applicants: [Applicant], seed: Int) -> Allocation {
+  claim result.placements.size == applicants.size
+  claim every index, section in catalog.sections {
+    result.placements.count(placement => placement.timetable.has(index)) <= section.benches
+  }
+
+  claim every student, applicant in applicants {
+    catalog.permits(applicant.completed, result.placements[student].timetable)
+  }
+
+  var rng = random.new(seed)
+  menus = applicants.map(applicant => Menu(catalog, applicant.completed, applicant.wanted))
+  benches = catalog.sections.map(section => Size(section.benches))
+  budgets = market.draw_budgets(applicants.size, edit rng)
+
+  prices = market.find_prices(menus, budgets, benches)
+  placements = place(menus, budgets, benches, prices)
+
+  demand = market.demand(placements.map(placement => placement.bought), benches.size)
+  filled = market.demand(placements.map(placement => placement.timetable), benches.size)
+  sections = List.filled_by(benches.size, index => {
+    SectionOutcome { price: prices[index], demand: demand[index], filled: filled[index] }
+  })
+
+  Allocation { sections, placements }
+}
+
+// The claims hold at any prices, so the search for them is free to change.
+fn place(menus: [Menu], budgets: [Budget], benches: [Size], prices: [Price]) -> List<Placement> {
+  claim result.size == menus.size
+  claim every student, menu in menus { menu.offers(result[student].timetable) }
+  claim every index, limit in benches {
+    result.count(placement => placement.timetable.has(index)) <= limit
+  }
+
+  bought = market.choices(menus, budgets, prices)
+  kept = repair.remove_overbooking(bought, budgets, benches)
+  timetables = spare_places.offer(menus, kept, benches, offer_order(menus, budgets, bought, kept))
+  List.filled_by(menus.size, i => {
+    Placement { budget: budgets[i], bought: bought[i], kept: kept[i], timetable: timetables[i] }
+  })
+}
+
+spec fn is_missing_a_place(bought: Timetable, kept: Timetable) -> Bool {
+  any index in bought { not kept.has(index) }
+}
+
+fn offer_order(
+  menus: [Menu],
+  budgets: [Budget],
+  bought: [Timetable],
+  kept: [Timetable],
+) -> List<Int> {
+  require bought.size == menus.size, kept.size == menus.size
+
+  // Everyone has a turn, and nobody who lost a place waits behind someone who didn't.
+  claim every student in 0..menus.size { result.has(student) }
+  claim every later, behind in result {
+    every ahead in result[..later] {
+      if is_missing_a_place(bought[behind], kept[behind]) {
+        is_missing_a_place(bought[ahead], kept[ahead])
+      }
+    }
+  }
+
+  spare_places.queue(List.filled_by(menus.size, student => Standing {
+    has_lost_place: not kept[student].has_all(bought[student]),
+    share: spare_places.share_of_ideal(menus[student], kept[student]),
+    budget: budgets[student],
+  }))
+}

@@ -1,0 +1,104 @@
+import ./plain
+import ./samples { chemistry, wanting }
+
+test "a round with no students, or no sections, is allocated" {
+  expect allocate(chemistry(), [], 1).sections.all(outcome => outcome.price == 0)
+  applicant = Applicant { completed: [], wanted: wanting(1, [("ORG-A", 1)]) }
+  placements = allocate(Catalog { courses: [], sections: [] }, [applicant], 1).placements
+  expect placements[0].timetable.is_empty()
+}
+
+test "the lottery doesn't favor a position in the list, and a seed repeats" {
+  applicant = Applicant { completed: ["GEN"], wanted: wanting(1, [("ORG-A", 50)]) }
+  outcomes = List.filled_by(100, seed => allocate(chemistry(), [applicant, applicant], seed))
+  expect 35 <= outcomes.count(outcome => outcome.placements[0].timetable.has(0)) <= 65
+  expect allocate(chemistry(), [applicant, applicant], 7) == outcomes[7]
+}
+
+// Checks an allocation against the spec's words.
+fn expect_fair(offered: Catalog, applicants: [Applicant], prices: [Int], placements: [Placement]) {
+  filled = List.filled_by(prices.size, index => placements.count(each => each.timetable.has(index)))
+  for index, section in offered.sections {
+    overbooking = max(placements.count(each => each.bought.has(index)) - section.benches, 0)
+    expect filled[index] <= section.benches
+    expect placements.count(each => each.lost().has(index)) == overbooking
+  }
+
+  for student, Applicant { completed, wanted } in applicants {
+    Placement { budget, bought, kept, timetable } = placements[student]
+    possible = plain.timetables(offered, completed, wanted)
+    expect possible.has(bought) and possible.has(timetable)
+    expect plain.cost(bought, prices) <= budget
+    expect plain.score(offered, wanted, timetable) >= plain.score(offered, wanted, kept)
+    for other in possible {
+      score = plain.score(offered, wanted, other)
+      if score > plain.score(offered, wanted, bought) { expect plain.cost(other, prices) > budget }
+
+      // No bench stands empty that would make a better timetable.
+      if score > plain.score(offered, wanted, timetable) {
+        expect other.any(i => not timetable.has(i) and filled[i] == offered.sections[i].benches)
+      }
+
+      // Nobody holds a bench that they'd do as well without.
+      if other != timetable and timetable.has_all(other) {
+        expect score < plain.score(offered, wanted, timetable)
+      }
+    }
+  }
+}
+
+fn random_applicants(edit rng: random.Rng, offered: Catalog) -> List<Applicant> {
+  List.filled_by(rng.between(1, 8), _ => Applicant {
+    completed: samples.random_transcript(edit rng),
+    wanted: samples.random_wishes(edit rng, offered),
+  })
+}
+
+test "every allocation keeps the rules" (seed: u32) {
+  set_time_limit(120s)
+  var rng = random.new(seed)
+  offered = samples.random_catalog(edit rng)
+  applicants = random_applicants(edit rng, offered)
+
+  Allocation { sections, placements } = allocate(offered, applicants, seed)
+  expect_fair(offered, applicants, sections.map(outcome => Int(outcome.price)), placements)
+  for index, outcome in sections {
+    expect outcome.demand == placements.count(each => each.bought.has(index))
+    expect outcome.filled == placements.count(each => each.timetable.has(index))
+  }
+}
+
+// The search seldom leaves anything to repair, so this makes up prices.
+test "the rules hold however bad the prices are" (seed: u32) {
+  set_time_limit(120s)
+  var rng = random.new(seed)
+  offered = samples.random_catalog(edit rng)
+  applicants = random_applicants(edit rng, offered)
+  menus = applicants.map(applicant => Menu(offered, applicant.completed, applicant.wanted))
+  benches = offered.sections.map(section => Size(section.benches))
+  prices = benches.map(_ => Price(35_000 * rng.below(4)))
+
+  placements = place(menus, market.draw_budgets(menus.size, edit rng), benches, prices)
+  expect_fair(offered, applicants, prices, placements)
+}
+
+test "a student who lost a place gets a spare one ahead of someone who has less" {
+  priced_out = wanting(1, [("ORG-B", 50)])
+  greedy = wanting(3, [("PHYS-A", 50), ("BIO-A", 90), ("ORG-B", 1)])
+  rival = wanting(1, [("PHYS-A", 50)])
+  menus = [priced_out, greedy, rival].map(wanted => Menu(chemistry(), ["GEN"], wanted))
+
+  // PHYS-A is overbooked, and nobody can afford ORG-B.
+  placements = place(menus, [100_000, 102_000, 101_000], [1, 1, 1, 1], [0, 105_001, 0, 0])
+  expect placements.map(each => chemistry().codes(each.lost())) == [[], ["PHYS-A"], []]
+  expect placements.map(each => chemistry().codes(each.timetable))
+    == [[], ["ORG-B", "BIO-A"], ["PHYS-A"]]
+}
+
+test "half of a pair that's useless alone is given back" {
+  (offered, wanted) = samples.no_clearing_prices()
+  applicants = wanted.map(each => Applicant { completed: [], wanted: each })
+  placements = allocate(offered, applicants, each(0..4)).placements
+  expect placements.count(placement => placement.lost().size == 1) == 1
+  expect placements.map(placement => placement.timetable.size).sorted() == [0, 0, 2]
+}

@@ -49,3 +49,30 @@ pub fn State.roster(self, _staff: Staff<Text>, round_id: Str) -> List<RosterEntr
     RosterEntry { enrollment, has_submitted: @preferences.has(key) }
   })
 }
+
+// All that an allocation is worked out from. The two lists are in the same order.
+pub data Entries {
+  catalog: Catalog,
+  seed: Int,
+  student_ids: List<Text>,
+  applicants: List<Applicant>,
+}
+
+// This is the only way to read other people's preferences, and package.stet keeps it to the job
+// that allocates. A student who submitted nothing takes part with an empty short list.
+pub fn State.unseal(self, round_id: Str) -> Entries {
+  round = @rounds.get(round_id) else panic("a round is never removed")
+  :allocating(seed) = round.stage else panic("preferences are only unsealed to allocate")
+  enrolled = @enrollments.all().under(round_id).to_list()
+  applicants = enrolled.map(((key, enrollment)) => Applicant {
+    completed: enrollment.completed,
+    wanted: @preferences.get(key) else Preferences { max_sections: 1, short_list: [] },
+  })
+
+  Entries {
+    catalog: round.catalog,
+    seed,
+    student_ids: enrolled.map((((_, id), _)) => id),
+    applicants,
+  }
+}

@@ -10,10 +10,12 @@ pub fn State.add_round(edit self, edit tx: Tx, _staff: Staff<Text>, take round: 
   id
 }
 
+fn already_closed() -> error.Error { error.conflict("the round has closed", code: "closed") }
+
 // Returns a round that may still be changed.
 fn State.open_round(self, round_id: Str, now: Moment) -> Round {
   round = error.found(@rounds.get(round_id))
-  if not round.is_open(now) { fail error.conflict("the round has closed", code: "closed") }
+  if not round.is_open(now) { fail already_closed() }
   round
 }
 
@@ -53,4 +55,25 @@ pub fn State.submit(edit self, tx: Tx, round_id: Str, wanted: Preferences) {
   round = @open_round(round_id, tx.now)
   wanted.check_against(round.catalog, enrollment.completed)
   @preferences.put((round_id, tx.user_id), wanted)
+}
+
+pub fn State.closing_times(self) -> store.Times<Text> { @rounds.times(it => it.closes) }
+
+pub fn State.close(edit self, tx: Tx, round_id: Str, seed: Int) {
+  var round = error.found(@rounds.get(round_id))
+  if round.stage is not :collecting { fail already_closed() }
+  round.closes_at = min(round.closes_at, tx.now)
+  round.stage = :allocating(seed)
+  @rounds.put(round_id, round)
+}
+
+// Everyone's result is saved in one change, so nobody sees part of an allocation.
+pub fn State.publish(edit self, round_id: Str, student_ids: [Text], outcome: Allocation) {
+  var round = @rounds.get(round_id) else panic("a round is never removed")
+  if round.stage is not :allocating(_) { panic("a round has one job, which finishes once") }
+  round.stage = :published(outcome.sections)
+  @rounds.put(round_id, round)
+  for student, id in student_ids {
+    @placements.insert((round_id, id), outcome.placements[student])
+  }
 }

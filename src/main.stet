@@ -10,6 +10,7 @@ import server/http
 import server/members
 import server/saved_state
 import ./accounts
+import ./closing
 import ./rounds
 import ./state { database, max_students, staff_role }
 import ./students
@@ -20,6 +21,7 @@ fn add_routes(edit router: http.Router<Text>) {
   rounds.add_routes(edit router)
   students.add_routes(edit router)
   submissions.add_routes(edit router)
+  closing.add_routes(edit router)
   router.health("/healthz", () => true)
 }
 

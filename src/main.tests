@@ -2,7 +2,9 @@
 import json
 import server/access_test { Customer }
 import server/request_search
-import server/scenarios { Reply, TestClient, anonymous, as_user, day, kill, start, wait }
+import server/scenarios {
+  Reply, TestClient, anonymous, as_user, becomes_true, day, kill, start, wait,
+}
 import server/two_worlds
 import ./preferences { Adjustment, Preferences }
 import ./samples { wanting }
@@ -44,6 +46,15 @@ fn enrolled(staff: TestClient, round: Str, name: Str, completed: [Str] = ["GEN"]
 
 fn submit(student: TestClient, round: Str, wanted: Preferences) -> Reply {
   student.put("{round}/preferences", json.encode(wanted))
+}
+
+fn await_results(staff: TestClient, round: Str) {
+  expect becomes_true(10m, () => staff.get(round).text_at("status") == "published")
+}
+
+fn close_and_await(staff: TestClient, round: Str) {
+  expect staff.post("{round}/close", "").status() == 202
+  await_results(staff, round)
 }
 
 // ## Rounds
@@ -179,6 +190,33 @@ test "withdrawing a student deletes their preferences" with scenarios {
   })
 }
 
+// ## Closing
+
+test "a round closes by itself, even if the server was down at the time" with scenarios {
+  with_server(() => {
+    staff = log_in("staff")
+    round = open_round(staff)
+    wait(day - 1m)
+    expect staff.get(round).text_at("status") == "open"
+    kill()
+    wait(1h)
+    start([])
+    await_results(staff, round)
+  })
+}
+
+test "staff can close a round early, once" with scenarios {
+  with_server(() => {
+    staff = log_in("staff")
+    round = open_round(staff)
+    ann = enrolled(staff, round, "ann")
+    expect ann.post("{round}/close", "").status() == 403
+    close_and_await(staff, round)
+    expect staff.post("{round}/close", "").text_at("error") == "closed"
+    expect submit(ann, round, wanting(1, [("ORG-A", 50)])).text_at("error") == "closed"
+  })
+}
+
 // ## Who may see and do what
 
 // Each customer is a student with a round of their own.
@@ -192,7 +230,7 @@ fn set_up_customer(name: Str) -> Customer {
   Customer {
     people: [student],
     staff: [staff],
-    staff_only: ["POST /rounds", "/rounds/:round/students/*"],
+    staff_only: ["POST /rounds", "/rounds/:round/close", "/rounds/:round/students/*"],
     leavers: [(spare, spare.new_request("POST", "/logout", ""))],
   }
 }

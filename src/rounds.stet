@@ -16,34 +16,65 @@ pub fn add_routes(edit router: http.Router<Text>) {
 }
 
 data RoundForm is Json { title: Title, closes_at: Moment, catalog: Catalog }
-data RoundView is Json { id: Text, title: Text, closes_at: Moment, catalog: Catalog }
+type Status = open | allocating | published
 
-fn view(id: Str, round: Round) -> RoundView {
-  RoundView { id, title: round.title, closes_at: round.closes_at, catalog: round.catalog }
+data RoundView is Json {
+  id: Text,
+  title: Text,
+  closes_at: Moment,
+  status: Status,
+  catalog: Catalog,
+}
+
+fn status(round: Round, now: Moment) -> Status {
+  if round.is_open(now) {
+    :open
+  } else if round.stage is :published(_) {
+    :published
+  } else {
+    :allocating
+  }
+}
+
+fn view(id: Str, round: Round, now: Moment) -> RoundView {
+  RoundView {
+    id,
+    title: round.title,
+    closes_at: round.closes_at,
+    status: status(round, now),
+    catalog: round.catalog,
+  }
 }
 
 fn create(staff: Staff<Text>, request: Request, form: RoundForm) -> Response {
   database.write(request, staff, (state, tx) => {
     round = Round { title: form.title, closes_at: form.closes_at, catalog: form.catalog }
     id = state.add_round(edit tx, staff, round)
-    Created(view(id, round)).respond()
+    Created(view(id, round, tx.now)).respond()
   })
 }
 
 fn show(viewer: MaybeStaff<Text>, request: Request, round: Str) -> RoundView {
-  database.read(request, state => view(round, state.round(viewer, round)))
+  now = Clock.now()
+  database.read(request, state => view(round, state.round(viewer, round), now))
 }
 
 data Paging is http.Query { from: Text = "" }
-data RoundSummary { id: Text, title: Text, closes_at: Moment }
+data RoundSummary { id: Text, title: Text, closes_at: Moment, status: Status }
 data RoundsView { rounds: List<RoundSummary>, next: Text? }
 RoundsView is Json { writes_null = true }
 
 fn list(viewer: MaybeStaff<Text>, request: Request, paging: Paging) -> RoundsView {
+  now = Clock.now()
   database.read(request, state => {
     page = state.rounds_page(viewer, paging.from)
     rounds = page.items.map(((id, round)) => {
-      RoundSummary { id, title: round.title, closes_at: round.closes_at }
+      RoundSummary {
+        id,
+        title: round.title,
+        closes_at: round.closes_at,
+        status: status(round, now),
+      }
     })
 
     RoundsView { rounds, next: page.next }

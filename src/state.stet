@@ -6,6 +6,7 @@ import error
 import server/http { MaybeStaff, SignedIn, Staff }
 import server/saved_state { Tx }
 import server/store
+import ./allocation { Allocation, Applicant, Placement, SectionOutcome }
 import ./catalog { Catalog, Completed }
 import ./preferences { Preferences }
 
@@ -14,10 +15,23 @@ pub const max_students = 5_000  // in one round
 
 pub type Title = Text where not it.is_blank() and it.size <= 200, "must be 1 to 200 bytes of text"
 
-// One allocation of places, such as a term's.
-pub data Round { title: Title, closes_at: Moment, catalog: Catalog }
+// `allocating` holds the seed of the lottery, which is drawn once, at closing. `published` has an
+// outcome for each section of the catalog.
+pub type Stage = collecting | allocating(Int) | published(List<SectionOutcome>)
 
-fn Round.is_open(self, now: Moment) -> Bool { now < @closes_at }
+// One allocation of places, such as a term's.
+pub data Round { title: Title, closes_at: Moment, catalog: Catalog, stage: Stage = :collecting }
+
+// The deadline holds even if the step that closes the round is late.
+pub fn Round.is_open(self, now: Moment) -> Bool { @stage is :collecting and now < @closes_at }
+
+data RoundIndexes { closes: store.Due }
+
+RoundIndexes is store.Indexes<Text, Round> {
+  fn add_keys(edit self, _id: Text, round: Round) {
+    if round.stage is :collecting { @closes.add(round.closes_at) }
+  }
+}
 
 // Staff say what a student has completed, so that nobody can vouch for their own prerequisites.
 pub data Enrollment { name: Text, completed: Completed }
@@ -30,10 +44,11 @@ EnrollmentIndexes is store.Indexes<(Text, Text), Enrollment> {
 
 // A student's rows are keyed by the round's id and then their own.
 pub type State {
-  rounds: store.Table<Text, Round> = store.Table(),
+  rounds: store.Table<Text, Round, store.InMemory, RoundIndexes> = store.Table(),
   enrollments: store.Table<(Text, Text), Enrollment, store.InMemory, EnrollmentIndexes> =
     store.Table(),
   preferences: store.Table<(Text, Text), Preferences> = store.Table(),
+  placements: store.Table<(Text, Text), Placement> = store.Table(),
 }
 
 pub State is store.Tables
@@ -42,14 +57,21 @@ pub const database = saved_state.Database<State>.new()
 
 pub State is saved_state.Stored {
   keeps_members = true
+  keeps_jobs = true
 
   fn rules(before: State, after: State, edit tx: Tx) {
     // A new table won't compile until it's listed here.
-    State { rounds, enrollments, preferences } = after
+    State { rounds, enrollments, preferences, placements } = after
     is_staff = tx.role >= staff_role
 
-    only_staff_set_rounds = rounds.all_changes(before.rounds, (_, _, _) => is_staff)
-    tx.guard_rule("only staff set up a round", only_staff_set_rounds)
+    rounds_move_forward = rounds.all_changes(before.rounds, (_, old_round, new_round) => {
+      new_round is some(round) and may_become(old_round, round, is_staff, tx.now)
+    })
+
+    tx.guard_rule(
+      "staff set up a round, and once closed it only moves forward",
+      rounds_move_forward,
+    )
 
     only_staff_enroll = enrollments.all_changes(before.enrollments, ((round_id, _), _, _) => {
       is_staff and before.is_open(round_id, tx.now)
@@ -65,7 +87,25 @@ pub State is saved_state.Stored {
     })
 
     tx.guard_rule("only a student sets their preferences, and only before closing", stay_sealed)
+
+    results_are_final = placements.all_changes(before.placements, ((round_id, _), _, _) => {
+      not before.is_published(round_id) and after.is_published(round_id)
+    })
+
+    tx.guard_rule("results are saved once, as their round is published", results_are_final)
   }
+}
+
+fn may_become(old_round: Round?, round: Round, is_staff: Bool, now: Moment) -> Bool {
+  was = old_round else return is_staff and round.stage is :collecting
+  if was.is_open(now) { return is_staff and round.stage is not :published(_) }
+  is_next_stage =
+    (was.stage, round.stage) is (:collecting, :allocating(_)) | (:allocating(_), :published(_))
+  is_next_stage and round == Round { ..was, stage: round.stage }
+}
+
+fn State.is_published(self, round_id: Str) -> Bool {
+  @rounds.get(round_id) is some(round) and round.stage is :published(_)
 }
 
 fn State.is_open(self, round_id: Str, now: Moment) -> Bool {

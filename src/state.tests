@@ -65,3 +65,47 @@ test "only a student sets their preferences, and only before closing" {
   set_preferences(edit before, "ann")
   expect not is_allowed(before, "staff", state => state.preferences.remove(("r", "ann")))
 }
+
+fn set_stage(edit state: State, stage: Stage) {
+  state.rounds.put("r", Round { ..sample_round(), stage })
+}
+
+fn allocating_state() -> State {
+  var state = open_state()
+  set_stage(edit state, :allocating(1))
+  state
+}
+
+// Publishes the round, with these sections for each student.
+fn publish_with(edit state: State, timetables: [(Str, List<Int>)]) {
+  set_stage(edit state, :published([]))
+  for (id, sections) in timetables {
+    timetable = Set.of(sections)
+    placement = Placement { budget: 100_000, bought: timetable, kept: timetable, timetable }
+    state.placements.put(("r", id), placement)
+  }
+}
+
+test "only staff close a round early, and a closed round only moves forward" {
+  expect is_allowed(open_state(), "staff", state => set_stage(edit state, :allocating(1)))
+  expect not is_allowed(open_state(), "", state => set_stage(edit state, :allocating(1)))
+  expect is_allowed(open_state(), "", state => set_stage(edit state, :allocating(1)), closing_time)
+  expect not is_allowed(open_state(), "staff", state => publish_with(edit state, [("ann", [])]))
+  expect not is_allowed(open_state(), "staff", state => state.rounds.remove("r"))
+
+  stage: Stage = each(:collecting, :allocating(2))
+  expect not is_allowed(allocating_state(), "staff", state => set_stage(edit state, stage))
+  expect not is_allowed(allocating_state(), "ann", state => set_preferences(edit state, "ann"))
+  expect not is_allowed(allocating_state(), "", state => {
+    publish_with(edit state, [("ann", [])])
+    _ = state.rounds.update("r", round => { round.catalog.sections[0].benches = 9 })
+  })
+}
+
+test "results are saved once, as their round is published" {
+  var before = allocating_state()
+  expect is_allowed(before, "", state => publish_with(edit state, [("ann", [3])]))
+  publish_with(edit before, [("ann", [3])])
+  expect not is_allowed(before, "staff", state => publish_with(edit state, [("ann", [2])]))
+  expect not is_allowed(before, "staff", state => state.placements.remove(("r", "ann")))
+}

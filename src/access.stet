@@ -50,6 +50,43 @@ pub fn State.roster(self, _staff: Staff<Text>, round_id: Str) -> List<RosterEntr
   })
 }
 
+pub data Published { catalog: Catalog, sections: List<SectionOutcome> }
+
+pub fn Round.published(self) -> Published {
+  :published(sections) =
+    @stage else fail error.conflict("the results aren't ready", code: "not_published")
+  Published { catalog: @catalog, sections }
+}
+
+// `short_list` has the places in the catalog of the sections that the student asked for.
+pub data OwnResult { round: Published, placement: Placement, short_list: List<Int> }
+
+pub fn State.own_result(self, student: Student) -> OwnResult {
+  key = (student.round_id, student.id)
+  round = error.found(@rounds.get(student.round_id)).published()
+  wanted = @preferences.get(key) else Preferences.nothing()
+  OwnResult {
+    round,
+    placement: @placements.get(key) else panic("everyone in a published round has a result"),
+    short_list: wanted.short_list.filter_map(wish => round.catalog.find_section(wish.section)),
+  }
+}
+
+// Staff see each student's name and final timetable, but not how they came by it.
+pub fn State.timetables(
+  self,
+  _staff: Staff<Text>,
+  round_id: Str,
+) -> (Published, List<(Text, Timetable)>) {
+  round = error.found(@rounds.get(round_id)).published()
+  timetables = @placements.all().under(round_id).to_list().map(((key, placement)) => {
+    enrollment = @enrollments.get(key) else panic("only enrolled students have results")
+    (enrollment.name, placement.timetable)
+  })
+
+  (round, timetables)
+}
+
 // All that an allocation is worked out from. The two lists are in the same order.
 pub data Entries {
   catalog: Catalog,
@@ -59,14 +96,14 @@ pub data Entries {
 }
 
 // This is the only way to read other people's preferences, and package.stet keeps it to the job
-// that allocates. A student who submitted nothing takes part with an empty short list.
+// that allocates.
 pub fn State.unseal(self, round_id: Str) -> Entries {
   round = @rounds.get(round_id) else panic("a round is never removed")
   :allocating(seed) = round.stage else panic("preferences are only unsealed to allocate")
   enrolled = @enrollments.all().under(round_id).to_list()
   applicants = enrolled.map(((key, enrollment)) => Applicant {
     completed: enrollment.completed,
-    wanted: @preferences.get(key) else Preferences { max_sections: 1, short_list: [] },
+    wanted: @preferences.get(key) else Preferences.nothing(),
   })
 
   Entries {

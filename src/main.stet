@@ -11,6 +11,7 @@ import server/members
 import server/saved_state
 import ./accounts
 import ./closing
+import ./results
 import ./rounds
 import ./state { database, max_students, staff_role }
 import ./students
@@ -22,6 +23,7 @@ fn add_routes(edit router: http.Router<Text>) {
   students.add_routes(edit router)
   submissions.add_routes(edit router)
   closing.add_routes(edit router)
+  results.add_routes(edit router)
   router.health("/healthz", () => true)
 }
 

@@ -1,11 +1,13 @@
 // These tests run the real server on a simulated network, disk and clock.
 import json
+import tasks
 import server/access_test { Customer }
 import server/request_search
 import server/scenarios {
-  Reply, TestClient, anonymous, as_user, becomes_true, day, kill, start, wait,
+  Reply, TestClient, anonymous, as_user, becomes_true, day, kill, power_loss, start, wait,
 }
 import server/two_worlds
+import ./catalog { Catalog }
 import ./preferences { Adjustment, Preferences }
 import ./samples { wanting }
 
@@ -22,12 +24,15 @@ fn log_in(name: Str) -> TestClient {
     .with_login(anonymous().post("/login", "name={name}&password={name}+password", :form))
 }
 
-// A round of the sample catalog.
-fn round_form(title: Str = "Spring", closes_in: Duration = day) -> Text {
+fn round_form(
+  title: Str = "Spring",
+  closes_in: Duration = day,
+  offered: Catalog = samples.chemistry(),
+) -> Text {
   json.object()
     .put("title", title)
     .put("closes_at", Clock.now() + closes_in)
-    .put("catalog", samples.chemistry())
+    .put("catalog", offered)
     .finish()
 }
 
@@ -217,20 +222,126 @@ test "staff can close a round early, once" with scenarios {
   })
 }
 
+// ## Results
+
+test "two rivals see the price that settled it, and staff see the class lists" with scenarios {
+  with_server(() => {
+    staff = log_in("staff")
+    round = open_round(staff)
+    rivals = ["ann", "bo"].map(name => enrolled(staff, round, name))
+    silent = enrolled(staff, round, "cy")
+    for rival in rivals {
+      _ = submit(rival, round, wanting(1, [("ORG-A", 90), ("ORG-B", 40)]))
+    }
+
+    expect silent.get("{round}/result").text_at("error") == "not_published"
+    expect silent.get("{round}/prices").text_at("error") == "not_published"
+    expect staff.get("{round}/class-lists").text_at("error") == "not_published"
+
+    close_and_await(staff, round)
+    outcomes = rivals.map(rival => (rival.name, rival.get("{round}/result")))
+    [(unlucky_name, unlucky), (lucky_name, lucky)] =
+      outcomes.sorted_by(each => each.1.int_at("budget")) else panic("two")
+    price = silent.get("{round}/prices").int_at("prices.0.price")
+    expect unlucky.int_at("budget") < price <= lucky.int_at("budget")
+    expect lucky.text_at("timetable.0.section") == "ORG-A" and lucky.int_at("spent") == price
+    expect unlucky.text_at("timetable.0.section") == "ORG-B"
+    expect unlucky.int_at("prices.0.price") == price
+    expect silent.get("{round}/result").int_at("timetable.size") == 0
+
+    lists = staff.get("{round}/class-lists")
+    expect lists.json_at("sections.0.students") == json.encode([lucky_name])
+    expect lists.json_at("sections.1.students") == json.encode([unlucky_name])
+    expect silent.get("{round}/class-lists").status() == 403
+
+    stranger = sign_up("dee")
+    for page in ["prices", "result"] { expect stranger.get("{round}/{page}").status() == 404 }
+  })
+}
+
+test "a student who loses a place in the repair is told so" with scenarios {
+  with_server(() => {
+    staff = log_in("staff")
+    (offered, wanted) = samples.no_clearing_prices()
+    round = "/rounds/{staff.post("/rounds", round_form(offered: offered)).text_at("id")}"
+    class = ["ann", "bo", "cy"].map(name => enrolled(staff, round, name))
+    for i, student in class { _ = submit(student, round, wanted[i]) }
+
+    close_and_await(staff, round)
+    told =
+      class.map(each => each.get("{round}/result")).filter(each => each.int_at("lost.size") > 0)
+    expect told.size == 1 and told[0].text_at("lost.0.notice").contains("you lost your place")
+  })
+}
+
+test "preferences that race with closing count exactly if they were accepted" with scenarios {
+  with_server(() => {
+    staff = log_in("staff")
+    round = open_round(staff)
+    class = ["ann", "bo"].map(name => enrolled(staff, round, name))
+    replies = simulate(only: [], () => tasks.map_index(4, i => {
+      if i % 2 == 0 {
+        staff.post("{round}/close", "")
+      } else {
+        submit(class[i / 2], round, wanting(1, [("BIO-A", 50)]))
+      }
+    }))
+
+    expect [replies[0].status(), replies[2].status()].sorted() == [202, 409]
+    await_results(staff, round)
+    for i, student in class {
+      was_accepted = replies[2 * i + 1].status() == 204
+      expect student.get("{round}/result").int_at("timetable.size") == Int(was_accepted)
+    }
+  })
+}
+
+test "whatever fails during closing, one allocation is published and then stays" with scenarios {
+  set_time_limit(5m)
+  with_server(() => {
+    staff = log_in("staff")
+    round = open_round(staff)
+    class = ["ann", "bo"].map(name => enrolled(staff, round, name))
+    for student in class { _ = submit(student, round, wanting(1, [("ORG-A", 50)])) }
+
+    (closed, glimpse) = simulate(() => {
+      reply = staff.post("{round}/close", "")
+      wait(2s)
+      (reply, class[0].get("{round}/result"))
+    })
+
+    if closed.end is not :status(202) { _ = staff.post("{round}/close", "") }
+    await_results(staff, round)
+    power_loss()
+    start([])
+    finals = class.map(student => student.get("{round}/result"))
+    expect finals.sum(each => each.int_at("timetable.size")) == 1
+    if glimpse.end is :status(200) { expect finals[0].body == glimpse.body }
+  })
+}
+
 // ## Who may see and do what
 
-// Each customer is a student with a round of their own.
+// Each customer is a student with two rounds of their own, of which one is published.
 fn set_up_customer(name: Str) -> Customer {
   staff = log_in("staff")
   round = open_round(staff, "Term of {name}")
   student = enrolled(staff, round, name)
   pairs: List<(Str, Str, Adjustment)> = [("ORG-A", "BIO-A", 5), ("ORG-B", "BIO-A", -5)]
   _ = submit(student, round, wanting(2, [("ORG-A", 50), ("ORG-B", 40), ("BIO-A", 20)], pairs))
+  past = open_round(staff, "Last term of {name}")
+  _ = staff.put("{past}/students/{name}", `{"completed":[]}`)
+  _ = submit(student, past, wanting(1, [("BIO-A", 20)]))
+  close_and_await(staff, past)
+
   spare = log_in(name)
   Customer {
     people: [student],
     staff: [staff],
-    staff_only: ["POST /rounds", "/rounds/:round/close", "/rounds/:round/students/*"],
+    staff_only: [
+      "POST /rounds", "/rounds/:round/close", "/rounds/:round/class-lists",
+      "/rounds/:round/students/*",
+    ],
     leavers: [(spare, spare.new_request("POST", "/logout", ""))],
   }
 }

@@ -32,6 +32,9 @@ pub data Preferences is Json {
   where pairs.all(pair => is_listed(short_list, pair.first) and is_listed(short_list, pair.second)),
     "must only pair sections that are on the short list"
 
+// A student who submitted no preferences takes part with these.
+pub fn Preferences.nothing() -> Preferences { Preferences { max_sections: 1, short_list: [] } }
+
 fn is_listed(short_list: [Wish], section: Str) -> Bool {
   short_list.any(wish => wish.section == section)
 }

@@ -7,7 +7,7 @@ import server/http { MaybeStaff, SignedIn, Staff }
 import server/saved_state { Tx }
 import server/store
 import ./allocation { Allocation, Applicant, Placement, SectionOutcome }
-import ./catalog { Catalog, Completed }
+import ./catalog { Catalog, Completed, Timetable }
 import ./preferences { Preferences }
 
 pub const staff_role = 1

@@ -1,0 +1,110 @@
+// The routes that show a published round's prices, each student's result and the class lists.
+import json { Json }
+import server/http { MaybeStaff, Request, SignedIn, Staff }
+import server/verbs { Verbs }
+import ./allocation { Placement }
+import ./catalog { Meeting, Timetable }
+import ./state { database, Published }
+
+pub fn add_routes(edit router: http.Router<Text>) {
+  router.read("GET /rounds/:round/prices", show_prices)
+  router.read("GET /rounds/:round/result", show_result)
+  router.read("GET /rounds/:round/class-lists", show_class_lists)
+}
+
+data PriceView { section: Text, price: Int, benches: Int, demand: Int, filled: Int }
+data PricesView is Json { prices: List<PriceView> }
+
+fn price_view(round: Published, index: Int) -> PriceView {
+  (section, outcome) = (round.catalog.sections[index], round.sections[index])
+  PriceView {
+    section: section.code,
+    price: outcome.price,
+    benches: section.benches,
+    demand: outcome.demand,
+    filled: outcome.filled,
+  }
+}
+
+fn show_prices(viewer: MaybeStaff<Text>, request: Request, round: Str) -> PricesView {
+  database.read(request, state => {
+    published = state.round(viewer, round).published()
+    PricesView { prices: List.filled_by(published.sections.size, i => price_view(published, i)) }
+  })
+}
+
+type Source = bought | spare
+data PlaceView { section: Text, course: Text, meetings: List<Meeting>, source: Source }
+data LossView { section: Text, notice: Text }
+
+// - `bought` is the best timetable that the budget could buy, which cost `spent`.
+// - `given_up` is what the student did better without, once spare places were offered.
+// - `prices` covers the student's short list.
+data ResultView is Json {
+  timetable: List<PlaceView>,
+  budget: Int,
+  spent: Int,
+  bought: List<Text>,
+  lost: List<LossView>,
+  given_up: List<Text>,
+  prices: List<PriceView>,
+}
+
+fn show_result(caller: SignedIn<Text>, request: Request, round: Str) -> ResultView {
+  database.read(request, state => {
+    own = state.own_result(state.student(caller, round))
+    result_view(own.round, own.placement, own.short_list)
+  })
+}
+
+fn result_view(round: Published, placement: Placement, short_list: [Int]) -> ResultView {
+  // The student is told of every place that the repair took.
+  claim every index in placement.bought {
+    placement.kept.has(index)
+      or any loss in result.lost { loss.section == round.catalog.sections[index].code }
+  }
+
+  ResultView {
+    timetable: in_order(placement.timetable).map(index => place_view(round, placement, index)),
+    budget: placement.budget,
+    spent: in_order(placement.bought).sum(index => Int(round.sections[index].price)),
+    bought: round.catalog.codes(placement.bought),
+    lost: in_order(placement.lost()).map(index => loss_view(round, placement, index)),
+    given_up: round.catalog.codes(placement.kept.difference(placement.timetable)),
+    prices: short_list.map(index => price_view(round, index)),
+  }
+}
+
+fn in_order(timetable: Timetable) -> List<Int> { timetable.keys().sorted() }
+
+fn place_view(round: Published, placement: Placement, index: Int) -> PlaceView {
+  section = round.catalog.sections[index]
+  source: Source = if placement.kept.has(index) { :bought } else { :spare }
+  PlaceView { section: section.code, course: section.course, meetings: section.meetings, source }
+}
+
+fn loss_view(round: Published, placement: Placement, index: Int) -> LossView {
+  code = round.catalog.sections[index].code
+  ending = if placement.timetable.has(index) { ", and got this one back." } else { "." }
+  notice = "{code} was overbooked at the final prices, and you lost your place in the final repair."
+    + " You had priority for spare places{ending}"
+  LossView { section: code, notice }
+}
+
+data ClassList { section: Text, benches: Int, students: List<Text> = [] }
+data ClassListsView is Json { sections: List<ClassList> }
+
+fn show_class_lists(staff: Staff<Text>, request: Request, round: Str) -> ClassListsView {
+  database.read(request, state => {
+    (published, timetables) = state.timetables(staff, round)
+    var sections = published.catalog.sections.map(section => {
+      ClassList { section: section.code, benches: section.benches }
+    })
+
+    for (name, timetable) in timetables.sorted_by(((name, _)) => name[..]) {
+      for index in timetable { sections[index].students.push(name) }
+    }
+
+    ClassListsView { sections }
+  })
+}

@@ -69,6 +69,18 @@ pub fn Catalog.codes(self, timetable: Timetable) -> List<Code> {
   timetable.keys().sorted().map(index => @sections[index].code)
 }
 
+pub fn Catalog.is_valid_timetable(self, completed: [Code], timetable: Timetable) -> Bool {
+  claim if result { @permits(completed, timetable) }
+
+  timetable.all(index => 0 <= index < @sections.size)
+    and timetable.all(index => @is_qualified(completed, @sections[index]))
+    and timetable.all(first => {
+      timetable.all(
+        second => first == second or not @sections[first].conflicts_with(@sections[second])
+      )
+    })
+}
+
 // ## The spec's rule for a timetable
 // Claims use these, which share no code with the functions above.
 

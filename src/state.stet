@@ -93,7 +93,28 @@ pub State is saved_state.Stored {
     })
 
     tx.guard_rule("results are saved once, as their round is published", results_are_final)
+
+    // `allocate` is proved to keep these rules. This covers the way from there to the saved rows.
+    results_are_valid = rounds.all_changes(before.rounds, (round_id, _, _) => {
+      not after.is_published(round_id) or after.has_valid_results(round_id)
+    })
+
+    tx.guard_rule("everyone has a valid timetable, and no section is overbooked", results_are_valid)
   }
+}
+
+fn State.has_valid_results(self, round_id: Str) -> Bool {
+  offered = @rounds.get(round_id)?.catalog else return false
+  if @placements.count_under(round_id) != @enrollments.count_under(round_id) { return false }
+
+  var filled = List.filled(offered.sections.size, 0)
+  for row in @enrollments.all().under(round_id) {
+    placement = @placements.get(row.key()) else return false
+    if not offered.is_valid_timetable(row.value().completed, placement.timetable) { return false }
+    for index in placement.timetable { filled[index] += 1 }
+  }
+
+  every index, section in offered.sections { filled[index] <= section.benches }
 }
 
 fn may_become(old_round: Round?, round: Round, is_staff: Bool, now: Moment) -> Bool {

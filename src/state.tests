@@ -109,3 +109,28 @@ test "results are saved once, as their round is published" {
   expect not is_allowed(before, "staff", state => publish_with(edit state, [("ann", [2])]))
   expect not is_allowed(before, "staff", state => state.placements.remove(("r", "ann")))
 }
+
+test "everyone has a valid timetable, and no section is overbooked" {
+  var before = allocating_state()
+  for id in ["ann", "bo"] {
+    before.enrollments.put(("r", id), Enrollment { name: id, completed: ["GEN"] })
+  }
+
+  add_student(edit before, "cy")
+  expect is_allowed(before, "", state => publish_with(edit state, [
+    ("ann", [0, 3]),
+    ("bo", [1, 2]),
+    ("cy", [2, 3]),
+  ]))
+
+  wrong: List<(Str, List<Int>)> = each(
+    [("ann", [0]), ("bo", [0]), ("cy", [])],    // two students at one bench
+    [("ann", [0, 2]), ("bo", []), ("cy", [])],  // a clash
+    [("ann", [0, 1]), ("bo", []), ("cy", [])],  // two sections of one course
+    [("ann", []), ("bo", []), ("cy", [0])],     // a missing prerequisite
+    [("ann", [4]), ("bo", []), ("cy", [])],     // no such section
+    [("ann", []), ("bo", []), ("dee", [])],     // the wrong student
+    [("ann", []), ("bo", []), ("cy", []), ("dee", [])],
+  )
+  expect not is_allowed(before, "", state => publish_with(edit state, wrong))
+}

@@ -4,10 +4,27 @@ part of state
 
 // Returns the new round's id.
 pub fn State.add_round(edit self, edit tx: Tx, _staff: Staff<Text>, take round: Round) -> Text {
-  error.check(round.closes_at > tx.now, "closes_at must be in the future", code: "closes_in_past")
+  check_is_open(round, tx.now)
   id = tx.new_id()
   @rounds.insert(id, round)
   id
+}
+
+// Preferences are kept, even for a section that's gone. Closing ignores whatever no longer applies.
+pub fn State.revise_round(
+  edit self,
+  tx: Tx,
+  _staff: Staff<Text>,
+  round_id: Str,
+  take round: Round,
+) {
+  _ = @open_round(round_id, tx.now)
+  check_is_open(round, tx.now)
+  @rounds.put(round_id, round)
+}
+
+fn check_is_open(round: Round, now: Moment) {
+  error.check(round.is_open(now), "closes_at must be in the future", code: "closes_in_past")
 }
 
 fn already_closed() -> error.Error { error.conflict("the round has closed", code: "closed") }

@@ -222,6 +222,36 @@ test "staff can close a round early, once" with scenarios {
   })
 }
 
+test "staff can move the deadline until it passes" with scenarios {
+  with_server(() => {
+    staff = log_in("staff")
+    round = open_round(staff)
+    expect staff.put(round, round_form(closes_in: -1s)).text_at("error") == "closes_in_past"
+    expect staff.put(round, round_form(closes_in: day * 2 + 500us)).status() == 200
+    wait(day * 2 - 1m)
+    expect staff.get(round).text_at("status") == "open"
+    wait(1m + 500ms)
+    expect staff.put(round, round_form()).text_at("error") == "closed"
+    expect staff.get(round).text_at("status") == "published"
+  })
+}
+
+test "closing uses the catalog and transcripts as staff last left them" with scenarios {
+  with_server(() => {
+    staff = log_in("staff")
+    round = open_round(staff)
+    ann = enrolled(staff, round, "ann")
+    _ = submit(ann, round, wanting(1, [("ORG-B", 90), ("PHYS-A", 80), ("BIO-A", 10)]))
+
+    var revised = samples.chemistry()
+    _ = revised.sections.remove(2)  // PHYS-A
+    expect staff.put(round, round_form(offered: revised)).status() == 200
+    expect staff.put("{round}/students/ann", `{"completed":[]}`).status() == 200
+    close_and_await(staff, round)
+    expect ann.get("{round}/result").json_at("bought") == `["BIO-A"]`
+  })
+}
+
 // ## Results
 
 test "two rivals see the price that settled it, and staff see the class lists" with scenarios {
@@ -326,6 +356,7 @@ test "whatever fails during closing, one allocation is published and then stays"
 fn set_up_customer(name: Str) -> Customer {
   staff = log_in("staff")
   round = open_round(staff, "Term of {name}")
+  _ = staff.put(round, round_form("Next term of {name}"))
   student = enrolled(staff, round, name)
   pairs: List<(Str, Str, Adjustment)> = [("ORG-A", "BIO-A", 5), ("ORG-B", "BIO-A", -5)]
   _ = submit(student, round, wanting(2, [("ORG-A", 50), ("ORG-B", 40), ("BIO-A", 20)], pairs))
@@ -339,7 +370,7 @@ fn set_up_customer(name: Str) -> Customer {
     people: [student],
     staff: [staff],
     staff_only: [
-      "POST /rounds", "/rounds/:round/close", "/rounds/:round/class-lists",
+      "POST /rounds", "PUT /rounds/:round", "/rounds/:round/close", "/rounds/:round/class-lists",
       "/rounds/:round/students/*",
     ],
     leavers: [(spare, spare.new_request("POST", "/logout", ""))],

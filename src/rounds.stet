@@ -12,10 +12,16 @@ pub fn add_routes(edit router: http.Router<Text>) {
   // This leaves room for the largest catalog.
   router.with(http.Options { max_body: 2_000_000 }, group => {
     group.write("POST /rounds", create)
+    group.write("PUT /rounds/:round", revise)
   })
 }
 
 data RoundForm is Json { title: Title, closes_at: Moment, catalog: Catalog }
+
+fn RoundForm.to_round(self) -> Round {
+  Round { title: @title, closes_at: @closes_at, catalog: @catalog }
+}
+
 type Status = open | allocating | published
 
 data RoundView is Json {
@@ -48,9 +54,17 @@ fn view(id: Str, round: Round, now: Moment) -> RoundView {
 
 fn create(staff: Staff<Text>, request: Request, form: RoundForm) -> Response {
   database.write(request, staff, (state, tx) => {
-    round = Round { title: form.title, closes_at: form.closes_at, catalog: form.catalog }
+    round = form.to_round()
     id = state.add_round(edit tx, staff, round)
     Created(view(id, round, tx.now)).respond()
+  })
+}
+
+fn revise(staff: Staff<Text>, request: Request, round: Str, form: RoundForm) -> Response {
+  database.write(request, staff, (state, tx) => {
+    revised = form.to_round()
+    state.revise_round(tx, staff, round, revised)
+    http.json_of(200, view(round, revised, tx.now))
   })
 }
 

@@ -125,10 +125,11 @@ fn may_become(old_round: Round?, round: Round, is_staff: Bool, now: Moment) -> B
   is_next_stage and round == Round { ..was, stage: round.stage }
 }
 
+// The rules ask this for every student's row, and `get` would copy the whole catalog each time.
 fn State.is_published(self, round_id: Str) -> Bool {
-  @rounds.get(round_id) is some(round) and round.stage is :published(_)
+  @rounds.read(round_id, round => round.stage is :published(_)) == true
 }
 
 fn State.is_open(self, round_id: Str, now: Moment) -> Bool {
-  @rounds.get(round_id) is some(round) and round.is_open(now)
+  @rounds.read(round_id, round => round.is_open(now)) == true
 }

@@ -1,0 +1,148 @@
+#!/usr/bin/env python3
+"""Runs a term through the built server, with the largest catalog and the largest preferences.
+
+The server is killed while it allocates, and the results are checked against the spec's rules.
+The first argument is the number of students. PROGRAM and PORT come from the environment.
+"""
+import http.client
+import itertools
+import json
+import os
+import random
+import subprocess
+import sys
+import time
+from concurrent.futures import ThreadPoolExecutor
+
+STUDENTS = int(sys.argv[1]) if len(sys.argv) > 1 else 200
+PASSWORD = "a long password"
+DAYS = ["monday", "tuesday", "wednesday", "thursday", "friday", "saturday", "sunday"]
+
+
+def start():
+    settings = dict(os.environ, ADMIN_NAME="staff", ADMIN_PASSWORD=PASSWORD)
+    with open("server.log", "a") as log:
+        server = subprocess.Popen(
+            [os.environ["PROGRAM"]], env=settings, stdout=subprocess.PIPE, stderr=log
+        )
+    assert server.stdout.readline(), "the server didn't start"
+    return server
+
+
+def call(method, path, token=None, body=None, status=200):
+    connection = http.client.HTTPConnection("127.0.0.1", int(os.environ["PORT"]), timeout=60)
+    headers = {"Content-Type": "application/json"}
+    if token:
+        headers["Authorization"] = f"Bearer {token}"
+    connection.request(method, path, None if body is None else json.dumps(body), headers)
+    reply = connection.getresponse()
+    text = reply.read()
+    connection.close()
+    assert reply.status == status, (method, path, reply.status, text[:300])
+    return json.loads(text) if text else None
+
+
+def code(kind, number):
+    return f"{kind}-{number:030}"
+
+
+def section(number):
+    """Few of these clash, so nearly every combination from a short list has to be ranked."""
+    hour, minute = divmod(number % 250 * 2, 60)
+    meetings = [
+        {"day": day, "start": f"{base + hour:02}:{minute:02}", "end": f"{base + hour:02}:{minute + 1:02}"}
+        for day in DAYS
+        for base in (0, 12)
+    ]
+    benches = STUDENTS // 250 + number % 2
+    return {"code": code("S", number), "course": code("C", number), "benches": benches, "meetings": meetings}
+
+
+def take_part(student, round_path, staff):
+    rng = random.Random(student)
+    name = f"student{student}"
+    token = call("POST", "/join", body={"name": name, "password": PASSWORD})["token"]
+    completed = [code("P", number) for number in range(200)]
+    call("PUT", f"{round_path}/students/{name}", staff, {"completed": completed})
+    listed = [code("S", number) for number in rng.sample(range(500), 16)]
+    preferences = {
+        "max_sections": 4,
+        "short_list": [{"section": each, "score": rng.randint(1, 100)} for each in listed],
+        "pairs": [
+            {"first": first, "second": second, "adjustment": rng.randint(-50, 50)}
+            for first, second in itertools.combinations(listed, 2)
+        ],
+    }
+    call("PUT", f"{round_path}/preferences", token, preferences, status=204)
+    return name, token
+
+
+def await_results(round_path, staff):
+    """Other requests have to be answered while the allocation runs."""
+    began, slowest = time.monotonic(), 0
+    while True:
+        asked = time.monotonic()
+        status = call("GET", "/rounds", staff)["rounds"][0]["status"]
+        slowest = max(slowest, time.monotonic() - asked)
+        if status == "published":
+            break
+        assert asked - began < 600, "the round wasn't published"
+        time.sleep(0.1)
+    print(f"allocated in {time.monotonic() - began:.1f} s, and the slowest reply took {slowest:.2f} s")
+    assert slowest < 10, "the allocation held up other requests"
+
+
+def check_results(round_path, staff, students):
+    prices = {each["section"]: each for each in call("GET", f"{round_path}/prices", staff)["prices"]}
+    seated, lost = {each: [] for each in prices}, 0
+    for name, token in students:
+        result = call("GET", f"{round_path}/result", token)
+        assert 100_000 <= result["budget"] <= 105_000
+        assert result["spent"] == sum(prices[each]["price"] for each in result["bought"]) <= result["budget"]
+        starts = [(m["day"], m["start"]) for place in result["timetable"] for m in place["meetings"]]
+        assert len(starts) == len(set(starts)), f"{name} has a clash"
+        lost += len(result["lost"])
+        for place in result["timetable"]:
+            seated[place["section"]].append(name)
+
+    for each in call("GET", f"{round_path}/class-lists", staff)["sections"]:
+        assert each["students"] == sorted(seated[each["section"]])
+        assert len(each["students"]) == prices[each["section"]]["filled"] <= each["benches"]
+    assert lost == sum(max(each["demand"] - each["benches"], 0) for each in prices.values())
+    benches = sum(each["benches"] for each in prices.values())
+    filled = sum(len(names) for names in seated.values())
+    print(f"{filled} of {benches} benches are filled, and the repair took {lost} places")
+    assert filled >= 0.95 * benches and lost <= 0.05 * benches
+
+
+def main():
+    server = start()
+    try:
+        staff = call("POST", "/login", body={"name": "staff", "password": PASSWORD})["token"]
+        prerequisites = [code("P", number) for number in range(180, 200)]
+        catalog = {
+            "courses": [{"code": code("C", n), "prerequisites": prerequisites} for n in range(500)],
+            "sections": [section(number) for number in range(500)],
+        }
+        form = {"title": "Largest", "closes_at": "2999-01-01T00:00:00Z", "catalog": catalog}
+        round_path = "/rounds/" + call("POST", "/rounds", staff, form, status=201)["id"]
+        with ThreadPoolExecutor(4) as pool:
+            students = list(pool.map(lambda n: take_part(n, round_path, staff), range(STUDENTS)))
+        assert len(call("GET", f"{round_path}/students", staff)["students"]) == STUDENTS
+        if STUDENTS == 5000:
+            refusal = call("PUT", f"{round_path}/students/staff", staff, {"completed": []}, status=409)
+            assert refusal["error"] == "round_full"
+
+        call("POST", f"{round_path}/close", staff, status=202)
+        server.kill()
+        server.wait()
+        server = start()
+        await_results(round_path, staff)
+        check_results(round_path, staff, students)
+        server.terminate()
+        assert server.wait(30) == 0, "the server didn't stop cleanly"
+    finally:
+        server.kill()
+
+
+main()

@@ -55,7 +55,7 @@ fn Meeting.overlaps(self, other: Meeting) -> Bool {
 
 // Returns true if no student may have both sections.
 pub fn Section.conflicts_with(self, other: Section) -> Bool {
-  claim if not result { are_compatible(self, other) }
+  claim result == not are_compatible(self, other)
 
   @course == other.course
     or @meetings.any(mine => other.meetings.any(theirs => mine.overlaps(theirs)))
@@ -70,7 +70,7 @@ pub fn Catalog.codes(self, timetable: Timetable) -> List<Code> {
 }
 
 pub fn Catalog.is_valid_timetable(self, completed: [Code], timetable: Timetable) -> Bool {
-  claim if result { @permits(completed, timetable) }
+  claim result == @permits(completed, timetable)
 
   timetable.all(index => 0 <= index < @sections.size)
     and timetable.all(index => @is_qualified(completed, @sections[index]))

@@ -117,13 +117,13 @@ pub fn Menu.prefers(self, first: Timetable, second: Timetable) -> Bool {
   (-@score(first), @picks_of(first).bits) < (-@score(second), @picks_of(second).bits)
 }
 
-// The timetable is one of those on the menu.
 spec fn Menu.is_made_from(self, picks: Picks, timetable: Timetable) -> Bool {
   every index in timetable {
     any position, each in @listed { picks.has(position) and each.index == index }
   }
 }
 
+// The timetable is on the menu, or is part of one that is.
 pub spec fn Menu.offers(self, timetable: Timetable) -> Bool {
   any picks in @ranked { @is_made_from(picks, timetable) }
 }

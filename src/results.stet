@@ -58,18 +58,14 @@ fn show_result(caller: SignedIn<Text>, request: Request, round: Str) -> ResultVi
 }
 
 fn result_view(round: Published, placement: Placement, short_list: [Int]) -> ResultView {
-  // The student is told of every place that the repair took.
-  claim every index in placement.bought {
-    placement.kept.has(index)
-      or any loss in result.lost { loss.section == round.catalog.sections[index].code }
-  }
+  claim tells_of_every_loss(round, placement, result.lost)
 
   ResultView {
     timetable: in_order(placement.timetable).map(index => place_view(round, placement, index)),
     budget: placement.budget,
     spent: in_order(placement.bought).sum(index => Int(round.sections[index].price)),
     bought: round.catalog.codes(placement.bought),
-    lost: in_order(placement.lost()).map(index => loss_view(round, placement, index)),
+    lost: losses(round, placement),
     given_up: round.catalog.codes(placement.kept.difference(placement.timetable)),
     prices: short_list.map(index => price_view(round, index)),
   }
@@ -83,7 +79,26 @@ fn place_view(round: Published, placement: Placement, index: Int) -> PlaceView {
   PlaceView { section: section.code, course: section.course, meetings: section.meetings, source }
 }
 
+fn losses(round: Published, placement: Placement) -> List<LossView> {
+  claim tells_of_every_loss(round, placement, result)
+
+  lost = in_order(placement.lost())
+  views = lost.map(index => loss_view(round, placement, index))
+  prove every at, index in lost { views[at].section == round.catalog.sections[index].code }
+  views
+}
+
+spec fn tells_of_every_loss(round: Published, placement: Placement, told: [LossView]) -> Bool {
+  every index, section in round.catalog.sections {
+    if placement.bought.has(index) and not placement.kept.has(index) {
+      any loss in told { loss.section == section.code }
+    }
+  }
+}
+
 fn loss_view(round: Published, placement: Placement, index: Int) -> LossView {
+  claim result.section == round.catalog.sections[index].code
+
   code = round.catalog.sections[index].code
   ending = if placement.timetable.has(index) { ", and got this one back." } else { "." }
   notice = "{code} was overbooked at the final prices, and you lost your place in the final repair."

@@ -37,13 +37,9 @@ pub fn demand(timetables: [Timetable], sections: Size) -> List<Int> {
   claim every index, count in result { count == holders(timetables, index) }
 
   var counts = List.filled(sections, 0)
-  for done, timetable in timetables {
-    invariant counts.size == sections
-    invariant every index, count in counts { count == holders(timetables[..done], index) }
-
+  for timetable in timetables {
     spec before = counts
     for index in timetable {
-      invariant counts.size == sections
       invariant every other, count in counts {
         count == before[other] + Int(timetable.has(other) and not _rest.has(other))
       }

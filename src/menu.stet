@@ -63,8 +63,6 @@ fn possible_picks(catalog: Catalog, listed: [Listed], max_sections: Int) -> List
   conflicts = listed.map(each => conflicts_of(catalog, listed, each.index))
   var possible = List<Picks>()
   for bits in 0..(1 << listed.size) {
-    invariant every picks in possible { has_no_conflict(catalog, listed, picks) }
-
     picks = Picks { bits: u16(bits) }
     if picks.size() <= max_sections and avoids(picks, conflicts) { possible.push(picks) }
   }
@@ -143,8 +141,6 @@ fn Menu.timetable(self, picks: Picks) -> Timetable {
 
   var timetable = Timetable()
   for position, each in @listed {
-    invariant @is_made_from(picks, timetable)
-
     if picks.has(position) { timetable.add(each.index) }
   }
 

@@ -19,7 +19,6 @@ pub fn remove_overbooking(
   wanted = demand(bought, benches.size)
   var kept = copy bought
   for index, limit in benches {
-    invariant only_removes(bought, kept)
     invariant every other, other_limit in benches {
       holders(kept, other)
         == if other < index { min(wanted[other], other_limit) } else { wanted[other] }

@@ -5,6 +5,8 @@
 - **Does a student have to accept a spare place?** The spec says that they're "offered", as one step of closing. Here the sealed preferences answer the offer, so results are final as soon as they appear.
 - **How is a student "told" of a lost place?** Here it's a notice in their result. No mail is sent.
 - **Who "fared worst"?** Here it's whoever got the smallest share of the score of their ideal timetable.
+- **How does the department know who an account belongs to?** Here anyone may join under an unused name, and can do nothing until staff enroll it. Staff have to confirm the name with the student first. There's no way yet to reset a password.
+- **Are the sizes enough?** The spec gives none. A short list has up to 16 sections and a timetable up to 4, because every combination is ranked.
 
 ## Rules that must always hold
 
@@ -14,3 +16,18 @@
 4. My budget is nearly the same as everyone else's, and at the prices that I'm shown it bought the best timetable that I could afford.
 5. Nobody else sees my scores, and nobody can change them after closing.
 6. Once I've been shown my result, it never changes.
+
+## Other rules
+
+- A round stands alone: clashes and prerequisites aren't compared across rounds, so one round should cover a whole term.
+- Meetings repeat weekly and end on the day that they start. One may start at the moment that another ends.
+- A prerequisite has to be completed already. Taking it in the same round doesn't count. A completed course may be taken again.
+- Codes are 1 to 32 capital letters, digits or hyphens. A section has up to 10,000 benches and 14 meetings, a course up to 20 prerequisites, and a student up to 200 completed courses.
+- A short list is refused if it has an unknown section, or one that the student lacks a prerequisite for. If staff later drop a section or correct a transcript, closing ignores the sections that no longer apply, and their pairs.
+- Withdrawing a student deletes their preferences. A student who submits none gets an empty timetable, and nobody is given a section that they didn't list.
+- Between timetables with equal scores, the one that does without the later-listed section wins. So nobody holds a place that adds nothing.
+- The repair takes a place from whoever has lost the fewest so far, then whoever holds the most, and then the smallest budget. It never looks at scores.
+- Among those who lost a place, and among the rest, spare places go first to the smallest share of the ideal score, and then to the smallest budget. That order is fixed once, after the repair.
+- Spare places cost nothing, whatever their price. A student may trade places for a timetable that they prefer, and a bench that's given up is offered from the front of the queue again.
+- The lottery is drawn once, at closing, so a restart doesn't change the outcome. A closed round can't be reopened, and rounds and accounts are never deleted.
+- Staff see final timetables and each section's totals, but no student's scores, budget or lost places.

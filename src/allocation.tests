@@ -54,18 +54,41 @@ fn random_applicants(edit rng: random.Rng, offered: Catalog) -> List<Applicant> 
   })
 }
 
-test "every allocation keeps the rules" (seed: u32) {
-  set_time_limit(120s)
-  var rng = random.new(seed)
-  offered = samples.random_catalog(edit rng)
-  applicants = random_applicants(edit rng, offered)
-
+fn checked_allocation(offered: Catalog, applicants: [Applicant], seed: Int) -> List<Placement> {
   Allocation { sections, placements } = allocate(offered, applicants, seed)
   expect_fair(offered, applicants, sections.map(outcome => Int(outcome.price)), placements)
   for index, outcome in sections {
     expect outcome.demand == placements.count(each => each.bought.has(index))
     expect outcome.filled == placements.count(each => each.timetable.has(index))
   }
+
+  placements
+}
+
+test "every allocation keeps the rules" (seed: u32) {
+  set_time_limit(120s)
+  var rng = random.new(seed)
+  offered = samples.random_catalog(edit rng)
+  _ = checked_allocation(offered, random_applicants(edit rng, offered), seed)
+}
+
+fn checked_round_of_pairs(seed: Int) -> List<Placement> {
+  var rng = random.new(seed)
+  (offered, wanted) = samples.ring_of_pairs(edit rng)
+  checked_allocation(offered, wanted.map(each => Applicant { completed: [], wanted: each }), seed)
+}
+
+test "the rules hold when students want pairs that are worth little apart" (seed: u32) {
+  set_time_limit(120s)
+  _ = checked_round_of_pairs(seed)
+}
+
+// If a better search makes this fail, draw harder rounds.
+test "the rounds of pairs do reach the repair and the spare places" {
+  set_time_limit(120s)
+  placements = List.filled_by(60, seed => seed).flat_map(checked_round_of_pairs)
+  expect placements.count(each => not each.lost().is_empty()) >= 20
+  expect placements.count(each => not each.kept.has_all(each.timetable)) >= 10
 }
 
 // The search seldom leaves anything to repair, so this makes up prices.

@@ -89,6 +89,32 @@ pub fn random_wishes(edit rng: Rng, catalog: Catalog) -> Preferences {
   Preferences { max_sections: rng.between(1, 4), short_list, pairs }
 }
 
+// An odd number of one-bench sections stand in a ring, and each student wants two neighbors, which
+// are worthless apart. No prices fill such a ring, which often leaves work for the repair. Each
+// student would settle for one of the two with a third section, so spare places are wanted too.
+pub fn ring_of_pairs(edit rng: Rng) -> (Catalog, List<Preferences>) {
+  size = 3 + 2 * rng.below(3)
+  catalog = Catalog {
+    courses: List.filled_by(size, i => Course { code: "C{i}" }),
+    sections: List.filled_by(size, i => section("C{i}-A", 1, Weekday.all[i])),
+  }
+
+  wanted = List.filled_by(size + rng.below(2), student => {
+    steps = [0, 1, rng.between(2, size - 1)]
+    codes = steps.map(step => catalog.sections[(student + step) % size].code)
+    Preferences {
+      max_sections: 2,
+      short_list: codes.map(code => Wish { section: code, score: 0 }),
+      pairs: [
+        Pair { first: codes[0], second: codes[1], adjustment: 100 },
+        Pair { first: codes[rng.below(2)], second: codes[2], adjustment: rng.below(100) },
+      ],
+    }
+  })
+
+  (catalog, wanted)
+}
+
 // ## A realistic term
 
 // Each course has four sections, spread over 15 slots of the week.

@@ -15,8 +15,25 @@ test "the lottery doesn't favor a position in the list, and a seed repeats" {
   expect allocate(chemistry(), [applicant, applicant], 7) == outcomes[7]
 }
 
+fn plainly_repaired(
+  offered: Catalog,
+  applicants: [Applicant],
+  placements: [Placement],
+) -> List<plain.Student> {
+  plain.repaired(offered, List.filled_by(applicants.size, i => plain.Student {
+    completed: applicants[i].completed,
+    wanted: applicants[i].wanted,
+    budget: placements[i].budget,
+    held: placements[i].bought,
+  }))
+}
+
 // Checks an allocation against the spec's words.
 fn expect_fair(offered: Catalog, applicants: [Applicant], prices: [Int], placements: [Placement]) {
+  repaired = plainly_repaired(offered, applicants, placements)
+  expect placements.map(each => each.kept) == repaired.map(student => student.held)
+  expect placements.map(each => each.timetable) == plain.after_offers(offered, repaired)
+
   filled = List.filled_by(prices.size, index => placements.count(each => each.timetable.has(index)))
   for index, section in offered.sections {
     overbooking = max(placements.count(each => each.bought.has(index)) - section.benches, 0)
@@ -91,9 +108,9 @@ test "the rounds of pairs do reach the repair and the spare places" {
   expect placements.count(each => not each.kept.has_all(each.timetable)) >= 10
 }
 
-// The search seldom leaves anything to repair, so this makes up prices.
-test "the rules hold however bad the prices are" (seed: u32) {
-  set_time_limit(120s)
+// The search seldom leaves anything to repair, so this makes up prices. It returns the students as
+// the repair left them.
+fn checked_round_at_bad_prices(seed: Int) -> (Catalog, List<plain.Student>) {
   var rng = random.new(seed)
   offered = samples.random_catalog(edit rng)
   applicants = random_applicants(edit rng, offered)
@@ -103,6 +120,23 @@ test "the rules hold however bad the prices are" (seed: u32) {
 
   placements = place(menus, market.draw_budgets(menus.size, edit rng), benches, prices)
   expect_fair(offered, applicants, prices, placements)
+  (offered, plainly_repaired(offered, applicants, placements))
+}
+
+test "the rules hold however bad the prices are" (seed: u32) {
+  set_time_limit(120s)
+  _ = checked_round_at_bad_prices(seed)
+}
+
+test "at bad prices, having lost a place does decide who gets a spare one" {
+  set_time_limit(120s)
+  decided = List.filled_by(1_000, seed => seed).count(seed => {
+    (offered, students) = checked_round_at_bad_prices(seed)
+    without_priority = students.map(student => plain.Student { ..student, losses: 0 })
+    plain.after_offers(offered, students) != plain.after_offers(offered, without_priority)
+  })
+
+  expect decided >= 15
 }
 
 test "a student who lost a place gets a spare one ahead of someone who has less" {

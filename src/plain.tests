@@ -53,3 +53,65 @@ pub fn score(catalog: Catalog, wanted: Preferences, timetable: Timetable) -> Int
 pub fn cost(timetable: Timetable, prices: [Int]) -> Int {
   timetable.map(index => prices[index]).sum()
 }
+
+// ## What happens after buying, as NOTES.md tells it
+
+pub data Student {
+  completed: List<Code>,
+  wanted: Preferences,
+  budget: Int,
+  held: Timetable,
+  losses: Int = 0,
+}
+
+fn empty_benches(catalog: Catalog, students: [Student], index: Int) -> Int {
+  catalog.sections[index].benches - students.count(student => student.held.has(index))
+}
+
+pub fn repaired(catalog: Catalog, buyers: [Student]) -> List<Student> {
+  var students = copy buyers
+  for index in 0..catalog.sections.size {
+    while empty_benches(catalog, students, index) < 0 {
+      loser = students.find_min_by(each => {
+        (not each.held.has(index), each.losses, -each.held.size, each.budget)
+      }) else panic("somebody holds it")
+
+      _ = students[loser].held.swap_remove(index)
+      students[loser].losses += 1
+    }
+  }
+
+  students
+}
+
+// A tie goes to the timetable that does without the later-listed section.
+fn Student.best(self, catalog: Catalog, is_available: fn(Int) -> Bool) -> Timetable {
+  possible = timetables(catalog, @completed, @wanted).filter(each => each.all(is_available))
+  possible.min_by(timetable => {
+    codes = timetable.map(index => catalog.sections[index].code)
+    from_last = @wanted.short_list.reversed().map(wish => codes.has(wish.section))
+    (-score(catalog, @wanted, timetable), from_last)
+  }) else panic("the empty timetable is possible")
+}
+
+fn Student.share(self, catalog: Catalog) -> F64 {
+  ideal = score(catalog, @wanted, @best(catalog, _ => true))
+  if ideal == 0 { 1.0 } else { F64(score(catalog, @wanted, @held)) / F64(ideal) }
+}
+
+// Asks everyone again, from the front of the queue, after every change.
+pub fn after_offers(catalog: Catalog, repaired_students: [Student]) -> List<Timetable> {
+  var students = copy repaired_students
+  queue = List.filled_by(students.size, i => i).sorted_by(i => {
+    (students[i].losses == 0, students[i].share(catalog), students[i].budget)
+  })
+
+  loop {
+    bests = students.map(student => student.best(catalog, index => {
+      student.held.has(index) or empty_benches(catalog, students, index) > 0
+    }))
+
+    first = queue.first_where(i => bests[i] != students[i].held) else return bests
+    students[first].held = bests[first]
+  }
+}

@@ -401,3 +401,61 @@ test "neither staff nor a classmate can tell what a student asked for" with scen
     )
   })
 }
+
+// two_worlds can't make these calls up, and their refusals might give something away.
+fn try_late_changes(outsiders: [TestClient], round: Str) {
+  for outsider in outsiders {
+    _ = outsider.put(round, round_form())
+    _ = outsider.delete("{round}/students/ann")
+  }
+}
+
+// Ann's two submissions differ in every score, in their pairs and in a section that she has no use
+// for. Both lead her to buy the same at any prices, so the allocation is the same.
+test "a published round tells others nothing about scores that made no difference" with scenarios {
+  set_time_limit(5m)
+  two_worlds.run(with_server, worlds => {
+    staff = log_in("staff")
+    round = open_round(staff)
+    (ann, bo) = (enrolled(staff, round, "ann"), enrolled(staff, round, "bo"))
+    _ = submit(bo, round, wanting(1, [("ORG-A", 70), ("PHYS-A", 30)]))
+    keen = wanting(2, [("ORG-A", 90), ("BIO-A", 40)])
+    mild = wanting(3, [("ORG-B", 0), ("BIO-A", 2), ("ORG-A", 3)], [("ORG-A", "BIO-A", 7)])
+    _ = worlds.secretly_either(
+      owner: ann,
+      outsiders: [bo, staff, anonymous()],
+      () => submit(ann, round, keen),
+      () => submit(ann, round, mild),
+    )
+
+    close_and_await(staff, round)
+    expect bo.get("{round}/prices").int_at("prices.0.price") > 0
+    expect bo.get("{round}/result").int_at("timetable.size") == 1
+    expect staff.get("{round}/class-lists").json_at("sections.3.students") == `["ann"]`
+    try_late_changes([bo, staff, anonymous()], round)
+  })
+}
+
+test "a round with a repair tells others nothing about the scale of a student's scores"
+    with scenarios {
+  set_time_limit(5m)
+  two_worlds.run(with_server, worlds => {
+    staff = log_in("staff")
+    (offered, wanted) = samples.no_clearing_prices()
+    round = "/rounds/{staff.post("/rounds", round_form(offered: offered)).text_at("id")}"
+    class = ["ann", "bo", "cy"].map(name => enrolled(staff, round, name))
+    for i in 1..3 { _ = submit(class[i], round, wanted[i]) }
+    var milder = copy wanted[0]
+    milder.pairs[0].adjustment = 1
+    _ = worlds.secretly_either(
+      owner: class[0],
+      outsiders: [class[1], class[2], staff],
+      () => submit(class[0], round, wanted[0]),
+      () => submit(class[0], round, milder),
+    )
+
+    close_and_await(staff, round)
+    expect class.sum(student => student.get("{round}/result").int_at("lost.size")) == 1
+    try_late_changes([class[1], class[2], staff], round)
+  })
+}

@@ -39,9 +39,17 @@ pub fn allocate(catalog: Catalog, applicants: [Applicant], seed: Int) -> Allocat
     catalog.permits(applicant.completed, result.placements[student].timetable)
   }
 
+  claim records_the_repair(result.placements, catalog.benches())
+
+  claim result.sections.size == catalog.sections.size
+  claim every index, outcome in result.sections {
+    outcome.demand == result.placements.count(placement => placement.bought.has(index))
+      and outcome.filled == result.placements.count(placement => placement.timetable.has(index))
+  }
+
   var rng = random.new(seed)
   menus = applicants.map(applicant => Menu(catalog, applicant.completed, applicant.wanted))
-  benches = catalog.sections.map(section => Size(section.benches))
+  benches = catalog.benches()
   budgets = market.draw_budgets(applicants.size, edit rng)
 
   prices = market.find_prices(menus, budgets, benches)
@@ -56,12 +64,30 @@ pub fn allocate(catalog: Catalog, applicants: [Applicant], seed: Int) -> Allocat
   Allocation { sections, placements }
 }
 
+// What the placements call lost is just what each section was overbooked by.
+spec fn records_the_repair(placements: [Placement], benches: [Size]) -> Bool {
+  repair.removes_just_the_overbooking(
+    placements.map(placement => placement.bought),
+    placements.map(placement => placement.kept),
+    benches,
+  )
+}
+
 // The claims hold at any prices, so the search for them is free to change.
 fn place(menus: [Menu], budgets: [Budget], benches: [Size], prices: [Price]) -> List<Placement> {
   claim result.size == menus.size
   claim every student, menu in menus { menu.offers(result[student].timetable) }
   claim every index, limit in benches {
     result.count(placement => placement.timetable.has(index)) <= limit
+  }
+
+  claim records_the_repair(result, benches)
+
+  // The placements record what went into the repair, and what came out.
+  spec chosen = market.choices(menus, budgets, prices)
+  spec repaired = repair.remove_overbooking(chosen, budgets, benches)
+  claim every student, placement in result {
+    identical(placement.bought, chosen[student]) and identical(placement.kept, repaired[student])
   }
 
   bought = market.choices(menus, budgets, prices)

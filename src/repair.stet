@@ -9,12 +9,7 @@ pub fn remove_overbooking(
   budgets: [Budget],
   benches: [Size],
 ) -> List<Timetable> {
-  claim only_removes(bought, result)
-
-  // No more students are removed from a section than have to be.
-  claim every index, limit in benches {
-    holders(result, index) == min(holders(bought, index), limit)
-  }
+  claim removes_just_the_overbooking(bought, result, benches)
 
   wanted = demand(bought, benches.size)
   var kept = copy bought
@@ -38,7 +33,17 @@ pub fn remove_overbooking(
   kept
 }
 
-pub spec fn only_removes(bought: [Timetable], kept: [Timetable]) -> Bool {
+// No more students are removed from a section than have to be.
+pub spec fn removes_just_the_overbooking(
+  bought: [Timetable],
+  kept: [Timetable],
+  benches: [Size],
+) -> Bool {
+  only_removes(bought, kept)
+    and every index, limit in benches { holders(kept, index) == min(holders(bought, index), limit) }
+}
+
+spec fn only_removes(bought: [Timetable], kept: [Timetable]) -> Bool {
   kept.size == bought.size and every student, timetable in kept {
     every index in timetable { bought[student].has(index) }
   }

@@ -1,6 +1,6 @@
 // The whole allocation: budgets, prices, the repair and then spare places.
 import random
-import ./catalog { Catalog, Completed, Timetable }
+import ./catalog { Catalog, Completed, Timetable, cost }
 import ./market { Budget, Price }
 import ./menu { Menu, offers_only_valid_timetables }
 import ./preferences { Preferences }
@@ -47,6 +47,11 @@ pub fn allocate(catalog: Catalog, applicants: [Applicant], seed: Int) -> Allocat
       and outcome.filled == result.placements.count(placement => placement.timetable.has(index))
   }
 
+  spec shown_prices = result.sections.map(outcome => Int(outcome.price))
+  claim every placement in result.placements {
+    cost(placement.bought, shown_prices) <= placement.budget
+  }
+
   var rng = random.new(seed)
   menus = applicants.map(applicant => Menu(catalog, applicant.completed, applicant.wanted))
   benches = catalog.benches()
@@ -81,6 +86,7 @@ fn place(menus: [Menu], budgets: [Budget], benches: [Size], prices: [Price]) -> 
     result.count(placement => placement.timetable.has(index)) <= limit
   }
 
+  claim every placement in result { cost(placement.bought, prices) <= placement.budget }
   claim records_the_repair(result, benches)
 
   // The placements record what went into the repair, and what came out.

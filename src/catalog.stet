@@ -92,6 +92,11 @@ pub spec fn Catalog.permits(self, completed: [Code], timetable: Timetable) -> Bo
   }
 }
 
+// `prices` has one for each section of the catalog.
+pub spec fn cost(timetable: Timetable, prices: [Int]) -> Int {
+  timetable.keys().sum(index => prices.get(index) else 0)
+}
+
 // The section exists, and none of its prerequisites is missing.
 pub spec fn Catalog.admits(self, completed: [Code], index: Int) -> Bool {
   0 <= index < @sections.size and every course in @courses {

@@ -1,6 +1,6 @@
 // Budgets, and the search for prices at which students' choices fit the benches.
 import random { Rng }
-import ./catalog { Timetable }
+import ./catalog { Timetable, cost }
 import ./menu { Menu }
 
 // Equal budgets may have no prices that work, since two students who want the last bench can always
@@ -54,6 +54,7 @@ pub fn demand(timetables: [Timetable], sections: Size) -> List<Int> {
 pub fn choices(menus: [Menu], budgets: [Budget], prices: [Price]) -> List<Timetable> {
   claim result.size == menus.size
   claim every student, menu in menus { menu.offers(result[student]) }
+  claim every student, bought in result { cost(bought, prices) <= budgets[student] }
 
   List.filled_by(menus.size, student => menus[student].best_affordable(prices, budgets[student]))
 }
@@ -85,6 +86,8 @@ const adjustments_per_attempt = 100
 
 // Returns the prices that came closest to clearing every section. Exact ones may not exist.
 pub fn find_prices(menus: [Menu], budgets: [Budget], benches: [Size]) -> List<Price> {
+  claim result.size == benches.size
+
   var dials = benches.map(_ => Dial {})
   var best = dials.map(dial => dial.price), least_error = Int.max_value()
   for adjustment in 0..attempts * adjustments_per_attempt {

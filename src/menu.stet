@@ -1,5 +1,7 @@
 // Every timetable that one student could be given, ranked by their preferences.
-import ./catalog { Catalog, Code, Timetable }
+part proofs/menu
+
+import ./catalog { Catalog, Code, Timetable, cost }
 import ./picks { Picks, picks_where }
 import ./preferences { Preferences, max_short_list }
 
@@ -10,6 +12,7 @@ data MarkedPair { both: Picks, adjustment: Int }
 // `ranked` has the best timetable first.
 pub type Menu { listed: List<Listed>, pairs: List<MarkedPair>, ranked: List<Picks> }
   where listed.size <= max_short_list
+  claim @listed.all_distinct(each => each.index)
 
 // Everything on the menu is a timetable that this student may have.
 pub spec fn Menu.suits(self, catalog: Catalog, completed: [Code]) -> Bool {
@@ -47,6 +50,7 @@ pub fn Menu.new(catalog: Catalog, completed: [Code], wanted: Preferences) -> Men
 fn available_wishes(catalog: Catalog, completed: [Code], wanted: Preferences) -> List<Listed> {
   claim result.size <= max_short_list
   claim every each in result { catalog.admits(completed, each.index) }
+  claim result.all_distinct(each => each.index)
 
   wanted.short_list.filter_map(wish => {
     index = try catalog.find_section(wish.section)
@@ -88,7 +92,11 @@ fn avoids(picks: Picks, conflicts: [Picks]) -> Bool {
   every position, others in conflicts { not (picks.has(position) and picks.has_any(others)) }
 }
 
-fn by_position(listed: [Listed], amount: fn(Listed) -> Int) -> [Int; max_short_list] {
+fn by_position(listed: [Listed], amount: pure fn(Listed) -> Int) -> [Int; max_short_list] {
+  claim every position in 0..max_short_list {
+    result[position] == if position < listed.size { amount(listed[position]) } else { 0 }
+  }
+
   var amounts = [0; max_short_list]
   for position, each in listed { amounts[position] = amount(each) }
   amounts
@@ -136,8 +144,14 @@ pub proof fn offers_only_valid_timetables(
   claim catalog.permits(completed, timetable)
 }
 
+// The timetable has just the sections at the picked positions.
+spec fn Menu.matches(self, picks: Picks, timetable: Timetable) -> Bool {
+  @is_made_from(picks, timetable)
+    and every position, each in @listed { picks.has(position) == timetable.has(each.index) }
+}
+
 fn Menu.timetable(self, picks: Picks) -> Timetable {
-  claim @is_made_from(picks, result)
+  claim @matches(picks, result)
 
   var timetable = Timetable()
   for position, each in @listed {
@@ -150,10 +164,14 @@ fn Menu.timetable(self, picks: Picks) -> Timetable {
 // `prices` has one for each section of the catalog.
 pub fn Menu.best_affordable(self, prices: [Int], budget: Int) -> Timetable {
   claim @offers(result)
+  claim cost(result, prices) <= budget
 
   listed_prices = by_position(@listed, each => prices[each.index])
   best = @ranked.first_where(picks => picks.total(listed_prices) <= budget)
-  @timetable(best else panic("the empty timetable costs nothing"))
+    else panic("the empty timetable costs nothing")
+  timetable = @timetable(best)
+  proof sums_agree(self, best, timetable, listed_prices, index => prices.get(index) else 0)
+  timetable
 }
 
 // Returns the best timetable whose sections all pass a test.

@@ -40,10 +40,45 @@ pub fn picks_where<T>(items: [T], is_picked: pure fn(T) -> Bool) -> Picks {
   picks
 }
 
+pub spec fn Picks.sum(self, amounts: [Int]) -> Int {
+  range_list(0, amounts.size).sum(position => @part(amounts, position))
+}
+
+pub spec fn Picks.part(self, amounts: [Int], position: Int) -> Int {
+  if 0 <= position < min(amounts.size, 16) and @has(position) { amounts[position] } else { 0 }
+}
+
+proof fn drops_lowest_pick(bits: u16, amounts: [Int]) {
+  require bits != 0, amounts.size == 16
+
+  spec lowest = bits.trailing_zeros()
+  spec all = Picks { bits }
+  spec rest = Picks { bits: bits & (bits -% 1) }
+  claim 0 <= lowest < 16 and all.sum(amounts) == rest.sum(amounts) + amounts[lowest]
+
+  prove 0 <= lowest < 16 by bits
+  prove every position in 0..16 {
+    all.has(position) == (rest.has(position) or position == lowest)
+      and not (rest.has(position) and position == lowest)
+  } by bits
+
+  sum_differs_at(
+    range_list(0, 16),
+    lowest,
+    at => all.part(amounts, at),
+    at => rest.part(amounts, at),
+  )
+}
+
 // Adds up the amounts at the picked positions. This is the price search's inner loop.
 pub fn Picks.total(self, amounts: [Int; max_short_list]) -> Int {
+  claim result == @sum(amounts)
+
   var total = 0, rest = @bits
   while rest != 0 {
+    invariant total + Picks { bits: rest }.sum(amounts) == @sum(amounts)
+
+    proof drops_lowest_pick(rest, amounts)
     total += amounts[rest.trailing_zeros()]
     rest &= rest - 1
   }

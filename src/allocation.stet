@@ -2,7 +2,7 @@
 import random
 import ./catalog { Catalog, Completed, Timetable, cost }
 import ./market { Budget, Price }
-import ./menu { Menu, offers_only_valid_timetables }
+import ./menu { Menu }
 import ./preferences { Preferences }
 import ./repair
 import ./spare_places { Standing }
@@ -37,6 +37,11 @@ pub fn allocate(catalog: Catalog, applicants: [Applicant], seed: Int) -> Allocat
 
   claim every student, applicant in applicants {
     catalog.permits(applicant.completed, result.placements[student].timetable)
+  }
+
+  // Nobody is given a section that they didn't list, or more sections than they asked for.
+  claim every student, applicant in applicants {
+    applicant.wanted.allows(catalog, applicant.completed, result.placements[student].timetable)
   }
 
   claim records_the_repair(result.placements, catalog.benches())

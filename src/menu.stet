@@ -2,7 +2,9 @@
 part proofs/menu
 
 import ./catalog { Catalog, Code, Timetable, cost }
-import ./picks { Picks, picks_where }
+import ./picks {
+  Picks, fewer_picks_are_smaller, picks_where, size_counts_picks, small_bits_are_within,
+}
 import ./preferences { Preferences, max_short_list }
 
 // A section on the short list. `index` is its place in the catalog.
@@ -13,11 +15,38 @@ data MarkedPair { both: Picks, adjustment: Int }
 pub type Menu { listed: List<Listed>, pairs: List<MarkedPair>, ranked: List<Picks> }
   where listed.size <= max_short_list
   claim @listed.all_distinct(each => each.index)
+  claim every picks in @ranked { picks.is_within(@listed.size) }
 
-// Everything on the menu is a timetable that this student may have.
-pub spec fn Menu.suits(self, catalog: Catalog, completed: [Code]) -> Bool {
-  (every each in @listed { catalog.admits(completed, each.index) })
-    and every picks in @ranked { has_no_conflict(catalog, @listed, picks) }
+// The menu has every timetable that this student may have, and no others.
+pub spec fn Menu.suits(self, catalog: Catalog, completed: [Code], wanted: Preferences) -> Bool {
+  every timetable: Timetable {
+    @offers(timetable) == wanted.allows(catalog, completed, timetable)
+  }
+}
+
+// `listed` has just the sections of the short list that the student may take.
+spec fn is_listing(
+  listed: [Listed],
+  catalog: Catalog,
+  completed: [Code],
+  wanted: Preferences,
+) -> Bool {
+  (every each in listed {
+    catalog.admits(completed, each.index)
+      and each.code == catalog.sections[each.index].code
+      and wanted.lists(each.code)
+  })
+    and every index, section in catalog.sections {
+      if catalog.admits(completed, index) and wanted.lists(section.code) {
+        any each in listed { each.index == index }
+      }
+    }
+}
+
+spec fn is_possible(picks: Picks, catalog: Catalog, listed: [Listed], max_sections: Int) -> Bool {
+  picks.is_within(listed.size)
+    and picks.size() <= max_sections
+    and has_no_conflict(catalog, listed, picks)
 }
 
 spec fn has_no_conflict(catalog: Catalog, listed: [Listed], picks: Picks) -> Bool {
@@ -29,7 +58,7 @@ spec fn has_no_conflict(catalog: Catalog, listed: [Listed], picks: Picks) -> Boo
 }
 
 pub fn Menu.new(catalog: Catalog, completed: [Code], wanted: Preferences) -> Menu {
-  claim result.suits(catalog, completed)
+  claim result.suits(catalog, completed, wanted)
 
   listed = available_wishes(catalog, completed, wanted)
 
@@ -43,13 +72,20 @@ pub fn Menu.new(catalog: Catalog, completed: [Code], wanted: Preferences) -> Men
   scores = by_position(listed, each => each.score)
   var ranked = possible_picks(catalog, listed, wanted.max_sections)
   ranked.sort_by_int(picks => -worth(picks, scores, pairs))
-  Menu { listed, pairs, ranked }
+  menu = Menu { listed, pairs, ranked }
+  prove every timetable: Timetable {
+    menu.offers(timetable) == wanted.allows(catalog, completed, timetable)
+  } by {
+    offers_what_is_allowed(menu, catalog, completed, wanted, timetable)
+  }
+
+  menu
 }
 
 // Staff may have dropped a section, or corrected a transcript, since the student submitted.
 fn available_wishes(catalog: Catalog, completed: [Code], wanted: Preferences) -> List<Listed> {
   claim result.size <= max_short_list
-  claim every each in result { catalog.admits(completed, each.index) }
+  claim is_listing(result, catalog, completed, wanted)
   claim result.all_distinct(each => each.index)
 
   wanted.short_list.filter_map(wish => {
@@ -62,13 +98,28 @@ fn available_wishes(catalog: Catalog, completed: [Code], wanted: Preferences) ->
 fn possible_picks(catalog: Catalog, listed: [Listed], max_sections: Int) -> List<Picks> {
   require listed.size <= max_short_list
   proved require every each in listed { 0 <= each.index < catalog.sections.size }
-  claim every picks in result { has_no_conflict(catalog, listed, picks) }
+  claim every picks: Picks {
+    result.has(picks) == is_possible(picks, catalog, listed, max_sections)
+  }
 
   conflicts = listed.map(each => conflicts_of(catalog, listed, each.index))
   var possible = List<Picks>()
   for bits in 0..(1 << listed.size) {
+    invariant every other: Picks {
+      possible.has(other)
+        == (other.bits < bits and is_possible(other, catalog, listed, max_sections))
+    }
+
     picks = Picks { bits: u16(bits) }
+    proof small_bits_are_within(picks, listed.size)
+    prove avoids(picks, conflicts) == has_no_conflict(catalog, listed, picks)
     if picks.size() <= max_sections and avoids(picks, conflicts) { possible.push(picks) }
+  }
+
+  prove every other: Picks {
+    if other.is_within(listed.size) { Int(other.bits) < (1 << listed.size) }
+  } by {
+    small_bits_are_within(other, listed.size)
   }
 
   possible
@@ -79,8 +130,10 @@ fn conflicts_of(catalog: Catalog, listed: [Listed], index: Int) -> Picks {
   require listed.size <= max_short_list, 0 <= index < catalog.sections.size
   proved require every each in listed { 0 <= each.index < catalog.sections.size }
   claim every position, other in listed {
-    result.has(position) or catalog.can_combine(index, other.index)
+    result.has(position) != catalog.can_combine(index, other.index)
   }
+
+  claim result.is_within(listed.size)
 
   section = catalog.sections[index]
   picks_where(listed, other => {
@@ -113,6 +166,10 @@ pub fn Menu.score(self, timetable: Timetable) -> Int {
 }
 
 fn Menu.picks_of(self, timetable: Timetable) -> Picks {
+  claim never panics
+  claim result.is_within(@listed.size)
+  claim every position, each in @listed { result.has(position) == timetable.has(each.index) }
+
   picks_where(@listed, each => timetable.has(each.index))
 }
 
@@ -132,16 +189,6 @@ spec fn Menu.is_made_from(self, picks: Picks, timetable: Timetable) -> Bool {
 // The timetable is on the menu, or is part of one that is.
 pub spec fn Menu.offers(self, timetable: Timetable) -> Bool {
   any picks in @ranked { @is_made_from(picks, timetable) }
-}
-
-pub proof fn offers_only_valid_timetables(
-  menu: Menu,
-  catalog: Catalog,
-  completed: [Code],
-  timetable: Timetable,
-) {
-  require menu.suits(catalog, completed), menu.offers(timetable)
-  claim catalog.permits(completed, timetable)
 }
 
 // The timetable has just the sections at the picked positions.

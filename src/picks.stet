@@ -27,6 +27,7 @@ fn Picks.plus(self, added: Position) -> Picks {
 pub fn picks_where<T>(items: [T], is_picked: pure fn(T) -> Bool) -> Picks {
   require items.size <= max_short_list
   claim every position, item in items { result.has(position) == is_picked(item) }
+  claim result.is_within(items.size)
 
   var picks = Picks { bits: 0 }
   for position, item in items {
@@ -46,6 +47,43 @@ pub spec fn Picks.sum(self, amounts: [Int]) -> Int {
 
 pub spec fn Picks.part(self, amounts: [Int], position: Int) -> Int {
   if 0 <= position < min(amounts.size, 16) and @has(position) { amounts[position] } else { 0 }
+}
+
+pub spec fn Picks.is_within(self, size: Int) -> Bool {
+  every position in 0..16 { position < size or not @has(position) }
+}
+
+pub proof fn small_bits_are_within(picks: Picks, size: Int) {
+  require 0 <= size <= 16
+  claim picks.is_within(size) == (Int(picks.bits) < (1 << size)) by bits
+}
+
+pub proof fn size_counts_picks(picks: Picks) {
+  claim picks.size() == picks.sum([1; 16])
+
+  prove picks.size()
+    == Int(picks.has(0))
+      + Int(picks.has(1))
+      + Int(picks.has(2))
+      + Int(picks.has(3))
+      + Int(picks.has(4))
+      + Int(picks.has(5))
+      + Int(picks.has(6))
+      + Int(picks.has(7))
+      + Int(picks.has(8))
+      + Int(picks.has(9))
+      + Int(picks.has(10))
+      + Int(picks.has(11))
+      + Int(picks.has(12))
+      + Int(picks.has(13))
+      + Int(picks.has(14))
+      + Int(picks.has(15)) by bits
+}
+
+pub proof fn fewer_picks_are_smaller(fewer: Picks, picks: Picks) {
+  claim if every position in 0..16 { picks.has(position) or not fewer.has(position) } {
+    fewer.size() <= picks.size()
+  } by bits
 }
 
 proof fn drops_lowest_pick(bits: u16, amounts: [Int]) {

@@ -2,7 +2,7 @@
 // adjustment of each marked pair that it has both halves of.
 import error
 import json { Json }
-import ./catalog { Catalog, Code, are_distinct }
+import ./catalog { Catalog, Code, Timetable, are_distinct }
 
 // Every timetable that a short list allows is ranked, and these limits keep that to 2,517.
 pub const max_short_list = 16
@@ -58,4 +58,23 @@ pub fn Preferences.check_against(self, catalog: Catalog, completed: [Code]) {
       fail error.with_field(refusal, field)
     }
   }
+}
+
+// ## What a student asked for
+// Claims use these, which share no code with the menu.
+
+pub spec fn Preferences.lists(self, section: Str) -> Bool {
+  any wish in @short_list { wish.section == section }
+}
+
+// The timetable is valid, comes from the short list and isn't too long.
+pub spec fn Preferences.allows(
+  self,
+  catalog: Catalog,
+  completed: [Code],
+  timetable: Timetable,
+) -> Bool {
+  catalog.permits(completed, timetable)
+    and timetable.size <= @max_sections
+    and every index in timetable { @lists(catalog.sections[index].code) }
 }

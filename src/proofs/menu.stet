@@ -1,6 +1,44 @@
 // Lemmas that tie a menu's bits to the timetables that they stand for.
 part of menu
 
+proof fn offers_what_is_allowed(
+  menu: Menu,
+  catalog: Catalog,
+  completed: [Code],
+  wanted: Preferences,
+  timetable: Timetable,
+) {
+  require is_listing(menu.listed, catalog, completed, wanted)
+  require every picks: Picks {
+    menu.ranked.has(picks) == is_possible(picks, catalog, menu.listed, wanted.max_sections)
+  }
+
+  claim if menu.offers(timetable) { wanted.allows(catalog, completed, timetable) }
+  claim if wanted.allows(catalog, completed, timetable) { menu.offers(timetable) }
+
+  own = menu.picks_of(timetable)
+  if menu.ranked.first_where(picks => menu.is_made_from(picks, timetable)) is some(picks) {
+    prove is_possible(picks, catalog, menu.listed, wanted.max_sections)
+    sizes_agree(menu, own, timetable)
+    prove every position in 0..16 { picks.has(position) or not own.has(position) }
+    fewer_picks_are_smaller(own, picks)
+  }
+
+  if wanted.allows(catalog, completed, timetable) {
+    sizes_agree(menu, own, timetable)
+    prove is_possible(own, catalog, menu.listed, wanted.max_sections)
+    prove menu.ranked.has(own)
+  }
+}
+
+proof fn sizes_agree(menu: Menu, picks: Picks, timetable: Timetable) {
+  require menu.matches(picks, timetable), picks.is_within(menu.listed.size)
+  claim picks.size() == timetable.size
+
+  size_counts_picks(picks)
+  sums_agree(menu, picks, timetable, [1; 16], _ => 1)
+}
+
 // Adding up over the picked positions is the same as adding up over the timetable's sections.
 proof fn sums_agree(
   menu: Menu,
@@ -10,9 +48,8 @@ proof fn sums_agree(
   amount: fn(Int) -> Int,
 ) {
   require menu.matches(picks, timetable), amounts.size == max_short_list
-  require every position, each in amounts {
-    each == if position < menu.listed.size { amount(menu.listed[position].index) } else { 0 }
-  }
+  require picks.is_within(menu.listed.size)
+  require every position, each in menu.listed { amounts[position] == amount(each.index) }
 
   claim picks.sum(amounts) == timetable.keys().sum(amount)
 

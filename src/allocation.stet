@@ -53,8 +53,8 @@ pub fn allocate(catalog: Catalog, applicants: [Applicant], seed: Int) -> Allocat
   }
 
   spec shown_prices = result.sections.map(outcome => Int(outcome.price))
-  claim every placement in result.placements {
-    cost(placement.bought, shown_prices) <= placement.budget
+  claim every student, placement in result.placements {
+    applicants[student].has_bought_best(catalog, placement, shown_prices)
   }
 
   var rng = random.new(seed)
@@ -74,6 +74,32 @@ pub fn allocate(catalog: Catalog, applicants: [Applicant], seed: Int) -> Allocat
   Allocation { sections, placements }
 }
 
+// The student could afford what they bought, and couldn't afford anything that they value more.
+spec fn Applicant.has_bought_best(
+  self,
+  catalog: Catalog,
+  placement: Placement,
+  prices: [Int],
+) -> Bool {
+  @wanted.allows(catalog, @completed, placement.bought)
+    and cost(placement.bought, prices) <= placement.budget
+    and every other: Timetable {
+      if @would_rather_have(catalog, other, placement.bought) {
+        cost(other, prices) > placement.budget
+      }
+    }
+}
+
+spec fn Applicant.would_rather_have(
+  self,
+  catalog: Catalog,
+  other: Timetable,
+  held: Timetable,
+) -> Bool {
+  @wanted.allows(catalog, @completed, other)
+    and @wanted.value(catalog, other) > @wanted.value(catalog, held)
+}
+
 // What the placements call lost is just what each section was overbooked by.
 spec fn records_the_repair(placements: [Placement], benches: [Size]) -> Bool {
   repair.removes_just_the_overbooking(
@@ -91,7 +117,10 @@ fn place(menus: [Menu], budgets: [Budget], benches: [Size], prices: [Price]) -> 
     result.count(placement => placement.timetable.has(index)) <= limit
   }
 
-  claim every placement in result { cost(placement.bought, prices) <= placement.budget }
+  claim every student, placement in result {
+    menus[student].is_best_buy(placement.bought, prices, placement.budget)
+  }
+
   claim records_the_repair(result, benches)
 
   // The placements record what went into the repair, and what came out.

@@ -92,6 +92,11 @@ pub spec fn Catalog.permits(self, completed: [Code], timetable: Timetable) -> Bo
   }
 }
 
+// The timetable has the section with this code.
+pub spec fn Catalog.holds(self, timetable: Timetable, code: Str) -> Bool {
+  any index, section in @sections { section.code == code and timetable.has(index) }
+}
+
 // `prices` has one for each section of the catalog.
 pub spec fn cost(timetable: Timetable, prices: [Int]) -> Int {
   timetable.keys().sum(index => prices.get(index) else 0)

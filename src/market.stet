@@ -1,6 +1,6 @@
 // Budgets, and the search for prices at which students' choices fit the benches.
 import random { Rng }
-import ./catalog { Timetable, cost }
+import ./catalog { Timetable }
 import ./menu { Menu }
 
 // Equal budgets may have no prices that work, since two students who want the last bench can always
@@ -53,8 +53,7 @@ pub fn demand(timetables: [Timetable], sections: Size) -> List<Int> {
 
 pub fn choices(menus: [Menu], budgets: [Budget], prices: [Price]) -> List<Timetable> {
   claim result.size == menus.size
-  claim every student, menu in menus { menu.offers(result[student]) }
-  claim every student, bought in result { cost(bought, prices) <= budgets[student] }
+  claim every student, menu in menus { menu.is_best_buy(result[student], prices, budgets[student]) }
 
   List.filled_by(menus.size, student => menus[student].best_affordable(prices, budgets[student]))
 }

@@ -3,24 +3,29 @@ part proofs/menu
 
 import ./catalog { Catalog, Code, Timetable, cost }
 import ./picks {
-  Picks, fewer_picks_are_smaller, picks_where, size_counts_picks, small_bits_are_within,
+  Amounts, Picks, fewer_picks_are_smaller, picks_where, same_positions_are_equal, size_counts_picks,
+  small_bits_are_within,
 }
-import ./preferences { Preferences, max_short_list }
+import ./preferences { Adjustment, Pair, Preferences, Wish, max_short_list }
 
 // A section on the short list. `index` is its place in the catalog.
 data Listed { index: Int, code: Text, score: Int }
-data MarkedPair { both: Picks, adjustment: Int }
+type Listing = List<Listed> where it.size <= max_short_list
+data MarkedPair { both: Picks, adjustment: Adjustment }
 
 // `ranked` has the best timetable first.
-pub type Menu { listed: List<Listed>, pairs: List<MarkedPair>, ranked: List<Picks> }
-  where listed.size <= max_short_list
+pub type Menu { listed: Listing, pairs: List<MarkedPair>, ranked: List<Picks> }
   claim @listed.all_distinct(each => each.index)
+  claim is_best_first(@ranked, @listed, @pairs)
+  claim has_every_part(@ranked)
   claim every picks in @ranked { picks.is_within(@listed.size) }
 
-// The menu has every timetable that this student may have, and no others.
+// The menu has every timetable that this student may have, and no others. It values each as they
+// do.
 pub spec fn Menu.suits(self, catalog: Catalog, completed: [Code], wanted: Preferences) -> Bool {
   every timetable: Timetable {
     @offers(timetable) == wanted.allows(catalog, completed, timetable)
+      and if @offers(timetable) { @value(timetable) == wanted.value(catalog, timetable) }
   }
 }
 
@@ -61,38 +66,34 @@ pub fn Menu.new(catalog: Catalog, completed: [Code], wanted: Preferences) -> Men
   claim result.suits(catalog, completed, wanted)
 
   listed = available_wishes(catalog, completed, wanted)
-
-  // A pair drops out if either of its sections did.
-  pairs = wanted.pairs.filter_map(pair => {
-    both = picks_where(listed, each => each.code == pair.first or each.code == pair.second)
-    if both.size() == 2 { MarkedPair { both, adjustment: pair.adjustment } } else { none }
-  })
-
-  // The sort is stable, so a tie goes to the timetable that does without the later-listed section.
-  scores = by_position(listed, each => each.score)
-  var ranked = possible_picks(catalog, listed, wanted.max_sections)
-  ranked.sort_by_int(picks => -worth(picks, scores, pairs))
+  pairs = wanted.pairs.filter_map(pair => marked(listed, pair))
+  ranked = best_first(possible_picks(catalog, listed, wanted.max_sections), listed, pairs)
+  proof parts_are_possible(ranked, catalog, listed, wanted.max_sections)
   menu = Menu { listed, pairs, ranked }
-  prove every timetable: Timetable {
-    menu.offers(timetable) == wanted.allows(catalog, completed, timetable)
-  } by {
-    offers_what_is_allowed(menu, catalog, completed, wanted, timetable)
-  }
-
+  proof menu_suits(menu, catalog, completed, wanted)
   menu
 }
 
-// Staff may have dropped a section, or corrected a transcript, since the student submitted.
-fn available_wishes(catalog: Catalog, completed: [Code], wanted: Preferences) -> List<Listed> {
-  claim result.size <= max_short_list
+fn available_wishes(catalog: Catalog, completed: [Code], wanted: Preferences) -> Listing {
   claim is_listing(result, catalog, completed, wanted)
   claim result.all_distinct(each => each.index)
 
-  wanted.short_list.filter_map(wish => {
-    index = try catalog.find_section(wish.section)
-    if not catalog.is_qualified(completed, catalog.sections[index]) { return none }
-    Listed { index, code: wish.section, score: wish.score }
-  })
+  proof indexes_are_distinct(catalog, completed, wanted.short_list)
+  wanted.short_list.filter_map(wish => available(catalog, completed, wish))
+}
+
+// Staff may have dropped a section, or corrected a transcript, since the student submitted.
+fn available(catalog: Catalog, completed: [Code], wish: Wish) -> Listed? {
+  index = try catalog.find_section(wish.section)
+  if not catalog.is_qualified(completed, catalog.sections[index]) { return none }
+  Listed { index, code: wish.section, score: wish.score }
+}
+
+// A pair drops out if either of its sections did.
+fn marked(listed: Listing, pair: Pair) -> MarkedPair? {
+  first = try listed.find_where(each => each.code == pair.first)
+  second = try listed.find_where(each => each.code == pair.second)
+  MarkedPair { both: Picks.of_two(first, second), adjustment: pair.adjustment }
 }
 
 fn possible_picks(catalog: Catalog, listed: [Listed], max_sections: Int) -> List<Picks> {
@@ -145,23 +146,87 @@ fn avoids(picks: Picks, conflicts: [Picks]) -> Bool {
   every position, others in conflicts { not (picks.has(position) and picks.has_any(others)) }
 }
 
-fn by_position(listed: [Listed], amount: pure fn(Listed) -> Int) -> [Int; max_short_list] {
+// Any part of a ranked timetable is ranked too.
+spec fn has_every_part(ranked: [Picks]) -> Bool {
+  opaque
+  every picks in ranked {
+    every fewer: Picks {
+      if picks.has_all(fewer) { ranked.has(fewer) }
+    }
+  }
+}
+
+spec fn is_best_first(ranked: [Picks], listed: [Listed], pairs: [MarkedPair]) -> Bool {
+  every later in 0..ranked.size {
+    every earlier in 0..later {
+      exact_worth(ranked[earlier], listed, pairs) >= exact_worth(ranked[later], listed, pairs)
+    }
+  }
+}
+
+// The sort is stable, so a tie goes to the timetable that does without the later-listed section.
+fn best_first(take possible: List<Picks>, listed: Listing, pairs: [MarkedPair]) -> List<Picks> {
+  claim is_best_first(result, listed, pairs)
+  claim every picks: Picks { result.has(picks) == (old possible).has(picks) }
+
+  scores = by_position(listed, each => each.score)
+  prove scores_of(listed) == scores
+  possible.sort_by_int(picks => -worth(picks, scores, pairs))
+  prove every picks in possible {
+    worth(picks, scores, pairs) == exact_worth(picks, listed, pairs)
+  }
+
+  prove possible.sorted((a, b) => -worth(a, scores, pairs) < -worth(b, scores, pairs))
+  prove every at in 1..possible.size {
+    worth(possible[at - 1], scores, pairs) >= worth(possible[at], scores, pairs)
+  }
+
+  proof neighbors_give_order(possible, listed, pairs)
+
+  possible
+}
+
+fn by_position(listed: [Listed], amount: pure fn(Listed) -> Int) -> Amounts {
   claim every position in 0..max_short_list {
     result[position] == if position < listed.size { amount(listed[position]) } else { 0 }
   }
 
-  var amounts = [0; max_short_list]
+  var amounts: Amounts = [0; max_short_list]
   for position, each in listed { amounts[position] = amount(each) }
   amounts
 }
 
-fn worth(picks: Picks, scores: [Int; max_short_list], pairs: [MarkedPair]) -> Int {
+fn worth(picks: Picks, scores: Amounts, pairs: [MarkedPair]) -> Int {
+  claim never panics
+  claim result.abs() < 1 << 62
+  claim result == picks.sum(scores) + pairs.sum(pair => pair.value(picks))
+
   picks.total(scores)
     + pairs.sum(pair => if picks.has_all(pair.both) { pair.adjustment } else { 0 })
 }
 
+spec fn scores_of(listed: [Listed]) -> [Int] {
+  range_list(0, max_short_list).map(position => listed.get(position)?.score else 0)
+}
+
+spec fn MarkedPair.value(self, picks: Picks) -> Int {
+  if picks.has_all(@both) { @adjustment } else { 0 }
+}
+
+spec fn exact_worth(picks: Picks, listed: [Listed], pairs: [MarkedPair]) -> Int {
+  opaque
+  picks.sum(scores_of(listed)) + pairs.sum(pair => pair.value(picks))
+}
+
+pub spec fn Menu.value(self, timetable: Timetable) -> Int {
+  opaque
+  exact_worth(@picks_of(timetable), @listed, @pairs)
+}
+
 // Returns what a timetable is worth to the student.
 pub fn Menu.score(self, timetable: Timetable) -> Int {
+  claim result == @value(timetable)
+
   worth(@picks_of(timetable), by_position(@listed, each => each.score), @pairs)
 }
 
@@ -175,7 +240,7 @@ fn Menu.picks_of(self, timetable: Timetable) -> Picks {
 
 // Returns true if `first` is ranked above `second`. Ties are broken as they are in `ranked`.
 pub fn Menu.prefers(self, first: Timetable, second: Timetable) -> Bool {
-  claim if result { @score(first) >= @score(second) }
+  claim if result { @value(first) >= @value(second) } else { @value(first) <= @value(second) }
 
   (-@score(first), @picks_of(first).bits) < (-@score(second), @picks_of(second).bits)
 }
@@ -208,25 +273,45 @@ fn Menu.timetable(self, picks: Picks) -> Timetable {
   timetable
 }
 
+pub spec fn Menu.is_best_buy(self, bought: Timetable, prices: [Int], budget: Int) -> Bool {
+  @offers(bought) and cost(bought, prices) <= budget and every other: Timetable {
+    if @offers(other) and cost(other, prices) <= budget { @value(other) <= @value(bought) }
+  }
+}
+
 // `prices` has one for each section of the catalog.
 pub fn Menu.best_affordable(self, prices: [Int], budget: Int) -> Timetable {
-  claim @offers(result)
-  claim cost(result, prices) <= budget
+  claim @is_best_buy(result, prices, budget)
 
   listed_prices = by_position(@listed, each => prices[each.index])
-  best = @ranked.first_where(picks => picks.total(listed_prices) <= budget)
+  rank = @ranked.find_where(picks => picks.total(listed_prices) <= budget)
     else panic("the empty timetable costs nothing")
-  timetable = @timetable(best)
-  proof sums_agree(self, best, timetable, listed_prices, index => prices.get(index) else 0)
-  timetable
+  best = @timetable(@ranked[rank])
+  proof first_affordable_is_best(self, rank, best, listed_prices, prices, budget)
+  best
 }
 
 // Returns the best timetable whose sections all pass a test.
 pub fn Menu.best_among(self, is_available: pure fn(Int) -> Bool) -> Timetable {
   claim @offers(result)
   claim every index in result { is_available(index) }
+  claim every other: Timetable {
+    if @offers(other) and every index in other { is_available(index) } {
+      @value(other) <= @value(result)
+    }
+  }
 
   unavailable = picks_where(@listed, each => not is_available(each.index))
-  best = @ranked.first_where(picks => not picks.has_any(unavailable))
-  @timetable(best else panic("the empty timetable is always available"))
+  rank = @ranked.find_where(picks => not picks.has_any(unavailable))
+    else panic("the empty timetable is always available")
+  best = @timetable(@ranked[rank])
+  prove every other: Timetable {
+    if @offers(other) and every index in other { is_available(index) } {
+      @value(other) <= @value(best)
+    }
+  } by {
+    better_is_earlier(self, rank, best, other)
+  }
+
+  best
 }

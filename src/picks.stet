@@ -5,9 +5,18 @@ import ./preferences { max_short_list }
 pub type Position = Int where 0 <= it < max_short_list
 pub data Picks { bits: u16 }
 
+// A score or a price for each position. The range keeps their totals from overflowing.
+pub type Amount = Int where -(1 << 31) <= it < (1 << 31)
+pub type Amounts = [Amount; max_short_list]
+
 pub fn Picks.has(self, position: Position) -> Bool { (@bits >> position) & 1 == 1 }
 pub fn Picks.size(self) -> Int { @bits.count_ones() }
-pub fn Picks.has_all(self, other: Picks) -> Bool { @bits & other.bits == other.bits }
+
+pub fn Picks.has_all(self, other: Picks) -> Bool {
+  claim result == every position in 0..16 { @has(position) or not other.has(position) } by bits
+
+  @bits & other.bits == other.bits
+}
 
 pub fn Picks.has_any(self, other: Picks) -> Bool {
   claim result == any position in 0..16 { @has(position) and other.has(position) } by bits
@@ -21,6 +30,14 @@ fn Picks.plus(self, added: Position) -> Picks {
   } by bits
 
   Picks { bits: @bits | (u16(1) << added) }
+}
+
+pub fn Picks.of_two(first: Position, second: Position) -> Picks {
+  claim every other: Picks {
+    other.has_all(result) == (other.has(first) and other.has(second))
+  }
+
+  Picks { bits: 0 }.plus(first).plus(second)
 }
 
 // Picks the positions of the items that pass a test.
@@ -86,6 +103,12 @@ pub proof fn fewer_picks_are_smaller(fewer: Picks, picks: Picks) {
   } by bits
 }
 
+pub proof fn same_positions_are_equal(a: Picks, b: Picks) {
+  claim if every position in 0..16 { a.has(position) == b.has(position) } {
+    a.bits == b.bits
+  } by bits
+}
+
 proof fn drops_lowest_pick(bits: u16, amounts: [Int]) {
   require bits != 0, amounts.size == 16
 
@@ -109,11 +132,15 @@ proof fn drops_lowest_pick(bits: u16, amounts: [Int]) {
 }
 
 // Adds up the amounts at the picked positions. This is the price search's inner loop.
-pub fn Picks.total(self, amounts: [Int; max_short_list]) -> Int {
+pub fn Picks.total(self, amounts: Amounts) -> Int {
+  claim never panics
+  claim terminates
   claim result == @sum(amounts)
 
   var total = 0, rest = @bits
   while rest != 0 {
+    invariant total.abs() <= (Int(@bits) - Int(rest)) * (1 << 31) and rest <= @bits
+    decreases rest
     invariant total + Picks { bits: rest }.sum(amounts) == @sum(amounts)
 
     proof drops_lowest_pick(rest, amounts)
@@ -125,7 +152,7 @@ pub fn Picks.total(self, amounts: [Int; max_short_list]) -> Int {
 }
 
 test "a total has each picked amount once" (picks: Picks, amounts: [i32; max_short_list]) {
-  var expected = 0, widened = [0; max_short_list]
+  var expected = 0, widened: Amounts = [0; max_short_list]
   for position, amount in amounts {
     widened[position] = amount
     if picks.has(position) { expected += amount }

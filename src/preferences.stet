@@ -78,3 +78,20 @@ pub spec fn Preferences.allows(
     and timetable.size <= @max_sections
     and every index in timetable { @lists(catalog.sections[index].code) }
 }
+
+pub spec fn Preferences.value(self, catalog: Catalog, timetable: Timetable) -> Int {
+  @short_list.sum(wish => wish.value(catalog, timetable))
+    + @pairs.sum(pair => pair.value(catalog, timetable))
+}
+
+pub spec fn Wish.value(self, catalog: Catalog, timetable: Timetable) -> Int {
+  if catalog.holds(timetable, @section) { @score } else { 0 }
+}
+
+pub spec fn Pair.value(self, catalog: Catalog, timetable: Timetable) -> Int {
+  if catalog.holds(timetable, @first) and catalog.holds(timetable, @second) {
+    @adjustment
+  } else {
+    0
+  }
+}

@@ -37,7 +37,7 @@ pub spec fn fits(timetables: [Timetable], benches: [Size]) -> Bool {
 pub spec fn only_improves(menus: [Menu], before: [Timetable], after: [Timetable]) -> Bool {
   before.size == menus.size and after.size == menus.size and every student, menu in menus {
     identical(after[student], before[student])
-      or (menu.offers(after[student]) and menu.score(after[student]) >= menu.score(before[student]))
+      or (menu.offers(after[student]) and menu.value(after[student]) >= menu.value(before[student]))
   }
 }
 

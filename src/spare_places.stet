@@ -2,6 +2,7 @@
 import ./catalog { Timetable }
 import ./market { Budget, demand, holders }
 import ./menu { Menu }
+import ./moves { History, Move, is_open_to, is_reached, leads, reached_by }
 
 // How one student has fared after the repair. `share` is how much they got of the score of their
 // ideal timetable.
@@ -41,32 +42,154 @@ pub spec fn only_improves(menus: [Menu], before: [Timetable], after: [Timetable]
   }
 }
 
+// Nothing that's open to the student is worth more to them than `choice`.
+spec fn is_best_for(
+  student: Int,
+  choice: Timetable,
+  menus: [Menu],
+  timetables: [Timetable],
+  benches: [Size],
+) -> Bool {
+  0 <= student < menus.size and menus[student].offers(choice) and every other: Timetable {
+    if menus[student].offers(other) and is_open_to(student, other, timetables, benches) {
+      menus[student].value(other) <= menus[student].value(choice)
+    }
+  }
+}
+
+pub spec fn is_content(
+  student: Int,
+  menus: [Menu],
+  timetables: [Timetable],
+  benches: [Size],
+) -> Bool {
+  opaque
+  0 <= student < timetables.size
+    and is_best_for(student, timetables[student], menus, timetables, benches)
+}
+
+// The student takes the best that's open to them, and nobody ahead of them had anything to gain.
+pub spec fn is_in_turn(move: Move, menus: [Menu], benches: [Size], order: [Int]) -> Bool {
+  opaque
+  is_open_to(move.student, move.timetable, move.before, benches)
+    and is_best_for(move.student, move.timetable, menus, move.before, benches)
+    and any turn, student in order {
+      student == move.student
+        and every ahead in order[..turn] { is_content(ahead, menus, move.before, benches) }
+    }
+}
+
+// `taken` is how many of the timetables have each section.
+fn best_for(
+  student: Int,
+  menus: [Menu],
+  timetables: [Timetable],
+  benches: [Size],
+  taken: [Int],
+) -> Timetable {
+  proved require taken.size == benches.size
+  proved require every index, count in taken { count == holders(timetables, index) }
+  claim is_open_to(student, result, timetables, benches)
+  claim is_best_for(student, result, menus, timetables, benches)
+
+  held = timetables[student]
+  menus[student].best_among(
+    index => held.has(index) or (0 <= index < benches.size and taken[index] < benches[index])
+  )
+}
+
 // Gives each student in turn their best timetable from their own places and the empty benches,
 // until nobody can do better. That comes to an end, since every change moves a student up their
 // menu.
 pub fn offer(menus: [Menu], kept: [Timetable], benches: [Size], order: [Int]) -> List<Timetable> {
   require kept.size == menus.size
   proved require fits(kept, benches)
+  proved require every student, menu in menus { menu.offers(kept[student]) }
   claim fits(result, benches)
   claim only_improves(menus, kept, result)
+  claim is_reached(kept, result, move => is_in_turn(move, menus, benches, order))
+  claim every student in order { is_content(student, menus, result, benches) }
 
+  spec var made: List<Move> = []
   var timetables = copy kept, taken = demand(kept, benches.size), turn = 0
   while turn < order.size {
     invariant fits(timetables, benches) and only_improves(menus, kept, timetables)
     invariant taken.size == benches.size
     invariant every index, count in taken { count == holders(timetables, index) }
+    invariant 0 <= turn <= order.size
+    invariant every ahead in order[..turn] { is_content(ahead, menus, timetables, benches) }
+    invariant leads(made, kept, timetables)
+    invariant every move in made { is_in_turn(move, menus, benches, order) }
 
     student = order[turn]
     turn += 1
     (menu, held) = (menus[student], timetables[student])
-    best = menu.best_among(index => held.has(index) or taken[index] < benches[index])
-    if not menu.prefers(best, held) { continue }
+    best = best_for(student, menus, timetables, benches, taken)
+    if not menu.prefers(best, held) {
+      prove is_content(student, menus, timetables, benches)
+      continue
+    }
+
+    spec latest = Move { before: timetables, student, timetable: best }
+    prove is_in_turn(latest, menus, benches, order)
+    spec made = made + [latest]
 
     // A bench that's given up in a full section goes to the front of the queue first.
-    if held.any(index => not best.has(index) and taken[index] == benches[index]) { turn = 0 }
+    frees_a_bench = held.any(index => not best.has(index) and taken[index] == benches[index])
     timetables[student] = best
+    proof effects_of_move(latest, timetables, menus, benches)
+    if frees_a_bench {
+      turn = 0
+    } else {
+      prove opens_nothing(latest, benches)
+    }
+
     taken = demand(timetables, benches.size)
   }
 
+  proof reached_by(
+    History { moves: made },
+    kept,
+    timetables,
+    move => is_in_turn(move, menus, benches, order),
+  )
   timetables
+}
+
+spec fn opens_nothing(move: Move, benches: [Size]) -> Bool {
+  every index, limit in benches {
+    if move.before[move.student].has(index) and not move.timetable.has(index) {
+      holders(move.before, index) < limit
+    }
+  }
+}
+
+// Unless a move opens a full section, those who have had their turn needn't be asked again.
+proof fn effects_of_move(move: Move, after: [Timetable], menus: [Menu], benches: [Size]) {
+  require identical(after, move.before.with_item_at(move.student, move.timetable))
+  require is_open_to(move.student, move.timetable, move.before, benches)
+  require is_best_for(move.student, move.timetable, menus, move.before, benches)
+  claim if fits(move.before, benches) { fits(after, benches) }
+  claim if opens_nothing(move, benches) {
+    every student: Int {
+      if student == move.student or is_content(student, menus, move.before, benches) {
+        is_content(student, menus, after, benches)
+      }
+    }
+  }
+
+  prove every index: Int {
+    holders(after, index)
+      == holders(move.before, index)
+        + Int(move.timetable.has(index))
+        - Int(move.before[move.student].has(index))
+  }
+
+  prove every student: Int {
+    every other: Timetable {
+      if opens_nothing(move, benches) and is_open_to(student, other, after, benches) {
+        is_open_to(student, other, move.before, benches)
+      }
+    }
+  }
 }

@@ -1,0 +1,67 @@
+// Terms for claims about how spare places change hands. Final timetables alone can't show who was
+// asked first, so those claims speak of the moves that led to them.
+import ./catalog { Timetable }
+import ./market { holders }
+
+// One student changes to `timetable`, when everyone has the timetables in `before`.
+pub data Move { before: List<Timetable>, student: Int, timetable: Timetable }
+  where 0 <= student < before.size
+
+pub spec data History { moves: List<Move> }
+
+pub spec fn leads(moves: [Move], start: [Timetable], end: [Timetable]) -> Bool {
+  last = moves.last() else return identical(start, end)
+  identical(end, last.before.with_item_at(last.student, last.timetable))
+    and leads(moves[..moves.size - 1], start, last.before)
+}
+
+// `start` can become `end` by fair moves alone.
+pub spec fn is_reached(start: [Timetable], end: [Timetable], is_fair: fn(Move) -> Bool) -> Bool {
+  any history: History {
+    leads(history.moves, start, end) and every move in history.moves { is_fair(move) }
+  }
+}
+
+pub proof fn reached_by(
+  history: History,
+  start: [Timetable],
+  end: [Timetable],
+  is_fair: fn(Move) -> Bool,
+) {
+  require leads(history.moves, start, end), every move in history.moves { is_fair(move) }
+  claim is_reached(start, end, is_fair)
+}
+
+pub proof fn reached_under_a_looser_rule(
+  start: [Timetable],
+  end: [Timetable],
+  strict: fn(Move) -> Bool,
+  loose: fn(Move) -> Bool,
+) {
+  require is_reached(start, end, strict),
+    every move: Move {
+      if strict(move) { loose(move) }
+    }
+
+  claim is_reached(start, end, loose)
+
+  prove every history: History {
+    if leads(history.moves, start, end) and every move in history.moves { strict(move) } {
+      is_reached(start, end, loose)
+    }
+  } by {
+    reached_by(history, start, end, loose)
+  }
+}
+
+// The student could make `wanted` from their own places and the empty benches.
+pub spec fn is_open_to(
+  student: Int,
+  wanted: Timetable,
+  timetables: [Timetable],
+  benches: [Size],
+) -> Bool {
+  0 <= student < timetables.size and every index in wanted {
+    timetables[student].has(index) or holders(timetables, index) < (benches.get(index) else 0)
+  }
+}

@@ -1,11 +1,14 @@
 // The whole allocation: budgets, prices, the repair and then spare places.
+part proofs/allocation
+
 import random
 import ./catalog { Catalog, Completed, Timetable, cost }
 import ./market { Budget, Price }
 import ./menu { Menu }
+import ./moves { Move, is_open_to, is_reached, reached_under_a_looser_rule }
 import ./preferences { Preferences }
 import ./repair
-import ./spare_places { Standing }
+import ./spare_places { Standing, is_content, is_in_turn }
 
 pub data Applicant { completed: Completed, wanted: Preferences }
 
@@ -57,6 +60,20 @@ pub fn allocate(catalog: Catalog, applicants: [Applicant], seed: Int) -> Allocat
     applicants[student].has_bought_best(catalog, placement, shown_prices)
   }
 
+  // In the end, no empty bench would improve anyone's timetable.
+  spec finals = result.placements.map(placement => placement.timetable)
+  claim every student in 0..applicants.size {
+    has_no_use_for_spares(student, catalog, applicants, finals)
+  }
+
+  // On the way there, someone who lost no place moves only when those who did have nothing to gain.
+  spec kept = result.placements.map(placement => placement.kept)
+  claim is_reached(
+    kept,
+    finals,
+    move => respects_priority(move, catalog, applicants, result.placements),
+  )
+
   var rng = random.new(seed)
   menus = applicants.map(applicant => Menu(catalog, applicant.completed, applicant.wanted))
   benches = catalog.benches()
@@ -64,6 +81,7 @@ pub fn allocate(catalog: Catalog, applicants: [Applicant], seed: Int) -> Allocat
 
   prices = market.find_prices(menus, budgets, benches)
   placements = place(menus, budgets, benches, prices)
+  proof offers_suit_applicants(catalog, applicants, menus, placements)
 
   demand = market.demand(placements.map(placement => placement.bought), benches.size)
   filled = market.demand(placements.map(placement => placement.timetable), benches.size)
@@ -100,6 +118,40 @@ spec fn Applicant.would_rather_have(
     and @wanted.value(catalog, other) > @wanted.value(catalog, held)
 }
 
+spec fn has_no_use_for_spares(
+  student: Int,
+  catalog: Catalog,
+  applicants: [Applicant],
+  timetables: [Timetable],
+) -> Bool {
+  opaque
+  applicants.get(student) is some(applicant)
+    and timetables.get(student) is some(held)
+    and every other: Timetable {
+      if applicant.would_rather_have(catalog, other, held) {
+        not is_open_to(student, other, timetables, catalog.benches())
+      }
+    }
+}
+
+spec fn respects_priority(
+  move: Move,
+  catalog: Catalog,
+  applicants: [Applicant],
+  placements: [Placement],
+) -> Bool {
+  has_lost(move.student, placements) or every student in 0..placements.size {
+    if has_lost(student, placements) {
+      has_no_use_for_spares(student, catalog, applicants, move.before)
+    }
+  }
+}
+
+spec fn has_lost(student: Int, placements: [Placement]) -> Bool {
+  placements.get(student) is some(placement)
+    and is_missing_a_place(placement.bought, placement.kept)
+}
+
 // What the placements call lost is just what each section was overbooked by.
 spec fn records_the_repair(placements: [Placement], benches: [Size]) -> Bool {
   repair.removes_just_the_overbooking(
@@ -122,6 +174,7 @@ fn place(menus: [Menu], budgets: [Budget], benches: [Size], prices: [Price]) -> 
   }
 
   claim records_the_repair(result, benches)
+  claim were_offered_fairly(result, menus, benches)
 
   // The placements record what went into the repair, and what came out.
   spec chosen = market.choices(menus, budgets, prices)
@@ -132,10 +185,17 @@ fn place(menus: [Menu], budgets: [Budget], benches: [Size], prices: [Price]) -> 
 
   bought = market.choices(menus, budgets, prices)
   kept = repair.remove_overbooking(bought, budgets, benches)
-  timetables = spare_places.offer(menus, kept, benches, offer_order(menus, budgets, bought, kept))
-  List.filled_by(menus.size, i => {
+  prove every student, menu in menus { menu.offers(kept[student]) }
+  order = offer_order(menus, budgets, bought, kept)
+  timetables = spare_places.offer(menus, kept, benches, order)
+  placements = List.filled_by(menus.size, i => {
     Placement { budget: budgets[i], bought: bought[i], kept: kept[i], timetable: timetables[i] }
   })
+
+  prove identical(placements.map(placement => placement.kept), kept)
+  prove identical(placements.map(placement => placement.timetable), timetables)
+  proof queue_gives_priority(placements, menus, benches, order)
+  placements
 }
 
 spec fn is_missing_a_place(bought: Timetable, kept: Timetable) -> Bool {
@@ -149,6 +209,8 @@ fn offer_order(
   kept: [Timetable],
 ) -> List<Int> {
   require bought.size == menus.size, kept.size == menus.size
+
+  claim every student in result { 0 <= student < menus.size }
 
   // Everyone has a turn, and nobody who lost a place waits behind someone who didn't.
   claim every student in 0..menus.size { result.has(student) }

@@ -41,7 +41,12 @@ pub fn Catalog.find_section(self, code: Str) -> Int? {
   @sections.find_where(section => section.code == code)
 }
 
-pub fn Catalog.benches(self) -> List<Size> { @sections.map(section => Size(section.benches)) }
+pub fn Catalog.benches(self) -> List<Size> {
+  claim result.size == @sections.size
+  claim every index, section in @sections { result[index] == section.benches }
+
+  @sections.map(section => Size(section.benches))
+}
 
 // A prerequisite has to be completed already. Taking it in the same round doesn't count.
 pub fn Catalog.is_qualified(self, completed: [Code], section: Section) -> Bool {

@@ -42,6 +42,15 @@ test "a bench that's given up goes back to the front of the queue" {
   expect after_offers([waiting, trading_up, waiting]) == [["ORG-A"], ["ORG-B"], []]
 }
 
+// NOTES.md asks whether this is what the spec means by priority.
+test "a bench isn't held for someone who could only use it with another that's still taken" {
+  needs_both = (wanting(2, [("ORG-A", 0), ("BIO-A", 0)], [("ORG-A", "BIO-A", 50)]), List<Int>())
+  behind = (wanting(1, [("BIO-A", 50)]), List<Int>())
+  trading_up = (wanting(1, [("ORG-A", 10), ("ORG-B", 20)]), List.filled(1, 0))
+  expect after_offers([needs_both, behind, trading_up]) == [[], ["BIO-A"], ["ORG-B"]]
+  expect after_offers([needs_both, trading_up, behind]) == [["ORG-A", "BIO-A"], ["ORG-B"], []]
+}
+
 test "every offer goes to the first in the queue who can gain from it" (seed: u32) {
   var rng = random.new(seed)
   offered = samples.random_catalog(edit rng)

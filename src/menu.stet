@@ -238,9 +238,19 @@ fn Menu.picks_of(self, timetable: Timetable) -> Picks {
   picks_where(@listed, each => timetable.has(each.index))
 }
 
+// This falls whenever a student moves up their menu, so they can't do that forever.
+pub spec fn Menu.shortfall(self, timetable: Timetable) -> Int {
+  opaque
+
+  claim result >= 0
+
+  max((1 << 63) - @value(timetable), 0) * (1 << 16) + @picks_of(timetable).bits
+}
+
 // Returns true if `first` is ranked above `second`. Ties are broken as they are in `ranked`.
 pub fn Menu.prefers(self, first: Timetable, second: Timetable) -> Bool {
   claim if result { @value(first) >= @value(second) } else { @value(first) <= @value(second) }
+  claim if result { @shortfall(first) < @shortfall(second) }
 
   (-@score(first), @picks_of(first).bits) < (-@score(second), @picks_of(second).bits)
 }

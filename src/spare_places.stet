@@ -105,6 +105,7 @@ pub fn offer(menus: [Menu], kept: [Timetable], benches: [Size], order: [Int]) ->
   require kept.size == menus.size
   proved require fits(kept, benches)
   proved require every student, menu in menus { menu.offers(kept[student]) }
+  claim terminates
   claim fits(result, benches)
   claim only_improves(menus, kept, result)
   claim is_reached(kept, result, move => is_in_turn(move, menus, benches, order))
@@ -117,6 +118,7 @@ pub fn offer(menus: [Menu], kept: [Timetable], benches: [Size], order: [Int]) ->
     invariant taken.size == benches.size
     invariant every index, count in taken { count == holders(timetables, index) }
     invariant 0 <= turn <= order.size
+    decreases (total_shortfall(menus, timetables), order.size - turn)
     invariant every ahead in order[..turn] { is_content(ahead, menus, timetables, benches) }
     invariant leads(made, kept, timetables)
     invariant every move in made { is_in_turn(move, menus, benches, order) }
@@ -137,6 +139,12 @@ pub fn offer(menus: [Menu], kept: [Timetable], benches: [Size], order: [Int]) ->
     // A bench that's given up in a full section goes to the front of the queue first.
     frees_a_bench = held.any(index => not best.has(index) and taken[index] == benches[index])
     timetables[student] = best
+    proof sum_differs_at(
+      range_list(0, menus.size),
+      student,
+      each => shortfall(each, menus, latest.before),
+      each => shortfall(each, menus, timetables),
+    )
     proof effects_of_move(latest, timetables, menus, benches)
     if frees_a_bench {
       turn = 0
@@ -154,6 +162,22 @@ pub fn offer(menus: [Menu], kept: [Timetable], benches: [Size], order: [Int]) ->
     move => is_in_turn(move, menus, benches, order),
   )
   timetables
+}
+
+spec fn shortfall(student: Int, menus: [Menu], timetables: [Timetable]) -> Int {
+  claim result >= 0
+
+  if menus.get(student) is some(menu) and timetables.get(student) is some(held) {
+    menu.shortfall(held)
+  } else {
+    0
+  }
+}
+
+spec fn total_shortfall(menus: [Menu], timetables: [Timetable]) -> Int {
+  claim result >= 0
+
+  range_list(0, menus.size).sum(student => shortfall(student, menus, timetables))
 }
 
 spec fn opens_nothing(move: Move, benches: [Size]) -> Bool {

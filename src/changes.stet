@@ -79,6 +79,7 @@ pub fn State.closing_times(self) -> store.Times<Text> { @rounds.times(it => it.c
 pub fn State.close(edit self, tx: Tx, round_id: Str, seed: Int) {
   var round = error.found(@rounds.get(round_id))
   if round.stage is not :collecting { fail already_closed() }
+  if round.is_open(tx.now) and tx.role < staff_role { fail error.forbidden() }
   round.closes_at = min(round.closes_at, tx.now)
   round.stage = :allocating(seed)
   @rounds.put(round_id, round)

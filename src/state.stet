@@ -68,16 +68,19 @@ pub State is saved_state.Stored {
       new_round is some(round) and may_become(old_round, round, is_staff, tx.now)
     })
 
-    tx.guard_rule(
+    kept_rounds_move_forward = tx.keeps_rule(
       "staff set up a round, and once closed it only moves forward",
       rounds_move_forward,
     )
+    proved require kept_rounds_move_forward
 
     only_staff_enroll = enrollments.all_changes(before.enrollments, ((round_id, _), _, _) => {
       is_staff and before.is_open(round_id, tx.now)
     })
 
-    tx.guard_rule("only staff enroll students, and only before closing", only_staff_enroll)
+    kept_only_staff_enroll =
+      tx.keeps_rule("only staff enroll students, and only before closing", only_staff_enroll)
+    proved require kept_only_staff_enroll
 
     // A withdrawn student's preferences go with their enrollment.
     stay_sealed = preferences.all_changes(before.preferences, (key, _, submitted) => {
@@ -86,15 +89,20 @@ pub State is saved_state.Stored {
       before.is_open(round_id, tx.now) and (student_id == tx.user_id or is_withdrawal)
     })
 
-    tx.guard_rule("only a student sets their preferences, and only before closing", stay_sealed)
+    kept_stay_sealed =
+      tx.keeps_rule("only a student sets their preferences, and only before closing", stay_sealed)
+    proved require kept_stay_sealed
 
     results_are_final = placements.all_changes(before.placements, ((round_id, _), _, _) => {
       not before.is_published(round_id) and after.is_published(round_id)
     })
 
-    tx.guard_rule("results are saved once, as their round is published", results_are_final)
+    kept_results_are_final =
+      tx.keeps_rule("results are saved once, as their round is published", results_are_final)
+    proved require kept_results_are_final
 
-    // `allocate` is proved to keep these rules. This covers the way from there to the saved rows.
+    // `allocate` is proved to keep these rules. It runs outside the change that saves its results,
+    // so this checks the way from there to the saved rows.
     results_are_valid = rounds.all_changes(before.rounds, (round_id, _, _) => {
       not after.is_published(round_id) or after.has_valid_results(round_id)
     })

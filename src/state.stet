@@ -1,6 +1,6 @@
 // The stored data, and the rules that every change has to follow. The tables are private, so routes
 // reach them only through the methods in access.stet and changes.stet.
-part access, changes
+part access, changes, privacy
 
 import error
 import server/http { MaybeStaff, SignedIn, Staff }

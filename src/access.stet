@@ -62,6 +62,17 @@ pub fn Round.published(self) -> Published {
 pub data OwnResult { round: Published, placement: Placement, short_list: List<Int> }
 
 pub fn State.own_result(self, student: Student) -> OwnResult {
+  claim succeeds == (@rounds.row(student.round_id)?.stage is some(:published(_)))
+  claim if succeeds {
+    @placements.row((student.round_id, student.id)) is some(saved)
+      and identical(result.placement, saved)
+  }
+
+  claim if succeeds and @rounds.row(student.round_id) is some(saved) {
+    identical(result.round.catalog, saved.catalog)
+      and saved.stage == :published(result.round.sections)
+  }
+
   key = (student.round_id, student.id)
   round = error.found(@rounds.get(student.round_id)).published()
   wanted = @preferences.get(key) else Preferences.nothing()
@@ -98,6 +109,21 @@ pub data Entries {
 // This is the only way to read other people's preferences, and package.stet keeps it to the job
 // that allocates.
 pub fn State.unseal(self, round_id: Str) -> Entries {
+  claim @rounds.row(round_id) is some(saved)
+    and identical(result.catalog, saved.catalog)
+    and saved.stage == :allocating(result.seed)
+  claim every id: Text {
+    result.student_ids.has(id) == @enrollments.has((round_id, id))
+  }
+
+  // Each student takes part with their own transcript and preferences.
+  claim result.applicants.size == result.student_ids.size
+  claim every student, id in result.student_ids {
+    result.applicants[student].wanted
+        == (@preferences.row((round_id, id)) else Preferences.nothing())
+      and @enrollments.row((round_id, id))?.completed == result.applicants[student].completed
+  }
+
   round = @rounds.get(round_id) else panic("a round is never removed")
   :allocating(seed) = round.stage else panic("preferences are only unsealed to allocate")
   enrolled = @enrollments.all().under(round_id).to_list()

@@ -68,6 +68,15 @@ pub fn State.withdraw(edit self, tx: Tx, _staff: Staff<Text>, round_id: Str, nam
 
 // Saves the caller's preferences, in place of any earlier ones.
 pub fn State.submit(edit self, tx: Tx, round_id: Str, wanted: Preferences) {
+  // It's accepted from any enrolled student, in time, who may take each section that they list.
+  claim succeeds
+    == ((old @enrollments).row((round_id, tx.user_id)) is some(own)
+      and (old @rounds).row(round_id) is some(saved)
+      and saved.stage is :collecting
+      and tx.now < saved.closes_at
+      and wanted.is_admissible(saved.catalog, own.completed))
+  claim if succeeds { @preferences.row((round_id, tx.user_id)) == wanted }
+
   enrollment = error.found(@enrollments.get((round_id, tx.user_id)))
   round = @open_round(round_id, tx.now)
   wanted.check_against(round.catalog, enrollment.completed)
@@ -87,6 +96,11 @@ pub fn State.close(edit self, tx: Tx, round_id: Str, seed: Int) {
 
 // Everyone's result is saved in one change, so nobody sees part of an allocation.
 pub fn State.publish(edit self, round_id: Str, student_ids: [Text], outcome: Allocation) {
+  claim @rounds.row(round_id) is some(saved) and saved.stage == :published(outcome.sections)
+  claim every student, id in student_ids {
+    identical(@placements.row((round_id, id)), outcome.placements.get(student))
+  }
+
   var round = @rounds.get(round_id) else panic("a round is never removed")
   if round.stage is not :allocating(_) { panic("a round has one job, which finishes once") }
   round.stage = :published(outcome.sections)

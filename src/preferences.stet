@@ -46,6 +46,8 @@ fn Pair.unordered(self) -> (Text, Text) {
 // Refuses a short list that has a section which the student could never be given. Errors are
 // logged, so they point to the section by its position and don't name it.
 pub fn Preferences.check_against(self, catalog: Catalog, completed: [Code]) {
+  claim succeeds == @is_admissible(catalog, completed)
+
   for position, wish in @short_list {
     field = "short_list[{position}].section"
     index = catalog.find_section(wish.section) else {
@@ -65,6 +67,14 @@ pub fn Preferences.check_against(self, catalog: Catalog, completed: [Code]) {
 
 pub spec fn Preferences.lists(self, section: Str) -> Bool {
   any wish in @short_list { wish.section == section }
+}
+
+pub spec fn Preferences.is_admissible(self, catalog: Catalog, completed: [Code]) -> Bool {
+  every wish in @short_list {
+    any index, section in catalog.sections {
+      section.code == wish.section and catalog.admits(completed, index)
+    }
+  }
 }
 
 // The timetable is valid, comes from the short list and isn't too long.

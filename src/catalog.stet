@@ -73,7 +73,12 @@ pub type Timetable = Set<Int>
 
 // Returns the sections' codes, in the catalog's order.
 pub fn Catalog.codes(self, timetable: Timetable) -> List<Code> {
-  timetable.keys().sorted().map(index => @sections[index].code)
+  claim @names(result, timetable)
+
+  indexes = timetable.keys().sorted()
+  codes = indexes.map(index => @sections[index].code)
+  prove every at, index in indexes { codes[at] == @sections[index].code }
+  codes
 }
 
 pub fn Catalog.is_valid_timetable(self, completed: [Code], timetable: Timetable) -> Bool {
@@ -100,6 +105,13 @@ pub spec fn Catalog.permits(self, completed: [Code], timetable: Timetable) -> Bo
 // The timetable has the section with this code.
 pub spec fn Catalog.holds(self, timetable: Timetable, code: Str) -> Bool {
   any index, section in @sections { section.code == code and timetable.has(index) }
+}
+
+// These are the codes of all the timetable's sections, and of no others.
+pub spec fn Catalog.names(self, codes: [Text], timetable: Timetable) -> Bool {
+  (every code in codes { @holds(timetable, code) }) and every index, section in @sections {
+    if timetable.has(index) { codes.has(section.code) }
+  }
 }
 
 // `prices` has one for each section of the catalog.

@@ -1,5 +1,6 @@
 // These tests run the real server on a simulated network, disk and clock.
 import json
+import random
 import tasks
 import server/access_test { Customer }
 import server/request_search
@@ -7,7 +8,8 @@ import server/scenarios {
   Reply, TestClient, anonymous, as_user, becomes_true, day, kill, power_loss, start, wait,
 }
 import server/two_worlds
-import ./catalog { Catalog }
+import ./catalog { Catalog, Timetable }
+import ./plain
 import ./preferences { Adjustment, Preferences }
 import ./samples { wanting }
 
@@ -301,6 +303,45 @@ test "a student who loses a place in the repair is told so" with scenarios {
     told =
       class.map(each => each.get("{round}/result")).filter(each => each.int_at("lost.size") > 0)
     expect told.size == 1 and told[0].text_at("lost.0.notice").contains("you lost your place")
+  })
+}
+
+// Returns the sections in one of a result's lists. `field` is the path to an item's code.
+fn sections_in(shown: Reply, offered: Catalog, list: Str, field: Str = ".section") -> Timetable {
+  Set.of(List.filled_by(shown.int_at("{list}.size"), at => {
+    offered.find_section(shown.text_at("{list}.{at}{field}")) else panic("it's in the catalog")
+  }))
+}
+
+// This covers the job and the routes that join the proved parts.
+test "what each student is shown follows from their own preferences" (seed: u32) with scenarios {
+  set_time_limit(5m)
+  var rng = random.new(seed)
+  (offered, wanted) = samples.ring_of_pairs(edit rng)
+  with_server(() => {
+    staff = log_in("staff")
+    round = "/rounds/{staff.post("/rounds", round_form(offered: offered)).text_at("id")}"
+    class = List.filled_by(wanted.size, i => enrolled(staff, round, "student{i}", completed: []))
+    for i, student in class { expect submit(student, round, wanted[i]).status() == 204 }
+
+    close_and_await(staff, round)
+    board = staff.get("{round}/prices")
+    prices = List.filled_by(offered.sections.size, index => board.int_at("prices.{index}.price"))
+    shown = class.map(student => student.get("{round}/result"))
+    buyers = List.filled_by(class.size, i => plain.Student {
+      completed: [],
+      wanted: wanted[i],
+      budget: shown[i].int_at("budget"),
+      held: sections_in(shown[i], offered, "bought", field: ""),
+    })
+
+    repaired = plain.repaired(offered, buyers)
+    finals = plain.after_offers(offered, repaired)
+    for i, buyer in buyers {
+      expect buyer.held == buyer.best(offered, each => plain.cost(each, prices) <= buyer.budget)
+      expect sections_in(shown[i], offered, "lost") == buyer.held.difference(repaired[i].held)
+      expect sections_in(shown[i], offered, "timetable") == finals[i]
+    }
   })
 }
 

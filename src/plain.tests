@@ -85,8 +85,8 @@ pub fn repaired(catalog: Catalog, buyers: [Student]) -> List<Student> {
 }
 
 // A tie goes to the timetable that does without the later-listed section.
-fn Student.best(self, catalog: Catalog, is_available: fn(Int) -> Bool) -> Timetable {
-  possible = timetables(catalog, @completed, @wanted).filter(each => each.all(is_available))
+pub fn Student.best(self, catalog: Catalog, is_available: fn(Timetable) -> Bool) -> Timetable {
+  possible = timetables(catalog, @completed, @wanted).filter(is_available)
   possible.min_by(timetable => {
     codes = timetable.map(index => catalog.sections[index].code)
     from_last = @wanted.short_list.reversed().map(wish => codes.has(wish.section))
@@ -107,8 +107,8 @@ pub fn after_offers(catalog: Catalog, repaired_students: [Student]) -> List<Time
   })
 
   loop {
-    bests = students.map(student => student.best(catalog, index => {
-      student.held.has(index) or empty_benches(catalog, students, index) > 0
+    bests = students.map(student => student.best(catalog, timetable => {
+      timetable.all(index => student.held.has(index) or empty_benches(catalog, students, index) > 0)
     }))
 
     first = queue.first_where(i => bests[i] != students[i].held) else return bests

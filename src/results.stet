@@ -3,7 +3,7 @@ import json { Json }
 import server/http { MaybeStaff, Request, SignedIn, Staff }
 import server/verbs { Verbs }
 import ./allocation { Placement }
-import ./catalog { Meeting, Timetable }
+import ./catalog { Meeting, Timetable, cost }
 import ./state { database, Published }
 
 pub fn add_routes(edit router: http.Router<Text>) {
@@ -59,11 +59,23 @@ fn show_result(caller: SignedIn<Text>, request: Request, round: Str) -> ResultVi
 
 fn result_view(round: Published, placement: Placement, short_list: [Int]) -> ResultView {
   claim tells_of_every_loss(round, placement, result.lost)
+  claim every loss in result.lost { is_lost(round, placement, loss.section) }
+  claim round.catalog.names(result.timetable.map(place => place.section), placement.timetable)
+  claim round.catalog.names(result.bought, placement.bought)
+
+  // The figures are the ones that `allocate` makes its claims about.
+  claim result.budget == placement.budget
+  claim result.spent == cost(placement.bought, round.sections.map(outcome => Int(outcome.price)))
+  claim result.prices.size == short_list.size
+  claim every at, index in short_list {
+    result.prices[at].section == round.catalog.sections[index].code
+      and result.prices[at].price == round.sections[index].price
+  }
 
   ResultView {
-    timetable: in_order(placement.timetable).map(index => place_view(round, placement, index)),
+    timetable: places(round, placement),
     budget: placement.budget,
-    spent: in_order(placement.bought).sum(index => Int(round.sections[index].price)),
+    spent: total_price(round, placement.bought),
     bought: round.catalog.codes(placement.bought),
     lost: losses(round, placement),
     given_up: round.catalog.codes(placement.kept.difference(placement.timetable)),
@@ -73,7 +85,28 @@ fn result_view(round: Published, placement: Placement, short_list: [Int]) -> Res
 
 fn in_order(timetable: Timetable) -> List<Int> { timetable.keys().sorted() }
 
+fn total_price(round: Published, timetable: Timetable) -> Int {
+  claim result == cost(timetable, round.sections.map(outcome => Int(outcome.price)))
+
+  timetable.keys().sum(index => Int(round.sections[index].price))
+}
+
+fn places(round: Published, placement: Placement) -> List<PlaceView> {
+  claim round.catalog.names(result.map(place => place.section), placement.timetable)
+
+  held = in_order(placement.timetable)
+  views = held.map(index => place_view(round, placement, index))
+  prove every at, index in held {
+    views.map(place => place.section)[at] == round.catalog.sections[index].code
+  }
+
+  views
+}
+
 fn place_view(round: Published, placement: Placement, index: Int) -> PlaceView {
+  claim 0 <= index < round.catalog.sections.size
+    and result.section == round.catalog.sections[index].code
+
   section = round.catalog.sections[index]
   source: Source = if placement.kept.has(index) { :bought } else { :spare }
   PlaceView { section: section.code, course: section.course, meetings: section.meetings, source }
@@ -81,11 +114,18 @@ fn place_view(round: Published, placement: Placement, index: Int) -> PlaceView {
 
 fn losses(round: Published, placement: Placement) -> List<LossView> {
   claim tells_of_every_loss(round, placement, result)
+  claim every loss in result { is_lost(round, placement, loss.section) }
 
   lost = in_order(placement.lost())
   views = lost.map(index => loss_view(round, placement, index))
   prove every at, index in lost { views[at].section == round.catalog.sections[index].code }
   views
+}
+
+spec fn is_lost(round: Published, placement: Placement, code: Str) -> Bool {
+  any index, section in round.catalog.sections {
+    section.code == code and placement.bought.has(index) and not placement.kept.has(index)
+  }
 }
 
 spec fn tells_of_every_loss(round: Published, placement: Placement, told: [LossView]) -> Bool {

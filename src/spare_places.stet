@@ -24,6 +24,14 @@ pub fn queue(standings: [Standing]) -> List<Int> {
     }
   }
 
+  claim every later, behind in result {
+    every ahead in result[..later] {
+      if standings[ahead].has_lost_place == standings[behind].has_lost_place {
+        not (standings[behind].share < standings[ahead].share)
+      }
+    }
+  }
+
   students = List.filled_by(standings.size, student => student)
   worst_first = students.sorted_by(student => (standings[student].share, standings[student].budget))
   worst_first.filter(student => standings[student].has_lost_place)

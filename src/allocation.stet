@@ -8,7 +8,7 @@ import ./menu { Menu }
 import ./moves { Move, is_open_to, is_reached, reached_under_a_looser_rule }
 import ./preferences { Preferences }
 import ./repair
-import ./spare_places { Standing, is_content, is_in_turn }
+import ./spare_places { Standing, is_best_for, is_content, is_in_turn }
 
 pub data Applicant { completed: Completed, wanted: Preferences }
 
@@ -118,33 +118,51 @@ spec fn Applicant.would_rather_have(
     and @wanted.value(catalog, other) > @wanted.value(catalog, held)
 }
 
-spec fn has_no_use_for_spares(
+// The student may have `choice`, and can't beat it with their own places and the empty benches.
+spec fn cannot_beat(
   student: Int,
+  choice: Timetable,
   catalog: Catalog,
   applicants: [Applicant],
   timetables: [Timetable],
 ) -> Bool {
   opaque
   applicants.get(student) is some(applicant)
-    and timetables.get(student) is some(held)
+    and applicant.wanted.allows(catalog, applicant.completed, choice)
     and every other: Timetable {
-      if applicant.would_rather_have(catalog, other, held) {
+      if applicant.would_rather_have(catalog, other, choice) {
         not is_open_to(student, other, timetables, catalog.benches())
       }
     }
 }
 
+spec fn has_no_use_for_spares(
+  student: Int,
+  catalog: Catalog,
+  applicants: [Applicant],
+  timetables: [Timetable],
+) -> Bool {
+  timetables.get(student) is some(held)
+    and cannot_beat(student, held, catalog, applicants, timetables)
+}
+
+// The student takes the best that's open to them. Unless they lost a place, nobody who did has
+// anything to gain at that moment.
 spec fn respects_priority(
   move: Move,
   catalog: Catalog,
   applicants: [Applicant],
   placements: [Placement],
 ) -> Bool {
-  has_lost(move.student, placements) or every student in 0..placements.size {
+  losers_are_content = every student in 0..placements.size {
     if has_lost(student, placements) {
       has_no_use_for_spares(student, catalog, applicants, move.before)
     }
   }
+
+  is_open_to(move.student, move.timetable, move.before, catalog.benches())
+    and cannot_beat(move.student, move.timetable, catalog, applicants, move.before)
+    and (has_lost(move.student, placements) or losers_are_content)
 }
 
 spec fn has_lost(student: Int, placements: [Placement]) -> Bool {

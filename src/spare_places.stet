@@ -51,7 +51,7 @@ pub spec fn only_improves(menus: [Menu], before: [Timetable], after: [Timetable]
 }
 
 // Nothing that's open to the student is worth more to them than `choice`.
-spec fn is_best_for(
+pub spec fn is_best_for(
   student: Int,
   choice: Timetable,
   menus: [Menu],

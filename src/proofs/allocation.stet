@@ -17,9 +17,13 @@ spec fn waits_for_losers(
   menus: [Menu],
   benches: [Size],
 ) -> Bool {
-  has_lost(move.student, placements) or every student in 0..placements.size {
+  losers_are_content = every student in 0..placements.size {
     if has_lost(student, placements) { is_content(student, menus, move.before, benches) }
   }
+
+  is_open_to(move.student, move.timetable, move.before, benches)
+    and is_best_for(move.student, move.timetable, menus, move.before, benches)
+    and (has_lost(move.student, placements) or losers_are_content)
 }
 
 proof fn queue_gives_priority(
@@ -69,13 +73,13 @@ proof fn offers_suit_applicants(
 
   claim is_reached(kept, finals, move => respects_priority(move, catalog, applicants, placements))
 
-  content_have_no_use(catalog, applicants, menus, finals)
+  menus_agree_on_the_best(catalog, applicants, menus, finals)
   prove every move: Move {
     if waits_for_losers(move, placements, menus, catalog.benches()) {
       respects_priority(move, catalog, applicants, placements)
     }
   } by {
-    content_have_no_use(catalog, applicants, menus, move.before)
+    menus_agree_on_the_best(catalog, applicants, menus, move.before)
   }
 
   reached_under_a_looser_rule(
@@ -92,13 +96,21 @@ spec fn are_menus_of(menus: [Menu], catalog: Catalog, applicants: [Applicant]) -
   }
 }
 
-proof fn content_have_no_use(
+proof fn menus_agree_on_the_best(
   catalog: Catalog,
   applicants: [Applicant],
   menus: [Menu],
   timetables: [Timetable],
 ) {
   require are_menus_of(menus, catalog, applicants)
+  claim every student: Int {
+    every choice: Timetable {
+      if is_best_for(student, choice, menus, timetables, catalog.benches()) {
+        cannot_beat(student, choice, catalog, applicants, timetables)
+      }
+    }
+  }
+
   claim every student: Int {
     if is_content(student, menus, timetables, catalog.benches()) {
       has_no_use_for_spares(student, catalog, applicants, timetables)

@@ -68,25 +68,31 @@ A timetable is worth the sum of its sections' scores (0 to 100), plus the adjust
 
 ## What's proved, checked and tested
 
-**Proved,** for every allocation that's worked out:
+**Proved of every allocation** that's worked out. Start from the claims of `allocate`, in src/allocation.stet.
 - No section has more students than benches.
-- No timetable has a time clash, a missing prerequisite or two sections of one course.
+- No timetable has a time clash, a missing prerequisite or two sections of one course. Nor does it have a section that the student didn't list, or more than they asked for.
 - No budget is more than 5% above another.
-- The repair takes no more places from a section than it was overbooked by.
-- A student's result names every place that the repair took from them.
-- Everyone is in the queue for spare places, and those who lost a place are ahead of all who didn't. That the offers follow the queue is only tested.
-- Offering spare places never lowers a student's score. Working out the score is only tested.
+- What a student bought is within their budget at the published prices. By their own scores and pairs, no valid timetable from their short list is both affordable and better.
+- The places recorded as lost are the ones that the repair took, and each section loses just as many as it was overbooked by.
+- Those who lost a place have first refusal of spare ones. The final timetables follow from the repaired ones by a series of moves, in each of which one student takes their best timetable from their own places and the empty benches. Nobody moves while someone ahead in the queue could gain, and those who lost a place are ahead of all who didn't.
+- Within those two groups, the queue puts a smaller share first. Working out the shares is only tested.
+- The offers come to an end, never lower a student's score, and leave nobody able to do better with the empty benches.
 
-**Checked on every change** to the stored data, which is refused otherwise:
+**Proved of the server,** taking the store's word for how it keeps rows:
+- Only staff set up rounds and enroll students, only a student sets their own preferences, and none of that happens after closing. Published results never change. These hold for every route and job, and are also checked on every change.
+- A round accepts and saves well-formed preferences exactly when an enrolled student sends them in time, and may take each section that they list.
+- Closing reads each enrolled student's own preferences and transcript, publishing saves each result under the id that it's paired with, and a student reads back their own. The job that joins those steps to the allocation is only tested.
+- A student's result names every place that they lost and no other, and has their saved timetable, purchase, budget and prices. The notice's wording and the JSON are only tested.
+- Replacing a student's stored preferences makes no difference to what anyone else reads, or to how they're refused. That covers the reads listed in src/privacy.stet, and trusts each route to pass the real caller. It doesn't cover writes, timing, or whether the student has submitted, which staff may know. Prices, demand and class lists are worked out from everyone's preferences, so in a small round they can show what someone wanted.
+
+**Checked as results are saved,** which is refused otherwise:
 - Each enrolled student's saved timetable is valid, and no section is overbooked.
-- Only staff set up rounds and enroll students, only a student sets their own preferences, and none of that happens after closing.
-- Published results never change.
 
 **Only tested:**
-- Each student buys their best affordable timetable, and no bench is left empty that would improve someone's timetable. Both are compared with a brute-force version.
+- Who loses a place in the repair, who counts as having fared worst, and how ties are broken. These are compared with a plain version, src/plain.tests, both directly and through the server. Two tests count that the drawn rounds reach the repair, and that priority makes a difference in them.
+- An allocation finishes without a panic, and the lottery is even.
 - The prices come close to clearing. Exact ones don't always exist, and the search may miss them when they do.
-- The lottery, who loses a place in the repair, and who counts as having fared worst.
-- Nobody else can read a student's preferences, and only staff can see their timetable.
+- No reply to anyone else, before or after publishing, depends on scores that made no difference to the allocation. Only staff can see another student's timetable.
 - Closing survives crashes, disk faults and requests that race with it.
 
 test/term.py runs a term through the built server, and slow/largest.sh does that with 5,000 students.

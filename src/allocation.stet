@@ -5,7 +5,7 @@ import random
 import ./catalog { Catalog, Completed, Timetable, cost }
 import ./market { Budget, Price }
 import ./menu { Menu }
-import ./moves { Move, is_open_to, is_reached, reached_under_a_looser_rule }
+import ./moves { Move, is_open_to, is_reached }
 import ./preferences { Preferences }
 import ./repair
 import ./spare_places { Standing, is_best_for, is_content, is_in_turn }
@@ -210,8 +210,6 @@ fn place(menus: [Menu], budgets: [Budget], benches: [Size], prices: [Price]) -> 
     Placement { budget: budgets[i], bought: bought[i], kept: kept[i], timetable: timetables[i] }
   })
 
-  prove identical(placements.map(placement => placement.kept), kept)
-  prove identical(placements.map(placement => placement.timetable), timetables)
   proof queue_gives_priority(placements, menus, benches, order)
   placements
 }

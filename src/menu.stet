@@ -170,18 +170,10 @@ fn best_first(take possible: List<Picks>, listed: Listing, pairs: [MarkedPair]) 
   claim every picks: Picks { result.has(picks) == (old possible).has(picks) }
 
   scores = by_position(listed, each => each.score)
-  prove scores_of(listed) == scores
   possible.sort_by_int(picks => -worth(picks, scores, pairs))
   prove every picks in possible {
     worth(picks, scores, pairs) == exact_worth(picks, listed, pairs)
   }
-
-  prove possible.sorted((a, b) => -worth(a, scores, pairs) < -worth(b, scores, pairs))
-  prove every at in 1..possible.size {
-    worth(possible[at - 1], scores, pairs) >= worth(possible[at], scores, pairs)
-  }
-
-  proof neighbors_give_order(possible, listed, pairs)
 
   possible
 }

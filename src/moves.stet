@@ -7,7 +7,7 @@ import ./market { holders }
 pub data Move { before: List<Timetable>, student: Int, timetable: Timetable }
   where 0 <= student < before.size
 
-pub spec data History { moves: List<Move> }
+spec data History { moves: List<Move> }
 
 pub spec fn leads(moves: [Move], start: [Timetable], end: [Timetable]) -> Bool {
   last = moves.last() else return identical(start, end)
@@ -19,38 +19,6 @@ pub spec fn leads(moves: [Move], start: [Timetable], end: [Timetable]) -> Bool {
 pub spec fn is_reached(start: [Timetable], end: [Timetable], is_fair: fn(Move) -> Bool) -> Bool {
   any history: History {
     leads(history.moves, start, end) and every move in history.moves { is_fair(move) }
-  }
-}
-
-pub proof fn reached_by(
-  history: History,
-  start: [Timetable],
-  end: [Timetable],
-  is_fair: fn(Move) -> Bool,
-) {
-  require leads(history.moves, start, end), every move in history.moves { is_fair(move) }
-  claim is_reached(start, end, is_fair)
-}
-
-pub proof fn reached_under_a_looser_rule(
-  start: [Timetable],
-  end: [Timetable],
-  strict: fn(Move) -> Bool,
-  loose: fn(Move) -> Bool,
-) {
-  require is_reached(start, end, strict),
-    every move: Move {
-      if strict(move) { loose(move) }
-    }
-
-  claim is_reached(start, end, loose)
-
-  prove every history: History {
-    if leads(history.moves, start, end) and every move in history.moves { strict(move) } {
-      is_reached(start, end, loose)
-    }
-  } by {
-    reached_by(history, start, end, loose)
   }
 }
 

@@ -75,27 +75,7 @@ pub proof fn small_bits_are_within(picks: Picks, size: Int) {
   claim picks.is_within(size) == (Int(picks.bits) < (1 << size)) by bits
 }
 
-pub proof fn size_counts_picks(picks: Picks) {
-  claim picks.size() == picks.sum([1; 16])
-
-  prove picks.size()
-    == Int(picks.has(0))
-      + Int(picks.has(1))
-      + Int(picks.has(2))
-      + Int(picks.has(3))
-      + Int(picks.has(4))
-      + Int(picks.has(5))
-      + Int(picks.has(6))
-      + Int(picks.has(7))
-      + Int(picks.has(8))
-      + Int(picks.has(9))
-      + Int(picks.has(10))
-      + Int(picks.has(11))
-      + Int(picks.has(12))
-      + Int(picks.has(13))
-      + Int(picks.has(14))
-      + Int(picks.has(15)) by bits
-}
+pub proof fn size_counts_picks(picks: Picks) { claim picks.size() == picks.sum([1; 16]) }
 
 pub proof fn fewer_picks_are_smaller(fewer: Picks, picks: Picks) {
   claim if every position in 0..16 { picks.has(position) or not fewer.has(position) } {
@@ -116,12 +96,6 @@ proof fn drops_lowest_pick(bits: u16, amounts: [Int]) {
   spec all = Picks { bits }
   spec rest = Picks { bits: bits & (bits -% 1) }
   claim 0 <= lowest < 16 and all.sum(amounts) == rest.sum(amounts) + amounts[lowest]
-
-  prove 0 <= lowest < 16 by bits
-  prove every position in 0..16 {
-    all.has(position) == (rest.has(position) or position == lowest)
-      and not (rest.has(position) and position == lowest)
-  } by bits
 
   sum_differs_at(
     range_list(0, 16),

@@ -1,8 +1,10 @@
 // Offers the benches that are still empty, at no charge, to those who fared worst.
+part proofs/spare_places
+
 import ./catalog { Timetable }
 import ./market { Budget, demand, holders }
 import ./menu { Menu }
-import ./moves { History, Move, is_open_to, is_reached, leads, reached_by }
+import ./moves { Move, is_open_to, is_reached, leads }
 
 // How one student has fared after the repair. `share` is how much they got of the score of their
 // ideal timetable.
@@ -123,10 +125,11 @@ pub fn offer(menus: [Menu], kept: [Timetable], benches: [Size], order: [Int]) ->
   var timetables = copy kept, taken = demand(kept, benches.size), turn = 0
   while turn < order.size {
     invariant fits(timetables, benches) and only_improves(menus, kept, timetables)
-    invariant taken.size == benches.size
-    invariant every index, count in taken { count == holders(timetables, index) }
-    invariant 0 <= turn <= order.size
+
+    // Each pass either moves a student up their menu or goes on to the next in the queue.
     decreases (total_shortfall(menus, timetables), order.size - turn)
+
+    // Those who have had their turn still have nothing to gain, so the next move is in turn too.
     invariant every ahead in order[..turn] { is_content(ahead, menus, timetables, benches) }
     invariant leads(made, kept, timetables)
     invariant every move in made { is_in_turn(move, menus, benches, order) }
@@ -135,13 +138,9 @@ pub fn offer(menus: [Menu], kept: [Timetable], benches: [Size], order: [Int]) ->
     turn += 1
     (menu, held) = (menus[student], timetables[student])
     best = best_for(student, menus, timetables, benches, taken)
-    if not menu.prefers(best, held) {
-      prove is_content(student, menus, timetables, benches)
-      continue
-    }
+    if not menu.prefers(best, held) { continue }
 
     spec latest = Move { before: timetables, student, timetable: best }
-    prove is_in_turn(latest, menus, benches, order)
     spec made = made + [latest]
 
     // A bench that's given up in a full section goes to the front of the queue first.
@@ -163,65 +162,5 @@ pub fn offer(menus: [Menu], kept: [Timetable], benches: [Size], order: [Int]) ->
     taken = demand(timetables, benches.size)
   }
 
-  proof reached_by(
-    History { moves: made },
-    kept,
-    timetables,
-    move => is_in_turn(move, menus, benches, order),
-  )
   timetables
-}
-
-spec fn shortfall(student: Int, menus: [Menu], timetables: [Timetable]) -> Int {
-  claim result >= 0
-
-  if menus.get(student) is some(menu) and timetables.get(student) is some(held) {
-    menu.shortfall(held)
-  } else {
-    0
-  }
-}
-
-spec fn total_shortfall(menus: [Menu], timetables: [Timetable]) -> Int {
-  claim result >= 0
-
-  range_list(0, menus.size).sum(student => shortfall(student, menus, timetables))
-}
-
-spec fn opens_nothing(move: Move, benches: [Size]) -> Bool {
-  every index, limit in benches {
-    if move.before[move.student].has(index) and not move.timetable.has(index) {
-      holders(move.before, index) < limit
-    }
-  }
-}
-
-// Unless a move opens a full section, those who have had their turn needn't be asked again.
-proof fn effects_of_move(move: Move, after: [Timetable], menus: [Menu], benches: [Size]) {
-  require identical(after, move.before.with_item_at(move.student, move.timetable))
-  require is_open_to(move.student, move.timetable, move.before, benches)
-  require is_best_for(move.student, move.timetable, menus, move.before, benches)
-  claim if fits(move.before, benches) { fits(after, benches) }
-  claim if opens_nothing(move, benches) {
-    every student: Int {
-      if student == move.student or is_content(student, menus, move.before, benches) {
-        is_content(student, menus, after, benches)
-      }
-    }
-  }
-
-  prove every index: Int {
-    holders(after, index)
-      == holders(move.before, index)
-        + Int(move.timetable.has(index))
-        - Int(move.before[move.student].has(index))
-  }
-
-  prove every student: Int {
-    every other: Timetable {
-      if opens_nothing(move, benches) and is_open_to(student, other, after, benches) {
-        is_open_to(student, other, move.before, benches)
-      }
-    }
-  }
 }

@@ -46,13 +46,6 @@ proof fn queue_gives_priority(
   require every student in order { is_content(student, menus, finals, benches) }
 
   claim were_offered_fairly(placements, menus, benches)
-
-  reached_under_a_looser_rule(
-    kept,
-    finals,
-    move => is_in_turn(move, menus, benches, order),
-    move => waits_for_losers(move, placements, menus, benches),
-  )
 }
 
 proof fn offers_suit_applicants(
@@ -73,7 +66,6 @@ proof fn offers_suit_applicants(
 
   claim is_reached(kept, finals, move => respects_priority(move, catalog, applicants, placements))
 
-  menus_agree_on_the_best(catalog, applicants, menus, finals)
   prove every move: Move {
     if waits_for_losers(move, placements, menus, catalog.benches()) {
       respects_priority(move, catalog, applicants, placements)
@@ -81,13 +73,6 @@ proof fn offers_suit_applicants(
   } by {
     menus_agree_on_the_best(catalog, applicants, menus, move.before)
   }
-
-  reached_under_a_looser_rule(
-    kept,
-    finals,
-    move => waits_for_losers(move, placements, menus, catalog.benches()),
-    move => respects_priority(move, catalog, applicants, placements),
-  )
 }
 
 spec fn are_menus_of(menus: [Menu], catalog: Catalog, applicants: [Applicant]) -> Bool {

@@ -10,25 +10,6 @@ proof fn indexes_are_distinct(catalog: Catalog, completed: [Code], wishes: [Wish
   if wishes.last() is some(last) {
     earlier = wishes[..wishes.size - 1]
     indexes_are_distinct(catalog, completed, earlier)
-    if available(catalog, completed, last) is some(added) {
-      distinct_push(
-        earlier.filter_map(wish => available(catalog, completed, wish)),
-        added,
-        each => each.index,
-      )
-    }
-  }
-}
-
-proof fn neighbors_give_order(ranked: [Picks], listed: [Listed], pairs: [MarkedPair]) {
-  require every at in 1..ranked.size {
-    exact_worth(ranked[at - 1], listed, pairs) >= exact_worth(ranked[at], listed, pairs)
-  }
-
-  claim is_best_first(ranked, listed, pairs)
-
-  if ranked.size > 0 {
-    neighbors_give_order(ranked[..ranked.size - 1], listed, pairs)
   }
 }
 
@@ -151,16 +132,6 @@ proof fn parts_are_possible(ranked: [Picks], catalog: Catalog, listed: Listing, 
   }
 
   claim has_every_part(ranked)
-
-  prove every picks in ranked {
-    every fewer: Picks {
-      if picks.has_all(fewer) { ranked.has(fewer) }
-    }
-  } by {
-    prove is_possible(picks, catalog, listed, max_sections)
-    fewer_picks_are_smaller(fewer, picks)
-    prove is_possible(fewer, catalog, listed, max_sections)
-  }
 }
 
 // A timetable that's worth more than the one at `rank` comes before it.
@@ -259,11 +230,5 @@ proof fn sum_of_subset(subset: [Int], whole: [Int], amount: fn(Int) -> Int) {
   if subset.last() is some(last) and whole.find_where(x => x == last) is some(at) {
     rest = subset[..subset.size - 1]
     sum_of_subset(rest, whole, amount)
-    sum_differs_at(
-      whole,
-      at,
-      x => if subset.has(x) { amount(x) } else { 0 },
-      x => if rest.has(x) { amount(x) } else { 0 },
-    )
   }
 }

@@ -75,7 +75,7 @@ A timetable is worth the sum of its sections' scores (0 to 100), plus the adjust
 - What a student bought is within their budget at the published prices. By their own scores and pairs, no valid timetable from their short list is both affordable and better.
 - The places recorded as lost are the ones that the repair took, and each section loses just as many as it was overbooked by.
 - Those who lost a place have first refusal of spare ones. The final timetables follow from the repaired ones by a series of moves, in each of which one student takes their best timetable from their own places and the empty benches. Nobody moves while someone ahead in the queue could gain, and those who lost a place are ahead of all who didn't.
-- Within those two groups, the queue puts a smaller share first. Working out the shares is only tested.
+- Within those two groups, the queue puts a smaller share first. Working out the shares, and passing that part of the order on to the offers, is only tested.
 - The offers come to an end, never lower a student's score, and leave nobody able to do better with the empty benches.
 
 **Proved of the server,** taking the store's word for how it keeps rows:

@@ -1,3 +1,4 @@
+import ./catalog { Benches }
 import ./plain
 import ./samples { chemistry, wanting }
 
@@ -158,4 +159,12 @@ test "half of a pair that's useless alone is given back" {
   placements = allocate(offered, applicants, each(0..4)).placements
   expect placements.count(placement => placement.lost().size == 1) == 1
   expect placements.map(placement => placement.timetable.size).sorted() == [0, 0, 2]
+}
+
+test "twelve students who want the same share sixteen benches evenly" {
+  offered = samples.separate_sections(List.filled(16, Benches(1)))
+  applicant = Applicant { completed: [], wanted: samples.wanting_all(offered, 4, drop: 0) }
+  placements = allocate(offered, List.filled(12, applicant), 1).placements
+  expect placements.map(placement => placement.timetable.size).sorted()
+    == [1, 1, 1, 1, 1, 1, 1, 1, 2, 2, 2, 2]
 }

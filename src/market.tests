@@ -1,5 +1,5 @@
 import random
-import ./catalog { Catalog }
+import ./catalog { Benches, Catalog }
 import ./preferences { Preferences }
 import ./samples { chemistry, wanting }
 
@@ -59,4 +59,16 @@ test "prices clear even if everyone wants the same" {
   wanted = wanting(3, [("ORG-A", 90), ("ORG-B", 70), ("PHYS-A", 50), ("BIO-A", 30)])
   (_, timetables) = search(offered, List.filled(60, wanted), draw_budgets(60, edit rng))
   expect demand(timetables, 4) == [20, 20, 20, 20]
+}
+
+test "prices clear four courses that are each a tenth short, when everyone ranks them alike" {
+  var rng = random.new(1)
+  offered = samples.separate_sections(List.filled(4, Benches(270)))
+  wanted = List.filled(300, samples.wanting_all(offered, 4, drop: 10))
+  budgets = draw_budgets(300, edit rng)
+
+  // Such prices exist.
+  menus = wanted.map(each => Menu(offered, [], each))
+  expect demand(choices(menus, budgets, [99_000, 1_500, 1_000, 500]), 4) == [270, 270, 270, 270]
+  expect demand(search(offered, wanted, budgets).1, 4) == [270, 270, 270, 270]
 }

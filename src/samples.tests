@@ -150,6 +150,26 @@ pub fn term_wishes(edit rng: Rng, catalog: Catalog, listed: Size) -> Preferences
   Preferences { max_sections: rng.between(1, 4), short_list: wishes, pairs: [pair] }
 }
 
+// Each section is a course of its own, and none clash.
+pub fn separate_sections(benches: [Benches]) -> Catalog {
+  Catalog {
+    courses: List.filled_by(benches.size, i => Course { code: "C{i}" }),
+    sections: List.filled_by(benches.size, i => {
+      meetings: List<Meeting> = [meeting(Weekday.all[i % 5], 9 + i / 5, 10 + i / 5)]
+      Section { code: "S{i}", course: "C{i}", benches: benches[i], meetings }
+    }),
+  }
+}
+
+// Lists the whole catalog, in order. Each section scores `drop` less than the one before.
+pub fn wanting_all(catalog: Catalog, max_sections: SectionCount, drop: Int) -> Preferences {
+  short_list = List.filled_by(catalog.sections.size, i => {
+    Wish { section: catalog.sections[i].code, score: 100 - drop * i }
+  })
+
+  Preferences { max_sections, short_list }
+}
+
 // Each student wants two of three one-bench sections, and has no use for just one. Any two of them
 // want the same bench, so no prices fill all three.
 pub fn no_clearing_prices() -> (Catalog, List<Preferences>) {

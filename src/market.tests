@@ -72,3 +72,28 @@ test "prices clear four courses that are each a tenth short, when everyone ranks
   expect demand(choices(menus, budgets, [99_000, 1_500, 1_000, 500]), 4) == [270, 270, 270, 270]
   expect demand(search(offered, wanted, budgets).1, 4) == [270, 270, 270, 270]
 }
+
+// Counts the places that are overbooked, and the benches that have a price but no buyer.
+fn misfits(offered: Catalog, prices: [Price], timetables: [Timetable]) -> Int {
+  List
+    .filled_by(prices.size, index => {
+      gap = timetables.count(timetable => timetable.has(index)) - offered.sections[index].benches
+      if gap > 0 or prices[index] > 0 { gap.abs() } else { 0 }
+    })
+    .sum()
+}
+
+// Such students all switch at nearly the same prices, which is the hardest case for a search. No
+// search is sure to succeed, so the seeds are fixed.
+test "prices nearly clear crowds of students who think alike" {
+  set_time_limit(5m)
+  percents_off = List.filled_by(100, seed => {
+    var rng = random.new(seed)
+    (offered, wanted) = samples.like_minded_crowd(edit rng)
+    (prices, timetables) = search(offered, wanted, draw_budgets(wanted.size, edit rng))
+    (100 * misfits(offered, prices, timetables)).ceil_div(offered.benches().sum())
+  })
+
+  expect percents_off.filter(percent => percent > 5).is_empty()
+  expect percents_off.count(percent => percent <= 2) >= 90
+}

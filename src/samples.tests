@@ -170,6 +170,27 @@ pub fn wanting_all(catalog: Catalog, max_sections: SectionCount, drop: Int) -> P
   Preferences { max_sections, short_list }
 }
 
+// The students copy one, two or three short lists, which mostly agree on the best sections and may
+// be full of ties. There are benches for 40% to 90% of the places that they want.
+pub fn like_minded_crowd(edit rng: Rng) -> (Catalog, List<Preferences>) {
+  (students, sections) = (rng.between(40, 120), rng.between(4, 12))
+  max_sections: SectionCount = rng.between(1, 4)
+  usual = students * max_sections * rng.between(40, 90) / (100 * sections)
+  spread = rng.below(usual / 2 + 1)
+  catalog = separate_sections(List.filled_by(sections, _ => {
+    Benches(rng.between(usual - spread, usual + spread))
+  }))
+
+  common = wanting_all(catalog, max_sections, drop: 3 * rng.below(3))
+  lists = List.filled_by(rng.between(1, 3), _ => {
+    var own = copy common
+    own.short_list[rng.below(sections)].score -= 10 * rng.below(3)
+    own
+  })
+
+  (catalog, List.filled_by(students, student => lists[student % lists.size]))
+}
+
 // Each student wants two of three one-bench sections, and has no use for just one. Any two of them
 // want the same bench, so no prices fill all three.
 pub fn no_clearing_prices() -> (Catalog, List<Preferences>) {

@@ -64,11 +64,60 @@ fn excess(wanted: Int, benches: Int, price: Price) -> Int {
   if price == 0 { max(wanted - benches, 0) } else { wanted - benches }
 }
 
-// One section's price during the search. Its step grows while the price keeps moving one way, and
-// halves when it turns, so it can both cross the whole range and land between two budgets.
-type Dial { price: Price = 0, step: Int = first_step, direction: Int = 0 }
+fn gaps_at(prices: [Price], menus: [Menu], budgets: [Budget], benches: [Size]) -> List<Int> {
+  wanted = demand(choices(menus, budgets, prices), benches.size)
+  List.filled_by(benches.size, index => excess(wanted[index], benches[index], prices[index]))
+}
 
-const first_step = 4_000
+// The prices that have come closest to clearing so far. `error` is 0 if they clear.
+type Closest { prices: List<Price>, error: Int = Int.max_value() }
+
+fn Closest.consider(edit self, prices: [Price], gaps: [Int]) {
+  require prices.size == @prices.size
+  claim @prices.size == prices.size
+
+  error = gaps.sum(gap => gap * gap)
+  if error < @error { (@prices, @error) = (copy prices, error) }
+}
+
+// Returns the prices that came closest to clearing every section. Exact ones may not exist.
+pub fn find_prices(menus: [Menu], budgets: [Budget], benches: [Size]) -> List<Price> {
+  claim result.size == benches.size
+
+  var closest = Closest { prices: benches.map(_ => Price(0)) }
+  adjust_together(edit closest, prices => gaps_at(prices, menus, budgets, benches))
+  adjust_separately(edit closest, prices => gaps_at(prices, menus, budgets, benches))
+  closest.prices
+}
+
+const joint_adjustments = 700
+const first_joint_step = 10_000
+
+// Moves each price in proportion to its gap, by a step that slowly shrinks. Students who think
+// alike rush from one section to the next, and this way those swings cancel out, while the prices
+// that they all overbook keep rising together.
+fn adjust_together(edit closest: Closest, find_gaps: fn([Price]) -> List<Int>) {
+  claim closest.prices.size == (old closest).prices.size
+
+  var prices = copy closest.prices, step = first_joint_step
+  for _ in 0..joint_adjustments {
+    gaps = find_gaps(prices)
+    closest.consider(prices, gaps)
+    if closest.error == 0 { return }
+    widest = gaps.map(gap => gap.abs()).max() else panic("some section hasn't cleared")
+    for index, gap in gaps {
+      prices[index] = (prices[index] + step * gap / widest).clamp(0, highest_price)
+    }
+
+    step -= step / 150
+  }
+}
+
+// One section's price. Its step grows while the price keeps moving one way, and halves when it
+// turns, so it can both cross the whole range and land between two budgets.
+type Dial { price: Price, step: Int = first_step, direction: Int = 0 }
+
+const first_step = 100
 const largest_step = 20_000
 
 fn Dial.turn(edit self, direction: Int) {
@@ -78,31 +127,25 @@ fn Dial.turn(edit self, direction: Int) {
   @price = (@price + direction * @step).clamp(0, highest_price)
 }
 
-// Once the steps have shrunk, prices that hold each other in place barely move. So the search makes
-// several attempts, and each begins where the last one ended, with large steps again.
-const attempts = 10
+// Once the dials' steps have shrunk, prices that hold each other in place barely move. So there are
+// several attempts, and each begins where the last one ended, with the first step again.
+const attempts = 3
 const adjustments_per_attempt = 100
 
-// Returns the prices that came closest to clearing every section. Exact ones may not exist.
-pub fn find_prices(menus: [Menu], budgets: [Budget], benches: [Size]) -> List<Price> {
-  claim result.size == benches.size
+// Closes the last small gaps, with a dial for each section.
+fn adjust_separately(edit closest: Closest, find_gaps: fn([Price]) -> List<Int>) {
+  claim closest.prices.size == (old closest).prices.size
 
-  var dials = benches.map(_ => Dial {})
-  var best = dials.map(dial => dial.price), least_error = Int.max_value()
+  var dials = closest.prices.map(price => Dial { price })
   for adjustment in 0..attempts * adjustments_per_attempt {
+    if closest.error == 0 { return }
     if adjustment % adjustments_per_attempt == 0 {
       for edit dial in dials { dial.step = first_step }
     }
 
     prices = dials.map(dial => dial.price)
-    wanted = demand(choices(menus, budgets, prices), benches.size)
-    gaps =
-      List.filled_by(benches.size, index => excess(wanted[index], benches[index], prices[index]))
-    error = gaps.sum(gap => gap * gap)
-    if error < least_error { (best, least_error) = (prices, error) }
-    if error == 0 { break }
+    gaps = find_gaps(prices)
+    closest.consider(prices, gaps)
     for index, gap in gaps { dials[index].turn(gap.sign()) }
   }
-
-  best
 }

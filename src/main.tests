@@ -134,6 +134,17 @@ test "staff enroll an account once, however its name is spelled, and only before
   })
 }
 
+test "a student who joined under their email address can be enrolled and withdrawn" with scenarios {
+  with_server(() => {
+    staff = log_in("staff")
+    round = open_round(staff)
+    ann = enrolled(staff, round, "ann@example.edu")
+    expect submit(ann, round, wanting(1, [("ORG-A", 50)])).status() == 204
+    expect staff.delete("{round}/students/ann@example.edu").status() == 204
+    expect ann.get(round).status() == 404
+  })
+}
+
 // ## Preferences
 
 test "a student can replace their preferences until closing" with scenarios {

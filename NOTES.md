@@ -6,7 +6,7 @@
 - **Should priority hold a bench in reserve?** Here it means first refusal. If a student who lost a place could only use a spare bench along with one that's still taken, it goes to someone behind them, who keeps it even if the other comes free later.
 - **How is a student "told" of a lost place?** Here it's a notice in their result. No mail is sent.
 - **Who "fared worst"?** Here it's whoever got the smallest share of the score of their ideal timetable.
-- **How does the department know who an account belongs to?** Here anyone may join under an unused name, and can do nothing until staff enroll it. Staff have to confirm the name with the student first. There's no way yet to reset a password.
+- **How does the department know who an account belongs to?** Here anyone may join under an unused name, and can do nothing until staff enroll it. Staff have to confirm the name with the student first, even if it's an email address, since anyone can type one and no mail is sent. There's no way yet to reset a password.
 - **Are the sizes enough?** The spec gives none. A short list has up to 16 sections and a timetable up to 4, because every combination is ranked.
 
 ## Rules that must always hold

@@ -36,6 +36,10 @@ fn State.open_round(self, round_id: Str, now: Moment) -> Round {
   round
 }
 
+// Staff check with the student whose account it is, so an unconfirmed email address is as good as
+// any other name.
+fn account_named(tx: Tx, name: Str) -> Member? { tx.members.any_by_name(name) }
+
 // Enrolls the account that has this name, or corrects what it has completed.
 pub fn State.enroll(
   edit self,
@@ -46,7 +50,7 @@ pub fn State.enroll(
   completed: Completed,
 ) -> Enrollment {
   _ = @open_round(round_id, tx.now)
-  member = tx.members.by_name(name)
+  member = account_named(tx, name)
     else fail error.new(404, "nobody has joined by that name", code: "no_such_account")
   is_new = not @enrollments.has((round_id, member.id))
   if is_new and @enrollments.count_under(round_id) >= max_students {
@@ -60,7 +64,7 @@ pub fn State.enroll(
 
 pub fn State.withdraw(edit self, tx: Tx, _staff: Staff<Text>, round_id: Str, name: Str) {
   _ = @open_round(round_id, tx.now)
-  member = error.found(tx.members.by_name(name))
+  member = error.found(account_named(tx, name))
   if not @enrollments.has((round_id, member.id)) { fail error.not_found() }
   @enrollments.remove((round_id, member.id))
   @preferences.remove((round_id, member.id))

@@ -4,6 +4,7 @@ part access, changes, privacy
 
 import error
 import server/http { MaybeStaff, SignedIn, Staff }
+import server/members { Member }
 import server/saved_state { Tx }
 import server/store
 import ./allocation { Allocation, Applicant, Placement, SectionOutcome }

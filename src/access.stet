@@ -73,6 +73,17 @@ pub fn State.own_result(self, student: Student) -> OwnResult {
       and saved.stage == :published(result.round.sections)
   }
 
+  // The student is shown the price of every section that they listed, if it's still on offer.
+  claim if succeeds and @preferences.row((student.round_id, student.id)) is some(saved) {
+    every section in result.round.catalog.sections {
+      if saved.lists(section.code) {
+        any index in result.short_list {
+          result.round.catalog.sections.get(index)?.code == section.code
+        }
+      }
+    }
+  }
+
   key = (student.round_id, student.id)
   round = error.found(@rounds.get(student.round_id)).published()
   wanted = @preferences.get(key) else Preferences.nothing()

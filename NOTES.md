@@ -3,10 +3,12 @@
 ## Open questions about the spec
 
 - **Does a student have to accept a spare place?** The spec says that they're "offered", as one step of closing. Here the sealed preferences answer the offer, so results are final as soon as they appear.
-- **Should priority hold a bench in reserve?** Here it means first refusal. If a student who lost a place could only use a spare bench along with one that's still taken, it goes to someone behind them, who keeps it even if the other comes free later.
+- **Should priority hold a bench in reserve?** Here it means first refusal. If a student who lost a place could only use a spare bench along with one that's still taken, it goes to someone behind them, who keeps it even if the other comes free later. That includes their own half of a pair: they give it back if it's worthless alone, so they can end with nothing while the bench that they lost stands empty.
 - **How is a student "told" of a lost place?** Here it's a notice in their result. No mail is sent.
-- **Who "fared worst"?** Here it's whoever got the smallest share of the score of their ideal timetable.
+- **Who "fared worst"?** Here it's whoever got the smallest share of the score of their ideal timetable. That ideal may include a section with no benches, so a student can move up the queue by giving one a high score.
 - **How does the department know who an account belongs to?** Here anyone may join under an unused name, and can do nothing until staff enroll it. Staff have to confirm the name with the student first, even if it's an email address, since anyone can type one and no mail is sent. There's no way yet to reset a password.
+- **Should a student be told when a section on their short list stops applying?** Here they aren't. If staff add a prerequisite or correct a transcript after they submit, their result may show a free section with empty benches, and no reason why they didn't get it.
+- **May one section's own meetings overlap?** Here they may, so a mistyped time is accepted and shows in the timetable.
 - **Are the sizes enough?** The spec gives none. A short list has up to 16 sections and a timetable up to 4, because every combination is ranked.
 
 ## Rules that must always hold

@@ -3,7 +3,7 @@
 An HTTP service that shares out laboratory benches. Staff open a round and enroll students, who privately score a short list of sections and mark pairs that they'd like or dislike together. At closing the service:
 
 1. Gives each student a budget of 100,000 to 105,000 points, by lottery.
-2. Adjusts prices, up to 1,000 times, until everyone's best affordable timetable fits the benches as nearly as it can.
+2. Adjusts prices, up to 1,000 times, and keeps those at which everyone's best affordable timetable came closest to fitting the benches.
 3. Removes any overbooking that's left, and tells each student who lost a place.
 4. Offers spare places, first to those students and then to whoever fared worst.
 
@@ -70,7 +70,7 @@ A timetable is worth the sum of its sections' scores (0 to 100), plus the adjust
 
 **Proved of every allocation** that's worked out. Start from the claims of `allocate`, in src/allocation.stet.
 - No section has more students than benches.
-- No timetable has a time clash, a missing prerequisite or two sections of one course. Nor does it have a section that the student didn't list, or more than they asked for.
+- No timetable has two sections that clash, a missing prerequisite or two sections of one course. Nor does it have a section that the student didn't list, or more than they asked for. A section's meetings aren't compared with each other, or with another round's.
 - No budget is more than 5% above another.
 - What a student bought is within their budget at the published prices. By their own scores and pairs, no valid timetable from their short list is both affordable and better.
 - The places recorded as lost are the ones that the repair took, and each section loses just as many as it was overbooked by.
@@ -81,8 +81,8 @@ A timetable is worth the sum of its sections' scores (0 to 100), plus the adjust
 **Proved of the server,** taking the store's word for how it keeps rows:
 - Only staff set up rounds and enroll students, only a student sets their own preferences, and none of that happens after closing. Published results never change. These hold for every route and job, and are also checked on every change.
 - A round accepts and saves well-formed preferences exactly when an enrolled student sends them in time, and may take each section that they list.
-- Closing reads each enrolled student's own preferences and transcript, publishing saves each result under the id that it's paired with, and a student reads back their own. The job that joins those steps to the allocation is only tested.
-- A student's result names every place that they lost and no other, and has their saved timetable, purchase, budget and prices. The notice's wording and the JSON are only tested.
+- Closing reads each enrolled student's own preferences and transcript, publishing saves each result under the id that it's paired with, and a student reads back their own. The job that joins those steps to the allocation is only tested, and so is saving the catalog and transcripts as staff sent them.
+- A student's result names every place that they lost and no other. It has their saved timetable, purchase and budget, and the price of each section that they listed, unless staff dropped it. The notice's wording, the route that sends the result, the class lists and the full list of prices are only tested.
 - Replacing a student's stored preferences makes no difference to what anyone else reads, or to how they're refused. That covers the reads listed in src/privacy.stet, and trusts each route to pass the real caller. It doesn't cover writes, timing, or whether the student has submitted, which staff may know. Prices, demand and class lists are worked out from everyone's preferences, so in a small round they can show what someone wanted.
 
 **Checked as results are saved,** which is refused otherwise:
@@ -91,7 +91,7 @@ A timetable is worth the sum of its sections' scores (0 to 100), plus the adjust
 **Only tested:**
 - Who loses a place in the repair, who counts as having fared worst, and how ties are broken. These are compared with a plain version, src/plain.tests, both directly and through the server. Two tests count that the drawn rounds reach the repair, and that priority makes a difference in them.
 - An allocation finishes without a panic, and the lottery is even.
-- The prices come close to clearing. Exact ones don't always exist, and the search may miss them when they do.
+- The prices come close to clearing. Everything that's proved above would hold at any prices. Exact ones don't always exist, and the search may miss them when they do. It's hardest when students want the same sections, and in 100 drawn rounds of that kind it misses by at most 5% of the benches.
 - No reply to anyone else, before or after publishing, depends on scores that made no difference to the allocation. Only staff can see another student's timetable.
 - Closing survives crashes, disk faults and requests that race with it.
 

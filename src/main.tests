@@ -402,6 +402,99 @@ test "whatever fails during closing, one allocation is published and then stays"
   })
 }
 
+// ## Sections that are ruled out
+
+fn all_three() -> Preferences { wanting(3, [("BIO-A", 30), ("PHYS-A", 40), ("ORG-A", 90)]) }
+
+// Ann may take all three sections, and lists them. Bob has completed nothing, and submits nothing.
+data Term { staff: TestClient, round: Text, ann: TestClient, bob: TestClient }
+
+fn open_roomy_term() -> Term {
+  staff = log_in("staff")
+  form = round_form(offered: samples.roomy_term())
+  round = "/rounds/{staff.post("/rounds", form).text_at("id")}"
+  ann = enrolled(staff, round, "ann", ["GEN", "SAFE"])
+  bob = enrolled(staff, round, "bob", [])
+  expect submit(ann, round, all_three()).status() == 204
+  Term { staff, round, ann, bob }
+}
+
+fn ruled_out(student: TestClient, page: Str) -> Text { student.get(page).json_at("ruled_out") }
+
+fn timetable_of(student: TestClient, round: Str) -> List<Text> {
+  shown = student.get("{round}/result")
+  List.filled_by(shown.int_at("timetable.size"), at => shown.text_at("timetable.{at}.section"))
+}
+
+test "nothing is ruled out while a short list still applies, or if there's none" with scenarios {
+  with_server(() => {
+    Term { staff, round, ann, bob } = open_roomy_term()
+    for student in [ann, bob] { expect ruled_out(student, "{round}/enrollment") == "[]" }
+    close_and_await(staff, round)
+    for student in [ann, bob] { expect ruled_out(student, "{round}/result") == "[]" }
+    expect timetable_of(ann, round) == ["ORG-A", "PHYS-A", "BIO-A"]
+  })
+}
+
+test "a student is told which sections were ruled out and why, before and after closing"
+    with scenarios {
+  with_server(() => {
+    Term { staff, round, ann, bob } = open_roomy_term()
+    var revised = samples.roomy_term()
+    _ = revised.sections.remove(2)  // BIO-A
+    expect staff.put("{round}/students/ann", `{"completed":[]}`).status() == 200
+    expect staff.put(round, round_form(offered: revised)).status() == 200
+
+    told = `[{"section":"BIO-A","reason":"dropped","missing":[]},`
+      + `{"section":"ORG-A","reason":"missing_prerequisite","missing":["GEN","SAFE"]}]`
+    expect ruled_out(ann, "{round}/enrollment") == told
+    expect ann.get("{round}/preferences").body == json.encode(all_three())
+
+    close_and_await(staff, round)
+    for _ in 0..2 {
+      for page in ["enrollment", "result"] {
+        expect ruled_out(ann, "{round}/{page}") == told and ruled_out(bob, "{round}/{page}") == "[]"
+      }
+
+      expect timetable_of(ann, round) == ["PHYS-A"]
+      kill()
+      start([])
+    }
+  })
+}
+
+test "what's ruled out follows the transcript, and staff aren't shown it" with scenarios {
+  with_server(() => {
+    Term { staff, round, ann, .. } = open_roomy_term()
+    expect staff.put("{round}/students/ann", `{"completed":["GEN"]}`).body
+      == `{"name":"ann","completed":["GEN"]}`
+    expect staff.get("{round}/students").json_at("students.0")
+      == `{"name":"ann","completed":["GEN"],"has_submitted":true}`
+    expect ruled_out(ann, "{round}/enrollment")
+      == `[{"section":"ORG-A","reason":"missing_prerequisite","missing":["SAFE"]}]`
+
+    expect staff.put("{round}/students/ann", `{"completed":["GEN","SAFE"]}`).status() == 200
+    expect ruled_out(ann, "{round}/enrollment") == "[]"
+    close_and_await(staff, round)
+    expect timetable_of(ann, round) == ["ORG-A", "PHYS-A", "BIO-A"]
+  })
+}
+
+test "what's ruled out follows the catalog and the short list, but not the benches" with scenarios {
+  with_server(() => {
+    Term { staff, round, ann, .. } = open_roomy_term()
+    var revised = samples.roomy_term()
+    revised.courses[1].prerequisites = ["MATH"]
+    revised.sections[2].benches = 0
+    expect staff.put(round, round_form(offered: revised)).status() == 200
+    expect ruled_out(ann, "{round}/enrollment")
+      == `[{"section":"PHYS-A","reason":"missing_prerequisite","missing":["MATH"]}]`
+
+    expect submit(ann, round, wanting(3, [("BIO-A", 30), ("ORG-A", 90)])).status() == 204
+    expect ruled_out(ann, "{round}/enrollment") == "[]"
+  })
+}
+
 // ## Who may see and do what
 
 // Each customer is a student with two rounds of their own, of which one is published.

@@ -32,6 +32,22 @@ pub fn chemistry() -> Catalog {
   }
 }
 
+// ORG needs GEN and then SAFE. Nothing clashes, and there's room for everyone.
+pub fn roomy_term() -> Catalog {
+  Catalog {
+    courses: [
+      Course { code: "ORG", prerequisites: ["GEN", "SAFE"] },
+      Course { code: "PHYS" },
+      Course { code: "BIO" },
+    ],
+    sections: [
+      section("ORG-A", 12, :monday),
+      Section { code: "PHYS-A", course: "PHYS", benches: 8, meetings: [meeting(:friday, 9, 12)] },
+      Section { code: "BIO-A", course: "BIO", benches: 8, meetings: [meeting(:tuesday, 9, 12)] },
+    ],
+  }
+}
+
 pub fn wanting(
   max_sections: SectionCount,
   scores: [(Str, Score)],

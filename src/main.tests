@@ -8,7 +8,7 @@ import server/scenarios {
   Reply, TestClient, anonymous, as_user, becomes_true, day, kill, power_loss, start, wait,
 }
 import server/two_worlds
-import ./catalog { Catalog, Timetable }
+import ./catalog { Benches, Catalog, Timetable }
 import ./plain
 import ./preferences { Adjustment, Preferences }
 import ./samples { wanting }
@@ -492,6 +492,44 @@ test "what's ruled out follows the catalog and the short list, but not the bench
 
     expect submit(ann, round, wanting(3, [("BIO-A", 30), ("ORG-A", 90)])).status() == 204
     expect ruled_out(ann, "{round}/enrollment") == "[]"
+  })
+}
+
+test "whatever staff change, each student hears of just their own sections that no longer apply" (
+  seed: u32,
+) with scenarios {
+  set_time_limit(5m)
+  var rng = random.new(seed)
+  original = samples.separate_sections(List.filled(8, Benches(2)))
+  wanted = List.filled_by(2, _ => samples.random_wishes(edit rng, original))
+  revised = samples.random_revision(edit rng, original)
+  transcripts = wanted.map(_ => samples.random_transcript(edit rng))
+  with_server(() => {
+    staff = log_in("staff")
+    round = "/rounds/{staff.post("/rounds", round_form(offered: original)).text_at("id")}"
+    class = ["ann", "bo"].map(name => enrolled(staff, round, name, ["GEN", "C0", "SAFE"]))
+    for i, student in class {
+      expect submit(student, round, wanted[i]).status() == 204
+      form = json.object().put("completed", transcripts[i]).finish()
+      expect staff.put("{round}/students/{student.name}", form).status() == 200
+    }
+
+    expect staff.put(round, round_form(offered: revised)).status() == 200
+    warnings = class.map(student => ruled_out(student, "{round}/enrollment"))
+    close_and_await(staff, round)
+    for i, student in class {
+      expect warnings[i] == json.encode(plain.ruled_out(revised, transcripts[i], wanted[i]))
+      expect ruled_out(student, "{round}/result") == warnings[i]
+
+      // There's room for both, so only a warning can explain getting less than was hoped for.
+      hoped_for = plain.timetables(revised, ["GEN", "C0", "SAFE"], wanted[i]).filter(timetable => {
+        revised.codes(timetable).all(code => not warnings[i].contains(code))
+      })
+
+      held = sections_in(student.get("{round}/result"), revised, "timetable")
+      expect hoped_for.map(each => plain.score(revised, wanted[i], each)).max()
+        == plain.score(revised, wanted[i], held)
+    }
   })
 }
 

@@ -1,5 +1,6 @@
 // A slow and obvious version of the spec's words, for tests to compare the real code with. It
 // mustn't call that code.
+import json { Json }
 import ./catalog { Catalog, Code, Meeting, Timetable }
 import ./preferences { Preferences }
 
@@ -52,6 +53,26 @@ pub fn score(catalog: Catalog, wanted: Preferences, timetable: Timetable) -> Int
 
 pub fn cost(timetable: Timetable, prices: [Int]) -> Int {
   timetable.map(index => prices[index]).sum()
+}
+
+pub data Explanation is Json { section: Text, reason: Text, missing: List<Text> }
+
+pub fn ruled_out(catalog: Catalog, completed: [Code], wanted: Preferences) -> List<Explanation> {
+  var told = List<Explanation>()
+  for wish in wanted.short_list {
+    section = catalog.sections.first_where(each => each.code == wish.section) else {
+      told.push(Explanation { section: wish.section, reason: "dropped", missing: [] })
+      continue
+    }
+
+    course = catalog.courses.first_where(each => each.code == section.course) else panic("listed")
+    missing = Set.of(course.prerequisites).keys().filter(needed => not completed.has(needed))
+    if not missing.is_empty() {
+      told.push(Explanation { section: wish.section, reason: "missing_prerequisite", missing })
+    }
+  }
+
+  told
 }
 
 // ## What happens after buying, as NOTES.md tells it

@@ -105,6 +105,23 @@ pub fn random_wishes(edit rng: Rng, catalog: Catalog) -> Preferences {
   Preferences { max_sections: rng.between(1, 4), short_list, pairs }
 }
 
+// Staff drop some sections, move others to another course, reorder them and give every course new
+// prerequisites, which may repeat.
+pub fn random_revision(edit rng: Rng, catalog: Catalog) -> Catalog {
+  needed: List<Code> = ["GEN", "C0", "SAFE"]
+  courses = catalog.courses.map(course => {
+    Course { ..course, prerequisites: List.filled_by(rng.below(5), _ => needed[rng.below(3)]) }
+  })
+
+  var sections = catalog.sections.filter(_ => rng.chance(0.7))
+  for edit each in sections {
+    if rng.chance(0.3) { each.course = courses[rng.below(courses.size)].code }
+  }
+
+  rng.shuffle(edit sections)
+  Catalog { courses, sections }
+}
+
 // An odd number of one-bench sections stand in a ring, and each student wants two neighbors, which
 // are worthless apart. No prices fill such a ring, which often leaves work for the repair. Each
 // student would settle for one of the two with a third section, so spare places are wanted too.

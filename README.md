@@ -54,15 +54,17 @@ curl $round/result -H "$ann"
 | `GET /rounds`, `/rounds/:round` | staff, its students | `status` is `open`, `allocating` or `published`. Pass a list's `next` as `?from=` for its next page |
 | `PUT`, `DELETE /rounds/:round/students/:name` | staff | Enrolls an account with its `completed` courses, or withdraws it |
 | `GET /rounds/:round/students` | staff | Who's enrolled, and whether they've submitted |
-| `GET /rounds/:round/enrollment` | a student | The courses that they're recorded as having completed |
+| `GET /rounds/:round/enrollment` | a student | The courses that they're recorded as having completed, and what's `ruled_out` |
 | `PUT`, `GET /rounds/:round/preferences` | a student | Their sealed preferences |
 | `POST /rounds/:round/close` | staff | Closes it now. Otherwise it closes itself at `closes_at` |
-| `GET /rounds/:round/result` | a student | Their `timetable`, `budget`, what they `bought` and `spent`, places `lost` in the repair or `given_up` afterward, and their short list's `prices` |
+| `GET /rounds/:round/result` | a student | Their `timetable`, `budget`, what they `bought` and `spent`, places `lost` in the repair or `given_up` afterward, their short list's `prices`, and what's `ruled_out` |
 | `GET /rounds/:round/prices` | staff, its students | Each section's `price`, `benches`, `demand` at that price, and benches `filled` |
 | `GET /rounds/:round/class-lists` | staff | The students in each section |
 | `GET /healthz` | anyone | Whether it's up |
 
 A refusal has an `error` code and a `message`. A write to a round may be retried safely under an `idempotency-key` header.
+
+`ruled_out` has an entry for each section of the student's saved short list that no longer applies, in the short list's order, such as `{"section": "ORG-A", "reason": "missing_prerequisite", "missing": ["GEN"]}`. `missing` names each prerequisite that they lack once, in the course's order. If the catalog no longer has the section, the reason is `dropped` and `missing` is empty. The list follows the catalog, the transcript and the preferences until closing, and is then fixed. Only that student sees it.
 
 A timetable is worth the sum of its sections' scores (0 to 100), plus the adjustment (-200 to 200) of each pair that it has. A short list has up to 16 sections, of which a student takes up to `max_sections` (1 to 4). A round has up to 500 sections and 5,000 students. At all of those limits, allocating takes about 45 seconds and 400 MB, and other requests are still served.
 

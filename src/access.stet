@@ -40,6 +40,15 @@ pub fn State.own_preferences(self, student: Student) -> Preferences {
   error.found(@preferences.get((student.round_id, student.id)))
 }
 
+// This shows part of a sealed short list. It's fixed from closing on, since all that it reads is.
+pub fn State.own_ruled_out(self, student: Student) -> List<RuledOut> {
+  key = (student.round_id, student.id)
+  completed = @own_enrollment(student).completed
+  wanted = @preferences.get(key) else return []
+  @rounds.read(student.round_id, round => ruled_out.among(wanted, round.catalog, completed))
+    else panic("a round is never removed")
+}
+
 // Staff may know whether a student has submitted, so as to remind them, but not what.
 pub data RosterEntry { enrollment: Enrollment, has_submitted: Bool }
 

@@ -55,6 +55,18 @@ pub fn Catalog.is_qualified(self, completed: [Code], section: Section) -> Bool {
   })
 }
 
+// Names each once, in the order that the section's course lists them.
+pub fn Catalog.missing_prerequisites(self, completed: [Code], section: Section) -> List<Code> {
+  course = @courses.first_where(each => each.code == section.course)
+    else panic("a catalog lists the course of every section")
+  var missing = List<Code>()
+  for needed in course.prerequisites {
+    if not completed.has(needed) { missing.push_unique(needed) }
+  }
+
+  missing
+}
+
 // One meeting may start at the moment that another ends.
 fn Meeting.overlaps(self, other: Meeting) -> Bool {
   @day == other.day and @start < other.end and other.start < @end

@@ -585,6 +585,30 @@ test "neither staff nor a classmate can tell what a student asked for" with scen
   })
 }
 
+test "neither staff nor a classmate can tell that a student's sections were ruled out"
+    with scenarios {
+  set_time_limit(5m)
+  closes = each(false, true)
+  two_worlds.run(with_server, worlds => {
+    Term { staff, round, ann, bob } = open_roomy_term()
+    _ = worlds.secretly_either(
+      owner: ann,
+      outsiders: [bob, staff, anonymous()],
+      () => submit(ann, round, all_three()),
+      () => submit(ann, round, wanting(3, [("PHYS-A", 40)])),
+    )
+
+    var revised = samples.roomy_term()
+    _ = revised.sections.remove(2)  // BIO-A
+    expect staff.put(round, round_form(offered: revised)).status() == 200
+    expect staff.put("{round}/students/ann", `{"completed":[]}`).status() == 200
+    if closes {
+      close_and_await(staff, round)
+      try_late_changes([bob, staff, anonymous()], round)
+    }
+  })
+}
+
 // two_worlds can't make these calls up, and their refusals might give something away.
 fn try_late_changes(outsiders: [TestClient], round: Str) {
   for outsider in outsiders {

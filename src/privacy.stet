@@ -7,6 +7,7 @@ pub type Read =
   | rounds_page(cursor: Text)
   | enrollment
   | preferences
+  | ruled_out
   | own_result
   | roster
   | timetables
@@ -16,6 +17,7 @@ type Answer =
   | rounds_page(store.Page<(Text, Round)>)
   | enrollment(Enrollment)
   | preferences(Preferences)
+  | ruled_out(List<RuledOut>)
   | own_result(OwnResult)
   | roster(List<RosterEntry>)
   | timetables((Published, List<(Text, Timetable)>))
@@ -27,6 +29,7 @@ fn State.answer(self, viewer: MaybeStaff<Text>, round_id: Str, asked: Read) -> A
     :rounds_page(cursor) => :rounds_page(@rounds_page(viewer, cursor))
     :enrollment => :enrollment(@own_enrollment(@student(viewer.caller, round_id)))
     :preferences => :preferences(@own_preferences(@student(viewer.caller, round_id)))
+    :ruled_out => :ruled_out(@own_ruled_out(@student(viewer.caller, round_id)))
     :own_result => :own_result(@own_result(@student(viewer.caller, round_id)))
     :roster => :roster(@roster(viewer.staff else fail error.forbidden(), round_id))
     :timetables => :timetables(@timetables(viewer.staff else fail error.forbidden(), round_id))

@@ -4,6 +4,7 @@ import server/http { MaybeStaff, Request, SignedIn, Staff }
 import server/verbs { Verbs }
 import ./allocation { Placement }
 import ./catalog { Meeting, Timetable, cost }
+import ./ruled_out { RuledOut }
 import ./state { database, Published }
 
 pub fn add_routes(edit router: http.Router<Text>) {
@@ -39,7 +40,7 @@ data LossView { section: Text, notice: Text }
 
 // - `bought` is the best timetable that the budget could buy, which cost `spent`.
 // - `given_up` is what the student did better without, once spare places were offered.
-// - `prices` covers the student's short list.
+// - `prices` covers the student's short list, apart from any section that was dropped.
 data ResultView is Json {
   timetable: List<PlaceView>,
   budget: Int,
@@ -48,16 +49,23 @@ data ResultView is Json {
   lost: List<LossView>,
   given_up: List<Text>,
   prices: List<PriceView>,
+  ruled_out: List<RuledOut>,
 }
 
 fn show_result(caller: SignedIn<Text>, request: Request, round: Str) -> ResultView {
   database.read(request, state => {
-    own = state.own_result(state.student(caller, round))
-    result_view(own.round, own.placement, own.short_list)
+    student = state.student(caller, round)
+    own = state.own_result(student)
+    result_view(own.round, own.placement, own.short_list, state.own_ruled_out(student))
   })
 }
 
-fn result_view(round: Published, placement: Placement, short_list: [Int]) -> ResultView {
+fn result_view(
+  round: Published,
+  placement: Placement,
+  short_list: [Int],
+  ruled_out: [RuledOut],
+) -> ResultView {
   claim tells_of_every_loss(round, placement, result.lost)
   claim every loss in result.lost { is_lost(round, placement, loss.section) }
   claim round.catalog.names(result.timetable.map(place => place.section), placement.timetable)
@@ -80,6 +88,7 @@ fn result_view(round: Published, placement: Placement, short_list: [Int]) -> Res
     lost: losses(round, placement),
     given_up: round.catalog.codes(placement.kept.difference(placement.timetable)),
     prices: short_list.map(index => price_view(round, index)),
+    ruled_out,
   }
 }
 

@@ -10,7 +10,7 @@ fn sample_view(bought: [Int], kept: [Int], timetable: [Int]) -> ResultView {
     timetable: Set.of(timetable),
   }
 
-  result_view(Published { catalog: chemistry(), sections }, placement, [3, 0])
+  result_view(Published { catalog: chemistry(), sections }, placement, [3, 0], ruled_out: [])
 }
 
 test "a result tells the story of each place" {

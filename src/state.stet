@@ -10,6 +10,7 @@ import server/store
 import ./allocation { Allocation, Applicant, Placement, SectionOutcome }
 import ./catalog { Catalog, Completed, Timetable }
 import ./preferences { Preferences }
+import ./ruled_out { RuledOut }
 
 pub const staff_role = 1
 pub const max_students = 5_000  // in one round

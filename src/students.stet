@@ -3,6 +3,7 @@ import json { Json }
 import server/http { Request, Response, SignedIn, Staff }
 import server/verbs { Verbs }
 import ./catalog { Code, Completed }
+import ./ruled_out { RuledOut }
 import ./state { database, Enrollment, RosterEntry }
 
 pub fn add_routes(edit router: http.Router<Text>) {
@@ -14,6 +15,7 @@ pub fn add_routes(edit router: http.Router<Text>) {
 
 data EnrollmentForm is Json { completed: Completed }
 data EnrollmentView is Json { name: Text, completed: List<Code> }
+data OwnEnrollmentView is Json { name: Text, completed: List<Code>, ruled_out: List<RuledOut> }
 data StudentView { name: Text, completed: List<Code>, has_submitted: Bool }
 data RosterView is Json { students: List<StudentView> }
 
@@ -50,6 +52,10 @@ fn withdraw(staff: Staff<Text>, request: Request, round: Str, name: Str) -> Resp
   })
 }
 
-fn show_own(caller: SignedIn<Text>, request: Request, round: Str) -> EnrollmentView {
-  database.read(request, state => view(state.own_enrollment(state.student(caller, round))))
+fn show_own(caller: SignedIn<Text>, request: Request, round: Str) -> OwnEnrollmentView {
+  database.read(request, state => {
+    student = state.student(caller, round)
+    Enrollment { name, completed } = state.own_enrollment(student)
+    OwnEnrollmentView { name, completed, ruled_out: state.own_ruled_out(student) }
+  })
 }

@@ -2,13 +2,14 @@
 import json
 import random
 import tasks
+import time { TimeOfDay }
 import server/access_test { Customer }
 import server/request_search
 import server/scenarios {
   Reply, TestClient, anonymous, as_user, becomes_true, day, kill, power_loss, start, wait,
 }
 import server/two_worlds
-import ./catalog { Benches, Catalog, Timetable }
+import ./catalog { Benches, Catalog, Meeting, Timetable, Weekday }
 import ./plain
 import ./preferences { Adjustment, Preferences }
 import ./samples { wanting }
@@ -91,6 +92,42 @@ test "a round that makes no sense is refused" with scenarios {
     for (right, wrong) in mistakes {
       expect staff.post("/rounds", round_form().replace(right, wrong)).status() == 400
     }
+  })
+}
+
+// PHYS-A, the second section, has these meetings. Each is a day, a start and an end.
+fn form_with_meetings(times: [(Weekday, Str, Str)]) -> Text {
+  var offered = samples.roomy_term()
+  offered.sections[1].meetings = times.map(((day_of_week, start_time, end_time)) => Meeting {
+    day: day_of_week,
+    start: TimeOfDay.parse(start_time) else panic("not a time"),
+    end: TimeOfDay.parse(end_time) else panic("not a time"),
+  })
+
+  round_form(offered: offered)
+}
+
+test "a section whose own meetings overlap is refused, and nothing is saved" with scenarios {
+  with_server(() => {
+    Term { staff, round, .. } = open_roomy_term()
+    saved = staff.get(round).body
+    morning: (Weekday, Str, Str) = (:friday, "09:00", "12:00")
+    clashing = [
+      form_with_meetings([morning, (:monday, "09:00", "10:00"), (:friday, "11:59", "13:00")]),
+      form_with_meetings([morning, morning]),
+    ]
+    for form in clashing {
+      for refusal in [staff.put(round, form), staff.post("/rounds", form)] {
+        expect refusal.status() == 400 and refusal.text_at("error") == "bad_request"
+        expect refusal.text_at("field") == "catalog.sections[1].meetings"
+      }
+    }
+
+    expect staff.get(round).body == saved and staff.get("/rounds").int_at("rounds.size") == 1
+
+    back_to_back = form_with_meetings([morning, (:friday, "12:00", "13:00")])
+    expect staff.put(round, back_to_back).status() == 200
+    expect staff.post("/rounds", back_to_back).status() == 201
   })
 }
 

@@ -72,6 +72,18 @@ fn Meeting.overlaps(self, other: Meeting) -> Bool {
   @day == other.day and @start < other.end and other.start < @end
 }
 
+// This can't be a `where` on Meetings, since rounds that were saved with such a section have to
+// load.
+pub fn Section.clashes_with_itself(self) -> Bool {
+  claim result != @can_be_attended()
+
+  for later, meeting in @meetings {
+    if @meetings[..later].any(earlier => earlier.overlaps(meeting)) { return true }
+  }
+
+  false
+}
+
 // Returns true if no student may have both sections.
 pub fn Section.conflicts_with(self, other: Section) -> Bool {
   claim result == not are_compatible(self, other)
@@ -146,9 +158,20 @@ pub spec fn Catalog.can_combine(self, first: Int, second: Int) -> Bool {
     and (first == second or are_compatible(@sections[first], @sections[second]))
 }
 
-// The sections are of different courses, and on any day one is over before the other begins.
+// No two of the section's own meetings overlap.
+pub spec fn Section.can_be_attended(self) -> Bool {
+  every i, a in @meetings {
+    every j, b in @meetings { i == j or are_apart(a, b) }
+  }
+}
+
 pub spec fn are_compatible(first: Section, second: Section) -> Bool {
   first.course != second.course and every a in first.meetings {
-    every b in second.meetings { a.day != b.day or a.end <= b.start or b.end <= a.start }
+    every b in second.meetings { are_apart(a, b) }
   }
+}
+
+// They're on different days, or one is over before the other begins.
+spec fn are_apart(a: Meeting, b: Meeting) -> Bool {
+  a.day != b.day or a.end <= b.start or b.end <= a.start
 }

@@ -76,6 +76,17 @@ pub State is saved_state.Stored {
     )
     proved require kept_rounds_move_forward
 
+    // A round that's older than this rule may break it, and can still be closed as it is.
+    no_self_clash = rounds.all_changes(before.rounds, (_, old_round, new_round) => {
+      round = new_round else return true
+      is_closing = round.stage is not :collecting and old_round?.catalog == round.catalog
+      is_closing or not round.catalog.sections.any(section => section.clashes_with_itself())
+    })
+
+    kept_no_self_clash =
+      tx.keeps_rule("no section that staff save clashes with itself", no_self_clash)
+    proved require kept_no_self_clash
+
     only_staff_enroll = enrollments.all_changes(before.enrollments, ((round_id, _), _, _) => {
       is_staff and before.is_open(round_id, tx.now)
     })

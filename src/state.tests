@@ -39,6 +39,23 @@ test "only staff set up a round" {
   expect not is_allowed(State {}, "ann", state => state.rounds.put("r", sample_round()))
 }
 
+test "no section that staff save clashes with itself, but an older one can be closed or corrected" {
+  var clashing = sample_round()
+  clashing.catalog.sections[3].meetings.push(samples.meeting(:friday, 15, 18))
+  closed = Round { ..clashing, stage: :allocating(1) }
+  expect not is_allowed(State {}, "staff", state => state.rounds.put("r", clashing))
+  expect not is_allowed(open_state(), "staff", state => state.rounds.put("r", clashing))
+  expect not is_allowed(open_state(), "staff", state => state.rounds.put("r", closed))
+
+  var older = State {}
+  older.rounds.put("r", clashing)
+  expect is_allowed(older, "staff", state => state.rounds.put("r", closed))
+  expect is_allowed(older, "staff", state => state.rounds.put("r", sample_round()))
+  expect not is_allowed(older, "staff", state => {
+    state.rounds.put("r", Round { ..clashing, title: "Autumn" })
+  })
+}
+
 test "only staff enroll students, and only before closing" {
   expect is_allowed(open_state(), "staff", state => add_student(edit state, "bo"))
   expect not is_allowed(open_state(), "bo", state => add_student(edit state, "bo"))

@@ -7,7 +7,6 @@
 - **How is a student "told" of a lost place?** Here it's a notice in their result. No mail is sent.
 - **Who "fared worst"?** Here it's whoever got the smallest share of the score of their ideal timetable. That ideal may include a section with no benches, so a student can move up the queue by giving one a high score.
 - **How does the department know who an account belongs to?** Here anyone may join under an unused name, and can do nothing until staff enroll it. Staff have to confirm the name with the student first, even if it's an email address, since anyone can type one and no mail is sent. There's no way yet to reset a password.
-- **May one section's own meetings overlap?** Here they may, so a mistyped time is accepted and shows in the timetable.
 - **Are the sizes enough?** The spec gives none. A short list has up to 16 sections and a timetable up to 4, because every combination is ranked.
 
 ## Rules that must always hold
@@ -19,6 +18,7 @@
 5. Nobody else sees my scores, and nobody can change them after closing.
 6. Once I've been shown my result, it never changes.
 7. If a section that I listed is ruled out, I'm told which and why, and nobody else is.
+8. No round that's opened or revised has a section whose own meetings overlap.
 
 ## Other rules
 

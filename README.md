@@ -64,6 +64,8 @@ curl $round/result -H "$ann"
 
 A refusal has an `error` code and a `message`. A write to a round may be retried safely under an `idempotency-key` header.
 
+Opening or revising a round is refused if two of a section's own meetings overlap, and `field` points to the first such section. A round that an earlier version saved with such a section can still be read, corrected and closed. If it's closed uncorrected, that section's students get a timetable with the overlap in it.
+
 `ruled_out` has an entry for each section of the student's saved short list that no longer applies, in the short list's order, such as `{"section": "ORG-A", "reason": "missing_prerequisite", "missing": ["GEN"]}`. `missing` names each prerequisite that they lack once, in the course's order. If the catalog no longer has the section, the reason is `dropped` and `missing` is empty. The list follows the catalog, the transcript and the preferences until closing, and is then fixed. Only that student sees it.
 
 A timetable is worth the sum of its sections' scores (0 to 100), plus the adjustment (-200 to 200) of each pair that it has. A short list has up to 16 sections, of which a student takes up to `max_sections` (1 to 4). A round has up to 500 sections and 5,000 students. At all of those limits, allocating takes about 45 seconds and 400 MB, and other requests are still served.

@@ -5,6 +5,7 @@ part of state
 // Returns the new round's id.
 pub fn State.add_round(edit self, edit tx: Tx, _staff: Staff<Text>, take round: Round) -> Text {
   check_is_open(round, tx.now)
+  check_meetings(round.catalog)
   id = tx.new_id()
   @rounds.insert(id, round)
   id
@@ -20,11 +21,20 @@ pub fn State.revise_round(
 ) {
   _ = @open_round(round_id, tx.now)
   check_is_open(round, tx.now)
+  check_meetings(round.catalog)
   @rounds.put(round_id, round)
 }
 
 fn check_is_open(round: Round, now: Moment) {
   error.check(round.is_open(now), "closes_at must be in the future", code: "closes_in_past")
+}
+
+fn check_meetings(offered: Catalog) {
+  claim succeeds == every section in offered.sections { section.can_be_attended() }
+
+  index = offered.sections.find_where(section => section.clashes_with_itself()) else return
+  refusal = error.bad_request("must not overlap each other")
+  fail error.with_field(refusal, "catalog.sections[{index}].meetings")
 }
 
 fn already_closed() -> error.Error { error.conflict("the round has closed", code: "closed") }

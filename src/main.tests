@@ -131,6 +131,18 @@ test "a section whose own meetings overlap is refused, and nothing is saved" wit
   })
 }
 
+test "a refusal points to the first section that clashes with itself" with scenarios {
+  with_server(() => {
+    var offered = samples.chemistry()
+    for index in [2, 3] {
+      offered.sections[index].meetings = List.filled(2, samples.meeting(:sunday, 9, 10))
+    }
+
+    refusal = log_in("staff").post("/rounds", round_form(offered: offered))
+    expect refusal.text_at("field") == "catalog.sections[2].meetings"
+  })
+}
+
 // ## Enrollment
 
 test "a student sees a round only while they're enrolled in it" with scenarios {

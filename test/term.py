@@ -4,42 +4,16 @@
 The server is killed while it allocates, and the results are checked against the spec's rules.
 The first argument is the number of students. PROGRAM and PORT come from the environment.
 """
-import http.client
 import itertools
-import json
-import os
 import random
-import subprocess
 import sys
 import time
 from concurrent.futures import ThreadPoolExecutor
 
+from server import PASSWORD, call, start
+
 STUDENTS = int(sys.argv[1]) if len(sys.argv) > 1 else 200
-PASSWORD = "a long password"
 DAYS = ["monday", "tuesday", "wednesday", "thursday", "friday", "saturday", "sunday"]
-
-
-def start():
-    settings = dict(os.environ, ADMIN_NAME="staff", ADMIN_PASSWORD=PASSWORD)
-    with open("server.log", "a") as log:
-        server = subprocess.Popen(
-            [os.environ["PROGRAM"]], env=settings, stdout=subprocess.PIPE, stderr=log
-        )
-    assert server.stdout.readline(), "the server didn't start"
-    return server
-
-
-def call(method, path, token=None, body=None, status=200):
-    connection = http.client.HTTPConnection("127.0.0.1", int(os.environ["PORT"]), timeout=60)
-    headers = {"Content-Type": "application/json"}
-    if token:
-        headers["Authorization"] = f"Bearer {token}"
-    connection.request(method, path, None if body is None else json.dumps(body), headers)
-    reply = connection.getresponse()
-    text = reply.read()
-    connection.close()
-    assert reply.status == status, (method, path, reply.status, text[:300])
-    return json.loads(text) if text else None
 
 
 def code(kind, number):

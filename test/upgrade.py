@@ -1,0 +1,82 @@
+#!/usr/bin/env python3
+"""Starts the built server on older_data/, which was written when a section could clash with itself.
+
+That has two rounds, in each of which ORG-A meets on Monday 14:00-17:00 and 15:00-18:00, and ann
+listed it and BIO-A. Staff dropped BIO-A from the round "Published", and "Open" is still open.
+"""
+import shutil
+import time
+from contextlib import contextmanager
+from pathlib import Path
+
+from server import PASSWORD, call, start
+
+OVERLAPPING = [
+    {"day": "monday", "start": "14:00:00", "end": "17:00:00"},
+    {"day": "monday", "start": "15:00:00", "end": "18:00:00"},
+]
+
+# This is what the server that wrote the data replied.
+OLDER_RESULT = {
+    "timetable": [{"section": "ORG-A", "course": "ORG", "meetings": OVERLAPPING, "source": "bought"}],
+    "budget": 100000,
+    "spent": 0,
+    "bought": ["ORG-A"],
+    "lost": [],
+    "given_up": [],
+    "prices": [{"section": "ORG-A", "price": 0, "benches": 12, "demand": 1, "filled": 1}],
+}
+
+
+@contextmanager
+def older_round(title):
+    """Gives the round's path and the tokens of staff and ann, on a fresh copy of the data."""
+    shutil.copytree(Path(__file__).parent / "older_data", "data")
+    server = start()
+    try:
+        staff, ann = (
+            call("POST", "/login", body={"name": name, "password": PASSWORD})["token"]
+            for name in ("staff", "ann")
+        )
+        [path] = [f"/rounds/{each['id']}" for each in call("GET", "/rounds", staff)["rounds"] if each["title"] == title]
+        assert call("GET", path, ann)["catalog"]["sections"][0]["meetings"] == OVERLAPPING
+        yield path, staff, ann
+    finally:
+        server.kill()
+        server.wait()
+        shutil.rmtree("data")
+
+
+def meetings_after_closing(path, staff, ann):
+    call("POST", f"{path}/close", staff, status=202)
+    began = time.monotonic()
+    while call("GET", path, staff)["status"] != "published":
+        assert time.monotonic() - began < 60, "the round wasn't published"
+        time.sleep(0.1)
+    return call("GET", f"{path}/result", ann)["timetable"][0]["meetings"]
+
+
+def a_result_only_gains_what_was_ruled_out():
+    with older_round("Published") as (path, _, ann):
+        dropped = {"section": "BIO-A", "reason": "dropped", "missing": []}
+        assert call("GET", f"{path}/result", ann) == {**OLDER_RESULT, "ruled_out": [dropped]}
+
+
+def an_open_round_closes_as_it_is():
+    with older_round("Open") as (path, staff, ann):
+        assert meetings_after_closing(path, staff, ann) == OVERLAPPING
+
+
+def a_revision_has_to_correct_the_section():
+    with older_round("Open") as (path, staff, ann):
+        saved = call("GET", path, staff)
+        form = {field: saved[field] for field in ("title", "closes_at", "catalog")}
+        assert call("PUT", path, staff, form, status=400)["field"] == "catalog.sections[0].meetings"
+        form["catalog"]["sections"][0]["meetings"] = OVERLAPPING[:1]
+        call("PUT", path, staff, form)
+        assert meetings_after_closing(path, staff, ann) == OVERLAPPING[:1]
+
+
+a_result_only_gains_what_was_ruled_out()
+an_open_round_closes_as_it_is()
+a_revision_has_to_correct_the_section()

@@ -168,3 +168,18 @@ test "twelve students who want the same share sixteen benches evenly" {
   expect placements.map(placement => placement.timetable.size).sorted()
     == [1, 1, 1, 1, 1, 1, 1, 1, 2, 2, 2, 2]
 }
+
+// Everyone buys S0, nobody can afford the one bench of S1, and S2 has no benches.
+test "a section with no benches doesn't move a student up the queue" {
+  offered = samples.separate_sections([2, 1, 0])
+  ann = each(
+    wanting(3, [("S0", 60), ("S1", 20), ("S2", 100)]),
+    wanting(3, [("S0", 60), ("S1", 20), ("S2", 0)], [("S0", "S2", 200)]),
+  )
+  bob = wanting(3, [("S0", 50), ("S1", 50)])
+  budgets: List<Budget> = each([100_000, 105_000], [105_000, 100_000])
+  menus = [ann, bob].map(wanted => Menu(offered, [], wanted))
+  placements = place(menus, budgets, offered.benches(), [0, 105_001, 105_001])
+  expect placements.all(each => each.lost().is_empty() and offered.codes(each.kept) == ["S0"])
+  expect placements.map(each => offered.codes(each.timetable)) == [["S0"], ["S0", "S1"]]
+}

@@ -183,3 +183,38 @@ test "a section with no benches doesn't move a student up the queue" {
   expect placements.all(each => each.lost().is_empty() and offered.codes(each.kept) == ["S0"])
   expect placements.map(each => offered.codes(each.timetable)) == [["S0"], ["S0", "S1"]]
 }
+
+// Gives each section with no benches a new score, and each of its pairs a new adjustment.
+fn rescored(edit rng: random.Rng, offered: Catalog, take wanted: Preferences) -> Preferences {
+  benchless = offered.sections.filter(each => each.benches == 0).map(each => each.code)
+  var Preferences { max_sections, short_list, pairs } = take wanted
+  for edit wish in short_list {
+    if benchless.has(wish.section) { wish.score = rng.between(0, 100) }
+  }
+
+  for edit pair in pairs {
+    if benchless.has(pair.first) or benchless.has(pair.second) {
+      pair.adjustment = rng.between(-200, 200)
+    }
+  }
+
+  Preferences { max_sections, short_list, pairs }
+}
+
+test "scores for a section that has no benches, and that nobody can afford, change nobody's places" {
+  set_time_limit(120s)
+  changed = List.filled_by(1_000, seed => seed).filter(seed => {
+    var rng = random.new(seed)
+    offered = samples.random_catalog(edit rng)
+    applicants = random_applicants(edit rng, offered)
+    (benches, budgets) = (offered.benches(), market.draw_budgets(applicants.size, edit rng))
+    prices = benches.map(limit => Price(if limit == 0 { 105_001 } else { 35_000 * rng.below(4) }))
+    honest = applicants.map(each => Menu(offered, each.completed, each.wanted))
+    sly = applicants.map(
+      each => Menu(offered, each.completed, rescored(edit rng, offered, each.wanted))
+    )
+    place(honest, budgets, benches, prices) != place(sly, budgets, benches, prices)
+  })
+
+  expect changed == []
+}

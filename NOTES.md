@@ -5,7 +5,6 @@
 - **Does a student have to accept a spare place?** The spec says that they're "offered", as one step of closing. Here the sealed preferences answer the offer, so results are final as soon as they appear.
 - **Should priority hold a bench in reserve?** Here it means first refusal. If a student who lost a place could only use a spare bench along with one that's still taken, it goes to someone behind them, who keeps it even if the other comes free later. That includes their own half of a pair: they give it back if it's worthless alone, so they can end with nothing while the bench that they lost stands empty.
 - **How is a student "told" of a lost place?** Here it's a notice in their result. No mail is sent.
-- **Who "fared worst"?** Here it's whoever got the smallest share of the score of their ideal timetable. That ideal may include a section with no benches, so a student can move up the queue by giving one a high score.
 - **How does the department know who an account belongs to?** Here anyone may join under an unused name, and can do nothing until staff enroll it. Staff have to confirm the name with the student first, even if it's an email address, since anyone can type one and no mail is sent. There's no way yet to reset a password.
 - **Are the sizes enough?** The spec gives none. A short list has up to 16 sections and a timetable up to 4, because every combination is ranked.
 
@@ -19,6 +18,7 @@
 6. Once I've been shown my result, it never changes.
 7. If a section that I listed is ruled out, I'm told which and why, and nobody else is.
 8. No round that's opened or revised has a section whose own meetings overlap.
+9. My score for a section with no benches makes no difference to my share.
 
 ## Other rules
 
@@ -30,6 +30,8 @@
 - Withdrawing a student deletes their preferences. A student who submits none gets an empty timetable, and nobody is given a section that they didn't list.
 - Between timetables with equal scores, the one that does without the later-listed section wins. So nobody holds a place that adds nothing.
 - The repair takes a place from whoever has lost the fewest so far, then whoever holds the most, and then the smallest budget. It never looks at scores.
+- Faring worst means having the smallest share: the score of what a student holds after the repair, over that of their ideal timetable. The ideal leaves out sections with no benches, and their pairs. If it scores 0, the share is 1.
+- A section with no benches may be listed, is priced like any other, and isn't ruled out.
 - Among those who lost a place, and among the rest, spare places go first to the smallest share of the ideal score, and then to the smallest budget. That order is fixed once, after the repair.
 - Spare places cost nothing, whatever their price. A student may trade places for a timetable that they prefer, and a bench that's given up is offered from the front of the queue again.
 - The lottery is drawn once, at closing, so a restart doesn't change the outcome. A closed round can't be reopened, and rounds and accounts are never deleted.

@@ -7,6 +7,8 @@ An HTTP service that shares out laboratory benches. Staff open a round and enrol
 3. Removes any overbooking that's left, and tells each student who lost a place.
 4. Offers spare places, first to those students and then to whoever fared worst.
 
+Faring worst means holding the smallest share of the score of one's ideal timetable, which leaves out sections with no benches. The queue otherwise takes scores at their word, so a student who overstates a section that they won't get can still move up it.
+
 Each student then sees their timetable and the prices behind it. NOTES.md has the finer rules.
 
 ## Running it

@@ -204,7 +204,7 @@ fn place(menus: [Menu], budgets: [Budget], benches: [Size], prices: [Price]) -> 
   bought = market.choices(menus, budgets, prices)
   kept = repair.remove_overbooking(bought, budgets, benches)
   prove every student, menu in menus { menu.offers(kept[student]) }
-  order = offer_order(menus, budgets, bought, kept)
+  order = offer_order(menus, budgets, benches, bought, kept)
   timetables = spare_places.offer(menus, kept, benches, order)
   placements = List.filled_by(menus.size, i => {
     Placement { budget: budgets[i], bought: bought[i], kept: kept[i], timetable: timetables[i] }
@@ -221,6 +221,7 @@ spec fn is_missing_a_place(bought: Timetable, kept: Timetable) -> Bool {
 fn offer_order(
   menus: [Menu],
   budgets: [Budget],
+  benches: [Size],
   bought: [Timetable],
   kept: [Timetable],
 ) -> List<Int> {
@@ -240,7 +241,7 @@ fn offer_order(
 
   spare_places.queue(List.filled_by(menus.size, student => Standing {
     has_lost_place: not kept[student].has_all(bought[student]),
-    share: spare_places.share_of_ideal(menus[student], kept[student]),
+    share: spare_places.share_of_ideal(menus[student], kept[student], benches),
     budget: budgets[student],
   }))
 }

@@ -116,7 +116,8 @@ pub fn Student.best(self, catalog: Catalog, is_available: fn(Timetable) -> Bool)
 }
 
 fn Student.share(self, catalog: Catalog) -> F64 {
-  with_benches = @best(catalog, timetable => timetable.all(index => catalog.sections[index].benches > 0))
+  with_benches =
+    @best(catalog, timetable => timetable.all(index => catalog.sections[index].benches > 0))
   ideal = score(catalog, @wanted, with_benches)
   if ideal == 0 { 1.0 } else { F64(score(catalog, @wanted, @held)) / F64(ideal) }
 }

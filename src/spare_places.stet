@@ -10,8 +10,9 @@ import ./moves { Move, is_open_to, is_reached, leads }
 // ideal timetable.
 pub data Standing { has_lost_place: Bool, share: F64, budget: Budget }
 
-pub fn share_of_ideal(menu: Menu, timetable: Timetable) -> F64 {
-  ideal = menu.score(menu.best_among(_ => true))
+// The ideal leaves out sections with no benches, which a student could score highly at no risk.
+pub fn share_of_ideal(menu: Menu, timetable: Timetable, benches: [Size]) -> F64 {
+  ideal = menu.score(menu.best_among(index => benches[index] > 0))
   if ideal == 0 { 1.0 } else { F64(menu.score(timetable)) / F64(ideal) }
 }
 

@@ -17,8 +17,25 @@ test "those who lost a place come first, then the worst off, then the smallest b
 test "a share doesn't depend on the scale of a student's scores" {
   scale = each(1, 20)
   menu = Menu(chemistry(), ["GEN"], wanting(1, [("ORG-A", 4 * scale), ("BIO-A", scale)]))
-  expect share_of_ideal(menu, Set.of([3])) == 0.25
-  expect share_of_ideal(Menu(chemistry(), [], wanting(1, [])), Timetable()) == 1.0
+  expect share_of_ideal(menu, Set.of([3]), chemistry().benches()) == 0.25
+  expect share_of_ideal(Menu(chemistry(), [], wanting(1, [])), Timetable(), chemistry().benches())
+    == 1.0
+}
+
+test "the ideal leaves out sections with no benches, and their pairs" {
+  offered = samples.separate_sections([2, 1, 0])
+  wanted = each(
+    wanting(3, [("S0", 60), ("S1", 20), ("S2", 100)]),
+    wanting(3, [("S0", 60), ("S1", 20), ("S2", 0)], [("S0", "S2", 200)]),
+    wanting(2, [("S0", 60), ("S1", 20), ("S2", 100)]),
+  )
+  expect share_of_ideal(Menu(offered, [], wanted), Set.of([0]), offered.benches()) == 0.75
+}
+
+test "a student who only wants a section with no benches has a share of 1" {
+  offered = samples.separate_sections([1, 0])
+  menu = Menu(offered, [], wanting(2, [("S0", 0), ("S1", 100)], [("S0", "S1", 50)]))
+  expect share_of_ideal(menu, Timetable(), offered.benches()) == 1.0
 }
 
 // Each section has one bench, and students are offered places in the order that they're listed.

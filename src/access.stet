@@ -42,6 +42,14 @@ pub fn State.own_preferences(self, student: Student) -> Preferences {
 
 // This shows part of a sealed short list. It's fixed from closing on, since all that it reads is.
 pub fn State.own_ruled_out(self, student: Student) -> List<RuledOut> {
+  claim succeeds == @enrollments.has((student.round_id, student.id))
+  claim if succeeds and not @preferences.has((student.round_id, student.id)) { result.is_empty() }
+  claim if succeeds and @preferences.row((student.round_id, student.id)) is some(saved) {
+    @rounds.row(student.round_id) is some(round)
+      and @enrollments.row((student.round_id, student.id)) is some(own)
+      and ruled_out.explains(result, saved, round.catalog, own.completed)
+  }
+
   key = (student.round_id, student.id)
   completed = @own_enrollment(student).completed
   wanted = @preferences.get(key) else return []

@@ -57,6 +57,11 @@ pub fn Catalog.is_qualified(self, completed: [Code], section: Section) -> Bool {
 
 // Names each once, in the order that the section's course lists them.
 pub fn Catalog.missing_prerequisites(self, completed: [Code], section: Section) -> List<Code> {
+  claim result.all_distinct(code => code)
+  claim every code: Code {
+    result.has(code) == (@requires(section, code) and not completed.has(code))
+  }
+
   course = @courses.first_where(each => each.code == section.course)
     else panic("a catalog lists the course of every section")
   var missing = List<Code>()
@@ -149,6 +154,12 @@ pub spec fn Catalog.admits(self, completed: [Code], index: Int) -> Bool {
     if course.code == @sections[index].course {
       every needed in course.prerequisites { completed.has(needed) }
     }
+  }
+}
+
+pub spec fn Catalog.requires(self, section: Section, needed: Str) -> Bool {
+  any course in @courses {
+    course.code == section.course and course.prerequisites.has(needed)
   }
 }
 

@@ -70,6 +70,7 @@ fn result_view(
   claim every loss in result.lost { is_lost(round, placement, loss.section) }
   claim round.catalog.names(result.timetable.map(place => place.section), placement.timetable)
   claim round.catalog.names(result.bought, placement.bought)
+  claim result.ruled_out == ruled_out
 
   // The figures are the ones that `allocate` makes its claims about.
   claim result.budget == placement.budget

@@ -136,6 +136,10 @@ pub spec fn Catalog.holds(self, timetable: Timetable, code: Str) -> Bool {
   any index, section in @sections { section.code == code and timetable.has(index) }
 }
 
+pub spec fn Catalog.has_benches_in(self, code: Str) -> Bool {
+  any section in @sections { section.code == code and section.benches > 0 }
+}
+
 // These are the codes of all the timetable's sections, and of no others.
 pub spec fn Catalog.names(self, codes: [Text], timetable: Timetable) -> Bool {
   (every code in codes { @holds(timetable, code) }) and every index, section in @sections {

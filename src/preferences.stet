@@ -89,6 +89,23 @@ pub spec fn Preferences.allows(
     and every index in timetable { @lists(catalog.sections[index].code) }
 }
 
+// The two differ only in what they say of sections with no benches, and of those sections' pairs.
+pub spec fn Preferences.agrees_where_there_are_benches(
+  self,
+  other: Preferences,
+  catalog: Catalog,
+) -> Bool {
+  @max_sections == other.max_sections
+    and @short_list.filter(wish => catalog.has_benches_in(wish.section))
+      == other.short_list.filter(wish => catalog.has_benches_in(wish.section))
+    and @pairs.filter(pair => pair.has_benches(catalog))
+      == other.pairs.filter(pair => pair.has_benches(catalog))
+}
+
+pub spec fn Pair.has_benches(self, catalog: Catalog) -> Bool {
+  catalog.has_benches_in(@first) and catalog.has_benches_in(@second)
+}
+
 pub spec fn Preferences.value(self, catalog: Catalog, timetable: Timetable) -> Int {
   @short_list.sum(wish => wish.value(catalog, timetable))
     + @pairs.sum(pair => pair.value(catalog, timetable))

@@ -1,19 +1,70 @@
 // Offers the benches that are still empty, at no charge, to those who fared worst.
 part proofs/spare_places
 
-import ./catalog { Timetable }
+import ./catalog { Catalog, Code, Timetable }
 import ./market { Budget, demand, holders }
 import ./menu { Menu }
 import ./moves { Move, is_open_to, is_reached, leads }
+import ./preferences { Preferences }
 
 // How one student has fared after the repair. `share` is how much they got of the score of their
 // ideal timetable.
 pub data Standing { has_lost_place: Bool, share: F64, budget: Budget }
 
-// The ideal leaves out sections with no benches, which a student could score highly at no risk.
 pub fn share_of_ideal(menu: Menu, timetable: Timetable, benches: [Size]) -> F64 {
-  ideal = menu.score(menu.best_among(index => benches[index] > 0))
+  ideal = ideal_score(menu, benches)
   if ideal == 0 { 1.0 } else { F64(menu.score(timetable)) / F64(ideal) }
+}
+
+// This leaves out sections with no benches, which a student could score highly at no risk.
+fn ideal_score(menu: Menu, benches: [Size]) -> Int {
+  claim any ideal: Timetable {
+    menu.offers(ideal)
+      and menu.value(ideal) == result
+      and every index in ideal { benches.get(index) != 0 }
+  }
+
+  claim every other: Timetable {
+    if menu.offers(other) and has_benches(other, benches) { menu.value(other) <= result }
+  }
+
+  menu.score(menu.best_among(index => benches[index] > 0))
+}
+
+spec fn has_benches(timetable: Timetable, benches: [Size]) -> Bool {
+  every index in timetable { 0 <= index < benches.size and benches[index] > 0 }
+}
+
+// `held` stands for what the repair left the student, which never has a section with no benches.
+pub proof fn benchless_sections_change_no_share(
+  catalog: Catalog,
+  completed: [Code],
+  wanted: Preferences,
+  menu: Menu,
+  rescored: Preferences,
+  rescored_menu: Menu,
+  held: Timetable,
+) {
+  spec benches = catalog.benches()
+
+  require menu.suits(catalog, completed, wanted)
+  require rescored_menu.suits(catalog, completed, rescored)
+  require wanted.agrees_where_there_are_benches(rescored, catalog)
+  require menu.offers(held) and has_benches(held, benches)
+
+  claim if share_of_ideal(menu, held, benches) returns share
+      and share_of_ideal(rescored_menu, held, benches) returns other {
+    identical(share, other)
+  }
+
+  prove every timetable: Timetable {
+    if has_benches(timetable, benches) {
+      menu.offers(timetable) == rescored_menu.offers(timetable)
+        and if menu.offers(timetable) { menu.value(timetable) == rescored_menu.value(timetable) }
+    }
+  } by {
+    agree_on_timetable(catalog, completed, wanted, rescored, timetable)
+  }
 }
 
 // Returns the students in the order that they're offered places. Those who lost one in the repair

@@ -1,6 +1,4 @@
 import random
-import ./catalog { Code }
-import ./preferences { Preferences }
 import ./samples { chemistry, wanting }
 
 test "those who lost a place come first, then the worst off, then the smallest budget" {

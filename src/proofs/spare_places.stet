@@ -1,4 +1,4 @@
-// What the proof of `offer` needs to know about a single move.
+// What the proofs need to know about a single move, and about sections with no benches.
 part of spare_places
 
 spec fn shortfall(student: Int, menus: [Menu], timetables: [Timetable]) -> Int {
@@ -46,4 +46,45 @@ proof fn effects_of_move(move: Move, after: [Timetable], menus: [Menu], benches:
       }
     }
   }
+}
+
+proof fn agree_on_timetable(
+  catalog: Catalog,
+  completed: [Code],
+  wanted: Preferences,
+  rescored: Preferences,
+  timetable: Timetable,
+) {
+  require wanted.agrees_where_there_are_benches(rescored, catalog)
+  require has_benches(timetable, catalog.benches())
+  claim wanted.allows(catalog, completed, timetable)
+    == rescored.allows(catalog, completed, timetable)
+  claim wanted.value(catalog, timetable) == rescored.value(catalog, timetable)
+
+  prove every code: Code {
+    if catalog.holds(timetable, code) { catalog.has_benches_in(code) }
+  }
+
+  sums_agree(
+    wanted.short_list,
+    rescored.short_list,
+    wish => catalog.has_benches_in(wish.section),
+    wish => wish.value(catalog, timetable),
+  )
+  sums_agree(
+    wanted.pairs,
+    rescored.pairs,
+    pair => pair.has_benches(catalog),
+    pair => pair.value(catalog, timetable),
+  )
+}
+
+// Two lists have the same sum if they only differ in items that add nothing.
+proof fn sums_agree<T: Exact>(a: [T], b: [T], counts: fn(T) -> Bool, amount: fn(T) -> Int) {
+  require identical(a.filter(counts), b.filter(counts))
+  require every item in a + b { counts(item) or amount(item) == 0 }
+  claim a.sum(amount) == b.sum(amount)
+
+  filter_sum(a, counts, amount)
+  filter_sum(b, counts, amount)
 }

@@ -61,10 +61,6 @@ proof fn agree_on_timetable(
     == rescored.allows(catalog, completed, timetable)
   claim wanted.value(catalog, timetable) == rescored.value(catalog, timetable)
 
-  prove every code: Code {
-    if catalog.holds(timetable, code) { catalog.has_benches_in(code) }
-  }
-
   sums_agree(
     wanted.short_list,
     rescored.short_list,
@@ -85,6 +81,7 @@ proof fn sums_agree<T: Exact>(a: [T], b: [T], counts: fn(T) -> Bool, amount: fn(
   require every item in a + b { counts(item) or amount(item) == 0 }
   claim a.sum(amount) == b.sum(amount)
 
+  // Each sum equals that of the items that count, which the lists share.
   filter_sum(a, counts, amount)
   filter_sum(b, counts, amount)
 }

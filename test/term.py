@@ -4,6 +4,7 @@
 The server is killed while it allocates, and the results are checked against the spec's rules.
 The first argument is the number of students. PROGRAM and PORT come from the environment.
 """
+import copy
 import itertools
 import random
 import sys
@@ -49,6 +50,27 @@ def take_part(student, round_path, staff):
     }
     call("PUT", f"{round_path}/preferences", token, preferences, status=204)
     return name, token
+
+
+def refuse_last_section(round_path, staff, form):
+    """The overlap is the last that there is to find."""
+    mistaken = copy.deepcopy(form)
+    meetings = mistaken["catalog"]["sections"][-1]["meetings"]
+    meetings[-1] = meetings[-2]
+    for method, path in [("POST", "/rounds"), ("PUT", round_path)]:
+        assert call(method, path, staff, mistaken, status=400)["field"] == "catalog.sections[499].meetings"
+
+
+def rule_out_everything(round_path, staff, student, prerequisites):
+    """Returns what the student is told, once they lack every prerequisite of every section."""
+    name, token = student
+    call("PUT", f"{round_path}/students/{name}", staff, {"completed": [code("Q", n) for n in range(200)]})
+    told = call("GET", f"{round_path}/enrollment", token)["ruled_out"]
+    assert told == [
+        {"section": wish["section"], "reason": "missing_prerequisite", "missing": prerequisites}
+        for wish in call("GET", f"{round_path}/preferences", token)["short_list"]
+    ]
+    return told
 
 
 def await_results(round_path, staff):
@@ -107,12 +129,17 @@ def main():
             refusal = call("PUT", f"{round_path}/students/staff", staff, {"completed": []}, status=409)
             assert refusal["error"] == "round_full"
 
+        refuse_last_section(round_path, staff, form)
+        call("PUT", round_path, staff, form)
+        told = rule_out_everything(round_path, staff, students[0], prerequisites)
+
         call("POST", f"{round_path}/close", staff, status=202)
         server.kill()
         server.wait()
         server = start()
         await_results(round_path, staff)
         check_results(round_path, staff, students)
+        assert call("GET", f"{round_path}/result", students[0][1])["ruled_out"] == told
         server.terminate()
         assert server.wait(30) == 0, "the server didn't stop cleanly"
     finally:

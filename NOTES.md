@@ -2,11 +2,7 @@
 
 ## Open questions about the spec
 
-- **Does a student have to accept a spare place?** The spec says that they're "offered", as one step of closing. Here the sealed preferences answer the offer, so results are final as soon as they appear.
-- **Should priority hold a bench in reserve?** Here it means first refusal. If a student who lost a place could only use a spare bench along with one that's still taken, it goes to someone behind them, who keeps it even if the other comes free later. That includes their own half of a pair: they give it back if it's worthless alone, so they can end with nothing while the bench that they lost stands empty.
-- **How is a student "told" of a lost place?** Here it's a notice in their result. No mail is sent.
-- **How does the department know who an account belongs to?** Here anyone may join under an unused name, and can do nothing until staff enroll it. Staff have to confirm the name with the student first, even if it's an email address, since anyone can type one and no mail is sent. There's no way yet to reset a password.
-- **Are the sizes enough?** The spec gives none. A short list has up to 16 sections and a timetable up to 4, because every combination is ranked.
+- **Should losing a section with no benches give priority?** Such a section is priced like any other, and the search nearly always puts it out of everyone's reach. Where it doesn't, a student who scored it highly buys it, perhaps in place of another, and loses it in the repair. Here rule 3 then applies, so they're told and go ahead of everyone who lost nothing. A cure would change either how such a section is priced or rule 3.
 
 ## Rules that must always hold
 
@@ -23,16 +19,21 @@
 ## Other rules
 
 - A round stands alone: clashes and prerequisites aren't compared across rounds, so one round should cover a whole term.
+- Anyone may join under an unused name or email address, and can do nothing until staff enroll it. Staff confirm it with the student first, since anyone can type an address and no mail is sent. There's no password reset.
 - Meetings repeat weekly and end on the day that they start. One may start at the moment that another ends.
 - A prerequisite has to be completed already. Taking it in the same round doesn't count. A completed course may be taken again.
+- A short list has up to 16 sections and a timetable up to 4, because every combination is ranked. Those sizes, and the others in README.md, are enough.
 - Codes are 1 to 32 capital letters, digits or hyphens. A section has up to 10,000 benches and 14 meetings, a course up to 20 prerequisites, and a student up to 200 completed courses.
 - A short list is refused if it has an unknown section, or one that the student lacks a prerequisite for. If staff later drop a section or correct a transcript, closing ignores the sections that no longer apply, and their pairs.
 - Withdrawing a student deletes their preferences. A student who submits none gets an empty timetable, and nobody is given a section that they didn't list.
 - Between timetables with equal scores, the one that does without the later-listed section wins. So nobody holds a place that adds nothing.
 - The repair takes a place from whoever has lost the fewest so far, then whoever holds the most, and then the smallest budget. It never looks at scores.
+- A student is told of a lost place by a notice in their result. No mail is sent.
 - Faring worst means having the smallest share: the score of what a student holds after the repair, over that of their ideal timetable. The ideal leaves out sections with no benches, and their pairs. If it scores 0, the share is 1.
 - A section with no benches may be listed, is priced like any other, and isn't ruled out.
 - Among those who lost a place, and among the rest, spare places go first to the smallest share of the ideal score, and then to the smallest budget. That order is fixed once, after the repair.
+- Priority is first refusal, and holds no bench in reserve. If a student who lost a place could only use a spare bench along with one that's still taken, it goes to someone behind them, who keeps it even if the other comes free later. That includes their own half of a pair, which they give back if it's worthless alone.
+- The sealed preferences answer an offer of a spare place. There's no step to accept it, so results are final as soon as they appear.
 - Spare places cost nothing, whatever their price. A student may trade places for a timetable that they prefer, and a bench that's given up is offered from the front of the queue again.
 - The lottery is drawn once, at closing, so a restart doesn't change the outcome. A closed round can't be reopened, and rounds and accounts are never deleted.
 - Staff see final timetables and each section's totals, but no student's scores, budget or lost places.

@@ -57,7 +57,7 @@ test "a bench that's given up goes back to the front of the queue" {
   expect after_offers([waiting, trading_up, waiting]) == [["ORG-A"], ["ORG-B"], []]
 }
 
-// NOTES.md asks whether this is what the spec means by priority.
+// Priority is first refusal.
 test "a bench isn't held for someone who could only use it with another that's still taken" {
   needs_both = (wanting(2, [("ORG-A", 0), ("BIO-A", 0)], [("ORG-A", "BIO-A", 50)]), List<Int>())
   behind = (wanting(1, [("BIO-A", 50)]), List<Int>())

@@ -76,19 +76,21 @@ A timetable is worth the sum of its sections' scores (0 to 100), plus the adjust
 
 **Proved of every allocation** that's worked out. Start from the claims of `allocate`, in src/allocation.stet.
 - No section has more students than benches.
-- No timetable has two sections that clash, a missing prerequisite or two sections of one course. Nor does it have a section that the student didn't list, or more than they asked for. A section's meetings aren't compared with each other, or with another round's.
+- No timetable has two sections that clash, a missing prerequisite or two sections of one course. Nor does it have a section that the student didn't list, or more than they asked for. A section's own meetings are compared when it's saved, and never with another round's.
 - No budget is more than 5% above another.
 - What a student bought is within their budget at the published prices. By their own scores and pairs, no valid timetable from their short list is both affordable and better.
 - The places recorded as lost are the ones that the repair took, and each section loses just as many as it was overbooked by.
 - Those who lost a place have first refusal of spare ones. The final timetables follow from the repaired ones by a series of moves, in each of which one student takes their best timetable from their own places and the empty benches. Nobody moves while someone ahead in the queue could gain, and those who lost a place are ahead of all who didn't.
-- Within those two groups, the queue puts a smaller share first. Working out the shares, and passing that part of the order on to the offers, is only tested.
+- Within those two groups, the queue puts a smaller share first. For the same places held, a student's share is the same whatever they say of sections with no benches, or of their pairs. Such a section can still affect prices and what's bought (see NOTES.md). The rest of working out the shares, with passing in the round's benches and passing that part of the order on to the offers, is only tested.
 - The offers come to an end, never lower a student's score, and leave nobody able to do better with the empty benches.
 
 **Proved of the server,** taking the store's word for how it keeps rows:
 - Only staff set up rounds and enroll students, only a student sets their own preferences, and none of that happens after closing. Published results never change. These hold for every route and job, and are also checked on every change.
+- No route or job opens or revises a round with a section whose own meetings overlap, and that check refuses no other catalog. It's also checked on every change. The refusal's status and `field` are only tested.
 - A round accepts and saves well-formed preferences exactly when an enrolled student sends them in time, and may take each section that they list.
 - Closing reads each enrolled student's own preferences and transcript, publishing saves each result under the id that it's paired with, and a student reads back their own. The job that joins those steps to the allocation is only tested, and so is saving the catalog and transcripts as staff sent them.
 - A student's result names every place that they lost and no other. It has their saved timetable, purchase and budget, and the price of each section that they listed, unless staff dropped it. The notice's wording, the route that sends the result, the class lists and the full list of prices are only tested.
+- `ruled_out` has just the sections of the student's saved short list that the allocation can't give them for being dropped or for a missing prerequisite. They're in order, each with its true reason and each missing prerequisite once. The order within `missing`, and the two routes that send it, are only tested.
 - Replacing a student's stored preferences makes no difference to what anyone else reads, or to how they're refused. That covers the reads listed in src/privacy.stet, and trusts each route to pass the real caller. It doesn't cover writes, timing, or whether the student has submitted, which staff may know. Prices, demand and class lists are worked out from everyone's preferences, so in a small round they can show what someone wanted.
 
 **Checked as results are saved,** which is refused otherwise:
@@ -101,4 +103,4 @@ A timetable is worth the sum of its sections' scores (0 to 100), plus the adjust
 - No reply to anyone else, before or after publishing, depends on scores that made no difference to the allocation. Only staff can see another student's timetable.
 - Closing survives crashes, disk faults and requests that race with it.
 
-test/term.py runs a term through the built server, and slow/largest.sh does that with 5,000 students.
+test/term.py runs a term through the built server, and slow/largest.sh does that with 5,000 students. test/upgrade.py starts it on data that an earlier version saved.

@@ -2,7 +2,7 @@
 
 ## Open questions about the spec
 
-- **Should losing a section with no benches give priority?** Such a section is priced like any other, and the search nearly always puts it out of everyone's reach. Where it doesn't, a student who scored it highly buys it, perhaps in place of another, and loses it in the repair. Here rule 3 then applies, so they're told and go ahead of everyone who lost nothing. A cure would change either how such a section is priced or rule 3.
+- **May a student with 16 waiting requests ask for a section that has an empty bench?** The ticket refuses "a seventeenth waiting request", and this one would be granted at once. Here every request joins the line before it's granted, so it's `too_many` until they cancel one.
 
 ## Rules that must always hold
 
@@ -15,6 +15,10 @@
 7. If a section that I listed is ruled out, I'm told which and why, and nobody else is.
 8. No round that's opened or revised has a section whose own meetings overlap.
 9. My score for a section with no benches makes no difference to my share.
+10. While add/drop runs, no bench stays empty while someone waits for it, and it goes to the first in line.
+11. After publishing, I only lose a place by dropping it, by getting what I offered it for, or by being withdrawn.
+12. Add/drop never overbooks a section, makes my timetable invalid or changes my result.
+13. Nobody else sees which requests are mine.
 
 ## Other rules
 
@@ -25,15 +29,22 @@
 - A short list has up to 16 sections and a timetable up to 4, because every combination is ranked. Those sizes, and the others in README.md, are enough.
 - Codes are 1 to 32 capital letters, digits or hyphens. A section has up to 10,000 benches and 14 meetings, a course up to 20 prerequisites, and a student up to 200 completed courses.
 - A short list is refused if it has an unknown section, or one that the student lacks a prerequisite for. If staff later drop a section or correct a transcript, closing ignores the sections that no longer apply, and their pairs.
-- Withdrawing a student deletes their preferences. A student who submits none gets an empty timetable, and nobody is given a section that they didn't list.
+- Withdrawing a student before closing deletes their preferences. A student who submits none gets an empty timetable, and the allocation gives nobody a section that they didn't list.
 - Between timetables with equal scores, the one that does without the later-listed section wins. So nobody holds a place that adds nothing.
 - The repair takes a place from whoever has lost the fewest so far, then whoever holds the most, and then the smallest budget. It never looks at scores.
 - A student is told of a lost place by a notice in their result. No mail is sent.
 - Faring worst means having the smallest share: the score of what a student holds after the repair, over that of their ideal timetable. The ideal leaves out sections with no benches, and their pairs. If it scores 0, the share is 1.
-- A section with no benches may be listed, is priced like any other, and isn't ruled out.
+- A section with no benches may be listed, is priced like any other, and isn't ruled out. Losing it in the repair gives priority, as any lost place does.
 - Among those who lost a place, and among the rest, spare places go first to the smallest share of the ideal score, and then to the smallest budget. That order is fixed once, after the repair.
 - Priority is first refusal, and holds no bench in reserve. If a student who lost a place could only use a spare bench along with one that's still taken, it goes to someone behind them, who keeps it even if the other comes free later. That includes their own half of a pair, which they give back if it's worthless alone.
 - The sealed preferences answer an offer of a spare place. There's no step to accept it, so results are final as soon as they appear.
 - Spare places cost nothing, whatever their price. A student may trade places for a timetable that they prefer, and a bench that's given up is offered from the front of the queue again.
 - The lottery is drawn once, at closing, so a restart doesn't change the outcome. A closed round can't be reopened, and rounds and accounts are never deleted.
-- Staff see final timetables and each section's totals, but no student's scores, budget or lost places.
+- Staff see who holds each place and each section's totals, but no student's scores, budget, lost places or requests.
+- Add/drop runs until just before `ends_at`, which is shown as staff sent it, even if it's past. If the first one that they send is past, nothing is granted until they move it.
+- An add/drop route looks for the round and the caller's enrollment (404), then publishing (`not_published`), then the section (404), then the time (`closed`), and then the rest.
+- A `give_up` that's no section's code is `not_held`. If asking again is refused, the earlier request stays as it was. Cancelling and then asking again makes a new request, at a new age.
+- A request for a section whose own meetings overlap, which an older round may have, is a `clash`. Whoever already holds such a section keeps it, and may ask for others.
+- Losing a place in the repair gives priority in the line for good, even after getting it back, or being withdrawn and enrolled again.
+- A student who's enrolled again after publishing has their requests judged by the new transcript. Their `ruled_out` still follows the one that they had at closing.
+- Latecomers count toward a round's 5,000 students, and those who were withdrawn don't.

@@ -75,6 +75,10 @@ pub fn Round.published(self) -> Published {
   Published { catalog: @catalog, sections }
 }
 
+fn State.published(self, round_id: Str) -> Published {
+  error.found(@rounds.get(round_id)).published()
+}
+
 // `short_list` has the places in the catalog of the sections that the student asked for.
 pub data OwnResult { round: Published, placement: Placement, short_list: List<Int> }
 
@@ -102,7 +106,7 @@ pub fn State.own_result(self, student: Student) -> OwnResult {
   }
 
   key = (student.round_id, student.id)
-  round = error.found(@rounds.get(student.round_id)).published()
+  round = @published(student.round_id)
   wanted = @preferences.get(key) else Preferences.nothing()
   OwnResult {
     round,
@@ -117,13 +121,39 @@ pub fn State.timetables(
   _staff: Staff<Text>,
   round_id: Str,
 ) -> (Published, List<(Text, Timetable)>) {
-  round = error.found(@rounds.get(round_id)).published()
+  round = @published(round_id)
   timetables = @placements.all().under(round_id).to_list().map(((key, placement)) => {
     enrollment = @enrollments.get(key) else panic("only enrolled students have results")
     (enrollment.name, placement.timetable)
   })
 
   (round, timetables)
+}
+
+// How full each section is now. The lists are in the catalog's order.
+pub data Occupancy { catalog: Catalog, ends_at: Moment?, benches: List<Size>, filled: List<Int> }
+
+pub fn State.occupancy(self, viewer: MaybeStaff<Text>, round_id: Str) -> Occupancy {
+  @occupancy_of(round_id, @round(viewer, round_id).published())
+}
+
+fn State.occupancy_of(self, round_id: Str, take round: Published) -> Occupancy {
+  add_drop = @add_drops.get(round_id)
+  Occupancy {
+    ends_at: add_drop?.ends_at,
+    benches: add_drop?.benches else round.catalog.benches(),
+    filled: round.sections.map(outcome => outcome.filled),
+    catalog: round.catalog,
+  }
+}
+
+pub data OwnTimetable { catalog: Catalog, schedule: Schedule }
+
+pub fn State.own_timetable(self, student: Student) -> OwnTimetable {
+  OwnTimetable {
+    catalog: @published(student.round_id).catalog,
+    schedule: Schedule.as_published(@placements.get((student.round_id, student.id))),
+  }
 }
 
 // All that an allocation is worked out from. The two lists are in the same order.

@@ -123,3 +123,18 @@ pub fn State.publish(edit self, round_id: Str, student_ids: [Text], outcome: All
     @placements.insert((round_id, id), outcome.placements[student])
   }
 }
+
+// ## Add/drop
+
+// Starts add/drop, or moves its end.
+pub fn State.set_end_of_add_drop(
+  edit self,
+  _staff: Staff<Text>,
+  round_id: Str,
+  ends_at: Moment,
+) -> Occupancy {
+  round = @published(round_id)
+  benches = @add_drops.get(round_id)?.benches else round.catalog.benches()
+  @add_drops.put(round_id, AddDrop { ends_at, benches })
+  @occupancy_of(round_id, round)
+}

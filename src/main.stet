@@ -10,6 +10,7 @@ import server/http
 import server/members
 import server/saved_state
 import ./accounts
+import ./add_drop
 import ./closing
 import ./results
 import ./rounds
@@ -24,6 +25,7 @@ fn add_routes(edit router: http.Router<Text>) {
   submissions.add_routes(edit router)
   closing.add_routes(edit router)
   results.add_routes(edit router)
+  add_drop.add_routes(edit router)
   router.health("/healthz", () => true)
 }
 

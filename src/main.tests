@@ -582,6 +582,80 @@ test "whatever staff change, each student hears of just their own sections that 
   })
 }
 
+// ## Add/drop
+
+// Ann got ORG-A and Bob got ORG-B. Cat and Dan submitted nothing, and only Dan hasn't completed
+// GEN.
+data Class {
+  staff: TestClient,
+  round: Text,
+  ann: TestClient,
+  bob: TestClient,
+  cat: TestClient,
+  dan: TestClient,
+}
+
+fn published_class() -> Class {
+  var offered = samples.chemistry()
+  offered.sections[2].benches = 1
+  offered.sections[2].meetings = [samples.meeting(:monday, 16, 19)]
+  offered.sections[3].meetings = [samples.meeting(:friday, 9, 12)]
+  staff = log_in("staff")
+  round = "/rounds/{staff.post("/rounds", round_form(offered: offered)).text_at("id")}"
+  [ann, bob, cat] =
+    ["ann", "bob", "cat"].map(name => enrolled(staff, round, name)) else panic("three")
+  dan = enrolled(staff, round, "dan", completed: [])
+  expect submit(ann, round, wanting(1, [("ORG-A", 50)])).status() == 204
+  expect submit(bob, round, wanting(1, [("ORG-B", 50)])).status() == 204
+  close_and_await(staff, round)
+  Class { staff, round, ann, bob, cat, dan }
+}
+
+fn end_in(staff: TestClient, round: Str, time_left: Duration) -> Reply {
+  staff.put("{round}/add-drop", json.object().put("ends_at", Clock.now() + time_left).finish())
+}
+
+fn refusal_of(reply: Reply) -> Text { "{reply.status()} {reply.text_at("error")}" }
+
+test "places and benches begin as published" with scenarios {
+  with_server(() => {
+    Class { staff, round, ann, dan, .. } = published_class()
+    expect ann.get("{round}/timetable").json_at("places")
+      == `[{"section":"ORG-A","course":"ORG",`
+        + `"meetings":[{"day":"monday","start":"14:00:00","end":"17:00:00"}]}]`
+    expect dan.get("{round}/timetable").json_at("places") == "[]"
+
+    benches = dan.get("{round}/benches")
+    expect benches.body == staff.get("{round}/benches").body
+    expect benches.json_at("ends_at") == "null"
+    expect benches.json_at("sections.0") == `{"section":"ORG-A","benches":1,"filled":1}`
+    expect benches.json_at("sections.3") == `{"section":"BIO-A","benches":2,"filled":0}`
+
+    stranger = sign_up("eve")
+    for page in ["timetable", "benches"] { expect stranger.get("{round}/{page}").status() == 404 }
+  })
+}
+
+test "staff set the end of add/drop, and can move it either way" with scenarios {
+  with_server(() => {
+    Class { staff, round, ann, .. } = published_class()
+    expect end_in(ann, round, day).status() == 403
+    for year in ["2040", "2001", "9999"] {
+      ends_at = "{year}-01-15T17:00:00.000Z"
+      reply = staff.put("{round}/add-drop", json.object().put("ends_at", ends_at).finish())
+      expect reply.text_at("ends_at") == ends_at and reply.body == ann.get("{round}/benches").body
+    }
+  })
+}
+
+test "there's no add/drop before publishing" with scenarios {
+  with_server(() => {
+    Term { staff, round, ann, .. } = open_roomy_term()
+    replies = [end_in(staff, round, day), ann.get("{round}/benches"), ann.get("{round}/timetable")]
+    for reply in replies { expect refusal_of(reply) == "409 not_published" }
+  })
+}
+
 // ## Who may see and do what
 
 // Each customer is a student with two rounds of their own, of which one is published.
@@ -596,6 +670,7 @@ fn set_up_customer(name: Str) -> Customer {
   _ = staff.put("{past}/students/{name}", `{"completed":[]}`)
   _ = submit(student, past, wanting(1, [("BIO-A", 20)]))
   close_and_await(staff, past)
+  _ = end_in(staff, past, day)
 
   spare = log_in(name)
   Customer {
@@ -603,7 +678,7 @@ fn set_up_customer(name: Str) -> Customer {
     staff: [staff],
     staff_only: [
       "POST /rounds", "PUT /rounds/:round", "/rounds/:round/close", "/rounds/:round/class-lists",
-      "/rounds/:round/students/*",
+      "/rounds/:round/students/*", "/rounds/:round/add-drop",
     ],
     leavers: [(spare, spare.new_request("POST", "/logout", ""))],
   }
@@ -619,6 +694,9 @@ test "no sequence of requests breaks a rule" (seed: request_search.Seed) with sc
   request_search.run(with_server, seed, set_up_customer)
 }
 
+// Once a round is published, these show how it was allocated, as its prices and class lists do.
+const show_what_is_filled: [Str] = ["PUT /rounds/:round/add-drop"]
+
 test "neither staff nor a classmate can tell what a student asked for" with scenarios {
   set_time_limit(5m)
   two_worlds.run(with_server, worlds => {
@@ -631,7 +709,9 @@ test "neither staff nor a classmate can tell what a student asked for" with scen
       () => submit(ann, round, wanting(1, [("ORG-A", 90)])),
       () => submit(ann, round, wanting(2, [("BIO-A", 10), ("PHYS-A", 20)])),
     )
-  })
+
+    _ = end_in(staff, round, day)
+  }, except: show_what_is_filled)
 }
 
 test "neither staff nor a classmate can tell that a student's sections were ruled out"

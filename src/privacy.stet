@@ -11,6 +11,8 @@ pub type Read =
   | own_result
   | roster
   | timetables
+  | occupancy
+  | own_timetable
 
 type Answer =
   | round(Round)
@@ -21,6 +23,8 @@ type Answer =
   | own_result(OwnResult)
   | roster(List<RosterEntry>)
   | timetables((Published, List<(Text, Timetable)>))
+  | occupancy(Occupancy)
+  | own_timetable(OwnTimetable)
   | refused(error.Error)
 
 fn State.answer(self, viewer: MaybeStaff<Text>, round_id: Str, asked: Read) -> Answer {
@@ -33,6 +37,8 @@ fn State.answer(self, viewer: MaybeStaff<Text>, round_id: Str, asked: Read) -> A
     :own_result => :own_result(@own_result(@student(viewer.caller, round_id)))
     :roster => :roster(@roster(viewer.staff else fail error.forbidden(), round_id))
     :timetables => :timetables(@timetables(viewer.staff else fail error.forbidden(), round_id))
+    :occupancy => :occupancy(@occupancy(viewer, round_id))
+    :own_timetable => :own_timetable(@own_timetable(@student(viewer.caller, round_id)))
   }
 }
 

@@ -11,6 +11,7 @@ import ./allocation { Allocation, Applicant, Placement, SectionOutcome }
 import ./catalog { Catalog, Completed, Timetable }
 import ./preferences { Preferences }
 import ./ruled_out { RuledOut }
+import ./schedule { Schedule }
 
 pub const staff_role = 1
 pub const max_students = 5_000  // in one round
@@ -44,6 +45,10 @@ EnrollmentIndexes is store.Indexes<(Text, Text), Enrollment> {
   fn add_keys(edit self, key: (Text, Text), _enrollment: Enrollment) { @student.add(key.1) }
 }
 
+// A published round has this once staff have started add/drop. `benches` is in the catalog's order,
+// and takes over from the catalog's own, which stay as published.
+data AddDrop { ends_at: Moment, benches: List<Size> }
+
 // A student's rows are keyed by the round's id and then their own.
 pub type State {
   rounds: store.Table<Text, Round, store.InMemory, RoundIndexes> = store.Table(),
@@ -51,6 +56,7 @@ pub type State {
     store.Table(),
   preferences: store.Table<(Text, Text), Preferences> = store.Table(),
   placements: store.Table<(Text, Text), Placement> = store.Table(),
+  add_drops: store.Table<Text, AddDrop> = store.Table(),
 }
 
 pub State is store.Tables
@@ -63,7 +69,7 @@ pub State is saved_state.Stored {
 
   fn rules(before: State, after: State, edit tx: Tx) {
     // A new table won't compile until it's listed here.
-    State { rounds, enrollments, preferences, placements } = after
+    State { rounds, enrollments, preferences, placements, add_drops } = after
     is_staff = tx.role >= staff_role
 
     rounds_move_forward = rounds.all_changes(before.rounds, (_, old_round, new_round) => {
@@ -121,6 +127,16 @@ pub State is saved_state.Stored {
     })
 
     tx.guard_rule("everyone has a valid timetable, and no section is overbooked", results_are_valid)
+
+    only_staff_run_add_drop = add_drops.all_changes(before.add_drops, (round_id, _, add_drop) => {
+      is_staff and before.is_published(round_id) and add_drop is not none
+    })
+
+    kept_only_staff_run_add_drop = tx.keeps_rule(
+      "only staff set add/drop's end and benches, and only after publishing",
+      only_staff_run_add_drop,
+    )
+    proved require kept_only_staff_run_add_drop
   }
 }
 

@@ -151,3 +151,27 @@ test "everyone has a valid timetable, and no section is overbooked" {
   )
   expect not is_allowed(before, "", state => publish_with(edit state, wrong))
 }
+
+// ## Add/drop
+
+// Ann holds ORG-A, and Bo, who has completed nothing, holds BIO-A.
+fn published_state() -> State {
+  var state = allocating_state()
+  state.enrollments.put(("r", "ann"), Enrollment { name: "ann", completed: ["GEN"] })
+  add_student(edit state, "bo")
+  publish_with(edit state, [("ann", [0]), ("bo", [3])])
+  state
+}
+
+fn start_add_drop(edit state: State) {
+  state.add_drops.put("r", AddDrop { ends_at: closing_time, benches: [1, 1, 2, 2] })
+}
+
+test "only staff set add/drop's end and benches, and only after publishing" {
+  var before = published_state()
+  expect is_allowed(before, "staff", state => start_add_drop(edit state))
+  expect not is_allowed(before, "ann", state => start_add_drop(edit state))
+  expect not is_allowed(allocating_state(), "staff", state => start_add_drop(edit state))
+  start_add_drop(edit before)
+  expect not is_allowed(before, "staff", state => state.add_drops.remove("r"))
+}

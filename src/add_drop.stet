@@ -1,0 +1,58 @@
+// The routes by which places change hands after publishing.
+import json { Json }
+import server/http { MaybeStaff, Request, Response, SignedIn, Staff }
+import server/verbs { Verbs }
+import ./catalog { Meeting }
+import ./state { database, Occupancy, OwnTimetable }
+
+pub fn add_routes(edit router: http.Router<Text>) {
+  router.read("GET /rounds/:round/benches", show_benches)
+  router.write("PUT /rounds/:round/add-drop", set_end)
+  router.read("GET /rounds/:round/timetable", show_timetable)
+}
+
+// ## Staff
+
+data EndForm is Json { ends_at: Moment }
+data SectionView { section: Text, benches: Int, filled: Int }
+data BenchesView { ends_at: Moment?, sections: List<SectionView> }
+BenchesView is Json { writes_null = true }
+
+fn benches_view(occupancy: Occupancy) -> BenchesView {
+  sections = List.filled_by(occupancy.catalog.sections.size, index => SectionView {
+    section: occupancy.catalog.sections[index].code,
+    benches: occupancy.benches[index],
+    filled: occupancy.filled[index],
+  })
+
+  BenchesView { ends_at: occupancy.ends_at, sections }
+}
+
+fn show_benches(viewer: MaybeStaff<Text>, request: Request, round: Str) -> BenchesView {
+  database.read(request, state => benches_view(state.occupancy(viewer, round)))
+}
+
+fn set_end(staff: Staff<Text>, request: Request, round: Str, form: EndForm) -> Response {
+  database.write(request, staff, (state, _) => {
+    http.json_of(200, benches_view(state.set_end_of_add_drop(staff, round, form.ends_at)))
+  })
+}
+
+// ## Students
+
+data PlaceView { section: Text, course: Text, meetings: List<Meeting> }
+data TimetableView { places: List<PlaceView> }
+TimetableView is Json { writes_null = true }
+
+fn timetable_view(own: OwnTimetable) -> TimetableView {
+  places = own.schedule.places.keys().sorted().map(index => {
+    section = own.catalog.sections[index]
+    PlaceView { section: section.code, course: section.course, meetings: section.meetings }
+  })
+
+  TimetableView { places }
+}
+
+fn show_timetable(caller: SignedIn<Text>, request: Request, round: Str) -> TimetableView {
+  database.read(request, state => timetable_view(state.own_timetable(state.student(caller, round))))
+}

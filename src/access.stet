@@ -131,7 +131,13 @@ pub fn State.timetables(
 }
 
 // How full each section is now. The lists are in the catalog's order.
-pub data Occupancy { catalog: Catalog, ends_at: Moment?, benches: List<Size>, filled: List<Int> }
+pub data Occupancy {
+  catalog: Catalog,
+  ends_at: Moment?,
+  benches: List<Size>,
+  filled: List<Int>,
+  waiting: List<Int>,
+}
 
 pub fn State.occupancy(self, viewer: MaybeStaff<Text>, round_id: Str) -> Occupancy {
   @occupancy_of(round_id, @round(viewer, round_id).published())
@@ -139,21 +145,28 @@ pub fn State.occupancy(self, viewer: MaybeStaff<Text>, round_id: Str) -> Occupan
 
 fn State.occupancy_of(self, round_id: Str, take round: Published) -> Occupancy {
   add_drop = @add_drops.get(round_id)
+  schedules = @schedules.all().under(round_id).values()
   Occupancy {
     ends_at: add_drop?.ends_at,
     benches: add_drop?.benches else round.catalog.benches(),
     filled: round.sections.map(outcome => outcome.filled),
+    waiting: waiting_line.waiting(schedules, round.catalog.sections.size),
     catalog: round.catalog,
   }
 }
 
-pub data OwnTimetable { catalog: Catalog, schedule: Schedule }
+// `positions` is in the order of the schedule's requests.
+pub data OwnTimetable { catalog: Catalog, schedule: Frozen<Schedule>, positions: List<Int> }
 
 pub fn State.own_timetable(self, student: Student) -> OwnTimetable {
-  OwnTimetable {
-    catalog: @published(student.round_id).catalog,
-    schedule: Schedule.as_published(@placements.get((student.round_id, student.id))),
-  }
+  @timetable_of((student.round_id, student.id), @published(student.round_id).catalog)
+}
+
+fn State.timetable_of(self, key: (Text, Text), take catalog: Catalog) -> OwnTimetable {
+  own = @schedule(key)
+  schedules = @schedules.all().under(key.0).values()
+  positions = own.requests.map(request => waiting_line.position(schedules, own, request))
+  OwnTimetable { catalog, schedule: own, positions }
 }
 
 // All that an allocation is worked out from. The two lists are in the same order.

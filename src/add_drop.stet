@@ -2,19 +2,21 @@
 import json { Json }
 import server/http { MaybeStaff, Request, Response, SignedIn, Staff }
 import server/verbs { Verbs }
-import ./catalog { Meeting }
+import ./catalog { Code, Meeting }
 import ./state { database, Occupancy, OwnTimetable }
 
 pub fn add_routes(edit router: http.Router<Text>) {
   router.read("GET /rounds/:round/benches", show_benches)
   router.write("PUT /rounds/:round/add-drop", set_end)
   router.read("GET /rounds/:round/timetable", show_timetable)
+  router.write("PUT /rounds/:round/requests/:section", ask)
+  router.write("DELETE /rounds/:round/requests/:section", cancel)
 }
 
 // ## Staff
 
 data EndForm is Json { ends_at: Moment }
-data SectionView { section: Text, benches: Int, filled: Int }
+data SectionView { section: Text, benches: Int, filled: Int, waiting: Int }
 data BenchesView { ends_at: Moment?, sections: List<SectionView> }
 BenchesView is Json { writes_null = true }
 
@@ -23,6 +25,7 @@ fn benches_view(occupancy: Occupancy) -> BenchesView {
     section: occupancy.catalog.sections[index].code,
     benches: occupancy.benches[index],
     filled: occupancy.filled[index],
+    waiting: occupancy.waiting[index],
   })
 
   BenchesView { ends_at: occupancy.ends_at, sections }
@@ -40,9 +43,11 @@ fn set_end(staff: Staff<Text>, request: Request, round: Str, form: EndForm) -> R
 
 // ## Students
 
+data RequestForm is Json { give_up: Code? }
 data PlaceView { section: Text, course: Text, meetings: List<Meeting> }
-data TimetableView { places: List<PlaceView> }
-TimetableView is Json { writes_null = true }
+data RequestView { section: Text, give_up: Text?, position: Int }
+RequestView is Json { writes_null = true }
+data TimetableView is Json { places: List<PlaceView>, waiting: List<RequestView> }
 
 fn timetable_view(own: OwnTimetable) -> TimetableView {
   places = own.schedule.places.keys().sorted().map(index => {
@@ -50,9 +55,36 @@ fn timetable_view(own: OwnTimetable) -> TimetableView {
     PlaceView { section: section.code, course: section.course, meetings: section.meetings }
   })
 
-  TimetableView { places }
+  waiting = List.filled_by(own.positions.size, at => {
+    request = own.schedule.requests[at]
+    RequestView {
+      section: own.catalog.sections[request.section].code,
+      give_up: request.give_up.map(index => own.catalog.sections[index].code),
+      position: own.positions[at],
+    }
+  })
+
+  TimetableView { places, waiting }
 }
 
 fn show_timetable(caller: SignedIn<Text>, request: Request, round: Str) -> TimetableView {
   database.read(request, state => timetable_view(state.own_timetable(state.student(caller, round))))
+}
+
+fn ask(
+  caller: SignedIn<Text>,
+  request: Request,
+  round: Str,
+  section: Str,
+  form: RequestForm,
+) -> Response {
+  database.write(request, caller, (state, tx) => {
+    http.json_of(200, timetable_view(state.ask(tx, round, section, form.give_up)))
+  })
+}
+
+fn cancel(caller: SignedIn<Text>, request: Request, round: Str, section: Str) -> Response {
+  database.write(request, caller, (state, tx) => {
+    http.json_of(200, timetable_view(state.cancel(tx, round, section)))
+  })
 }

@@ -138,3 +138,40 @@ pub fn State.set_end_of_add_drop(
   @add_drops.put(round_id, AddDrop { ends_at, benches })
   @occupancy_of(round_id, round)
 }
+
+fn add_drop_closed() -> error.Error { error.conflict("add/drop isn't running", code: "closed") }
+
+// Asks for a place for the caller.
+pub fn State.ask(edit self, tx: Tx, round_id: Str, code: Str, give_up: Code?) -> OwnTimetable {
+  completed = error.found(@enrollments.get((round_id, tx.user_id))).completed
+  offered = @published(round_id).catalog
+  section = error.found(offered.find_section(code))
+  if @has_add_drop_ended(round_id, tx.now) { fail add_drop_closed() }
+  @requests_made += 1
+  serial = @requests_made
+  @edit_own_schedule(tx, round_id, offered, own => {
+    own.ask(offered, completed, section, give_up, serial)
+  })
+}
+
+// Cancels one of the caller's requests, even after add/drop has ended.
+pub fn State.cancel(edit self, tx: Tx, round_id: Str, code: Str) -> OwnTimetable {
+  if not @enrollments.has((round_id, tx.user_id)) { fail error.not_found() }
+  offered = @published(round_id).catalog
+  section = error.found(offered.find_section(code))
+  @edit_own_schedule(tx, round_id, offered, own => own.cancel(section))
+}
+
+fn State.edit_own_schedule(
+  edit self,
+  tx: Tx,
+  round_id: Str,
+  offered: Catalog,
+  make_edit: fn(edit Schedule) fails error.Error,
+) -> OwnTimetable {
+  key: (Text, Text) = (round_id, tx.user_id)
+  var own: Schedule = copy @schedule(key)
+  make_edit(edit own)
+  @schedules.put(key, Frozen.of(own))
+  @timetable_of(key, offered)
+}

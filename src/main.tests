@@ -617,19 +617,44 @@ fn end_in(staff: TestClient, round: Str, time_left: Duration) -> Reply {
 
 fn refusal_of(reply: Reply) -> Text { "{reply.status()} {reply.text_at("error")}" }
 
+fn ask(student: TestClient, round: Str, section: Str, give_up: Str? = none) -> Reply {
+  form = if give_up is some(code) { json.object().put("give_up", code).finish() } else { "\{}" }
+  student.put("{round}/requests/{section}", form)
+}
+
+// Puts a timetable in a few words, as in "ORG-A | ORG-B for ORG-A at 2, BIO-A at 1".
+fn summary(shown: Reply) -> Text {
+  places = List.filled_by(shown.int_at("places.size"), at => shown.text_at("places.{at}.section"))
+  waiting = List.filled_by(shown.int_at("waiting.size"), at => {
+    offer = if shown.json_at("waiting.{at}.give_up") == "null" {
+      ""
+    } else {
+      " for {shown.text_at("waiting.{at}.give_up")}"
+    }
+
+    "{shown.text_at("waiting.{at}.section")}{offer} at {shown.int_at("waiting.{at}.position")}"
+  })
+
+  "{places.join(", ")} | {waiting.join(", ")}".trim()
+}
+
+fn summaries(students: [TestClient], round: Str) -> List<Text> {
+  students.map(student => summary(student.get("{round}/timetable")))
+}
+
 test "places and benches begin as published" with scenarios {
   with_server(() => {
     Class { staff, round, ann, dan, .. } = published_class()
     expect ann.get("{round}/timetable").json_at("places")
       == `[{"section":"ORG-A","course":"ORG",`
         + `"meetings":[{"day":"monday","start":"14:00:00","end":"17:00:00"}]}]`
-    expect dan.get("{round}/timetable").json_at("places") == "[]"
+    expect dan.get("{round}/timetable").body == `{"places":[],"waiting":[]}`
 
     benches = dan.get("{round}/benches")
     expect benches.body == staff.get("{round}/benches").body
     expect benches.json_at("ends_at") == "null"
-    expect benches.json_at("sections.0") == `{"section":"ORG-A","benches":1,"filled":1}`
-    expect benches.json_at("sections.3") == `{"section":"BIO-A","benches":2,"filled":0}`
+    expect benches.json_at("sections.0") == `{"section":"ORG-A","benches":1,"filled":1,"waiting":0}`
+    expect benches.json_at("sections.3") == `{"section":"BIO-A","benches":2,"filled":0,"waiting":0}`
 
     stranger = sign_up("eve")
     for page in ["timetable", "benches"] { expect stranger.get("{round}/{page}").status() == 404 }
@@ -651,8 +676,32 @@ test "staff set the end of add/drop, and can move it either way" with scenarios 
 test "there's no add/drop before publishing" with scenarios {
   with_server(() => {
     Term { staff, round, ann, .. } = open_roomy_term()
-    replies = [end_in(staff, round, day), ann.get("{round}/benches"), ann.get("{round}/timetable")]
+    replies = [
+      end_in(staff, round, day),
+      ann.get("{round}/benches"),
+      ann.get("{round}/timetable"),
+      ask(ann, round, "BIO-A"),
+      ann.delete("{round}/requests/NOPE"),
+    ]
     for reply in replies { expect refusal_of(reply) == "409 not_published" }
+  })
+}
+
+test "asking again keeps a request's age, and cancelling it doesn't" with scenarios {
+  with_server(() => {
+    Class { round, ann, bob, .. } = published_class()
+    _ = ask(ann, round, "BIO-A")
+    _ = ask(ann, round, "ORG-B", "ORG-A")
+    expect summary(ask(bob, round, "BIO-A")) == "ORG-B | BIO-A at 2"
+    expect summary(ask(ann, round, "BIO-A", "ORG-A"))
+      == "ORG-A | BIO-A for ORG-A at 1, ORG-B for ORG-A at 1"
+    expect ann.get("{round}/benches").int_at("sections.3.waiting") == 2
+
+    expect summary(ann.delete("{round}/requests/BIO-A")) == "ORG-A | ORG-B for ORG-A at 1"
+    expect ann.delete("{round}/requests/BIO-A").status() == 404
+    expect ann.put("{round}/requests/BIO-A", `{"give_up":null}`).status() == 200
+    expect summaries([ann, bob], round)
+      == ["ORG-A | ORG-B for ORG-A at 1, BIO-A at 2", "ORG-B | BIO-A at 1"]
   })
 }
 
@@ -670,6 +719,9 @@ fn set_up_customer(name: Str) -> Customer {
   _ = staff.put("{past}/students/{name}", `{"completed":[]}`)
   _ = submit(student, past, wanting(1, [("BIO-A", 20)]))
   close_and_await(staff, past)
+  _ = ask(student, past, "PHYS-A")
+  _ = student.delete("{past}/requests/PHYS-A")
+  _ = ask(student, past, "PHYS-A", "BIO-A")
   _ = end_in(staff, past, day)
 
   spare = log_in(name)
@@ -733,16 +785,18 @@ test "neither staff nor a classmate can tell that a student's sections were rule
     expect staff.put("{round}/students/ann", `{"completed":[]}`).status() == 200
     if closes {
       close_and_await(staff, round)
-      try_late_changes([bob, staff, anonymous()], round)
+      try_late_changes([bob, staff, anonymous()], round, revised)
     }
   })
 }
 
 // two_worlds can't make these calls up, and their refusals might give something away.
-fn try_late_changes(outsiders: [TestClient], round: Str) {
+fn try_late_changes(outsiders: [TestClient], round: Str, offered: Catalog) {
   for outsider in outsiders {
     _ = outsider.put(round, round_form())
     _ = outsider.delete("{round}/students/ann")
+    _ = ask(outsider, round, offered.sections[0].code)
+    _ = outsider.delete("{round}/requests/{offered.sections[0].code}")
   }
 }
 
@@ -768,7 +822,7 @@ test "a published round tells others nothing about scores that made no differenc
     expect bo.get("{round}/prices").int_at("prices.0.price") > 0
     expect bo.get("{round}/result").int_at("timetable.size") == 1
     expect staff.get("{round}/class-lists").json_at("sections.3.students") == `["ann"]`
-    try_late_changes([bo, staff, anonymous()], round)
+    try_late_changes([bo, staff, anonymous()], round, samples.chemistry())
   })
 }
 
@@ -792,6 +846,6 @@ test "a round with a repair tells others nothing about the scale of a student's 
 
     close_and_await(staff, round)
     expect class.sum(student => student.get("{round}/result").int_at("lost.size")) == 1
-    try_late_changes([class[1], class[2], staff], round)
+    try_late_changes([class[1], class[2], staff], round, offered)
   })
 }

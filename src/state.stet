@@ -8,10 +8,11 @@ import server/members { Member }
 import server/saved_state { Tx }
 import server/store
 import ./allocation { Allocation, Applicant, Placement, SectionOutcome }
-import ./catalog { Catalog, Completed, Timetable }
+import ./catalog { Catalog, Code, Completed, Timetable }
 import ./preferences { Preferences }
 import ./ruled_out { RuledOut }
 import ./schedule { Schedule }
+import ./waiting_line
 
 pub const staff_role = 1
 pub const max_students = 5_000  // in one round
@@ -57,6 +58,11 @@ pub type State {
   preferences: store.Table<(Text, Text), Preferences> = store.Table(),
   placements: store.Table<(Text, Text), Placement> = store.Table(),
   add_drops: store.Table<Text, AddDrop> = store.Table(),
+
+  // A student without one holds what was published. These are Frozen so that a walk over a whole
+  // round copies nothing.
+  schedules: store.Table<(Text, Text), Frozen<Schedule>> = store.Table(),
+  requests_made: Int = 0,
 }
 
 pub State is store.Tables
@@ -69,7 +75,8 @@ pub State is saved_state.Stored {
 
   fn rules(before: State, after: State, edit tx: Tx) {
     // A new table won't compile until it's listed here.
-    State { rounds, enrollments, preferences, placements, add_drops } = after
+    State { rounds, enrollments, preferences, placements, add_drops, schedules, requests_made: _ } =
+      after
     is_staff = tx.role >= staff_role
 
     rounds_move_forward = rounds.all_changes(before.rounds, (_, old_round, new_round) => {
@@ -137,6 +144,21 @@ pub State is saved_state.Stored {
       only_staff_run_add_drop,
     )
     proved require kept_only_staff_run_add_drop
+
+    requests_are_own = schedules.all_changes(before.schedules, (key, _, _) => {
+      (round_id, student_id) = key
+      was = before.schedule(key)
+      is_asking = after.schedule(key).requests.any(request => {
+        not was.requests.any(earlier => earlier.section == request.section)
+      })
+
+      before.is_published(round_id) and (student_id == tx.user_id or not is_asking)
+    })
+
+    tx.guard_rule(
+      "only a student makes their requests, and only after publishing",
+      requests_are_own,
+    )
   }
 }
 
@@ -169,4 +191,12 @@ fn State.is_published(self, round_id: Str) -> Bool {
 
 fn State.is_open(self, round_id: Str, now: Moment) -> Bool {
   @rounds.read(round_id, round => round.is_open(now)) == true
+}
+
+fn State.has_add_drop_ended(self, round_id: Str, now: Moment) -> Bool {
+  @add_drops.read(round_id, add_drop => now >= add_drop.ends_at) == true
+}
+
+fn State.schedule(self, key: (Text, Text)) -> Frozen<Schedule> {
+  @schedules.get(key) else Frozen.of(Schedule.as_published(@placements.get(key)))
 }

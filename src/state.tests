@@ -175,3 +175,24 @@ test "only staff set add/drop's end and benches, and only after publishing" {
   start_add_drop(edit before)
   expect not is_allowed(before, "staff", state => state.add_drops.remove("r"))
 }
+
+// Gives the student these places, and requests that are each a section and what it gives up.
+fn set_schedule(edit state: State, id: Str, places: [Int], asked: [(Int, Int?)] = []) {
+  requests = asked.map(((section, give_up)) => schedule.Request { section, give_up, serial: 1 })
+  own = Schedule { has_lost_place: false, places: Set.of(places), requests }
+  state.schedules.put(("r", id), Frozen.of(own))
+}
+
+test "only a student makes their requests, and only after publishing" {
+  user = each("ann", "bo", "staff")
+  expect is_allowed(
+    published_state(),
+    user,
+    state => set_schedule(edit state, "ann", [0], [(1, 0)]),
+  ) == (user == "ann")
+  expect not is_allowed(
+    open_state(),
+    user,
+    state => set_schedule(edit state, "ann", [], [(3, none)]),
+  )
+}

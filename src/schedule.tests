@@ -1,0 +1,45 @@
+import ./catalog { Benches }
+import ./samples
+
+fn holding(places: [Int]) -> Schedule { Schedule { has_lost_place: false, places: Set.of(places) } }
+
+// Returns the refusal's code, or "" if there's none.
+fn Schedule.try_asking(edit self, offered: Catalog, section: Int, give_up: Code? = none) -> Text {
+  @ask(offered, ["GEN"], section, give_up, serial: @requests.size) catch e { return "{e.code}" }
+  ""
+}
+
+fn twenty_sections() -> Catalog { samples.separate_sections(List.filled(20, Benches(1))) }
+
+test "a fifth place is refused, unless one is given up" {
+  var own = holding([0, 1, 2, 3])
+  expect own.try_asking(twenty_sections(), 4) == "too_many"
+  expect own.try_asking(twenty_sections(), 4, "S0") == ""
+  expect own.try_asking(twenty_sections(), 4) == "too_many"
+  expect own.requests == [Request { section: 4, give_up: 0, serial: 0 }]
+}
+
+test "a seventeenth request is refused, and asking again isn't one" {
+  var own = holding([19])
+  for section in 0..16 { expect own.try_asking(twenty_sections(), section) == "" }
+  expect own.try_asking(twenty_sections(), 16, each(none, "S19")) == "too_many"
+  expect own.try_asking(twenty_sections(), 3, "S19") == ""
+  expect own.requests.size == 16
+    and own.requests[3] == Request { section: 3, give_up: 19, serial: 3 }
+}
+
+test "the first refusal that applies is the one that's given" {
+  var offered = twenty_sections(), own = holding([0, 1, 2, 3])
+  offered.sections[4].meetings = offered.sections[0].meetings
+  expect own.try_asking(offered, 4) == "clash"
+  expect own.try_asking(offered, 4, each("S4", "S5", "NOPE")) == "not_held"
+  expect own.try_asking(offered, 0, each("S0", "S5")) == "already_held"
+  offered.courses[0].prerequisites = ["SAFE"]
+  expect own.try_asking(offered, 0, "S5") == "missing_prerequisite"
+}
+
+test "an older round's section that clashes with itself can be kept, but not asked for" {
+  var offered = twenty_sections(), holder = holding([0]), other = holding([])
+  offered.sections[0].meetings = List.filled(2, samples.meeting(:sunday, 9, 10))
+  expect other.try_asking(offered, 0) == "clash" and holder.try_asking(offered, 1) == ""
+}

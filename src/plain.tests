@@ -138,3 +138,62 @@ pub fn after_offers(catalog: Catalog, repaired_students: [Student]) -> List<Time
     students[first].held = bests[first]
   }
 }
+
+// ## Add/drop, as its ticket tells it
+
+pub data Person { completed: List<Code>, has_lost_place: Bool, held: Timetable }
+pub data Wait { who: Int, section: Int, give_up: Int? }
+
+// `waits` is oldest first.
+pub data Desk { catalog: Catalog, benches: List<Int>, people: List<Person>, waits: List<Wait> = [] }
+
+pub fn Desk.filled(self, section: Int) -> Int { @people.count(each => each.held.has(section)) }
+
+fn Desk.held_after(self, wait: Wait) -> Timetable {
+  Set.of(@people[wait.who].held.keys().filter(index => wait.give_up != index) + [wait.section])
+}
+
+fn Desk.refusal(self, wait: Wait) -> Text? {
+  Person { completed, held, .. } = @people[wait.who]
+  others = @waits.count(each => each.who == wait.who and each.section != wait.section)
+  if not is_valid(@catalog, completed, Set.of([wait.section])) { return "400 missing_prerequisite" }
+  if held.has(wait.section) { return "409 already_held" }
+  if wait.give_up is some(index) and not held.has(index) { return "409 not_held" }
+  if not is_valid(@catalog, completed, @held_after(wait)) { return "409 clash" }
+  if overlaps_itself(@catalog.sections[wait.section].meetings) { return "409 clash" }
+  if @held_after(wait).size == 5 or others == 16 { return "409 too_many" }
+  none
+}
+
+fn overlaps_itself(meetings: [Meeting]) -> Bool {
+  hours(meetings).size < meetings.sum(meeting => hours([meeting]).size)
+}
+
+// Returns the refusal, if there is one.
+pub fn Desk.ask(edit self, wait: Wait) -> Text? {
+  if @refusal(wait) is some(reason) { return reason }
+  match @waits.find_where(each => (each.who, each.section) == (wait.who, wait.section)) {
+    some(at) => @waits[at] = wait
+    none => @waits.push(wait)
+  }
+
+  none
+}
+
+// The sort is stable, so the oldest stays first among equals.
+fn Desk.line(self) -> List<Wait> {
+  @waits.sorted_by(wait => (not @people[wait.who].has_lost_place, @people[wait.who].held.size))
+}
+
+pub fn Desk.position(self, wait: Wait) -> Int {
+  1 + (@line().filter(each => each.section == wait.section).find(wait) else panic("it's waiting"))
+}
+
+pub fn Desk.serve(edit self) {
+  loop {
+    line = @line()
+    first = line.first_where(wait => @filled(wait.section) < @benches[wait.section]) else return
+    @people[first.who].held = @held_after(first)
+    @waits = @waits.filter(wait => wait.who != first.who or @refusal(wait) is none)
+  }
+}

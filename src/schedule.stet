@@ -74,3 +74,19 @@ pub fn Schedule.cancel(edit self, section: Int) {
   at = error.found(@requests.find_where(request => request.section == section))
   _ = @requests.remove(at)
 }
+
+// Returns the schedule once this request is granted. The others lapse if they'd now be refused.
+// None was refused before, so only what has just changed is looked at.
+pub fn Schedule.after_grant(self, catalog: Catalog, granted: Request) -> Schedule {
+  var after = Schedule { has_lost_place: @has_lost_place, places: @places }
+  if granted.give_up is some(released) { _ = after.places.swap_remove(released) }
+  after.places.add(granted.section)
+  after.requests = @requests.filter(other => {
+    other.section != granted.section
+      and (other.give_up is none or other.give_up != granted.give_up)
+      and after.has_room_for(other)
+      and not other.conflicts_with(catalog, granted.section)
+  })
+
+  after
+}

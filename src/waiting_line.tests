@@ -1,0 +1,103 @@
+import random { Rng }
+import ./catalog { Benches, Timetable }
+import ./plain { Desk, Person, Wait }
+import ./samples
+
+// One round, as both the real code and the plain version have it.
+data Pair { schedules: List<Frozen<Schedule>>, desk: Desk }
+
+// Everyone is given what they ask for at first, while there are benches. Then they ask for more.
+fn random_line(edit rng: Rng) -> Pair {
+  offered = if rng.chance(0.5) {
+    samples.random_catalog(edit rng)
+  } else {
+    samples.separate_sections(List.filled_by(rng.between(1, 20), _ => Benches(rng.below(4))))
+  }
+
+  people = List.filled_by(rng.between(1, 8), _ => Person {
+    completed: samples.random_transcript(edit rng),
+    has_lost_place: rng.chance(0.3),
+    held: Timetable(),
+  })
+
+  var desk = Desk { catalog: offered, benches: offered.benches().map(each => Int(each)), people }
+  sections = offered.sections.size
+  for _ in 0..rng.below(2 * sections + 1) {
+    _ = desk.ask(Wait { who: rng.below(people.size), section: rng.below(sections), give_up: none })
+    desk.serve()
+  }
+
+  desk.waits.clear()
+  var schedules = desk.people.map(each => {
+    Schedule { has_lost_place: each.has_lost_place, places: each.held }
+  })
+
+  for serial in 0..rng.below(10 * sections + 1) {
+    (who, section) = (rng.below(people.size), rng.below(sections))
+    give_up = rng.choice([rng.below(sections)] + desk.people[who].held.keys())
+    wait = Wait { who, section, give_up: if rng.chance(0.5) { give_up } else { none } }
+    var refusal: Text? = none
+    code = wait.give_up.map(index => offered.sections[index].code)
+    schedules[who].ask(offered, people[who].completed, section, code, serial) catch e {
+      refusal = "{e.status} {e.code}"
+    }
+
+    expect refusal == desk.ask(wait)
+  }
+
+  Pair { schedules: schedules.map(each => Frozen.of(each)), desk }
+}
+
+fn Pair.expect_agreement(self) {
+  for who, own in @schedules {
+    waits = @desk.waits.filter(wait => wait.who == who)
+    expect own.places == @desk.people[who].held
+    expect own.requests.map(each => (each.section, each.give_up, position(@schedules, own, each)))
+      == waits.map(wait => (wait.section, wait.give_up, @desk.position(wait)))
+  }
+}
+
+test "requests are refused, ranked, granted and lapsed as in the plain version" (seed: u32) {
+  var rng = random.new(seed)
+  for _ in 0..10 {
+    var both = random_line(edit rng)
+    both.expect_agreement()
+    serve(both.desk.catalog, both.desk.catalog.benches(), edit both.schedules)
+    both.desk.serve()
+    both.expect_agreement()
+  }
+}
+
+// Each student is the places that they hold, and requests that are each a serial, a section and
+// what it gives up. Each section has one bench.
+fn places_after_serving(students: [(List<Int>, List<(Int, Int, Int?)>)]) -> List<List<Int>> {
+  offered = samples.separate_sections(List.filled(6, Benches(1)))
+  var schedules = students.map(((places, asked)) => Frozen.of(Schedule {
+    has_lost_place: false,
+    places: Set.of(places),
+    requests: asked.map(((serial, section, give_up)) => Request { section, give_up, serial }),
+  }))
+
+  serve(offered, offered.benches(), edit schedules)
+  schedules.map(schedule => schedule.places.keys().sorted())
+}
+
+test "the order is worked out again after each grant" {
+  expect places_after_serving([([], [(1, 0, none), (2, 1, none)]), ([], [(3, 1, none)])])
+    == [[0], [1]]
+}
+
+test "a bench that's given up goes back to the front of the line" {
+  expect places_after_serving([([], [(1, 0, none)]), ([0], [(2, 1, 0)]), ([], [(3, 0, none)])])
+    == [[0], [1], []]
+}
+
+test "students who want each other's full sections both wait" {
+  expect places_after_serving([([0], [(1, 1, 0)]), ([1], [(2, 0, 1)])]) == [[0], [1]]
+}
+
+test "a place is only given up once, and a fourth place leaves only the exchanges" {
+  expect places_after_serving([([0], [(1, 1, 0), (2, 2, 0)])]) == [[1]]
+  expect places_after_serving([([0, 1, 2], [(1, 3, none), (2, 4, none), (3, 5, 0)])])
+    == [[1, 2, 3, 5]]
+}

@@ -115,19 +115,19 @@ pub fn State.own_result(self, student: Student) -> OwnResult {
   }
 }
 
-// Staff see each student's name and final timetable, but not how they came by it.
+// Staff see each student's name and current places, but not how they came by them.
 pub fn State.timetables(
   self,
   _staff: Staff<Text>,
   round_id: Str,
-) -> (Published, List<(Text, Timetable)>) {
-  round = @published(round_id)
-  timetables = @placements.all().under(round_id).to_list().map(((key, placement)) => {
-    enrollment = @enrollments.get(key) else panic("only enrolled students have results")
-    (enrollment.name, placement.timetable)
-  })
+) -> (Occupancy, List<(Text, Timetable)>) {
+  occupancy = @occupancy_of(round_id, @published(round_id))
+  timetables = @enrollments.all()
+    .under(round_id)
+    .to_list()
+    .map(((key, enrollment)) => { (enrollment.name, @schedule(key).places) })
 
-  (round, timetables)
+  (occupancy, timetables)
 }
 
 // How full each section is now. The lists are in the catalog's order.
@@ -146,10 +146,16 @@ pub fn State.occupancy(self, viewer: MaybeStaff<Text>, round_id: Str) -> Occupan
 fn State.occupancy_of(self, round_id: Str, take round: Published) -> Occupancy {
   add_drop = @add_drops.get(round_id)
   schedules = @schedules.all().under(round_id).values()
+  filled = if add_drop is none {
+    round.sections.map(outcome => outcome.filled)
+  } else {
+    waiting_line.filled(schedules, round.catalog.sections.size)
+  }
+
   Occupancy {
     ends_at: add_drop?.ends_at,
     benches: add_drop?.benches else round.catalog.benches(),
-    filled: round.sections.map(outcome => outcome.filled),
+    filled,
     waiting: waiting_line.waiting(schedules, round.catalog.sections.size),
     catalog: round.catalog,
   }

@@ -36,8 +36,8 @@ fn show_benches(viewer: MaybeStaff<Text>, request: Request, round: Str) -> Bench
 }
 
 fn set_end(staff: Staff<Text>, request: Request, round: Str, form: EndForm) -> Response {
-  database.write(request, staff, (state, _) => {
-    http.json_of(200, benches_view(state.set_end_of_add_drop(staff, round, form.ends_at)))
+  database.write(request, staff, (state, tx) => {
+    http.json_of(200, benches_view(state.set_end_of_add_drop(tx, staff, round, form.ends_at)))
   })
 }
 

@@ -115,11 +115,15 @@ pub fn Catalog.is_valid_timetable(self, completed: [Code], timetable: Timetable)
 
   timetable.all(index => 0 <= index < @sections.size)
     and timetable.all(index => @is_qualified(completed, @sections[index]))
-    and timetable.all(first => {
-      timetable.all(
-        second => first == second or not @sections[first].conflicts_with(@sections[second])
-      )
-    })
+    and @is_free_of_conflicts(timetable)
+}
+
+pub fn Catalog.is_free_of_conflicts(self, timetable: Timetable) -> Bool {
+  timetable.all(first => {
+    timetable.all(
+      second => first == second or not @sections[first].conflicts_with(@sections[second])
+    )
+  })
 }
 
 // ## The spec's rule for a timetable

@@ -129,14 +129,31 @@ pub fn State.publish(edit self, round_id: Str, student_ids: [Text], outcome: All
 // Starts add/drop, or moves its end.
 pub fn State.set_end_of_add_drop(
   edit self,
+  tx: Tx,
   _staff: Staff<Text>,
   round_id: Str,
   ends_at: Moment,
 ) -> Occupancy {
   round = @published(round_id)
-  benches = @add_drops.get(round_id)?.benches else round.catalog.benches()
-  @add_drops.put(round_id, AddDrop { ends_at, benches })
+  if not @add_drops.update(round_id, add_drop => { add_drop.ends_at = ends_at }) {
+    @add_drops.insert(round_id, AddDrop { ends_at, benches: round.catalog.benches() })
+    for key in @placements.all().under(round_id).keys() { @schedules.put(key, @schedule(key)) }
+  }
+
+  @serve_line(round_id, round.catalog, tx.now)
   @occupancy_of(round_id, round)
+}
+
+// Every change to a schedule, a bench or the end of add/drop finishes with this.
+fn State.serve_line(edit self, round_id: Str, offered: Catalog, now: Moment) {
+  AddDrop { ends_at, benches } = @add_drops.get(round_id) else return
+  if now >= ends_at { return }
+  rows = @schedules.all().under(round_id).to_list()
+  var served = rows.map(((_, own)) => own)
+  waiting_line.serve(offered, benches, edit served)
+  for student, (key, was) in rows {
+    if served[student] != was { @schedules.put(key, served[student]) }
+  }
 }
 
 fn add_drop_closed() -> error.Error { error.conflict("add/drop isn't running", code: "closed") }
@@ -173,5 +190,6 @@ fn State.edit_own_schedule(
   var own: Schedule = copy @schedule(key)
   make_edit(edit own)
   @schedules.put(key, Frozen.of(own))
+  @serve_line(round_id, offered, tx.now)
   @timetable_of(key, offered)
 }

@@ -615,6 +615,12 @@ fn end_in(staff: TestClient, round: Str, time_left: Duration) -> Reply {
   staff.put("{round}/add-drop", json.object().put("ends_at", Clock.now() + time_left).finish())
 }
 
+fn running_class() -> Class {
+  class = published_class()
+  expect end_in(class.staff, class.round, day).status() == 200
+  class
+}
+
 fn refusal_of(reply: Reply) -> Text { "{reply.status()} {reply.text_at("error")}" }
 
 fn ask(student: TestClient, round: Str, section: Str, give_up: Str? = none) -> Reply {
@@ -702,6 +708,49 @@ test "asking again keeps a request's age, and cancelling it doesn't" with scenar
     expect ann.put("{round}/requests/BIO-A", `{"give_up":null}`).status() == 200
     expect summaries([ann, bob], round)
       == ["ORG-A | ORG-B for ORG-A at 1, BIO-A at 2", "ORG-B | BIO-A at 1"]
+  })
+}
+
+test "requests wait for the start, and those who hold the fewest places go first" with scenarios {
+  with_server(() => {
+    Class { staff, round, ann, bob, cat, .. } = published_class()
+    for student in [ann, bob, cat] { expect ask(student, round, "BIO-A").status() == 200 }
+    expect summaries([ann, bob, cat], round)
+      == ["ORG-A | BIO-A at 2", "ORG-B | BIO-A at 3", "| BIO-A at 1"]
+
+    expect end_in(staff, round, day).json_at("sections.3")
+      == `{"section":"BIO-A","benches":2,"filled":2,"waiting":1}`
+    expect summaries([ann, bob, cat], round) == ["ORG-A, BIO-A |", "ORG-B | BIO-A at 1", "BIO-A |"]
+    expect staff.get("{round}/class-lists").json_at("sections.3.students") == `["ann","cat"]`
+  })
+}
+
+test "if the first end that staff set is past, nothing is granted until it's moved" with scenarios {
+  with_server(() => {
+    Class { staff, round, cat, .. } = published_class()
+    _ = ask(cat, round, "BIO-A")
+    expect end_in(staff, round, -1s).int_at("sections.3.waiting") == 1
+    expect refusal_of(ask(cat, round, "BIO-A")) == "409 closed"
+    expect end_in(staff, round, 1h).int_at("sections.3.filled") == 1
+  })
+}
+
+test "a refused request changes nothing, and one for an empty bench is granted" with scenarios {
+  with_server(() => {
+    Class { round, ann, dan, .. } = running_class()
+    benches = ann.get("{round}/benches").body
+    expect refusal_of(ask(ann, round, "ORG-A")) == "409 already_held"
+    for section in ["ORG-B", "PHYS-A"] {
+      expect refusal_of(ask(ann, round, section)) == "409 clash"
+    }
+
+    expect refusal_of(ask(ann, round, "BIO-A", "ORG-B")) == "409 not_held"
+    expect ask(ann, round, "NOPE").status() == 404
+    expect refusal_of(ask(dan, round, "ORG-A")) == "400 missing_prerequisite"
+    expect summaries([ann, dan], round) == ["ORG-A |", "|"]
+    expect ann.get("{round}/benches").body == benches
+
+    expect summary(ask(ann, round, "PHYS-A", "ORG-A")) == "PHYS-A |"
   })
 }
 

@@ -22,7 +22,7 @@ type Answer =
   | ruled_out(List<RuledOut>)
   | own_result(OwnResult)
   | roster(List<RosterEntry>)
-  | timetables((Published, List<(Text, Timetable)>))
+  | timetables((Occupancy, List<(Text, Timetable)>))
   | occupancy(Occupancy)
   | own_timetable(OwnTimetable)
   | refused(error.Error)

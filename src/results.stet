@@ -161,9 +161,10 @@ data ClassListsView is Json { sections: List<ClassList> }
 
 fn show_class_lists(staff: Staff<Text>, request: Request, round: Str) -> ClassListsView {
   database.read(request, state => {
-    (published, timetables) = state.timetables(staff, round)
-    var sections = published.catalog.sections.map(section => {
-      ClassList { section: section.code, benches: section.benches }
+    (occupancy, timetables) = state.timetables(staff, round)
+    var sections = List.filled_by(occupancy.benches.size, index => ClassList {
+      section: occupancy.catalog.sections[index].code,
+      benches: occupancy.benches[index],
     })
 
     for (name, timetable) in timetables.sorted_by(((name, _)) => name[..]) {

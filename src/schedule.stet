@@ -90,3 +90,13 @@ pub fn Schedule.after_grant(self, catalog: Catalog, granted: Request) -> Schedul
 
   after
 }
+
+// The sections that the student holds or waits for.
+pub fn Schedule.sections(self) -> Set<Int> {
+  @places.union(Set.of(@requests.map(request => request.section)))
+}
+
+// Returns true if `later` has a section that the student offered this place for.
+pub fn Schedule.has_exchanged(self, place: Int, later: Timetable) -> Bool {
+  @requests.any(request => request.give_up == place and later.has(request.section))
+}

@@ -59,8 +59,8 @@ pub type State {
   placements: store.Table<(Text, Text), Placement> = store.Table(),
   add_drops: store.Table<Text, AddDrop> = store.Table(),
 
-  // A student without one holds what was published. These are Frozen so that a walk over a whole
-  // round copies nothing.
+  // A student without one holds what was published. From the start of add/drop, everyone who holds
+  // a place has one. They're Frozen so that a walk over a whole round copies nothing.
   schedules: store.Table<(Text, Text), Frozen<Schedule>> = store.Table(),
   requests_made: Int = 0,
 }
@@ -159,6 +159,27 @@ pub State is saved_state.Stored {
       "only a student makes their requests, and only after publishing",
       requests_are_own,
     )
+
+    places_are_kept = schedules.all_changes(before.schedules, (key, _, _) => {
+      (round_id, student_id) = key
+      (was, own) = (before.schedule(key), after.schedule(key))
+      if not after.is_add_drop_running(round_id, tx.now) { return own.places == was.places }
+      student_id == tx.user_id
+        or was.places.all(place => own.places.has(place) or was.has_exchanged(place, own.places))
+    })
+
+    tx.guard_rule("places only change during add/drop, and are never taken away", places_are_kept)
+
+    stay_valid = schedules.all_changes(before.schedules, (key, _, _) => {
+      after.has_valid_schedule(key, before.schedule(key))
+    })
+
+    tx.guard_rule("add/drop leaves every timetable valid", stay_valid)
+
+    benches_are_used = changed_add_drops(before, after)
+      .all(round_id => { after.makes_good_use_of_benches(round_id, tx.now) })
+
+    tx.guard_rule("no section is overbooked, or has a bench that's waited for", benches_are_used)
   }
 }
 
@@ -176,6 +197,50 @@ fn State.has_valid_results(self, round_id: Str) -> Bool {
   every index, section in offered.sections { filled[index] <= section.benches }
 }
 
+// A transcript can't change after closing, so a prerequisite is looked at once, when the section is
+// asked for. That keeps the start of a large add/drop quick.
+fn State.has_valid_schedule(self, key: (Text, Text), was: Schedule) -> Bool {
+  own = @schedule(key)
+  added = own.sections().difference(was.sections())
+  is_valid = @rounds.read(key.0, round => {
+    own.places.size <= schedule.max_places
+      and round.catalog.is_free_of_conflicts(own.places)
+      and added.all(index => {
+        section = round.catalog.sections[index]
+        completed = @enrollments.get(key)?.completed else return false
+        round.catalog.is_qualified(completed, section) and not section.clashes_with_itself()
+      })
+  })
+
+  is_valid == true
+}
+
+// Returns the rounds in which a schedule, a bench or the end of add/drop has changed.
+fn changed_add_drops(before: State, after: State) -> Set<Text> {
+  var round_ids = Set<Text>()
+  _ = after.add_drops.all_changes(before.add_drops, (round_id, _, _) => {
+    round_ids.add(round_id)
+    true
+  })
+
+  _ = after.schedules.all_changes(before.schedules, ((round_id, _), _, _) => {
+    round_ids.add(round_id)
+    true
+  })
+
+  round_ids
+}
+
+fn State.makes_good_use_of_benches(self, round_id: Str, now: Moment) -> Bool {
+  AddDrop { ends_at, benches } = @add_drops.get(round_id) else return true
+  schedules = @schedules.all().under(round_id).values()
+  filled = waiting_line.filled(schedules, benches.size)
+  waiting = waiting_line.waiting(schedules, benches.size)
+  every index, limit in benches {
+    filled[index] == limit or (filled[index] < limit and (waiting[index] == 0 or now >= ends_at))
+  }
+}
+
 fn may_become(old_round: Round?, round: Round, is_staff: Bool, now: Moment) -> Bool {
   was = old_round else return is_staff and round.stage is :collecting
   if was.is_open(now) { return is_staff and round.stage is not :published(_) }
@@ -191,6 +256,10 @@ fn State.is_published(self, round_id: Str) -> Bool {
 
 fn State.is_open(self, round_id: Str, now: Moment) -> Bool {
   @rounds.read(round_id, round => round.is_open(now)) == true
+}
+
+fn State.is_add_drop_running(self, round_id: Str, now: Moment) -> Bool {
+  @add_drops.read(round_id, add_drop => now < add_drop.ends_at) == true
 }
 
 fn State.has_add_drop_ended(self, round_id: Str, now: Moment) -> Bool {

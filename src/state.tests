@@ -165,6 +165,8 @@ fn published_state() -> State {
 
 fn start_add_drop(edit state: State) {
   state.add_drops.put("r", AddDrop { ends_at: closing_time, benches: [1, 1, 2, 2] })
+  set_schedule(edit state, "ann", [0])
+  set_schedule(edit state, "bo", [3])
 }
 
 test "only staff set add/drop's end and benches, and only after publishing" {
@@ -195,4 +197,45 @@ test "only a student makes their requests, and only after publishing" {
     user,
     state => set_schedule(edit state, "ann", [], [(3, none)]),
   )
+}
+
+fn running_state() -> State {
+  var state = published_state()
+  start_add_drop(edit state)
+  state
+}
+
+test "places only change during add/drop, and are never taken away" {
+  var before = running_state()
+  expect is_allowed(before, "ann", state => set_schedule(edit state, "ann", []))
+  expect not is_allowed(before, "ann", state => set_schedule(edit state, "ann", []), closing_time)
+  expect not is_allowed(published_state(), "ann", state => set_schedule(edit state, "ann", []))
+  expect not is_allowed(before, each("bo", "staff"), state => set_schedule(edit state, "ann", []))
+
+  set_schedule(edit before, "ann", [0], [(1, 0), (3, none)])
+  expect is_allowed(before, "bo", state => set_schedule(edit state, "ann", [1]))
+  expect not is_allowed(before, "bo", state => set_schedule(edit state, "ann", [3]))
+}
+
+test "add/drop leaves every timetable valid" {
+  expect is_allowed(running_state(), "ann", state => set_schedule(edit state, "ann", [0, 3]))
+  (id, places): (Str, List<Int>) = each(("ann", [0, 1]), ("ann", [0, 2]), ("bo", [1, 3]))
+  expect not is_allowed(running_state(), id, state => set_schedule(edit state, id, places))
+  expect not is_allowed(running_state(), "bo", state => {
+    set_schedule(edit state, "bo", [3], [(0, none)])
+  })
+}
+
+test "no section is overbooked, or has a bench that's waited for" {
+  var before = running_state()
+  expect not is_allowed(before, "ann", state => set_schedule(edit state, "ann", [0], [(3, none)]))
+  _ = before.add_drops.update("r", add_drop => { add_drop.benches[3] = 1 })
+  expect not is_allowed(before, "ann", state => set_schedule(edit state, "ann", [0, 3]))
+  expect is_allowed(before, "ann", state => set_schedule(edit state, "ann", [0], [(3, none)]))
+
+  set_schedule(edit before, "ann", [0], [(3, none)])
+  benches: Size = each(0, 2)
+  expect not is_allowed(before, "staff", state => {
+    _ = state.add_drops.update("r", add_drop => { add_drop.benches[3] = benches })
+  })
 }

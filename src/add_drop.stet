@@ -2,13 +2,15 @@
 import json { Json }
 import server/http { MaybeStaff, Request, Response, SignedIn, Staff }
 import server/verbs { Verbs }
-import ./catalog { Code, Meeting }
+import ./catalog { Benches, Code, Meeting }
 import ./state { database, Occupancy, OwnTimetable }
 
 pub fn add_routes(edit router: http.Router<Text>) {
   router.read("GET /rounds/:round/benches", show_benches)
   router.write("PUT /rounds/:round/add-drop", set_end)
+  router.write("PUT /rounds/:round/benches/:section", set_benches)
   router.read("GET /rounds/:round/timetable", show_timetable)
+  router.write("DELETE /rounds/:round/places/:section", drop)
   router.write("PUT /rounds/:round/requests/:section", ask)
   router.write("DELETE /rounds/:round/requests/:section", cancel)
 }
@@ -16,6 +18,7 @@ pub fn add_routes(edit router: http.Router<Text>) {
 // ## Staff
 
 data EndForm is Json { ends_at: Moment }
+data BenchesForm is Json { benches: Benches }
 data SectionView { section: Text, benches: Int, filled: Int, waiting: Int }
 data BenchesView { ends_at: Moment?, sections: List<SectionView> }
 BenchesView is Json { writes_null = true }
@@ -38,6 +41,18 @@ fn show_benches(viewer: MaybeStaff<Text>, request: Request, round: Str) -> Bench
 fn set_end(staff: Staff<Text>, request: Request, round: Str, form: EndForm) -> Response {
   database.write(request, staff, (state, tx) => {
     http.json_of(200, benches_view(state.set_end_of_add_drop(tx, staff, round, form.ends_at)))
+  })
+}
+
+fn set_benches(
+  staff: Staff<Text>,
+  request: Request,
+  round: Str,
+  section: Str,
+  form: BenchesForm,
+) -> Response {
+  database.write(request, staff, (state, tx) => {
+    http.json_of(200, benches_view(state.set_benches(tx, staff, round, section, form.benches)))
   })
 }
 
@@ -69,6 +84,12 @@ fn timetable_view(own: OwnTimetable) -> TimetableView {
 
 fn show_timetable(caller: SignedIn<Text>, request: Request, round: Str) -> TimetableView {
   database.read(request, state => timetable_view(state.own_timetable(state.student(caller, round))))
+}
+
+fn drop(caller: SignedIn<Text>, request: Request, round: Str, section: Str) -> Response {
+  database.write(request, caller, (state, tx) => {
+    http.json_of(200, timetable_view(state.drop(tx, round, section)))
+  })
 }
 
 fn ask(

@@ -144,6 +144,27 @@ pub fn State.set_end_of_add_drop(
   @occupancy_of(round_id, round)
 }
 
+pub fn State.set_benches(
+  edit self,
+  tx: Tx,
+  _staff: Staff<Text>,
+  round_id: Str,
+  code: Str,
+  benches: Benches,
+) -> Occupancy {
+  round = @published(round_id)
+  section = error.found(round.catalog.find_section(code))
+  @check_add_drop_is_running(round_id, tx.now)
+  holders = @schedules.all().under(round_id).values().count(own => own.places.has(section))
+  if benches < holders {
+    fail error.conflict("more benches than that are filled", code: "overbooked")
+  }
+
+  _ = @add_drops.update(round_id, add_drop => { add_drop.benches[section] = benches })
+  @serve_line(round_id, round.catalog, tx.now)
+  @occupancy_of(round_id, round)
+}
+
 // Every change to a schedule, a bench or the end of add/drop finishes with this.
 fn State.serve_line(edit self, round_id: Str, offered: Catalog, now: Moment) {
   AddDrop { ends_at, benches } = @add_drops.get(round_id) else return
@@ -157,6 +178,10 @@ fn State.serve_line(edit self, round_id: Str, offered: Catalog, now: Moment) {
 }
 
 fn add_drop_closed() -> error.Error { error.conflict("add/drop isn't running", code: "closed") }
+
+fn State.check_add_drop_is_running(self, round_id: Str, now: Moment) {
+  if not @is_add_drop_running(round_id, now) { fail add_drop_closed() }
+}
 
 // Asks for a place for the caller.
 pub fn State.ask(edit self, tx: Tx, round_id: Str, code: Str, give_up: Code?) -> OwnTimetable {
@@ -177,6 +202,15 @@ pub fn State.cancel(edit self, tx: Tx, round_id: Str, code: Str) -> OwnTimetable
   offered = @published(round_id).catalog
   section = error.found(offered.find_section(code))
   @edit_own_schedule(tx, round_id, offered, own => own.cancel(section))
+}
+
+// Drops one of the caller's places.
+pub fn State.drop(edit self, tx: Tx, round_id: Str, code: Str) -> OwnTimetable {
+  if not @enrollments.has((round_id, tx.user_id)) { fail error.not_found() }
+  offered = @published(round_id).catalog
+  section = error.found(offered.find_section(code))
+  @check_add_drop_is_running(round_id, tx.now)
+  @edit_own_schedule(tx, round_id, offered, own => own.drop(section))
 }
 
 fn State.edit_own_schedule(

@@ -9,9 +9,9 @@ import server/scenarios {
   Reply, TestClient, anonymous, as_user, becomes_true, day, kill, power_loss, start, wait,
 }
 import server/two_worlds
-import ./catalog { Benches, Catalog, Meeting, Timetable, Weekday }
+import ./catalog { Benches, Catalog, Course, Meeting, Timetable, Weekday }
 import ./plain
-import ./preferences { Adjustment, Preferences }
+import ./preferences { Adjustment, Preferences, Wish }
 import ./samples { wanting }
 
 fn with_server(scenario: fn()) {
@@ -628,6 +628,14 @@ fn ask(student: TestClient, round: Str, section: Str, give_up: Str? = none) -> R
   student.put("{round}/requests/{section}", form)
 }
 
+fn drop(student: TestClient, round: Str, section: Str) -> Reply {
+  student.delete("{round}/places/{section}")
+}
+
+fn set_benches(staff: TestClient, round: Str, section: Str, benches: Int) -> Reply {
+  staff.put("{round}/benches/{section}", json.object().put("benches", benches).finish())
+}
+
 // Puts a timetable in a few words, as in "ORG-A | ORG-B for ORG-A at 2, BIO-A at 1".
 fn summary(shown: Reply) -> Text {
   places = List.filled_by(shown.int_at("places.size"), at => shown.text_at("places.{at}.section"))
@@ -686,6 +694,8 @@ test "there's no add/drop before publishing" with scenarios {
       end_in(staff, round, day),
       ann.get("{round}/benches"),
       ann.get("{round}/timetable"),
+      set_benches(staff, round, "BIO-A", 3),
+      drop(ann, round, "BIO-A"),
       ask(ann, round, "BIO-A"),
       ann.delete("{round}/requests/NOPE"),
     ]
@@ -717,6 +727,8 @@ test "requests wait for the start, and those who hold the fewest places go first
     for student in [ann, bob, cat] { expect ask(student, round, "BIO-A").status() == 200 }
     expect summaries([ann, bob, cat], round)
       == ["ORG-A | BIO-A at 2", "ORG-B | BIO-A at 3", "| BIO-A at 1"]
+    expect refusal_of(drop(ann, round, "ORG-A")) == "409 closed"
+    expect refusal_of(set_benches(staff, round, "BIO-A", 3)) == "409 closed"
 
     expect end_in(staff, round, day).json_at("sections.3")
       == `{"section":"BIO-A","benches":2,"filled":2,"waiting":1}`
@@ -745,12 +757,104 @@ test "a refused request changes nothing, and one for an empty bench is granted" 
     }
 
     expect refusal_of(ask(ann, round, "BIO-A", "ORG-B")) == "409 not_held"
-    expect ask(ann, round, "NOPE").status() == 404
+    expect ask(ann, round, "NOPE").status() == 404 and drop(ann, round, "BIO-A").status() == 404
     expect refusal_of(ask(dan, round, "ORG-A")) == "400 missing_prerequisite"
     expect summaries([ann, dan], round) == ["ORG-A |", "|"]
     expect ann.get("{round}/benches").body == benches
 
     expect summary(ask(ann, round, "PHYS-A", "ORG-A")) == "PHYS-A |"
+  })
+}
+
+test "one drop can move several students, and results and prices stay as published" with scenarios {
+  with_server(() => {
+    Class { staff, round, ann, bob, cat, dan } = published_class()
+    results = [ann, bob, cat, dan].map(student => student.get("{round}/result").body)
+    prices = staff.get("{round}/prices").body
+    _ = end_in(staff, round, day)
+    expect summary(ask(cat, round, "ORG-A")) == "| ORG-A at 1"
+    expect summary(ask(ann, round, "ORG-B", "ORG-A")) == "ORG-A | ORG-B for ORG-A at 1"
+    expect summary(drop(bob, round, "ORG-B")) == "|"
+
+    for _ in 0..2 {
+      expect summaries([ann, bob, cat], round) == ["ORG-B |", "|", "ORG-A |"]
+      lists = staff.get("{round}/class-lists")
+      expect lists.json_at("sections.0.students") == `["cat"]`
+      expect lists.json_at("sections.1.students") == `["ann"]`
+      expect [ann, bob, cat, dan].map(student => student.get("{round}/result").body) == results
+      expect staff.get("{round}/prices").body == prices
+      kill()
+      start([])
+    }
+  })
+}
+
+test "a grant makes other requests lapse, but a drop only clears what they give up" with scenarios {
+  with_server(() => {
+    Class { round, ann, bob, cat, .. } = running_class()
+    for section in ["ORG-A", "ORG-B"] { _ = ask(cat, round, section) }
+    expect summary(ask(bob, round, "ORG-A", "ORG-B")) == "ORG-B | ORG-A for ORG-B at 2"
+    _ = drop(ann, round, "ORG-A")
+    expect summaries([cat], round) == ["ORG-A |"]
+    expect drop(bob, round, "ORG-B").body
+      == `{"places":[],"waiting":[{"section":"ORG-A","give_up":null,"position":1}]}`
+    expect bob.get("{round}/benches").int_at("sections.1.filled") == 0
+  })
+}
+
+test "one more bench lets two students exchange sections" with scenarios {
+  with_server(() => {
+    Class { staff, round, ann, bob, .. } = running_class()
+    catalog_before = staff.get(round).body
+    expect summary(ask(ann, round, "ORG-B", "ORG-A")) == "ORG-A | ORG-B for ORG-A at 1"
+    expect summary(ask(bob, round, "ORG-A", "ORG-B")) == "ORG-B | ORG-A for ORG-B at 1"
+    expect set_benches(staff, round, "ORG-B", 2).json_at("sections.1")
+      == `{"section":"ORG-B","benches":2,"filled":1,"waiting":0}`
+    expect summaries([ann, bob], round) == ["ORG-B |", "ORG-A |"]
+
+    expect refusal_of(set_benches(staff, round, "ORG-B", 0)) == "409 overbooked"
+    for benches in [-1, 10_001] {
+      expect set_benches(staff, round, "ORG-B", benches).status() == 400
+    }
+
+    expect set_benches(staff, round, "NOPE", 1).status() == 404
+    expect staff.get("{round}/class-lists").int_at("sections.1.benches") == 2
+    expect staff.get("{round}/prices").int_at("prices.1.benches") == 1
+    expect staff.get(round).body == catalog_before
+  })
+}
+
+// Three students who can't all have their pairs also get Y-1, and one of them loses a place.
+test "a student who lost a place is ahead of one who holds fewer and asked first" with scenarios {
+  var (offered, wanted) = samples.no_clearing_prices()
+  offered = Catalog {
+    courses: offered.courses + [Course { code: "X" }, Course { code: "Y" }],
+    sections: offered.sections
+      + [samples.section("X-1", 1, :saturday), samples.section("Y-1", 3, :sunday)],
+  }
+
+  for edit each in wanted {
+    each.max_sections = 3
+    each.short_list.push(Wish { section: "Y-1", score: 1 })
+  }
+
+  with_server(() => {
+    staff = log_in("staff")
+    round = "/rounds/{staff.post("/rounds", round_form(offered: offered)).text_at("id")}"
+    class = ["ann", "bo", "cy"].map(name => enrolled(staff, round, name))
+    for i, student in class { _ = submit(student, round, wanted[i]) }
+    _ = submit(enrolled(staff, round, "hal"), round, wanting(1, [("X-1", 50)]))
+    gus = enrolled(staff, round, "gus")
+    close_and_await(staff, round)
+    fay = class.first_where(each => each.get("{round}/result").int_at("lost.size") > 0)
+      else panic("nobody lost a place")
+
+    _ = end_in(staff, round, day)
+    for student in [gus, fay] { _ = ask(student, round, "X-1") }
+    expect summaries([fay, gus], round) == ["Y-1 | X-1 at 1", "| X-1 at 2"]
+    expect set_benches(staff, round, "X-1", 2).json_at("sections.3")
+      == `{"section":"X-1","benches":2,"filled":2,"waiting":1}`
+    expect summaries([fay, gus], round) == ["X-1, Y-1 |", "| X-1 at 1"]
   })
 }
 
@@ -772,6 +876,10 @@ fn set_up_customer(name: Str) -> Customer {
   _ = student.delete("{past}/requests/PHYS-A")
   _ = ask(student, past, "PHYS-A", "BIO-A")
   _ = end_in(staff, past, day)
+  _ = set_benches(staff, past, "BIO-A", 0)
+  _ = ask(student, past, "BIO-A")
+  _ = drop(student, past, "PHYS-A")
+  _ = ask(student, past, "PHYS-A")
 
   spare = log_in(name)
   Customer {
@@ -779,7 +887,7 @@ fn set_up_customer(name: Str) -> Customer {
     staff: [staff],
     staff_only: [
       "POST /rounds", "PUT /rounds/:round", "/rounds/:round/close", "/rounds/:round/class-lists",
-      "/rounds/:round/students/*", "/rounds/:round/add-drop",
+      "/rounds/:round/students/*", "/rounds/:round/add-drop", "/rounds/:round/benches/:section",
     ],
     leavers: [(spare, spare.new_request("POST", "/logout", ""))],
   }
@@ -796,7 +904,10 @@ test "no sequence of requests breaks a rule" (seed: request_search.Seed) with sc
 }
 
 // Once a round is published, these show how it was allocated, as its prices and class lists do.
-const show_what_is_filled: [Str] = ["PUT /rounds/:round/add-drop"]
+const show_what_is_filled: [Str] = [
+  "PUT /rounds/:round/add-drop",
+  "PUT /rounds/:round/benches/:section",
+]
 
 test "neither staff nor a classmate can tell what a student asked for" with scenarios {
   set_time_limit(5m)
@@ -812,6 +923,7 @@ test "neither staff nor a classmate can tell what a student asked for" with scen
     )
 
     _ = end_in(staff, round, day)
+    _ = set_benches(staff, round, "ORG-A", 0)
   }, except: show_what_is_filled)
 }
 
@@ -844,8 +956,14 @@ fn try_late_changes(outsiders: [TestClient], round: Str, offered: Catalog) {
   for outsider in outsiders {
     _ = outsider.put(round, round_form())
     _ = outsider.delete("{round}/students/ann")
-    _ = ask(outsider, round, offered.sections[0].code)
-    _ = outsider.delete("{round}/requests/{offered.sections[0].code}")
+  }
+
+  for outsider in outsiders {
+    for section in offered.sections {
+      _ = ask(outsider, round, section.code)
+      _ = outsider.delete("{round}/requests/{section.code}")
+      _ = drop(outsider, round, section.code)
+    }
   }
 }
 

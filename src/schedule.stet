@@ -75,6 +75,15 @@ pub fn Schedule.cancel(edit self, section: Int) {
   _ = @requests.remove(at)
 }
 
+// A request that offered this place was judged without it, so it still stands.
+pub fn Schedule.drop(edit self, section: Int) {
+  if not @places.has(section) { fail error.not_found() }
+  _ = @places.swap_remove(section)
+  for edit request in @requests {
+    if request.give_up == section { request.give_up = none }
+  }
+}
+
 // Returns the schedule once this request is granted. The others lapse if they'd now be refused.
 // None was refused before, so only what has just changed is looked at.
 pub fn Schedule.after_grant(self, catalog: Catalog, granted: Request) -> Schedule {

@@ -8,7 +8,7 @@ import server/members { Member }
 import server/saved_state { Tx }
 import server/store
 import ./allocation { Allocation, Applicant, Placement, SectionOutcome }
-import ./catalog { Catalog, Code, Completed, Timetable }
+import ./catalog { Benches, Catalog, Code, Completed, Timetable }
 import ./preferences { Preferences }
 import ./ruled_out { RuledOut }
 import ./schedule { Schedule }

@@ -47,11 +47,17 @@ pub fn State.own_ruled_out(self, student: Student) -> List<RuledOut> {
   claim if succeeds and @preferences.row((student.round_id, student.id)) is some(saved) {
     @rounds.row(student.round_id) is some(round)
       and @enrollments.row((student.round_id, student.id)) is some(own)
-      and ruled_out.explains(result, saved, round.catalog, own.completed)
+      and ruled_out.explains(
+        result,
+        saved,
+        round.catalog,
+        @closing_transcripts.row((student.round_id, student.id)) else own.completed,
+      )
   }
 
   key = (student.round_id, student.id)
-  completed = @own_enrollment(student).completed
+  if not @enrollments.has(key) { fail error.not_found() }
+  completed = error.found(@closing_transcript(key))
   wanted = @preferences.get(key) else return []
   @rounds.read(student.round_id, round => ruled_out.among(wanted, round.catalog, completed))
     else panic("a round is never removed")
@@ -83,7 +89,9 @@ fn State.published(self, round_id: Str) -> Published {
 pub data OwnResult { round: Published, placement: Placement, short_list: List<Int> }
 
 pub fn State.own_result(self, student: Student) -> OwnResult {
-  claim succeeds == (@rounds.row(student.round_id)?.stage is some(:published(_)))
+  claim succeeds
+    == (@rounds.row(student.round_id)?.stage is some(:published(_))
+      and @placements.has((student.round_id, student.id)))
   claim if succeeds {
     @placements.row((student.round_id, student.id)) is some(saved)
       and identical(result.placement, saved)
@@ -110,7 +118,7 @@ pub fn State.own_result(self, student: Student) -> OwnResult {
   wanted = @preferences.get(key) else Preferences.nothing()
   OwnResult {
     round,
-    placement: @placements.get(key) else panic("everyone in a published round has a result"),
+    placement: error.found(@placements.get(key)),  // A latecomer has none.
     short_list: wanted.short_list.filter_map(wish => round.catalog.find_section(wish.section)),
   }
 }

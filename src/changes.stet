@@ -50,7 +50,15 @@ fn State.open_round(self, round_id: Str, now: Moment) -> Round {
 // any other name.
 fn account_named(tx: Tx, name: Str) -> Member? { tx.members.any_by_name(name) }
 
-// Enrolls the account that has this name, or corrects what it has completed.
+// Returns false while the round is open, and true while add/drop runs. Otherwise it fails.
+fn State.is_late_change(self, round_id: Str, now: Moment) -> Bool {
+  if error.found(@rounds.read(round_id, round => round.is_open(now))) { return false }
+  if not @is_add_drop_running(round_id, now) { fail already_closed() }
+  true
+}
+
+// Enrolls the account that has this name. Before closing, it may also correct what it has
+// completed.
 pub fn State.enroll(
   edit self,
   tx: Tx,
@@ -59,10 +67,11 @@ pub fn State.enroll(
   name: Str,
   completed: Completed,
 ) -> Enrollment {
-  _ = @open_round(round_id, tx.now)
+  is_late = @is_late_change(round_id, tx.now)
   member = account_named(tx, name)
     else fail error.new(404, "nobody has joined by that name", code: "no_such_account")
   is_new = not @enrollments.has((round_id, member.id))
+  if is_late and not is_new { fail already_closed() }
   if is_new and @enrollments.count_under(round_id) >= max_students {
     fail error.conflict("the round has as many students as it can take", code: "round_full")
   }
@@ -73,11 +82,20 @@ pub fn State.enroll(
 }
 
 pub fn State.withdraw(edit self, tx: Tx, _staff: Staff<Text>, round_id: Str, name: Str) {
-  _ = @open_round(round_id, tx.now)
-  member = error.found(account_named(tx, name))
-  if not @enrollments.has((round_id, member.id)) { fail error.not_found() }
-  @enrollments.remove((round_id, member.id))
-  @preferences.remove((round_id, member.id))
+  is_late = @is_late_change(round_id, tx.now)
+  key: (Text, Text) = (round_id, error.found(account_named(tx, name)).id)
+  completed = error.found(@enrollments.get(key)).completed
+  @enrollments.remove(key)
+  if not is_late { return @preferences.remove(key) }
+
+  // Their result and preferences stay, for if they're enrolled again.
+  if @placements.has(key) and not @closing_transcripts.has(key) {
+    @closing_transcripts.insert(key, completed)
+  }
+
+  emptied = Schedule { has_lost_place: @schedule(key).has_lost_place, places: Timetable() }
+  @schedules.put(key, Frozen.of(emptied))
+  @serve_line(round_id, @published(round_id).catalog, tx.now)
 }
 
 // Saves the caller's preferences, in place of any earlier ones.

@@ -729,6 +729,7 @@ test "requests wait for the start, and those who hold the fewest places go first
       == ["ORG-A | BIO-A at 2", "ORG-B | BIO-A at 3", "| BIO-A at 1"]
     expect refusal_of(drop(ann, round, "ORG-A")) == "409 closed"
     expect refusal_of(set_benches(staff, round, "BIO-A", 3)) == "409 closed"
+    expect refusal_of(staff.delete("{round}/students/ann")) == "409 closed"
 
     expect end_in(staff, round, day).json_at("sections.3")
       == `{"section":"BIO-A","benches":2,"filled":2,"waiting":1}`
@@ -855,6 +856,67 @@ test "a student who lost a place is ahead of one who holds fewer and asked first
     expect set_benches(staff, round, "X-1", 2).json_at("sections.3")
       == `{"section":"X-1","benches":2,"filled":2,"waiting":1}`
     expect summaries([fay, gus], round) == ["X-1, Y-1 |", "| X-1 at 1"]
+
+    expect staff.delete("{round}/students/hal").status() == 204
+    expect staff.delete("{round}/students/{fay.name}").status() == 204
+    expect staff.put("{round}/students/{fay.name}", `{"completed":[]}`).status() == 200
+    _ = set_benches(staff, round, "X-1", 1)
+    _ = ask(enrolled(staff, round, "ivy"), round, "X-1")
+    expect summary(ask(fay, round, "X-1")) == "| X-1 at 1"
+  })
+}
+
+test "a latecomer gets a withdrawn student's place, whose result waits for them" with scenarios {
+  with_server(() => {
+    Class { staff, round, ann, .. } = running_class()
+    pages = ["result", "preferences"]
+    published = pages.map(page => ann.get("{round}/{page}").body)
+    eve = enrolled(staff, round, "eve")
+    expect eve.get("{round}/timetable").body == `{"places":[],"waiting":[]}`
+    expect eve.get("{round}/result").status() == 404
+    expect summary(ask(eve, round, "ORG-A")) == "| ORG-A at 1"
+    expect refusal_of(staff.put("{round}/students/ann", `{"completed":[]}`)) == "409 closed"
+
+    _ = ask(ann, round, "ORG-B", "ORG-A")
+    for _ in 0..2 {
+      expect staff.delete("{round}/students/ann").status() == 204
+      expect not staff.get("{round}/students").body.contains(`"ann"`)
+      expect ann.get("{round}/timetable").status() == 404
+        and ask(ann, round, "BIO-A").status() == 404
+      expect staff.get("{round}/class-lists").json_at("sections.0.students") == `["eve"]`
+
+      expect staff.put("{round}/students/ann", `{"completed":[]}`).status() == 200
+      expect summaries([ann, eve], round) == ["|", "ORG-A |"]
+      expect pages.map(page => ann.get("{round}/{page}").body) == published
+      for page in ["enrollment", "result"] { expect ruled_out(ann, "{round}/{page}") == "[]" }
+      expect refusal_of(ask(ann, round, "ORG-B")) == "400 missing_prerequisite"
+    }
+  })
+}
+
+test "after the end, requests stay and can be cancelled, and nothing else changes" with scenarios {
+  is_ended_early = each(false, true)
+  with_server(() => {
+    Class { staff, round, ann, bob, cat, dan } = running_class()
+    _ = sign_up("eve")
+    for student in [cat, dan, bob] { _ = ask(student, round, "PHYS-A") }
+    expect summaries([cat, dan, bob], round) == ["PHYS-A |", "| PHYS-A at 1", "ORG-B | PHYS-A at 2"]
+
+    if is_ended_early { _ = end_in(staff, round, -1h) } else { wait(day) }
+    replies = [
+      drop(cat, round, "PHYS-A"),
+      ask(ann, round, "BIO-A"),
+      staff.put("{round}/students/eve", `{"completed":[]}`),
+      staff.delete("{round}/students/cat"),
+      set_benches(staff, round, "PHYS-A", 2),
+    ]
+    for reply in replies { expect refusal_of(reply) == "409 closed" }
+    expect summary(dan.delete("{round}/requests/PHYS-A")) == "|"
+    expect summaries([bob], round) == ["ORG-B | PHYS-A at 1"]
+
+    _ = end_in(staff, round, day)
+    _ = drop(cat, round, "PHYS-A")
+    expect summaries([bob], round) == ["ORG-B, PHYS-A |"]
   })
 }
 

@@ -63,6 +63,10 @@ pub type State {
   // a place has one. They're Frozen so that a walk over a whole round copies nothing.
   schedules: store.Table<(Text, Text), Frozen<Schedule>> = store.Table(),
   requests_made: Int = 0,
+
+  // What a student had completed at closing, if they've been withdrawn since. Their result depends
+  // on it, and they may be enrolled again with another.
+  closing_transcripts: store.Table<(Text, Text), Completed> = store.Table(),
 }
 
 pub State is store.Tables
@@ -75,8 +79,17 @@ pub State is saved_state.Stored {
 
   fn rules(before: State, after: State, edit tx: Tx) {
     // A new table won't compile until it's listed here.
-    State { rounds, enrollments, preferences, placements, add_drops, schedules, requests_made: _ } =
-      after
+    State {
+      rounds,
+      enrollments,
+      preferences,
+      placements,
+      add_drops,
+      schedules,
+      requests_made: _,
+      closing_transcripts,
+    } = after
+
     is_staff = tx.role >= staff_role
 
     rounds_move_forward = rounds.all_changes(before.rounds, (_, old_round, new_round) => {
@@ -100,15 +113,18 @@ pub State is saved_state.Stored {
       tx.keeps_rule("no section that staff save clashes with itself", no_self_clash)
     proved require kept_no_self_clash
 
-    only_staff_enroll = enrollments.all_changes(before.enrollments, ((round_id, _), _, _) => {
-      is_staff and before.is_open(round_id, tx.now)
+    only_staff_enroll = enrollments.all_changes(before.enrollments, ((round_id, _), was, own) => {
+      is_late = before.is_add_drop_running(round_id, tx.now) and (was is none or own is none)
+      is_staff and (before.is_open(round_id, tx.now) or is_late)
     })
 
-    kept_only_staff_enroll =
-      tx.keeps_rule("only staff enroll students, and only before closing", only_staff_enroll)
+    kept_only_staff_enroll = tx.keeps_rule(
+      "only staff enroll students, before closing or during add/drop",
+      only_staff_enroll,
+    )
     proved require kept_only_staff_enroll
 
-    // A withdrawn student's preferences go with their enrollment.
+    // Before closing, a withdrawn student's preferences go with their enrollment.
     stay_sealed = preferences.all_changes(before.preferences, (key, _, submitted) => {
       (round_id, student_id) = key
       is_withdrawal = submitted is none and not enrollments.has(key)
@@ -126,6 +142,17 @@ pub State is saved_state.Stored {
     kept_results_are_final =
       tx.keeps_rule("results are saved once, as their round is published", results_are_final)
     proved require kept_results_are_final
+
+    transcripts_are_kept = enrollments.all_changes(before.enrollments, (key, _, _) => {
+      before.is_open(key.0, tx.now) or keeps_closing_transcript(before, after, key)
+    })
+      and closing_transcripts.all_changes(before.closing_transcripts, (key, _, _) => {
+        keeps_closing_transcript(before, after, key)
+      })
+
+    kept_transcripts_are_kept =
+      tx.keeps_rule("the transcript behind a result never changes", transcripts_are_kept)
+    proved require kept_transcripts_are_kept
 
     // `allocate` is proved to keep these rules. It runs outside the change that saves its results,
     // so this checks the way from there to the saved rows.
@@ -165,10 +192,17 @@ pub State is saved_state.Stored {
       (was, own) = (before.schedule(key), after.schedule(key))
       if not after.is_add_drop_running(round_id, tx.now) { return own.places == was.places }
       student_id == tx.user_id
+        or not enrollments.has(key)
         or was.places.all(place => own.places.has(place) or was.has_exchanged(place, own.places))
     })
 
     tx.guard_rule("places only change during add/drop, and are never taken away", places_are_kept)
+
+    leavers_hold_nothing = enrollments.all_changes(before.enrollments, (key, _, own) => {
+      own is not none or after.schedule(key).sections().is_empty()
+    })
+
+    tx.guard_rule("a withdrawn student has no places or requests", leavers_hold_nothing)
 
     stay_valid = schedules.all_changes(before.schedules, (key, _, _) => {
       after.has_valid_schedule(key, before.schedule(key))
@@ -197,8 +231,18 @@ fn State.has_valid_results(self, round_id: Str) -> Bool {
   every index, section in offered.sections { filled[index] <= section.benches }
 }
 
-// A transcript can't change after closing, so a prerequisite is looked at once, when the section is
-// asked for. That keeps the start of a large add/drop quick.
+fn keeps_closing_transcript(before: State, after: State, key: (Text, Text)) -> Bool {
+  was = before.closing_transcript(key) else return true
+  not before.placements.has(key) or after.closing_transcript(key) == was
+}
+
+// Until closing, this is the transcript as it stands.
+fn State.closing_transcript(self, key: (Text, Text)) -> Completed? {
+  @closing_transcripts.get(key) else @enrollments.get(key)?.completed
+}
+
+// An enrolled student's transcript can't change during add/drop, so a prerequisite is looked at
+// once, when the section is asked for. That keeps the start of a large add/drop quick.
 fn State.has_valid_schedule(self, key: (Text, Text), was: Schedule) -> Bool {
   own = @schedule(key)
   added = own.sections().difference(was.sections())

@@ -239,3 +239,30 @@ test "no section is overbooked, or has a bench that's waited for" {
     _ = state.add_drops.update("r", add_drop => { add_drop.benches[3] = benches })
   })
 }
+
+test "during add/drop staff enroll and withdraw students, but can't correct a transcript" {
+  user = each("staff", "cy")
+  expect is_allowed(running_state(), user, state => add_student(edit state, "cy"))
+    == (user == "staff")
+  expect not is_allowed(published_state(), user, state => add_student(edit state, "cy"))
+  expect not is_allowed(running_state(), user, state => add_student(edit state, "cy"), closing_time)
+
+  var before = running_state()
+  add_student(edit before, "cy")
+  expect not is_allowed(before, user, state => {
+    state.enrollments.put(("r", "cy"), Enrollment { name: "cy", completed: ["GEN"] })
+  })
+}
+
+test "a withdrawn student keeps the transcript behind their result, and no places" {
+  (keeps_transcript, frees_places) = (each(false, true), each(false, true))
+  expect (keeps_transcript and frees_places) == is_allowed(running_state(), "staff", state => {
+    state.enrollments.remove(("r", "ann"))
+    if keeps_transcript { state.closing_transcripts.put(("r", "ann"), ["GEN"]) }
+    if frees_places { set_schedule(edit state, "ann", []) }
+  })
+
+  expect not is_allowed(running_state(), "staff", state => {
+    state.closing_transcripts.put(("r", "ann"), [])
+  })
+}

@@ -920,6 +920,144 @@ test "after the end, requests stay and can be cancelled, and nothing else change
   })
 }
 
+// Most steps name a place that the student holds, where that matters.
+fn random_step(edit rng: random.Rng, desk: plain.Desk) -> plain.Step {
+  (who, section) = (rng.below(desk.people.size), rng.below(desk.benches.size))
+  held = rng.choice(desk.people[who].held.keys()) else rng.below(desk.benches.size)
+  match rng.below(20) {
+    0..=5 => :ask(plain.Wait { who, section, give_up: none })
+    6..=9 => :ask(plain.Wait { who, section, give_up: held })
+    10 => :cancel(who, section)
+    11..=12 => :drop(who, held)
+    13..=14 => :set_benches(section, rng.below(4))
+    15..=16 => :enroll(who, samples.random_transcript(edit rng))
+    17 => :withdraw(who)
+    else => :set_end(is_past: rng.chance(0.25))
+  }
+}
+
+fn send(
+  step: plain.Step,
+  staff: TestClient,
+  class: [TestClient],
+  round: Str,
+  codes: [Text],
+) -> Reply {
+  match step {
+    :ask(asked) =>
+      ask(class[asked.who], round, codes[asked.section], asked.give_up.map(i => codes[i]))
+    :cancel(who, section) => class[who].delete("{round}/requests/{codes[section]}")
+    :drop(who, section) => drop(class[who], round, codes[section])
+    :set_benches(section, benches) => set_benches(staff, round, codes[section], benches)
+    :enroll(who, completed) => staff.put(
+      "{round}/students/{class[who].name}",
+      json.object().put("completed", completed).finish(),
+    )
+    :withdraw(who) => staff.delete("{round}/students/{class[who].name}")
+    :set_end(is_past) => end_in(staff, round, if is_past { -1s } else { day })
+  }
+}
+
+fn expect_shown(desk: plain.Desk, staff: TestClient, class: [TestClient], round: Str) {
+  (benches, lists) = (staff.get("{round}/benches"), staff.get("{round}/class-lists"))
+  for index, limit in desk.benches {
+    holders = List.filled_by(class.size, who => who).filter(who => desk.people[who].held.has(index))
+    expect lists.json_at("sections.{index}.students")
+      == json.encode(holders.map(who => class[who].name))
+    expect ["benches", "filled", "waiting"].map(field => benches.int_at("sections.{index}.{field}"))
+      == [limit, holders.size, desk.waits.count(each => each.section == index)]
+  }
+
+  for who, person in desk.people {
+    if not person.is_enrolled { continue }
+    waiting = desk.waits.filter(each => each.who == who).map(each => {
+      offer = each.give_up.map(index => " for {desk.catalog.sections[index].code}") else ""
+      "{desk.catalog.sections[each.section].code}{offer} at {desk.position(each)}"
+    })
+
+    expect summary(class[who].get("{round}/timetable"))
+      == "{desk.catalog.codes(person.held).join(", ")} | {waiting.join(", ")}".trim()
+  }
+}
+
+test "add/drop follows the plain version, and changes no result" (seed: u32) with scenarios {
+  set_time_limit(5m)
+  var rng = random.new(seed)
+  var (offered, wanted) = samples.ring_of_pairs(edit rng)
+  offered.sections[1].meetings = offered.sections[rng.below(2)].meetings
+  offered.courses[2].prerequisites = ["GEN"]
+  with_server(() => {
+    staff = log_in("staff")
+    round = "/rounds/{staff.post("/rounds", round_form(offered: offered)).text_at("id")}"
+    var class = List.filled_by(wanted.size, i => enrolled(staff, round, "student{i}"))
+    for i, student in class { expect submit(student, round, wanted[i]).status() == 204 }
+    close_and_await(staff, round)
+    results = class.map(student => student.get("{round}/result"))
+    var people = results.map(shown => plain.Person {
+      completed: ["GEN"],
+      has_lost_place: shown.int_at("lost.size") > 0,
+      held: sections_in(shown, offered, "timetable"),
+    })
+
+    class.push(sign_up("student{class.size}"))
+    people.push(plain.Person {
+      completed: [],
+      has_lost_place: false,
+      held: Timetable(),
+      is_enrolled: false,
+    })
+
+    var desk = plain.Desk { catalog: offered, benches: offered.sections.map(_ => 1), people }
+    for count in 1..=80 {
+      step = random_step(edit rng, desk)
+      reply = send(step, staff, class, round, offered.sections.map(section => section.code))
+      expect desk.perform(step) == if reply.status() < 300 { none } else { some(refusal_of(reply)) }
+      if count % 10 == 0 { expect_shown(desk, staff, class, round) }
+    }
+
+    for who, published in results {
+      if desk.people[who].is_enrolled {
+        expect class[who].get("{round}/result").body == published.body
+      }
+    }
+  })
+}
+
+test "when a drop, a withdrawal and requests race, each bench goes to one student" with scenarios {
+  with_server(() => {
+    Class { staff, round, ann, bob, cat, dan } = running_class()
+    _ = ask(cat, round, "ORG-A")
+    _ = set_benches(staff, round, "BIO-A", 1)
+    replies = simulate(only: [], () => tasks.map_index(5, i => match i {
+      0 => drop(ann, round, "ORG-A")
+      1 => ask(bob, round, "ORG-A", "ORG-B")
+      2 => ask(dan, round, "BIO-A")
+      3 => ask(bob, round, "BIO-A")
+      else => staff.delete("{round}/students/dan")
+    }))
+
+    expect [0, 1, 3, 4].map(i => replies[i].status()) == [200, 200, 200, 204]
+    expect summaries([ann, bob, cat], round)
+      == ["|", "ORG-B, BIO-A | ORG-A for ORG-B at 1", "ORG-A |"]
+  })
+}
+
+test "whatever fails during a drop, all that follows from it is saved or none is" with scenarios {
+  set_time_limit(5m)
+  with_server(() => {
+    Class { round, ann, bob, cat, .. } = running_class()
+    _ = ask(cat, round, "ORG-A")
+    _ = ask(ann, round, "ORG-B", "ORG-A")
+    before = summaries([ann, bob, cat], round)
+    reply = simulate(() => drop(bob, round, "ORG-B"))
+    power_loss()
+    start([])
+    after = summaries([ann, bob, cat], round)
+    expect after == ["ORG-B |", "|", "ORG-A |"]
+      or (reply.end is not :status(200) and after == before)
+  })
+}
+
 // ## Who may see and do what
 
 // Each customer is a student with two rounds of their own, of which one is published.
@@ -1077,4 +1215,31 @@ test "a round with a repair tells others nothing about the scale of a student's 
     expect class.sum(student => student.get("{round}/result").int_at("lost.size")) == 1
     try_late_changes([class[1], class[2], staff], round, offered)
   })
+}
+
+// With these staff can have a request granted, and then the class lists show whose it was.
+const free_a_bench: [Str] = [
+  "PUT /rounds/:round/benches/:section",
+  "PUT /rounds/:round/students/:name",
+  "DELETE /rounds/:round/students/:name",
+]
+
+// Cat and Eve stand alike in the line, so only who is waiting differs.
+test "neither staff nor a classmate can tell whose request is waiting" with scenarios {
+  set_time_limit(5m)
+  two_worlds.run(with_server, worlds => {
+    Class { staff, round, bob, cat, .. } = running_class()
+    eve = enrolled(staff, round, "eve")
+    _ = worlds.secretly_either(
+      owner: cat,
+      outsiders: [bob, staff, anonymous()],
+      () => ask(cat, round, "ORG-A"),
+      () => ask(eve, round, "ORG-A"),
+    )
+
+    expect summary(ask(bob, round, "ORG-A", "ORG-B")) == "ORG-B | ORG-A for ORG-B at 2"
+    _ = set_benches(staff, round, "ORG-A", 1)
+    _ = end_in(staff, round, -1s)
+    try_late_changes([bob, staff, anonymous()], round, samples.chemistry())
+  }, except: free_a_bench)
 }

@@ -141,11 +141,25 @@ pub fn after_offers(catalog: Catalog, repaired_students: [Student]) -> List<Time
 
 // ## Add/drop, as its ticket tells it
 
-pub data Person { completed: List<Code>, has_lost_place: Bool, held: Timetable }
+pub data Person {
+  completed: List<Code>,
+  has_lost_place: Bool,
+  held: Timetable,
+  is_enrolled: Bool = true,
+}
+
 pub data Wait { who: Int, section: Int, give_up: Int? }
 
+pub type Period = not_started | running | ended
+
 // `waits` is oldest first.
-pub data Desk { catalog: Catalog, benches: List<Int>, people: List<Person>, waits: List<Wait> = [] }
+pub data Desk {
+  catalog: Catalog,
+  benches: List<Int>,
+  people: List<Person>,
+  waits: List<Wait> = [],
+  period: Period = :not_started,
+}
 
 pub fn Desk.filled(self, section: Int) -> Int { @people.count(each => each.held.has(section)) }
 
@@ -196,4 +210,61 @@ pub fn Desk.serve(edit self) {
     @people[first.who].held = @held_after(first)
     @waits = @waits.filter(wait => wait.who != first.who or @refusal(wait) is none)
   }
+}
+
+pub type Step =
+  | ask(Wait)
+  | cancel(who: Int, section: Int)
+  | drop(who: Int, section: Int)
+  | set_benches(section: Int, benches: Int)
+  | enroll(who: Int, completed: List<Code>)
+  | withdraw(who: Int)
+  | set_end(is_past: Bool)
+
+// Returns the refusal, if there is one.
+pub fn Desk.perform(edit self, step: Step) -> Text? {
+  refusal = @apply(step)
+  if @period is :running { @serve() }
+  refusal
+}
+
+fn Desk.apply(edit self, step: Step) -> Text? {
+  (not_found, closed) = ("404 not_found", "409 closed")
+  if step is :ask(Wait { who, .. }) | :cancel(who, _) | :drop(who, _)
+      and not @people[who].is_enrolled {
+    return not_found
+  }
+
+  if step is not :ask(_) | :cancel(_, _) | :set_end(_) and @period is not :running { return closed }
+  match step {
+    :ask(wait) => return if @period is :ended { closed } else { @ask(wait) }
+    :cancel(who, section) => {
+      at = @waits.find_where(each => (each.who, each.section) == (who, section))
+        else return not_found
+      _ = @waits.remove(at)
+    }
+    :drop(who, section) => {
+      if not @people[who].held.has(section) { return not_found }
+      _ = @people[who].held.swap_remove(section)
+      for edit each in @waits {
+        if each.who == who and each.give_up == section { each.give_up = none }
+      }
+    }
+    :set_benches(section, benches) => {
+      if benches < @filled(section) { return "409 overbooked" }
+      @benches[section] = benches
+    }
+    :enroll(who, completed) => {
+      if @people[who].is_enrolled { return closed }
+      @people[who] = Person { ..@people[who], completed, is_enrolled: true }
+    }
+    :withdraw(who) => {
+      if not @people[who].is_enrolled { return not_found }
+      @people[who] = Person { ..@people[who], held: Timetable(), is_enrolled: false }
+      @waits.retain(each => each.who != who)
+    }
+    :set_end(is_past) => @period = if is_past { :ended } else { :running }
+  }
+
+  none
 }

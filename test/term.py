@@ -2,6 +2,7 @@
 """Runs a term through the built server, with the largest catalog and the largest preferences.
 
 The server is killed while it allocates, and the results are checked against the spec's rules.
+Then a second round has the busiest add/drop that there can be.
 The first argument is the number of students. PROGRAM and PORT come from the environment.
 """
 import copy
@@ -111,6 +112,66 @@ def check_results(round_path, staff, students):
     assert filled >= 0.95 * benches and lost <= 0.05 * benches
 
 
+def timed(name, *arguments, **options):
+    began = time.monotonic()
+    reply = call(*arguments, **options)
+    print(f"{name} took {1000 * (time.monotonic() - began):.0f} ms")
+    return reply
+
+
+def ask_for_sixteen(student, round_path):
+    name, token = student
+    for number in random.Random(name).sample(range(500), 16):
+        call("PUT", f"{round_path}/requests/{code('S', number)}", token, {})
+
+
+def check_add_drop(round_path, staff, students):
+    sections = timed("reading the benches", "GET", f"{round_path}/benches", staff)["sections"]
+    seated, lines = ({each["section"]: [] for each in sections} for _ in range(2))
+    for name, token in students:
+        timetable = call("GET", f"{round_path}/timetable", token)
+        starts = [(m["day"], m["start"]) for place in timetable["places"] for m in place["meetings"]]
+        assert len(starts) == len(set(starts)) and len(timetable["places"]) <= 4, name
+        for place in timetable["places"]:
+            seated[place["section"]].append(name)
+        for request in timetable["waiting"]:
+            lines[request["section"]].append(request["position"])
+
+    class_lists = timed("reading the class lists", "GET", f"{round_path}/class-lists", staff)["sections"]
+    for each, class_list in zip(sections, class_lists):
+        assert class_list["students"] == sorted(seated[each["section"]])
+        assert len(class_list["students"]) == each["filled"] <= each["benches"]
+        assert sorted(lines[each["section"]]) == list(range(1, each["waiting"] + 1))
+        assert each["filled"] == each["benches"] or each["waiting"] == 0
+    print(f"add/drop filled {sum(each['filled'] for each in sections)} benches")
+
+
+def add_and_drop(staff, form, students):
+    """Nobody has a place, and everyone waits for 16, so the start grants nearly four to each."""
+    for each in form["catalog"]["sections"]:
+        each["benches"] = max(STUDENTS // 128, 1)
+    round_path = "/rounds/" + call("POST", "/rounds", staff, form, status=201)["id"]
+    transcript = {"completed": [code("P", number) for number in range(200)]}
+    for name, _ in students:
+        call("PUT", f"{round_path}/students/{name}", staff, transcript)
+    call("POST", f"{round_path}/close", staff, status=202)
+    await_results(round_path, staff)
+    with ThreadPoolExecutor(4) as pool:
+        list(pool.map(lambda student: ask_for_sixteen(student, round_path), students))
+
+    name, token = students[0]
+    last = timed("reading a timetable", "GET", f"{round_path}/timetable", token)["waiting"][15]["section"]
+    timed("cancelling", "DELETE", f"{round_path}/requests/{last}", token)
+    timed("asking", "PUT", f"{round_path}/requests/{last}", token, {})
+    timed("starting add/drop", "PUT", f"{round_path}/add-drop", staff, {"ends_at": "2999-01-01T00:00:00Z"})
+    held = call("GET", f"{round_path}/timetable", token)["places"][0]["section"]
+    timed("dropping", "DELETE", f"{round_path}/places/{held}", token)
+    timed("withdrawing", "DELETE", f"{round_path}/students/{name}", staff, status=204)
+    timed("enrolling", "PUT", f"{round_path}/students/{name}", staff, transcript)
+    timed("adding benches", "PUT", f"{round_path}/benches/{held}", staff, {"benches": 10_000})
+    check_add_drop(round_path, staff, students)
+
+
 def main():
     server = start()
     try:
@@ -140,6 +201,7 @@ def main():
         await_results(round_path, staff)
         check_results(round_path, staff, students)
         assert call("GET", f"{round_path}/result", students[0][1])["ruled_out"] == told
+        add_and_drop(staff, form, students)
         server.terminate()
         assert server.wait(30) == 0, "the server didn't stop cleanly"
     finally:

@@ -62,6 +62,19 @@ def a_result_only_gains_what_was_ruled_out():
         assert call("GET", f"{path}/result", ann) == {**OLDER_RESULT, "ruled_out": [dropped]}
 
 
+def a_published_round_can_have_add_drop():
+    with older_round("Published") as (path, staff, ann):
+        result = call("GET", f"{path}/result", ann)
+        benches = call("PUT", f"{path}/add-drop", staff, {"ends_at": "2999-01-01T00:00:00Z"})
+        assert benches["sections"] == [{"section": "ORG-A", "benches": 12, "filled": 1, "waiting": 0}]
+        assert call("GET", f"{path}/timetable", ann)["places"][0]["meetings"] == OVERLAPPING
+        assert call("DELETE", f"{path}/places/ORG-A", ann) == {"places": [], "waiting": []}
+        assert call("PUT", f"{path}/requests/ORG-A", ann, {}, status=409)["error"] == "clash"
+        call("DELETE", f"{path}/students/ann", staff, status=204)
+        call("PUT", f"{path}/students/ann", staff, {"completed": []})
+        assert call("GET", f"{path}/result", ann) == result
+
+
 def an_open_round_closes_as_it_is():
     with older_round("Open") as (path, staff, ann):
         assert meetings_after_closing(path, staff, ann) == OVERLAPPING
@@ -78,5 +91,6 @@ def a_revision_has_to_correct_the_section():
 
 
 a_result_only_gains_what_was_ruled_out()
+a_published_round_can_have_add_drop()
 an_open_round_closes_as_it_is()
 a_revision_has_to_correct_the_section()

@@ -7,12 +7,16 @@ import ./state { database, Occupancy, OwnTimetable }
 
 pub fn add_routes(edit router: http.Router<Text>) {
   router.read("GET /rounds/:round/benches", show_benches)
-  router.write("PUT /rounds/:round/add-drop", set_end)
   router.write("PUT /rounds/:round/benches/:section", set_benches)
   router.read("GET /rounds/:round/timetable", show_timetable)
   router.write("DELETE /rounds/:round/places/:section", drop)
   router.write("PUT /rounds/:round/requests/:section", ask)
   router.write("DELETE /rounds/:round/requests/:section", cancel)
+
+  // The largest start takes 0.3 s, which is too near a change's usual limit of 1 s.
+  router.with(http.Options { cpu: 10s }, group => {
+    group.write("PUT /rounds/:round/add-drop", set_end)
+  })
 }
 
 // ## Staff

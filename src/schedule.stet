@@ -14,6 +14,10 @@ pub data Schedule { has_lost_place: Bool, places: Timetable, requests: List<Requ
 
 // A latecomer has no placement.
 pub fn Schedule.as_published(placement: Placement?) -> Schedule {
+  claim result.requests.is_empty() and result.places == (placement?.timetable else Timetable())
+  claim result.has_lost_place
+    == (placement is some(saved) and any index in saved.bought { not saved.kept.has(index) })
+
   own = placement else return Schedule { has_lost_place: false, places: Timetable() }
   Schedule { has_lost_place: not own.lost().is_empty(), places: own.timetable }
 }
@@ -27,6 +31,20 @@ pub fn Schedule.ask(
   give_up: Code?,
   serial: Int,
 ) {
+  claim identical(@places, old @places) and @has_lost_place == old @has_lost_place
+  claim if (old self).is_valid(catalog, completed) { @is_valid(catalog, completed) }
+  claim if fails { @requests == old @requests }
+
+  // Nothing is refused that could be granted and that there's room to wait for.
+  spec asked = Request { section, give_up: catalog.find_section(give_up else ""), serial }
+  claim if (old self).may_ask(catalog, completed, asked)
+      and (asked.give_up is none) == (give_up is none)
+      and (old @requests).size < 16 {
+    succeeds and any request in @requests {
+      request.section == section and request.give_up == asked.give_up
+    }
+  }
+
   wanted = catalog.sections[section]
   if not catalog.is_qualified(completed, wanted) {
     fail error.bad_request("you lack a prerequisite", code: "missing_prerequisite")
@@ -71,12 +89,26 @@ fn Schedule.has_room_for(self, request: Request) -> Bool {
 }
 
 pub fn Schedule.cancel(edit self, section: Int) {
+  claim identical(@places, old @places)
+  claim every request in @requests { (old @requests).has(request) }
+
   at = error.found(@requests.find_where(request => request.section == section))
   _ = @requests.remove(at)
 }
 
 // A request that offered this place was judged without it, so it still stands.
 pub fn Schedule.drop(edit self, section: Int) {
+  claim succeeds == (old @places).has(section)
+  claim every index: Int {
+    @places.has(index) == ((old @places).has(index) and index != section)
+  }
+
+  claim every catalog: Catalog {
+    every completed: List<Code> {
+      if (old self).is_valid(catalog, completed) { @is_valid(catalog, completed) }
+    }
+  }
+
   if not @places.has(section) { fail error.not_found() }
   _ = @places.swap_remove(section)
   for edit request in @requests {
@@ -87,6 +119,21 @@ pub fn Schedule.drop(edit self, section: Int) {
 // Returns the schedule once this request is granted. The others lapse if they'd now be refused.
 // None was refused before, so only what has just changed is looked at.
 pub fn Schedule.after_grant(self, catalog: Catalog, granted: Request) -> Schedule {
+  claim every index: Int {
+    result.places.has(index)
+      == (index == granted.section or (@places.has(index) and granted.give_up != index))
+  }
+
+  claim every request in result.requests { @requests.has(request) }
+  claim result.requests.size < @requests.size or not @requests.has(granted)
+  claim every completed: List<Code> {
+    if @is_valid(catalog, completed) and @requests.has(granted) {
+      result.is_valid(catalog, completed) and every request in @requests {
+        result.requests.has(request) == result.may_ask(catalog, completed, request)
+      }
+    }
+  }
+
   var after = Schedule { has_lost_place: @has_lost_place, places: @places }
   if granted.give_up is some(released) { _ = after.places.swap_remove(released) }
   after.places.add(granted.section)
@@ -108,4 +155,25 @@ pub fn Schedule.sections(self) -> Set<Int> {
 // Returns true if `later` has a section that the student offered this place for.
 pub fn Schedule.has_exchanged(self, place: Int, later: Timetable) -> Bool {
   @requests.any(request => request.give_up == place and later.has(request.section))
+}
+
+// ## The ticket's rule for a request
+// Claims use these, which share no code with the functions above.
+
+// The timetable is valid, and would still be if any one request were granted.
+pub spec fn Schedule.is_valid(self, catalog: Catalog, completed: [Code]) -> Bool {
+  catalog.permits(completed, @places)
+    and @places.size <= 4
+    and every request in @requests { @may_ask(catalog, completed, request) }
+}
+
+pub spec fn Schedule.may_ask(self, catalog: Catalog, completed: [Code], request: Request) -> Bool {
+  catalog.admits(completed, request.section)
+    and catalog.sections[request.section].can_be_attended()
+    and not @places.has(request.section)
+    and (if request.give_up is some(index) { @places.has(index) })
+    and @places.size < (if request.give_up is none { 4 } else { 5 })
+    and every held in @places {
+      request.give_up == held or catalog.can_combine(request.section, held)
+    }
 }

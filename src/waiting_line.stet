@@ -1,5 +1,7 @@
 // The one order in which a round's requests stand, and how they're granted.
-import ./catalog { Catalog }
+part proofs/waiting_line
+
+import ./catalog { Catalog, Code }
 import ./schedule { Request, Schedule }
 
 // The smallest is first in line.
@@ -11,6 +13,11 @@ fn rank(schedule: Schedule, request: Request) -> Rank {
 
 // Counts from 1 among the requests for the same section.
 pub fn position(schedules: [Frozen<Schedule>], own: Schedule, request: Request) -> Int {
+  claim result
+    == 1 + schedules.count(other => any rival in other.requests {
+      rival.section == request.section and goes_before(other, rival, own, request)
+    })
+
   1 + schedules.count(other => other.requests.any(rival => {
     rival.section == request.section and rank(other, rival) < rank(own, request)
   }))
@@ -28,28 +35,96 @@ pub fn waiting(schedules: [Frozen<Schedule>], sections: Size) -> List<Int> {
 
 // Returns how many students hold each section.
 pub fn filled(schedules: [Frozen<Schedule>], sections: Size) -> List<Int> {
+  claim result.size == sections
+  claim every index, count in result { count == holders(schedules, index) }
+
   var counts = List.filled(sections, 0)
-  for schedule in schedules {
-    for index in schedule.places { counts[index] += 1 }
+  for schedule in schedules { add_places(edit counts, schedule, 1) }
+  counts
+}
+
+fn add_places(edit counts: List<Int>, schedule: Schedule, amount: Int) {
+  claim counts.size == old counts.size
+  claim every index, count in counts {
+    count == (old counts)[index] + if schedule.places.has(index) { amount } else { 0 }
   }
 
-  counts
+  for place in schedule.places {
+    invariant counts.size == old counts.size
+    invariant every index, count in counts {
+      count
+        == (old counts)[index]
+          + if schedule.places.has(index) and not _rest.has(index) { amount } else { 0 }
+    }
+
+    counts[place] += amount
+  }
 }
 
 // Grants the first request whose section has an empty bench, again and again, until there's none.
 pub fn serve(catalog: Catalog, benches: [Size], edit schedules: List<Frozen<Schedule>>) {
+  claim terminates
+  claim schedules.size == old schedules.size
+  claim every index, limit in benches {
+    holders(schedules, index) <= max(limit, holders(old schedules, index))
+  }
+
+  claim every own in schedules {
+    every request in own.requests { not has_empty_bench(request.section, schedules, benches) }
+  }
+
+  claim every student, was in old schedules { is_fair_outcome(catalog, was, schedules[student]) }
+
   var taken = filled(schedules, benches.size)
   var lines = List.filled_by(benches.size, _ => Heap<Entry>())
-  for student, schedule in schedules { join(edit lines, student, schedule) }
+  for student, schedule in schedules {
+    invariant lines.size == benches.size and are_heaps(lines)
+    invariant every earlier in 0..student { stands_in(lines, earlier, schedules[earlier]) }
 
-  while next_to_serve(edit lines, schedules, benches, taken) is some(first) {
-    request = schedules[first.student].requests[first.at]
-    granted = schedules[first.student].after_grant(catalog, request)
-    taken[request.section] += 1
-    if request.give_up is some(released) { taken[released] -= 1 }
-    join(edit lines, first.student, granted)
-    schedules[first.student] = Frozen.of(granted)
+    join(edit lines, student, schedule)
   }
+
+  loop {
+    decreases schedules.sum(own => own.requests.size)
+    invariant schedules.size == old schedules.size
+    invariant lines.size == benches.size and are_heaps(lines) and all_stand_in(lines, schedules)
+    invariant taken.size == benches.size
+    invariant every index, count in taken { count == holders(schedules, index) }
+    invariant every index, limit in benches {
+      taken[index] <= max(limit, holders(old schedules, index))
+    }
+
+    invariant every student, was in old schedules {
+      is_fair_outcome(catalog, was, schedules[student])
+    }
+
+    Entry { student, at, .. } = next_to_serve(edit lines, schedules, benches, taken) else return
+    add_places(edit taken, schedules[student], -1)
+    spec before = schedules[student]
+    grant(catalog, benches, edit schedules, student, at)
+    proof stays_fair(
+      catalog,
+      (old schedules)[student],
+      before,
+      before.requests[at],
+      schedules[student],
+    )
+    add_places(edit taken, schedules[student], 1)
+    join(edit lines, student, schedules[student])
+  }
+}
+
+fn grant(
+  catalog: Catalog,
+  benches: [Size],
+  edit schedules: List<Frozen<Schedule>>,
+  student: Int,
+  at: Int,
+) {
+  proved require is_next(student, at, schedules, benches)
+
+  own = schedules[student]
+  schedules[student] = Frozen.of(own.after_grant(catalog, own.requests[at]))
 }
 
 // ## Finding the first in line
@@ -63,19 +138,42 @@ data Entry { rank: Rank, student: Int, at: Int }
 fn is_ahead(a: Entry, b: Entry) -> Bool { a.rank < b.rank }
 
 fn join(edit lines: List<Heap<Entry>>, student: Int, schedule: Schedule) {
+  proved require are_heaps(lines)
+  claim are_heaps(lines) and only_grew(old lines, lines) and stands_in(lines, student, schedule)
+
   for at, request in schedule.requests {
+    invariant are_heaps(lines) and only_grew(old lines, lines)
+    invariant every earlier in 0..at { has_entry(lines, student, schedule, earlier) }
+
     lines[request.section].push(Entry { rank: rank(schedule, request), student, at }, is_ahead)
   }
 }
 
 fn Entry.is_current(self, schedules: [Frozen<Schedule>], section: Int) -> Bool {
+  claim result == @stands_for_request(schedules, section)
+
   request = schedules[@student].requests.get(@at) else return false
   request.section == section and rank(schedules[@student], request) == @rank
 }
 
 fn first_in(edit line: Heap<Entry>, schedules: [Frozen<Schedule>], section: Int) -> Entry? {
+  proved require is_heap(line.items(), is_ahead)
+  claim is_heap(line.items(), is_ahead)
+  claim if result is some(first) { first.stands_for_request(schedules, section) }
+  claim every entry in (old line).items() {
+    if entry.stands_for_request(schedules, section) {
+      line.items().has(entry) and result is some(first) and not is_ahead(entry, first)
+    }
+  }
+
   loop {
+    invariant is_heap(line.items(), is_ahead)
+    invariant every entry in (old line).items() {
+      if entry.stands_for_request(schedules, section) { line.items().has(entry) }
+    }
+
     first: Entry = try line.peek()
+    proof heap_root_is_minimum(line.items(), is_ahead)
     if first.is_current(schedules, section) { return first }
     line.pop(is_ahead)
   }
@@ -87,8 +185,35 @@ fn next_to_serve(
   benches: [Size],
   taken: [Int],
 ) -> Entry? {
+  proved require lines.size == benches.size and are_heaps(lines) and all_stand_in(lines, schedules)
+  proved require taken.size == benches.size
+  proved require every index, count in taken { count == holders(schedules, index) }
+  claim lines.size == benches.size and are_heaps(lines) and all_stand_in(lines, schedules)
+  claim if result is some(first) {
+    is_next(first.student, first.at, schedules, benches)
+  } else {
+    every own in schedules {
+      every request in own.requests { not has_empty_bench(request.section, schedules, benches) }
+    }
+  }
+
   var best: Entry? = none
   for section, limit in benches {
+    invariant lines.size == benches.size and are_heaps(lines) and all_stand_in(lines, schedules)
+    invariant if best is some(found) {
+      any index in 0..section {
+        taken[index] < benches[index] and found.stands_for_request(schedules, index)
+      }
+    }
+
+    invariant every own in schedules {
+      every request in own.requests {
+        if 0 <= request.section < section and taken[request.section] < benches[request.section] {
+          best is some(found) and not (rank(own, request) < found.rank)
+        }
+      }
+    }
+
     if taken[section] >= limit { continue }
     first = first_in(edit lines[section], schedules, section) else continue
     if best is some(earlier) and not is_ahead(first, earlier) { continue }
@@ -96,4 +221,54 @@ fn next_to_serve(
   }
 
   best
+}
+
+// ## The ticket's rules for the line
+// Claims use these, which share no code with the functions above.
+
+spec fn holders(schedules: [Frozen<Schedule>], section: Int) -> Int {
+  schedules.count(own => own.places.has(section))
+}
+
+spec fn has_empty_bench(section: Int, schedules: [Frozen<Schedule>], benches: [Size]) -> Bool {
+  0 <= section < benches.size and holders(schedules, section) < benches[section]
+}
+
+spec fn goes_before(a: Schedule, a_request: Request, b: Schedule, b_request: Request) -> Bool {
+  if a.has_lost_place != b.has_lost_place { return a.has_lost_place }
+  if a.places.size != b.places.size { return a.places.size < b.places.size }
+  a_request.serial < b_request.serial
+}
+
+// This request's section has an empty bench, and that's true of no request ahead of it.
+spec fn is_next(student: Int, at: Int, schedules: [Frozen<Schedule>], benches: [Size]) -> Bool {
+  schedules.get(student) is some(own)
+    and own.requests.get(at) is some(request)
+    and has_empty_bench(request.section, schedules, benches)
+    and every other in schedules {
+      every rival in other.requests {
+        not (has_empty_bench(rival.section, schedules, benches)
+          and goes_before(other, rival, own, request))
+      }
+    }
+}
+
+// A valid schedule stays valid, gains only what was asked for, and loses only what was offered for
+// something that it now has.
+spec fn is_fair_outcome(catalog: Catalog, was: Schedule, own: Schedule) -> Bool {
+  opaque
+  every completed: List<Code> {
+    if was.is_valid(catalog, completed) {
+      own.is_valid(catalog, completed)
+        and (every request in own.requests { was.requests.has(request) })
+        and (every place in own.places {
+          was.places.has(place) or any request in was.requests { request.section == place }
+        })
+        and every place in was.places {
+          own.places.has(place) or any request in was.requests {
+            request.give_up == place and own.places.has(request.section)
+          }
+        }
+    }
+  }
 }

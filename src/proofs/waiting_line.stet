@@ -1,0 +1,47 @@
+// What the proofs need to know about the heaps, and about a single grant.
+part of waiting_line
+
+spec fn are_heaps(lines: [Heap<Entry>]) -> Bool {
+  every line in lines { is_heap(line.items(), is_ahead) }
+}
+
+spec fn only_grew(before: [Heap<Entry>], after: [Heap<Entry>]) -> Bool {
+  after.size == before.size and every section, line in before {
+    every entry in line.items() { after[section].items().has(entry) }
+  }
+}
+
+spec fn has_entry(lines: [Heap<Entry>], student: Int, own: Schedule, at: Int) -> Bool {
+  own.requests.get(at) is some(request)
+    and lines.get(request.section) is some(line)
+    and any entry in line.items() {
+      entry.student == student and entry.at == at and entry.rank == rank(own, request)
+    }
+}
+
+spec fn stands_in(lines: [Heap<Entry>], student: Int, own: Schedule) -> Bool {
+  every at in 0..own.requests.size { has_entry(lines, student, own, at) }
+}
+
+spec fn all_stand_in(lines: [Heap<Entry>], schedules: [Frozen<Schedule>]) -> Bool {
+  every student, own in schedules { stands_in(lines, student, own) }
+}
+
+spec fn Entry.stands_for_request(self, schedules: [Frozen<Schedule>], section: Int) -> Bool {
+  schedules.get(@student) is some(own)
+    and own.requests.get(@at) is some(request)
+    and request.section == section
+    and @rank == rank(own, request)
+}
+
+proof fn stays_fair(
+  catalog: Catalog,
+  was: Schedule,
+  before: Schedule,
+  granted: Request,
+  after: Schedule,
+) {
+  require is_fair_outcome(catalog, was, before) and before.requests.has(granted)
+  require identical(before.after_grant(catalog, granted), after)
+  claim is_fair_outcome(catalog, was, after)
+}

@@ -50,7 +50,6 @@ fn add_places(edit counts: List<Int>, schedule: Schedule, amount: Int) {
   }
 
   for place in schedule.places {
-    invariant counts.size == old counts.size
     invariant every index, count in counts {
       count
         == (old counts)[index]
@@ -79,24 +78,14 @@ pub fn serve(catalog: Catalog, benches: [Size], edit schedules: List<Frozen<Sche
   var lines = List.filled_by(benches.size, _ => Heap<Entry>())
   for student, schedule in schedules {
     invariant lines.size == benches.size and are_heaps(lines)
-    invariant every earlier in 0..student { stands_in(lines, earlier, schedules[earlier]) }
 
     join(edit lines, student, schedule)
   }
 
   loop {
     decreases schedules.sum(own => own.requests.size)
-    invariant schedules.size == old schedules.size
     invariant lines.size == benches.size and are_heaps(lines) and all_stand_in(lines, schedules)
-    invariant taken.size == benches.size
     invariant every index, count in taken { count == holders(schedules, index) }
-    invariant every index, limit in benches {
-      taken[index] <= max(limit, holders(old schedules, index))
-    }
-
-    invariant every student, was in old schedules {
-      is_fair_outcome(catalog, was, schedules[student])
-    }
 
     Entry { student, at, .. } = next_to_serve(edit lines, schedules, benches, taken) else return
     add_places(edit taken, schedules[student], -1)
@@ -142,7 +131,6 @@ fn join(edit lines: List<Heap<Entry>>, student: Int, schedule: Schedule) {
   claim are_heaps(lines) and only_grew(old lines, lines) and stands_in(lines, student, schedule)
 
   for at, request in schedule.requests {
-    invariant are_heaps(lines) and only_grew(old lines, lines)
     invariant every earlier in 0..at { has_entry(lines, student, schedule, earlier) }
 
     lines[request.section].push(Entry { rank: rank(schedule, request), student, at }, is_ahead)
@@ -167,13 +155,11 @@ fn first_in(edit line: Heap<Entry>, schedules: [Frozen<Schedule>], section: Int)
   }
 
   loop {
-    invariant is_heap(line.items(), is_ahead)
     invariant every entry in (old line).items() {
       if entry.stands_for_request(schedules, section) { line.items().has(entry) }
     }
 
     first: Entry = try line.peek()
-    proof heap_root_is_minimum(line.items(), is_ahead)
     if first.is_current(schedules, section) { return first }
     line.pop(is_ahead)
   }

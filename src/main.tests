@@ -1124,6 +1124,7 @@ test "neither staff nor a classmate can tell what a student asked for" with scen
 
     _ = end_in(staff, round, day)
     _ = set_benches(staff, round, "ORG-A", 0)
+    try_add_drop([bo, staff, anonymous()], round, samples.chemistry())
   }, except: show_what_is_filled)
 }
 
@@ -1147,6 +1148,8 @@ test "neither staff nor a classmate can tell that a student's sections were rule
     if closes {
       close_and_await(staff, round)
       try_late_changes([bob, staff, anonymous()], round, revised)
+    } else {
+      try_add_drop([bob, staff, anonymous()], round, revised)
     }
   })
 }
@@ -1158,6 +1161,10 @@ fn try_late_changes(outsiders: [TestClient], round: Str, offered: Catalog) {
     _ = outsider.delete("{round}/students/ann")
   }
 
+  try_add_drop(outsiders, round, offered)
+}
+
+fn try_add_drop(outsiders: [TestClient], round: Str, offered: Catalog) {
   for outsider in outsiders {
     for section in offered.sections {
       _ = ask(outsider, round, section.code)

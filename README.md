@@ -9,7 +9,7 @@ An HTTP service that shares out laboratory benches. Staff open a round and enrol
 
 Faring worst means holding the smallest share of the score of one's ideal timetable, which leaves out sections with no benches. The queue otherwise takes scores at their word, so a student who overstates a section that they won't get can still move up it.
 
-Each student then sees their timetable and the prices behind it. NOTES.md has the finer rules.
+Each student then sees their timetable and the prices behind it. Add/drop can follow, in which students drop places and wait in one line for others. NOTES.md has the finer rules.
 
 ## Running it
 
@@ -54,14 +54,20 @@ curl $round/result -H "$ann"
 | `POST /join`, `/login`, `/logout` | anyone | The first two return a bearer token |
 | `POST /rounds`, `PUT /rounds/:round` | staff | Opens a round, or revises one that's still open |
 | `GET /rounds`, `/rounds/:round` | staff, its students | `status` is `open`, `allocating` or `published`. Pass a list's `next` as `?from=` for its next page |
-| `PUT`, `DELETE /rounds/:round/students/:name` | staff | Enrolls an account with its `completed` courses, or withdraws it |
+| `PUT`, `DELETE /rounds/:round/students/:name` | staff | Enrolls an account with its `completed` courses, or withdraws it. That works before closing, and while add/drop runs |
 | `GET /rounds/:round/students` | staff | Who's enrolled, and whether they've submitted |
 | `GET /rounds/:round/enrollment` | a student | The courses that they're recorded as having completed, and what's `ruled_out` |
 | `PUT`, `GET /rounds/:round/preferences` | a student | Their sealed preferences |
 | `POST /rounds/:round/close` | staff | Closes it now. Otherwise it closes itself at `closes_at` |
 | `GET /rounds/:round/result` | a student | Their `timetable`, `budget`, what they `bought` and `spent`, places `lost` in the repair or `given_up` afterward, their short list's `prices`, and what's `ruled_out` |
 | `GET /rounds/:round/prices` | staff, its students | Each section's `price`, `benches`, `demand` at that price, and benches `filled` |
-| `GET /rounds/:round/class-lists` | staff | The students in each section |
+| `GET /rounds/:round/class-lists` | staff | The students now in each section, and its benches |
+| `PUT /rounds/:round/add-drop` | staff | Starts add/drop, or moves its `ends_at` |
+| `PUT /rounds/:round/benches/:section` | staff | Changes a section's `benches`, to no fewer than are filled |
+| `GET /rounds/:round/benches` | staff, its students | `ends_at`, and each section's `benches`, benches `filled` and count of requests `waiting`. The two routes above reply with it |
+| `GET /rounds/:round/timetable` | a student | Their current `places`, and their `waiting` requests, each with its `give_up` and `position`. The two rows below reply with it |
+| `DELETE /rounds/:round/places/:section` | a student | Drops a place |
+| `PUT`, `DELETE /rounds/:round/requests/:section` | a student | Asks for a section, with `{}` or `{"give_up": "ORG-A"}`, or cancels that |
 | `GET /healthz` | anyone | Whether it's up |
 
 A refusal has an `error` code and a `message`. A write to a round may be retried safely under an `idempotency-key` header.
@@ -71,6 +77,16 @@ Opening or revising a round is refused if two of a section's own meetings overla
 `ruled_out` has an entry for each section of the student's saved short list that no longer applies, in the short list's order, such as `{"section": "ORG-A", "reason": "missing_prerequisite", "missing": ["GEN"]}`. `missing` names each prerequisite that they lack once, in the course's order. If the catalog no longer has the section, the reason is `dropped` and `missing` is empty. The list follows the catalog, the transcript and the preferences until closing, and is then fixed. Only that student sees it.
 
 A timetable is worth the sum of its sections' scores (0 to 100), plus the adjustment (-200 to 200) of each pair that it has. A short list has up to 16 sections, of which a student takes up to `max_sections` (1 to 4). A round has up to 500 sections and 5,000 students. At all of those limits, allocating takes about 45 seconds and 400 MB, and other requests are still served.
+
+## Add/drop
+
+A student may ask for any section, listed or not, free of charge. A place named in `give_up` is released only as the request is granted. Asking again replaces `give_up`, and keeps the request's age. A request is refused by the first of `missing_prerequisite`, `already_held`, `not_held` (of `give_up`), `clash` and `too_many` (a fifth place or a seventeenth request) that applies. The last two are judged without the `give_up` place.
+
+Requests stand in one line: those who lost a place in the repair, then those who now hold the fewest places, then the oldest request. With every change while add/drop runs, the first request whose section has an empty bench is granted, and the order is worked out again, until none can be. A grant makes that student's other requests lapse if they'd now be refused. A drop only clears a `give_up` that names it. Students who want each other's full sections both wait.
+
+Requests may be made from publishing until the end, and cancelled at any time. Dropping, enrolling, withdrawing and changing benches need add/drop to be running, and are otherwise `closed`. A latecomer has no places and no result. A withdrawn student loses their places and requests, and sees their old result and preferences if they're enrolled again. Results, prices and the catalog stay as published.
+
+With 5,000 students who each wait for 16 sections, the start takes about 0.3 seconds, and other changes take up to about 40 ms. Once add/drop has been used, a version from before it won't start on the data.
 
 ## What's proved, checked and tested
 
@@ -84,23 +100,37 @@ A timetable is worth the sum of its sections' scores (0 to 100), plus the adjust
 - Within those two groups, the queue puts a smaller share first. For the same places held, a student's share is the same whatever they say of sections with no benches, or of their pairs. Such a section can still affect prices and what's bought (see NOTES.md). The rest of working out the shares, with passing in the round's benches and passing that part of the order on to the offers, is only tested.
 - The offers come to an end, never lower a student's score, and leave nobody able to do better with the empty benches.
 
+**Proved of add/drop's line.** Start from the claims of `serve`, in src/waiting_line.stet, and those in src/schedule.stet.
+- Each grant is of a request whose section has an empty bench, and no such request is ahead of it. `position` counts those ahead in the same order.
+- Granting comes to an end, overbooks no section, and leaves no bench empty that someone waits for.
+- If a student's timetable and requests were valid, they still are after asking, dropping or any run of grants. In that run they gain only sections that they asked for, and lose only a place that they offered for one that they now hold.
+- A grant makes just those requests lapse that would now be refused. A request that none of the refusals applies to is accepted, if the student has fewer than 16.
+- Which refusal is given, asking again, cancelling, clearing `give_up`, the ages of requests, the `waiting` counts, and the routes and changes that call all this are only tested, apart from what's checked below.
+
 **Proved of the server,** taking the store's word for how it keeps rows:
-- Only staff set up rounds and enroll students, only a student sets their own preferences, and none of that happens after closing. Published results never change. These hold for every route and job, and are also checked on every change.
+- Only staff set up rounds and enroll students, only a student sets their own preferences, and none of that happens after closing, except that staff may add or remove a student while add/drop runs. Only staff set add/drop's end and benches, and only after publishing. Published results never change, and nor does the transcript behind one. These hold for every route and job, and are also checked on every change.
 - No route or job opens or revises a round with a section whose own meetings overlap, and that check refuses no other catalog. It's also checked on every change. The refusal's status and `field` are only tested.
 - A round accepts and saves well-formed preferences exactly when an enrolled student sends them in time, and may take each section that they list.
 - Closing reads each enrolled student's own preferences and transcript, publishing saves each result under the id that it's paired with, and a student reads back their own. The job that joins those steps to the allocation is only tested, and so is saving the catalog and transcripts as staff sent them.
 - A student's result names every place that they lost and no other. It has their saved timetable, purchase and budget, and the price of each section that they listed, unless staff dropped it. The notice's wording, the route that sends the result, the class lists and the full list of prices are only tested.
-- `ruled_out` has just the sections of the student's saved short list that the allocation can't give them for being dropped or for a missing prerequisite. They're in order, each with its true reason and each missing prerequisite once. The order within `missing`, and the two routes that send it, are only tested.
+- `ruled_out` has just the sections of the student's saved short list that the allocation can't give them for being dropped or for a missing prerequisite, by their transcript at closing. They're in order, each with its true reason and each missing prerequisite once. The order within `missing`, and the two routes that send it, are only tested.
 - Replacing a student's stored preferences makes no difference to what anyone else reads, or to how they're refused. That covers the reads listed in src/privacy.stet, and trusts each route to pass the real caller. It doesn't cover writes, timing, or whether the student has submitted, which staff may know. Prices, demand and class lists are worked out from everyone's preferences, so in a small round they can show what someone wanted.
 
 **Checked as results are saved,** which is refused otherwise:
 - Each enrolled student's saved timetable is valid, and no section is overbooked.
+
+**Checked on every change after publishing,** which is refused otherwise:
+- No section is overbooked, and while add/drop runs none has an empty bench that someone waits for.
+- A timetable has at most four places, no two of which conflict, and nobody comes to hold or wait for a section that they lack a prerequisite for or that clashes with itself.
+- Places only change while add/drop runs. Nobody else's change takes a student's place, unless it withdraws them or gives them what they offered it for.
+- Only a student makes their own requests, and one who's withdrawn has no places or requests.
 
 **Only tested:**
 - Who loses a place in the repair, who counts as having fared worst, and how ties are broken. These are compared with a plain version, src/plain.tests, both directly and through the server. Two tests count that the drawn rounds reach the repair, and that priority makes a difference in them.
 - An allocation finishes without a panic, and the lottery is even.
 - The prices come close to clearing. Everything that's proved above would hold at any prices. Exact ones don't always exist, and the search may miss them when they do. It's hardest when students want the same sections, and in 100 drawn rounds of that kind it misses by at most 5% of the benches.
 - No reply to anyone else, before or after publishing, depends on scores that made no difference to the allocation. Only staff can see another student's timetable.
-- Closing survives crashes, disk faults and requests that race with it.
+- Add/drop's replies, refusals and times agree with the plain version, and don't tell staff or a classmate whose request is waiting. Once it's granted, the class lists show it.
+- Closing, and a drop with the grants that follow it, survive crashes, disk faults and requests that race with them.
 
-test/term.py runs a term through the built server, and slow/largest.sh does that with 5,000 students. test/upgrade.py starts it on data that an earlier version saved.
+test/term.py runs a term and a busy add/drop through the built server, and slow/largest.sh does that with 5,000 students. test/upgrade.py starts it on data that an earlier version saved.

@@ -2,7 +2,8 @@
 
 ## Open questions about the spec
 
-- **May a student with 16 waiting requests ask for a section that has an empty bench?** The ticket refuses "a seventeenth waiting request", and this one would be granted at once. Here every request joins the line before it's granted, so it's `too_many` until they cancel one.
+- **What should happen when a correction takes away a prerequisite of a place that the student holds?** The ticket says that the list is replaced, but keeping the place would break rule 2, and taking it would break rule 11. So that correction is refused, with 409 `prerequisite_in_use`, until the student drops or exchanges the place, or is withdrawn. None of those can happen before add/drop starts.
+- **Is it acceptable that staff can work out a request from the `waiting` counts?** A request that a correction leaves without a prerequisite lapses, since granting it would break rule 2 and passing over it would break rule 10. The reply says nothing of that, for rule 13. But that section's count falls by one, as it does when the student is withdrawn.
 
 ## Rules that must always hold
 
@@ -19,6 +20,8 @@
 11. After publishing, I only lose a place by dropping it, by getting what I offered it for, or by being withdrawn.
 12. Add/drop never overbooks a section, makes my timetable invalid or changes my result.
 13. Nobody else sees which requests are mine.
+14. Once my record is corrected, what I ask for is judged by the new one.
+15. Only staff can correct my record, and a correction that's refused changes nothing.
 
 ## Other rules
 
@@ -44,7 +47,11 @@
 - Add/drop runs until just before `ends_at`, which is shown as staff sent it, even if it's past. If the first one that they send is past, nothing is granted until they move it.
 - An add/drop route looks for the round and the caller's enrollment (404), then publishing (`not_published`), then the section (404), then the time (`closed`), and then the rest.
 - A `give_up` that's no section's code is `not_held`. If asking again is refused, the earlier request stays as it was. Cancelling and then asking again makes a new request, at a new age.
+- A student with 16 waiting requests gets `too_many` for another, even if its section has an empty bench.
 - A request for a section whose own meetings overlap, which an older round may have, is a `clash`. Whoever already holds such a section keeps it, and may ask for others.
 - Losing a place in the repair gives priority in the line for good, even after getting it back, or being withdrawn and enrolled again.
-- A student who's enrolled again after publishing has their requests judged by the new transcript. Their `ruled_out` still follows the one that they had at closing.
+- Staff may correct an enrolled student from publishing until add/drop ends, even before it starts. The student keeps their places, their priority and the ages of their requests.
+- A request that lapses in a correction is gone, with no notice. Correcting the record back doesn't restore it.
+- A student who's corrected or enrolled again after publishing has their requests judged by the new transcript. Their `ruled_out`, in their enrollment as in their result, still follows the one that they had at closing.
+- Unless the round is open or add/drop is running, enrolling a name that nobody has joined under is `closed`, and not `no_such_account`.
 - Latecomers count toward a round's 5,000 students, and those who were withdrawn don't.

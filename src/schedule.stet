@@ -116,6 +116,24 @@ pub fn Schedule.drop(edit self, section: Int) {
   }
 }
 
+// Returns the schedule under a corrected transcript. A place can neither be taken away nor held
+// without its prerequisites, so that correction is refused. A request lapses instead, since a
+// refusal would tell staff whose it is.
+pub fn Schedule.after_correction(self, catalog: Catalog, completed: [Code]) -> Schedule {
+  if not @places.all(index => catalog.is_qualified(completed, catalog.sections[index])) {
+    fail error.conflict(
+      "the student holds a place that needs a course which this list leaves out",
+      code: "prerequisite_in_use",
+    )
+  }
+
+  requests = @requests.filter(request => {
+    catalog.is_qualified(completed, catalog.sections[request.section])
+  })
+
+  Schedule { ..self, requests }
+}
+
 // Returns the schedule once this request is granted. The others lapse if they'd now be refused.
 // None was refused before, so only what has just changed is looked at.
 pub fn Schedule.after_grant(self, catalog: Catalog, granted: Request) -> Schedule {

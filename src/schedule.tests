@@ -43,3 +43,21 @@ test "an older round's section that clashes with itself can be kept, but not ask
   offered.sections[0].meetings = List.filled(2, samples.meeting(:sunday, 9, 10))
   expect other.try_asking(offered, 0) == "clash" and holder.try_asking(offered, 1) == ""
 }
+
+test "a correction is refused if a place needs what it leaves out, even one that's on offer" {
+  var offered = twenty_sections(), own = holding([0, 1])
+  offered.courses[1].prerequisites = ["GEN", "SAFE"]
+  if each(false, true) { expect own.try_asking(offered, 2, "S1") == "" }
+  completed: List<Code> = each([], ["GEN"], ["SAFE", "SAFE"])
+  expect own.after_correction(offered, completed) fails error.Error { status: 409, .. }
+  expect own.after_correction(offered, ["SAFE", "MATH", "GEN"]) == own
+}
+
+test "a correction makes just the requests that lack a prerequisite lapse" {
+  var offered = twenty_sections(), own = Schedule { ..holding([0]), has_lost_place: true }
+  for course in [1, 3] { offered.courses[course].prerequisites = ["GEN"] }
+  for section in [4, 3, 2, 1] { expect own.try_asking(offered, section, "S0") == "" }
+  expect own.after_correction(offered, ["GEN"]) == own
+  expect own.after_correction(offered, [])
+    == Schedule { ..own, requests: [own.requests[0], own.requests[2]] }
+}

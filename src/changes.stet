@@ -57,8 +57,7 @@ fn State.is_late_change(self, round_id: Str, now: Moment) -> Bool {
   true
 }
 
-// Enrolls the account that has this name. Before closing, it may also correct what it has
-// completed.
+// Enrolls the account that has this name, or corrects what it has completed.
 pub fn State.enroll(
   edit self,
   tx: Tx,
@@ -67,11 +66,17 @@ pub fn State.enroll(
   name: Str,
   completed: Completed,
 ) -> Enrollment {
-  is_late = @is_late_change(round_id, tx.now)
-  member = account_named(tx, name)
-    else fail error.new(404, "nobody has joined by that name", code: "no_such_account")
+  account = account_named(tx, name)
+  if account is some(known)
+      and @enrollments.has((round_id, known.id))
+      and @takes_requests(round_id, tx.now) {
+    return @correct((round_id, known.id), completed, tx.now)
+  }
+
+  _ = @is_late_change(round_id, tx.now)
+  member =
+    account else fail error.new(404, "nobody has joined by that name", code: "no_such_account")
   is_new = not @enrollments.has((round_id, member.id))
-  if is_late and not is_new { fail already_closed() }
   if is_new and @enrollments.count_under(round_id) >= max_students {
     fail error.conflict("the round has as many students as it can take", code: "round_full")
   }
@@ -79,6 +84,31 @@ pub fn State.enroll(
   enrollment = Enrollment { name: member.name, completed }
   @enrollments.put((round_id, member.id), enrollment)
   enrollment
+}
+
+// Replaces an enrolled student's transcript after publishing.
+fn State.correct(edit self, key: (Text, Text), completed: Completed, now: Moment) -> Enrollment {
+  was = error.found(@enrollments.get(key))
+  offered = @published(key.0).catalog
+  own = @schedule(key)
+  corrected = own.after_correction(offered, completed)
+
+  @keep_closing_transcript(key, was.completed)
+  enrollment = Enrollment { ..was, completed }
+  @enrollments.put(key, enrollment)
+  if corrected.requests != own.requests {
+    @schedules.put(key, Frozen.of(corrected))
+    @serve_line(key.0, offered, now)
+  }
+
+  enrollment
+}
+
+// A result depends on the transcript at closing, so the first to be replaced or removed is saved.
+fn State.keep_closing_transcript(edit self, key: (Text, Text), completed: Completed) {
+  if @placements.has(key) and not @closing_transcripts.has(key) {
+    @closing_transcripts.insert(key, completed)
+  }
 }
 
 pub fn State.withdraw(edit self, tx: Tx, _staff: Staff<Text>, round_id: Str, name: Str) {
@@ -89,10 +119,7 @@ pub fn State.withdraw(edit self, tx: Tx, _staff: Staff<Text>, round_id: Str, nam
   if not is_late { return @preferences.remove(key) }
 
   // Their result and preferences stay, for if they're enrolled again.
-  if @placements.has(key) and not @closing_transcripts.has(key) {
-    @closing_transcripts.insert(key, completed)
-  }
-
+  @keep_closing_transcript(key, completed)
   emptied = Schedule { has_lost_place: @schedule(key).has_lost_place, places: Timetable() }
   @schedules.put(key, Frozen.of(emptied))
   @serve_line(round_id, @published(round_id).catalog, tx.now)

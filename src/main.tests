@@ -165,7 +165,7 @@ test "a student sees a round only while they're enrolled in it" with scenarios {
   })
 }
 
-test "staff enroll an account once, however its name is spelled, and only before closing"
+test "staff enroll an account once, however its name is spelled, and not once it's too late"
     with scenarios {
   with_server(() => {
     staff = log_in("staff")
@@ -178,7 +178,10 @@ test "staff enroll an account once, however its name is spelled, and only before
     expect staff.get("{round}/students").int_at("students.size") == 1
 
     wait(day)
-    expect staff.put("{round}/students/ann", form).text_at("error") == "closed"
+    for name in ["staff", "nobody"] {
+      expect staff.put("{round}/students/{name}", form).text_at("error") == "closed"
+    }
+
     expect staff.delete("{round}/students/ann").text_at("error") == "closed"
   })
 }
@@ -636,6 +639,11 @@ fn set_benches(staff: TestClient, round: Str, section: Str, benches: Int) -> Rep
   staff.put("{round}/benches/{section}", json.object().put("benches", benches).finish())
 }
 
+fn correct(staff: TestClient, round: Str, name: Str, completed: [Str]) -> Reply {
+  form = json.object().put("completed", completed.map(code => "{code}")).finish()
+  staff.put("{round}/students/{name}", form)
+}
+
 // Puts a timetable in a few words, as in "ORG-A | ORG-B for ORG-A at 2, BIO-A at 1".
 fn summary(shown: Reply) -> Text {
   places = List.filled_by(shown.int_at("places.size"), at => shown.text_at("places.{at}.section"))
@@ -875,7 +883,7 @@ test "a latecomer gets a withdrawn student's place, whose result waits for them"
     expect eve.get("{round}/timetable").body == `{"places":[],"waiting":[]}`
     expect eve.get("{round}/result").status() == 404
     expect summary(ask(eve, round, "ORG-A")) == "| ORG-A at 1"
-    expect refusal_of(staff.put("{round}/students/ann", `{"completed":[]}`)) == "409 closed"
+    expect refusal_of(correct(staff, round, "ann", [])) == "409 prerequisite_in_use"
 
     _ = ask(ann, round, "ORG-B", "ORG-A")
     for _ in 0..2 {
@@ -1055,6 +1063,98 @@ test "whatever fails during a drop, all that follows from it is saved or none is
     after = summaries([ann, bob, cat], round)
     expect after == ["ORG-B |", "|", "ORG-A |"]
       or (reply.end is not :status(200) and after == before)
+  })
+}
+
+// ## Corrections after publishing
+
+fn transcript_of(student: TestClient, round: Str) -> Text {
+  student.get("{round}/enrollment").json_at("completed")
+}
+
+test "a student who's corrected can ask for what they now qualify for" with scenarios {
+  with_server(() => {
+    Class { staff, round, ann, dan, .. } = running_class()
+    expect refusal_of(ask(dan, round, "ORG-A")) == "400 missing_prerequisite"
+    reply = correct(staff, round, "dan", ["GEN"])
+    expect reply.status() == 200 and reply.body == `{"name":"dan","completed":["GEN"]}`
+    for _ in 0..2 {
+      expect staff.get("{round}/students").json_at("students.3.completed") == `["GEN"]`
+      expect transcript_of(dan, round) == `["GEN"]`
+      kill()
+      start([])
+    }
+
+    expect summary(ask(dan, round, "ORG-A")) == "| ORG-A at 1"
+    _ = drop(ann, round, "ORG-A")
+    expect summaries([dan], round) == ["ORG-A |"]
+  })
+}
+
+test "a student who's corrected keeps their places and their turn" with scenarios {
+  with_server(() => {
+    Class { staff, round, bob, cat, dan, .. } = running_class()
+    expect summary(ask(cat, round, "PHYS-A")) == "PHYS-A |"
+    expect summary(ask(dan, round, "BIO-A")) == "BIO-A |"
+    expect summary(ask(dan, round, "PHYS-A")) == "BIO-A | PHYS-A at 1"
+    expect summary(ask(bob, round, "PHYS-A")) == "ORG-B | PHYS-A at 2"
+    expect correct(staff, round, "dan", ["GEN"]).status() == 200
+    expect summaries([dan, bob], round) == ["BIO-A | PHYS-A at 1", "ORG-B | PHYS-A at 2"]
+    _ = drop(cat, round, "PHYS-A")
+    expect summaries([dan, bob], round) == ["PHYS-A, BIO-A |", "ORG-B | PHYS-A at 1"]
+  })
+}
+
+test "a correction replaces the whole list" with scenarios {
+  with_server(() => {
+    Class { staff, round, cat, .. } = running_class()
+    expect correct(staff, round, "cat", ["MATH"]).status() == 200
+    expect transcript_of(cat, round) == `["MATH"]`
+    expect refusal_of(ask(cat, round, "ORG-B")) == "400 missing_prerequisite"
+    expect summary(ask(cat, round, "BIO-A")) == "BIO-A |"
+  })
+}
+
+test "a latecomer can be corrected, and still has no result" with scenarios {
+  with_server(() => {
+    Class { staff, round, .. } = running_class()
+    eve = enrolled(staff, round, "eve", completed: [])
+    for _ in 0..2 {
+      expect correct(staff, round, "eve", ["GEN", "MATH"]).status() == 200
+    }
+
+    expect staff.get("{round}/students").int_at("students.size") == 5
+    expect summary(ask(eve, round, "ORG-B")) == "| ORG-B at 1"
+    expect eve.get("{round}/result").status() == 404
+  })
+}
+
+test "staff can correct a student before add/drop starts, but not after it ends" with scenarios {
+  with_server(() => {
+    Class { staff, round, dan, .. } = published_class()
+    _ = sign_up("eve")
+    expect correct(staff, round, "dan", ["GEN"]).status() == 200
+    expect refusal_of(staff.put("{round}/students/eve", `{"completed":[]}`)) == "409 closed"
+    expect summary(ask(dan, round, "ORG-A")) == "| ORG-A at 1"
+
+    _ = end_in(staff, round, -1h)
+    expect refusal_of(correct(staff, round, "dan", ["GEN", "MATH"])) == "409 closed"
+    expect transcript_of(dan, round) == `["GEN"]`
+    _ = end_in(staff, round, day)
+    expect correct(staff, round, "dan", ["GEN", "MATH"]).status() == 200
+    wait(day)
+    expect refusal_of(correct(staff, round, "dan", ["GEN"])) == "409 closed"
+  })
+}
+
+test "a student can't correct their own record, and a malformed list changes nothing"
+    with scenarios {
+  with_server(() => {
+    Class { staff, round, dan, .. } = running_class()
+    expect correct(dan, round, "dan", ["GEN"]).status() == 403
+    expect correct(staff, round, "dan", ["gen"]).status() == 400
+    expect transcript_of(dan, round) == "[]"
+    expect refusal_of(ask(dan, round, "ORG-A")) == "400 missing_prerequisite"
   })
 }
 

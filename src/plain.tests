@@ -212,6 +212,14 @@ pub fn Desk.serve(edit self) {
   }
 }
 
+// The timetable has to stay as it is, and valid. Requests stay if they could be made again.
+fn Desk.correct(edit self, who: Int, completed: [Code]) -> Text? {
+  if not is_valid(@catalog, completed, @people[who].held) { return "409 prerequisite_in_use" }
+  @people[who].completed = completed
+  @waits = @waits.filter(wait => wait.who != who or @refusal(wait) is none)
+  none
+}
+
 pub type Step =
   | ask(Wait)
   | cancel(who: Int, section: Int)
@@ -235,6 +243,10 @@ fn Desk.apply(edit self, step: Step) -> Text? {
     return not_found
   }
 
+  if step is :enroll(who, completed) and @people[who].is_enrolled {
+    return if @period is :ended { closed } else { @correct(who, completed) }
+  }
+
   if step is not :ask(_) | :cancel(_, _) | :set_end(_) and @period is not :running { return closed }
   match step {
     :ask(wait) => return if @period is :ended { closed } else { @ask(wait) }
@@ -254,9 +266,10 @@ fn Desk.apply(edit self, step: Step) -> Text? {
       if benches < @filled(section) { return "409 overbooked" }
       @benches[section] = benches
     }
-    :enroll(who, completed) => {
-      if @people[who].is_enrolled { return closed }
-      @people[who] = Person { ..@people[who], completed, is_enrolled: true }
+    :enroll(who, completed) => @people[who] = Person {
+      ..@people[who],
+      completed,
+      is_enrolled: true,
     }
     :withdraw(who) => {
       if not @people[who].is_enrolled { return not_found }

@@ -64,8 +64,8 @@ pub type State {
   schedules: store.Table<(Text, Text), Frozen<Schedule>> = store.Table(),
   requests_made: Int = 0,
 
-  // What a student had completed at closing, if they've been withdrawn since. Their result depends
-  // on it, and they may be enrolled again with another.
+  // What a student had completed at closing, if they've been corrected or withdrawn since. Their
+  // result depends on it.
   closing_transcripts: store.Table<(Text, Text), Completed> = store.Table(),
 }
 
@@ -114,12 +114,17 @@ pub State is saved_state.Stored {
     proved require kept_no_self_clash
 
     only_staff_enroll = enrollments.all_changes(before.enrollments, ((round_id, _), was, own) => {
-      is_late = before.is_add_drop_running(round_id, tx.now) and (was is none or own is none)
+      is_late = if was is none or own is none {
+        before.is_add_drop_running(round_id, tx.now)
+      } else {
+        before.takes_requests(round_id, tx.now)
+      }
+
       is_staff and (before.is_open(round_id, tx.now) or is_late)
     })
 
     kept_only_staff_enroll = tx.keeps_rule(
-      "only staff enroll students, before closing or during add/drop",
+      "only staff enroll or correct students, before closing or in time for add/drop",
       only_staff_enroll,
     )
     proved require kept_only_staff_enroll
@@ -210,6 +215,13 @@ pub State is saved_state.Stored {
 
     tx.guard_rule("add/drop leaves every timetable valid", stay_valid)
 
+    stay_qualified = enrollments.all_changes(before.enrollments, (key, _, own) => {
+      completed = own?.completed else return true
+      after.qualifies_for(key.0, completed, after.schedule(key).sections())
+    })
+
+    tx.guard_rule("a transcript covers all that its student holds or waits for", stay_qualified)
+
     benches_are_used = changed_add_drops(before, after)
       .all(round_id => { after.makes_good_use_of_benches(round_id, tx.now) })
 
@@ -241,8 +253,14 @@ fn State.closing_transcript(self, key: (Text, Text)) -> Completed? {
   @closing_transcripts.get(key) else @enrollments.get(key)?.completed
 }
 
-// An enrolled student's transcript can't change during add/drop, so a prerequisite is looked at
-// once, when the section is asked for. That keeps the start of a large add/drop quick.
+fn State.qualifies_for(self, round_id: Str, completed: [Code], sections: Set<Int>) -> Bool {
+  @rounds.read(round_id, round => {
+    sections.all(index => round.catalog.is_qualified(completed, round.catalog.sections[index]))
+  }) == true
+}
+
+// A prerequisite is looked at here only when the section is asked for, which keeps the start of a
+// large add/drop quick. The rule on transcripts looks again whenever one changes.
 fn State.has_valid_schedule(self, key: (Text, Text), was: Schedule) -> Bool {
   own = @schedule(key)
   added = own.sections().difference(was.sections())
@@ -308,6 +326,11 @@ fn State.is_add_drop_running(self, round_id: Str, now: Moment) -> Bool {
 
 fn State.has_add_drop_ended(self, round_id: Str, now: Moment) -> Bool {
   @add_drops.read(round_id, add_drop => now >= add_drop.ends_at) == true
+}
+
+// That's from publishing until add/drop ends, even before it has started.
+fn State.takes_requests(self, round_id: Str, now: Moment) -> Bool {
+  @is_published(round_id) and not @has_add_drop_ended(round_id, now)
 }
 
 fn State.schedule(self, key: (Text, Text)) -> Frozen<Schedule> {

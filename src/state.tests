@@ -240,18 +240,12 @@ test "no section is overbooked, or has a bench that's waited for" {
   })
 }
 
-test "during add/drop staff enroll and withdraw students, but can't correct a transcript" {
+test "during add/drop staff enroll and withdraw students" {
   user = each("staff", "cy")
   expect is_allowed(running_state(), user, state => add_student(edit state, "cy"))
     == (user == "staff")
   expect not is_allowed(published_state(), user, state => add_student(edit state, "cy"))
   expect not is_allowed(running_state(), user, state => add_student(edit state, "cy"), closing_time)
-
-  var before = running_state()
-  add_student(edit before, "cy")
-  expect not is_allowed(before, user, state => {
-    state.enrollments.put(("r", "cy"), Enrollment { name: "cy", completed: ["GEN"] })
-  })
 }
 
 test "a withdrawn student keeps the transcript behind their result, and no places" {
@@ -264,5 +258,54 @@ test "a withdrawn student keeps the transcript behind their result, and no place
 
   expect not is_allowed(running_state(), "staff", state => {
     state.closing_transcripts.put(("r", "ann"), [])
+  })
+}
+
+// ## Corrections
+
+// Replaces the student's transcript, and keeps the one that they had at closing.
+fn set_transcript(edit state: State, id: Str, completed: Completed) {
+  key: (Text, Text) = ("r", id)
+  state.closing_transcripts.put(key, state.closing_transcript(key) else panic("not enrolled"))
+  state.enrollments.put(key, Enrollment { name: id, completed })
+}
+
+test "only staff correct a transcript, from publishing until add/drop ends" {
+  user = each("staff", "bo", "ann", "")
+  for before in [published_state(), running_state()] {
+    expect is_allowed(before, user, state => set_transcript(edit state, "bo", ["GEN"]))
+      == (user == "staff")
+  }
+
+  for before in [open_state(), allocating_state(), running_state()] {
+    expect not is_allowed(
+      before,
+      user,
+      state => set_transcript(edit state, "ann", ["GEN", "MATH"]),
+      closing_time,
+    )
+  }
+}
+
+test "a correction keeps the transcript behind a result" {
+  expect not is_allowed(running_state(), "staff", state => {
+    state.enrollments.put(("r", "bo"), Enrollment { name: "bo", completed: ["GEN"] })
+  })
+}
+
+test "a transcript covers all that its student holds or waits for" {
+  var before = each(published_state(), running_state())
+  expect not is_allowed(before, "staff", state => set_transcript(edit state, "ann", []))
+  expect not is_allowed(before, "staff", state => {
+    set_transcript(edit state, "ann", [])
+    set_schedule(edit state, "ann", [])
+  })
+
+  set_transcript(edit before, "bo", ["GEN"])
+  set_schedule(edit before, "bo", [3], [(0, none)])
+  lapses = each(false, true)
+  expect lapses == is_allowed(before, "staff", state => {
+    set_transcript(edit state, "bo", [])
+    if lapses { set_schedule(edit state, "bo", [3]) }
   })
 }

@@ -861,6 +861,8 @@ test "a student who lost a place is ahead of one who holds fewer and asked first
     _ = end_in(staff, round, day)
     for student in [gus, fay] { _ = ask(student, round, "X-1") }
     expect summaries([fay, gus], round) == ["Y-1 | X-1 at 1", "| X-1 at 2"]
+    expect correct(staff, round, fay.name, ["MATH"]).status() == 200
+    expect summaries([fay, gus], round) == ["Y-1 | X-1 at 1", "| X-1 at 2"]
     expect set_benches(staff, round, "X-1", 2).json_at("sections.3")
       == `{"section":"X-1","benches":2,"filled":2,"waiting":1}`
     expect summaries([fay, gus], round) == ["X-1, Y-1 |", "| X-1 at 1"]
@@ -1147,6 +1149,20 @@ test "staff can correct a student before add/drop starts, but not after it ends"
   })
 }
 
+test "a correction is refused while the round is allocating" with scenarios {
+  with_server(() => {
+    Term { staff, round, bob, .. } = open_roomy_term()
+
+    // A simulated allocation takes no time, so the correction has to be right behind the closing.
+    replies = tasks.map_index(2, i => {
+      if i == 0 { staff.post("{round}/close", "") } else { correct(staff, round, "bob", ["GEN"]) }
+    })
+
+    expect replies[0].status() == 202 and refusal_of(replies[1]) == "409 closed"
+    expect transcript_of(bob, round) == "[]"
+  })
+}
+
 test "a student can't correct their own record, and a malformed list changes nothing"
     with scenarios {
   with_server(() => {
@@ -1155,6 +1171,116 @@ test "a student can't correct their own record, and a malformed list changes not
     expect correct(staff, round, "dan", ["gen"]).status() == 400
     expect transcript_of(dan, round) == "[]"
     expect refusal_of(ask(dan, round, "ORG-A")) == "400 missing_prerequisite"
+  })
+}
+
+test "a correction that a held place stands in the way of is refused, and changes nothing"
+    with scenarios {
+  has_started = each(false, true)
+  with_server(() => {
+    Class { staff, round, ann, .. } = if has_started { running_class() } else { published_class() }
+    _ = ask(ann, round, "ORG-B", "ORG-A")
+    expect refusal_of(correct(staff, round, "ann", ["MATH"])) == "409 prerequisite_in_use"
+    expect transcript_of(ann, round) == `["GEN"]`
+    expect summaries([ann], round) == ["ORG-A | ORG-B for ORG-A at 1"]
+
+    _ = end_in(staff, round, day)
+    _ = drop(ann, round, "ORG-A")
+    expect correct(staff, round, "ann", ["MATH"]).status() == 200
+    expect summaries([ann], round) == ["|"]
+  })
+}
+
+test "a request that's left without its prerequisite lapses, and the line moves up" with scenarios {
+  has_started = each(false, true)
+  with_server(() => {
+    Class { staff, round, ann, bob, cat, .. } = if has_started {
+      running_class()
+    } else {
+      published_class()
+    }
+
+    _ = ask(cat, round, "ORG-A")
+    expect summary(ask(bob, round, "ORG-A", "ORG-B")) == "ORG-B | ORG-A for ORG-B at 2"
+    expect correct(staff, round, "cat", []).body == `{"name":"cat","completed":[]}`
+    expect summaries([bob, cat], round) == ["ORG-B | ORG-A for ORG-B at 1", "|"]
+
+    expect correct(staff, round, "cat", ["GEN"]).status() == 200
+    _ = end_in(staff, round, day)
+    _ = drop(ann, round, "ORG-A")
+    expect summaries([bob, cat], round) == ["ORG-A |", "|"]
+  })
+}
+
+test "corrections change neither a result nor what was ruled out" with scenarios {
+  with_server(() => {
+    Term { staff, round, ann, bob } = open_roomy_term()
+    _ = correct(staff, round, "bob", ["GEN", "SAFE"])
+    _ = submit(bob, round, all_three())
+    _ = correct(staff, round, "bob", ["GEN"])
+    close_and_await(staff, round)
+    class = [ann, bob]
+    results = class.map(student => student.get("{round}/result"))
+    expect results.map(shown => shown.int_at("ruled_out.size")) == [0, 1]
+
+    _ = end_in(staff, round, day)
+    _ = drop(ann, round, "ORG-A")
+    transcripts: List<List<Str>> = [[], ["GEN", "SAFE"], ["SAFE"]]
+    for count, completed in transcripts {
+      for i, student in class {
+        if count == 2 {
+          expect staff.delete("{round}/students/{student.name}").status() == 204
+        }
+
+        expect correct(staff, round, student.name, completed).status() == 200
+        expect student.get("{round}/result").body == results[i].body
+        expect ruled_out(student, "{round}/enrollment") == results[i].json_at("ruled_out")
+      }
+
+      kill()
+      start([])
+    }
+  })
+}
+
+test "when a correction races with a drop, nobody gets a place that they don't qualify for"
+    with scenarios {
+  with_server(() => {
+    Class { staff, round, ann, cat, dan, .. } = running_class()
+    _ = ask(cat, round, "ORG-A")
+    replies = simulate(only: [], () => tasks.map_index(4, i => match i {
+      0 => correct(staff, round, "cat", [])
+      1 => drop(ann, round, "ORG-A")
+      2 => correct(staff, round, "dan", ["GEN"])
+      else => ask(dan, round, "ORG-A")
+    }))
+
+    expect replies[1].status() == 200 and replies[2].status() == 200
+    is_dan_in_time = replies[3].status() == 200
+    if not is_dan_in_time { expect refusal_of(replies[3]) == "400 missing_prerequisite" }
+    if replies[0].status() == 200 {
+      expect transcript_of(cat, round) == "[]"
+      expect summaries([cat, dan], round) == ["|", if is_dan_in_time { "ORG-A |" } else { "|" }]
+    } else {
+      expect refusal_of(replies[0]) == "409 prerequisite_in_use"
+      expect transcript_of(cat, round) == `["GEN"]`
+      expect summaries([cat, dan], round)
+        == ["ORG-A |", if is_dan_in_time { "| ORG-A at 1" } else { "|" }]
+    }
+  })
+}
+
+test "whatever fails during a correction, all of it is saved or none is" with scenarios {
+  set_time_limit(5m)
+  with_server(() => {
+    Class { staff, round, cat, .. } = running_class()
+    _ = ask(cat, round, "ORG-A")
+    reply = simulate(() => correct(staff, round, "cat", []))
+    power_loss()
+    start([])
+    after = [transcript_of(cat, round)] + summaries([cat], round)
+    expect after == ["[]", "|"]
+      or (reply.end is not :status(200) and after == [`["GEN"]`, "| ORG-A at 1"])
   })
 }
 
@@ -1349,4 +1475,15 @@ test "neither staff nor a classmate can tell whose request is waiting" with scen
     _ = end_in(staff, round, -1s)
     try_late_changes([bob, staff, anonymous()], round, samples.chemistry())
   }, except: free_a_bench)
+}
+
+test "the reply to a correction doesn't tell staff whether a request lapsed" with scenarios {
+  with_server(() => {
+    Class { staff, round, cat, .. } = running_class()
+    without_request = correct(staff, round, "cat", [])
+    _ = correct(staff, round, "cat", ["GEN"])
+    expect summary(ask(cat, round, "ORG-A")) == "| ORG-A at 1"
+    with_request = correct(staff, round, "cat", [])
+    expect with_request.status() == 200 and with_request.body == without_request.body
+  })
 }

@@ -125,6 +125,29 @@ def ask_for_sixteen(student, round_path):
         call("PUT", f"{round_path}/requests/{code('S', number)}", token, {})
 
 
+def correct_before_start(round_path, staff, student, transcript):
+    """All 16 requests outlast the first correction, and lapse in the second."""
+    name, token = student
+    path, timetable = f"{round_path}/students/{name}", call("GET", f"{round_path}/timetable", token)
+    timed("correcting", "PUT", path, staff, {"completed": transcript["completed"][::-1]})
+    assert call("GET", f"{round_path}/timetable", token) == timetable
+    timed("correcting, with lapses", "PUT", path, staff, {"completed": transcript["completed"][:-1]})
+    assert call("GET", f"{round_path}/timetable", token)["waiting"] == []
+    call("PUT", path, staff, transcript)
+    ask_for_sixteen(student, round_path)
+
+
+def correct_latecomer(round_path, staff, student, transcript):
+    """The student waits for a full section, so the line is served again when that request lapses."""
+    name, token = student
+    sections = call("GET", f"{round_path}/benches", staff)["sections"]
+    full = next(each["section"] for each in sections if each["filled"] == each["benches"])
+    assert len(call("PUT", f"{round_path}/requests/{full}", token, {})["waiting"]) == 1
+    shorter = {"completed": transcript["completed"][:-1]}
+    timed("correcting during add/drop", "PUT", f"{round_path}/students/{name}", staff, shorter)
+    assert call("GET", f"{round_path}/timetable", token) == {"places": [], "waiting": []}
+
+
 def check_add_drop(round_path, staff, students):
     sections = timed("reading the benches", "GET", f"{round_path}/benches", staff)["sections"]
     seated, lines = ({each["section"]: [] for each in sections} for _ in range(2))
@@ -163,11 +186,15 @@ def add_and_drop(staff, form, students):
     last = timed("reading a timetable", "GET", f"{round_path}/timetable", token)["waiting"][15]["section"]
     timed("cancelling", "DELETE", f"{round_path}/requests/{last}", token)
     timed("asking", "PUT", f"{round_path}/requests/{last}", token, {})
+    correct_before_start(round_path, staff, students[0], transcript)
     timed("starting add/drop", "PUT", f"{round_path}/add-drop", staff, {"ends_at": "2999-01-01T00:00:00Z"})
     held = call("GET", f"{round_path}/timetable", token)["places"][0]["section"]
+    refusal = timed("refusing a correction", "PUT", f"{round_path}/students/{name}", staff, {"completed": []}, status=409)
+    assert refusal["error"] == "prerequisite_in_use"
     timed("dropping", "DELETE", f"{round_path}/places/{held}", token)
     timed("withdrawing", "DELETE", f"{round_path}/students/{name}", staff, status=204)
     timed("enrolling", "PUT", f"{round_path}/students/{name}", staff, transcript)
+    correct_latecomer(round_path, staff, students[0], transcript)
     timed("adding benches", "PUT", f"{round_path}/benches/{held}", staff, {"benches": 10_000})
     check_add_drop(round_path, staff, students)
 
@@ -198,6 +225,9 @@ def main():
         server.kill()
         server.wait()
         server = start()
+        if STUDENTS == 5000:  # A smaller round may be published already.
+            refusal = call("PUT", f"{round_path}/students/student0", staff, {"completed": []}, status=409)
+            assert refusal["error"] == "closed"
         await_results(round_path, staff)
         check_results(round_path, staff, students)
         assert call("GET", f"{round_path}/result", students[0][1])["ruled_out"] == told

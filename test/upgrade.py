@@ -75,6 +75,16 @@ def a_published_round_can_have_add_drop():
         assert call("GET", f"{path}/result", ann) == result
 
 
+def a_published_round_can_have_corrections():
+    with older_round("Published") as (path, staff, ann):
+        result, timetable = (call("GET", f"{path}/{page}", ann) for page in ("result", "timetable"))
+        completed = call("GET", f"{path}/enrollment", ann)["completed"] + ["MATH"]
+        call("PUT", f"{path}/students/ann", staff, {"completed": completed})
+        assert call("GET", f"{path}/enrollment", ann)["completed"] == completed
+        assert call("GET", f"{path}/result", ann) == result
+        assert call("GET", f"{path}/timetable", ann) == timetable
+
+
 def an_open_round_closes_as_it_is():
     with older_round("Open") as (path, staff, ann):
         assert meetings_after_closing(path, staff, ann) == OVERLAPPING
@@ -92,5 +102,6 @@ def a_revision_has_to_correct_the_section():
 
 a_result_only_gains_what_was_ruled_out()
 a_published_round_can_have_add_drop()
+a_published_round_can_have_corrections()
 an_open_round_closes_as_it_is()
 a_revision_has_to_correct_the_section()

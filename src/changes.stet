@@ -73,7 +73,7 @@ pub fn State.enroll(
     return @correct((round_id, known.id), completed, tx.now)
   }
 
-  _ = @is_late_change(round_id, tx.now)
+  _ = @is_late_change(round_id, tx.now)  // Anything else needs an open round, or add/drop running.
   member =
     account else fail error.new(404, "nobody has joined by that name", code: "no_such_account")
   is_new = not @enrollments.has((round_id, member.id))
@@ -88,6 +88,9 @@ pub fn State.enroll(
 
 // Replaces an enrolled student's transcript after publishing.
 fn State.correct(edit self, key: (Text, Text), completed: Completed, now: Moment) -> Enrollment {
+  claim if succeeds { @enrollments.row(key)?.completed == completed }
+  claim if fails { identical(self, old self) }
+
   was = error.found(@enrollments.get(key))
   offered = @published(key.0).catalog
   own = @schedule(key)

@@ -120,6 +120,18 @@ pub fn Schedule.drop(edit self, section: Int) {
 // without its prerequisites, so that correction is refused. A request lapses instead, since a
 // refusal would tell staff whose it is.
 pub fn Schedule.after_correction(self, catalog: Catalog, completed: [Code]) -> Schedule {
+  claim succeeds == every place in @places { catalog.admits(completed, place) }
+  claim if succeeds {
+    result.places == @places
+      and result.has_lost_place == @has_lost_place
+      and result.requests == @requests.filter(request => catalog.admits(completed, request.section))
+  }
+
+  // Whatever the transcript was, nothing is left that the new one doesn't allow.
+  claim every earlier: List<Code> {
+    if succeeds and @is_valid(catalog, earlier) { result.is_valid(catalog, completed) }
+  }
+
   if not @places.all(index => catalog.is_qualified(completed, catalog.sections[index])) {
     fail error.conflict(
       "the student holds a place that needs a course which this list leaves out",

@@ -330,7 +330,7 @@ fn State.has_add_drop_ended(self, round_id: Str, now: Moment) -> Bool {
 
 // That's from publishing until add/drop ends, even before it has started.
 fn State.takes_requests(self, round_id: Str, now: Moment) -> Bool {
-  @is_published(round_id) and not @has_add_drop_ended(round_id, now)
+  @add_drops.read(round_id, add_drop => now < add_drop.ends_at) else @is_published(round_id)
 }
 
 fn State.schedule(self, key: (Text, Text)) -> Frozen<Schedule> {

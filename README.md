@@ -54,7 +54,7 @@ curl $round/result -H "$ann"
 | `POST /join`, `/login`, `/logout` | anyone | The first two return a bearer token |
 | `POST /rounds`, `PUT /rounds/:round` | staff | Opens a round, or revises one that's still open |
 | `GET /rounds`, `/rounds/:round` | staff, its students | `status` is `open`, `allocating` or `published`. Pass a list's `next` as `?from=` for its next page |
-| `PUT`, `DELETE /rounds/:round/students/:name` | staff | Enrolls an account with its `completed` courses, or withdraws it. That works before closing, and while add/drop runs |
+| `PUT`, `DELETE /rounds/:round/students/:name` | staff | Enrolls an account with its `completed` courses, or withdraws it. That works before closing, and while add/drop runs. `PUT` also corrects an enrolled student, before closing and from publishing until add/drop ends |
 | `GET /rounds/:round/students` | staff | Who's enrolled, and whether they've submitted |
 | `GET /rounds/:round/enrollment` | a student | The courses that they're recorded as having completed, and what's `ruled_out` |
 | `PUT`, `GET /rounds/:round/preferences` | a student | Their sealed preferences |
@@ -86,6 +86,8 @@ Requests stand in one line: those who lost a place in the repair, then those who
 
 Requests may be made from publishing until the end, and cancelled at any time. Dropping, enrolling, withdrawing and changing benches need add/drop to be running, and are otherwise `closed`. A latecomer has no places and no result. A withdrawn student loses their places and requests, and sees their old result and preferences if they're enrolled again. Results, prices and the catalog stay as published.
 
+Staff may correct an enrolled student's `completed` list for as long as requests may be made. The student keeps their places, their priority and the ages of their requests, and their result and `ruled_out` don't change. A request that now lacks a prerequisite lapses. If a place that they hold would lack one, the correction is refused with 409 `prerequisite_in_use`, and can be sent again once they've dropped it.
+
 With 5,000 students who each wait for 16 sections, the start takes about 0.3 seconds, and other changes take up to about 40 ms. Once add/drop has been used, a version from before it won't start on the data.
 
 ## What's proved, checked and tested
@@ -105,10 +107,11 @@ With 5,000 students who each wait for 16 sections, the start takes about 0.3 sec
 - Granting comes to an end, overbooks no section, and leaves no bench empty that someone waits for.
 - If a student's timetable and requests were valid, they still are after asking, dropping or any run of grants. In that run they gain only sections that they asked for, and lose only a place that they offered for one that they now hold.
 - A grant makes just those requests lapse that would now be refused. A request that none of the refusals applies to is accepted, if the student has fewer than 16.
+- A student's places allow a correction exactly when the new list has all of their prerequisites. The places and the priority then stay, just the requests that lack a prerequisite lapse, and the rest keep their ages. What was valid by the old list is valid by the new one.
 - Which refusal is given, asking again, cancelling, clearing `give_up`, the ages of requests, the `waiting` counts, and the routes and changes that call all this are only tested, apart from what's checked below.
 
 **Proved of the server,** taking the store's word for how it keeps rows:
-- Only staff set up rounds and enroll students, only a student sets their own preferences, and none of that happens after closing, except that staff may add or remove a student while add/drop runs. Only staff set add/drop's end and benches, and only after publishing. Published results never change, and nor does the transcript behind one. These hold for every route and job, and are also checked on every change.
+- Only staff set up rounds and enroll students, only a student sets their own preferences, and none of that happens after closing, except that staff may add or remove a student while add/drop runs, and correct one from publishing until it ends. Only staff set add/drop's end and benches, and only after publishing. Published results never change, and nor does the transcript behind one. These hold for every route and job, and are also checked on every change.
 - No route or job opens or revises a round with a section whose own meetings overlap, and that check refuses no other catalog. It's also checked on every change. The refusal's status and `field` are only tested.
 - A round accepts and saves well-formed preferences exactly when an enrolled student sends them in time, and may take each section that they list.
 - Closing reads each enrolled student's own preferences and transcript, publishing saves each result under the id that it's paired with, and a student reads back their own. The job that joins those steps to the allocation is only tested, and so is saving the catalog and transcripts as staff sent them.
@@ -122,6 +125,7 @@ With 5,000 students who each wait for 16 sections, the start takes about 0.3 sec
 **Checked on every change after publishing,** which is refused otherwise:
 - No section is overbooked, and while add/drop runs none has an empty bench that someone waits for.
 - A timetable has at most four places, no two of which conflict, and nobody comes to hold or wait for a section that they lack a prerequisite for or that clashes with itself.
+- A transcript that's saved has the prerequisites of all that its student holds or waits for.
 - Places only change while add/drop runs. Nobody else's change takes a student's place, unless it withdraws them or gives them what they offered it for.
 - Only a student makes their own requests, and one who's withdrawn has no places or requests.
 
@@ -130,7 +134,8 @@ With 5,000 students who each wait for 16 sections, the start takes about 0.3 sec
 - An allocation finishes without a panic, and the lottery is even.
 - The prices come close to clearing. Everything that's proved above would hold at any prices. Exact ones don't always exist, and the search may miss them when they do. It's hardest when students want the same sections, and in 100 drawn rounds of that kind it misses by at most 5% of the benches.
 - No reply to anyone else, before or after publishing, depends on scores that made no difference to the allocation. Only staff can see another student's timetable.
-- Add/drop's replies, refusals and times agree with the plain version, and don't tell staff or a classmate whose request is waiting. Once it's granted, the class lists show it.
-- Closing, and a drop with the grants that follow it, survive crashes, disk faults and requests that race with them.
+- Add/drop's replies, refusals and times agree with the plain version, and don't tell staff or a classmate whose request is waiting. Once it's granted, the class lists show it. Staff can also work it out from the `waiting` counts, by withdrawing the student or correcting away a prerequisite (see NOTES.md).
+- A correction is accepted at the right times, shows at once, and changes nothing if it's refused. Its reply doesn't say whether a request lapsed.
+- Closing, a correction, and a drop with the grants that follow it, survive crashes, disk faults and requests that race with them.
 
 test/term.py runs a term and a busy add/drop through the built server, and slow/largest.sh does that with 5,000 students. test/upgrade.py starts it on data that an earlier version saved.

@@ -94,29 +94,40 @@ With 5,000 students who each wait for 16 sections, the start takes about 0.3 sec
 
 **Proved of every allocation** that's worked out. Start from the claims of `allocate`, in src/allocation.stet.
 - No section has more students than benches.
-- No timetable has two sections that clash, a missing prerequisite or two sections of one course. Nor does it have a section that the student didn't list, or more than they asked for. A section's own meetings are compared when it's saved, and never with another round's.
+- No timetable has two sections that clash, a missing prerequisite or two sections of one course. Nor does it have a section that the student didn't list, or more than they asked for. This doesn't cover a clash with another round, or within one section, which is refused as the round is saved.
 - No budget is more than 5% above another.
 - What a student bought is within their budget at the published prices. By their own scores and pairs, no valid timetable from their short list is both affordable and better.
 - The places recorded as lost are the ones that the repair took, and each section loses just as many as it was overbooked by.
-- Those who lost a place have first refusal of spare ones. The final timetables follow from the repaired ones by a series of moves, in each of which one student takes their best timetable from their own places and the empty benches. Nobody moves while someone ahead in the queue could gain, and those who lost a place are ahead of all who didn't.
-- Within those two groups, the queue puts a smaller share first. For the same places held, a student's share is the same whatever they say of sections with no benches, or of their pairs. Such a section can still affect prices and what's bought (see NOTES.md). The rest of working out the shares, with passing in the round's benches and passing that part of the order on to the offers, is only tested.
+- Those who lost a place have first refusal of spare ones. After the repair, students move one at a time, each to their best timetable from their own places and the empty benches. Nobody who lost no place moves while someone who lost one could gain.
+- Among those who lost a place, and among the rest, the queue puts a smaller share first. Nobody moves while someone ahead of them could gain. That the offers get this queue, made from the right shares, is only tested.
+- For the same places held, a student's share doesn't depend on what they say of a section with no benches, or of its pairs. Such a section can still affect prices, what's bought and who has priority (see NOTES.md).
 - The offers come to an end, never lower a student's score, and leave nobody able to do better with the empty benches.
 
 **Proved of add/drop's line.** Start from the claims of `serve`, in src/waiting_line.stet, and those in src/schedule.stet.
 - Each grant is of a request whose section has an empty bench, and no such request is ahead of it. `position` counts those ahead in the same order.
 - Granting comes to an end, overbooks no section, and leaves no bench empty that someone waits for.
-- If a student's timetable and requests were valid, they still are after asking, dropping or any run of grants. In that run they gain only sections that they asked for, and lose only a place that they offered for one that they now hold.
-- A grant makes just those requests lapse that would now be refused. A request that none of the refusals applies to is accepted, if the student has fewer than 16.
+- Asking, dropping and granting keep a student's timetable and requests valid. Grants give them only sections that they asked for, and take only a place that they offered for one that they now hold.
+- When a student is granted a request, just those of their others lapse that would now be refused.
+- A request that none of the refusals applies to is accepted, if the student has fewer than 16.
 - A student's places allow a correction exactly when the new list has all of their prerequisites. The places and the priority then stay, just the requests that lack a prerequisite lapse, and the rest keep their ages. What was valid by the old list is valid by the new one.
-- Which refusal is given, asking again, cancelling, clearing `give_up`, the ages of requests, the `waiting` counts, and the routes and changes that call all this are only tested, apart from what's checked below.
+
+Apart from what's checked below, the rest of add/drop is only tested:
+- That a request otherwise stays in line, at its age, until it's granted or cancelled.
+- That a student keeps their priority after a grant, a drop, a cancellation or a withdrawal.
+- Which refusal is given, asking again, cancelling, clearing `give_up` and the `waiting` counts.
+- The routes, and the code that reads and saves the line.
 
 **Proved of the server,** taking the store's word for how it keeps rows:
-- Only staff set up rounds and enroll students, only a student sets their own preferences, and none of that happens after closing, except that staff may add or remove a student while add/drop runs, and correct one from publishing until it ends. Only staff set add/drop's end and benches, and only after publishing. Published results never change, and nor does the transcript behind one. These hold for every route and job, and are also checked on every change.
+- These hold for every route and job, and are also checked on every change:
+  - Only staff set up a round, only a student sets their own preferences, and neither happens after closing.
+  - Only staff enroll, withdraw or correct a student. After closing, they can enroll or withdraw only while add/drop runs, and correct only from publishing until it ends.
+  - Only staff set add/drop's end and benches, and only after publishing.
+  - Published results never change, and nor does the transcript behind one.
 - No route or job opens or revises a round with a section whose own meetings overlap, and that check refuses no other catalog. It's also checked on every change. The refusal's status and `field` are only tested.
 - A round accepts and saves well-formed preferences exactly when an enrolled student sends them in time, and may take each section that they list.
 - Closing reads each enrolled student's own preferences and transcript, publishing saves each result under the id that it's paired with, and a student reads back their own. The job that joins those steps to the allocation is only tested, and so is saving the catalog and transcripts as staff sent them.
 - A student's result names every place that they lost and no other. It has their saved timetable, purchase and budget, and the price of each section that they listed, unless staff dropped it. The notice's wording, the route that sends the result, the class lists and the full list of prices are only tested.
-- `ruled_out` has just the sections of the student's saved short list that the allocation can't give them for being dropped or for a missing prerequisite, by their transcript at closing. They're in order, each with its true reason and each missing prerequisite once. The order within `missing`, and the two routes that send it, are only tested.
+- `ruled_out` has just those sections of the student's short list that were dropped, or that they lacked a prerequisite for at closing. They're in order, each with its true reason and each missing prerequisite once. The order within `missing`, and the two routes that send it, are only tested.
 - Replacing a student's stored preferences makes no difference to what anyone else reads, or to how they're refused. That covers the reads listed in src/privacy.stet, and trusts each route to pass the real caller. It doesn't cover writes, timing, or whether the student has submitted, which staff may know. Prices, demand and class lists are worked out from everyone's preferences, so in a small round they can show what someone wanted.
 
 **Checked as results are saved,** which is refused otherwise:

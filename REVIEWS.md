@@ -36,3 +36,45 @@ Two of README.md's figures aren't worst cases:
 ### What's called proved
 
 README.md didn't say that a request's staying in line, and a student's keeping their priority, are only tested. In a scratch copy, `Schedule.drop` was made to throw away all of the student's requests, and `Schedule.after_grant` to end their priority. The claims of both, and of `serve`, were still proved. The real code does neither.
+
+## 2027-01-09, at 05a70f1
+
+**One bug was found.** The ten gaps above still stand, since no code has changed.
+
+### The bug
+
+**One crowded section spoils the prices of unrelated ones. Students who asked for the same thing end with four places or none, though there's a bench for each.**
+
+*Input.* A round has 17 sections, each of its own course, with no clashes or prerequisites.
+
+- S0 to S15 have 1 bench each. 16 students list all of them in that order, scored 100, 95, … 25, with `max_sections` 4.
+- BIG has 300 benches. 400 other students list only BIG, scored 100, with `max_sections` 1.
+
+*The right answer.* Each of the 16 gets one place, and the repair takes none. SPEC.md has the service search for prices that fit the benches, on nearly equal budgets, and here exact ones always exist. S0 costs the largest of the 16 budgets, S1 the second largest, and so on, and BIG costs the 300th largest of its students' budgets. No student links the two groups, so BIG's benches should make no difference to the 16. If BIG has 400 benches and nothing else changes, the program does give them one each, in 29 of 30 rounds.
+
+*What it did.* In all of 30 rounds, 2 to 5 of the 16 got nothing while others got 2, 3 or 4, and the repair took 6 to 16 places. In one, the prices of S0 to S15 ran from 104,436 down to 41,294. The student with 100,769 points ended with four places, and five with larger budgets ended with none.
+
+It grows with the round:
+
+| Round | Rounds run | Students left with nothing | Someone got four in |
+|-|-|-|-|
+| 48 students, S0 to S15 with 3 benches each, and 800 students for BIG's 600 | 30 | 5 to 11 of 48 | 7 |
+| The same, with 800 benches in BIG | 30 | none | none |
+| Ten groups of 16, each with its own 16 sections, and 400 students for BIG's 100 | 60 | 25 to 43 of 160 | 57 |
+| The same, with 400 benches in BIG | 30 | 1, in one round | none |
+
+With ten groups, the prices missed clearing by 33% to 55% of all the round's benches, and the repair took 63 to 116 places. It's milder if scores differ. With each moved by up to 10 at random, the ten groups still left 4 to 14 students with nothing in every round, and none once BIG had room. It was rare with 12 benches in each small section.
+
+README.md warns that the search may miss exact prices. This counts as a bug all the same, since README.md also says that they "come close to clearing", a miss of a third or more isn't close, and it happens every time. Results are final, so staff can't run the round again.
+
+### What else was tried
+
+All of it went through the built server, and showed no other bug.
+
+- How evenly places are shared, in 3,600 rounds of up to 150 students and about 1,000 that mix large and small groups. The mixed ones led to the bug.
+- Twelve more rounds of 5,000 students, of which the slowest took 55 seconds. Also 5,000 exchanges from one change of benches, and 500 callers at once.
+- 400 rounds whose deadlines were brought forward to one moment, the evenness of their lotteries, and paging through them, also with someone else's cursor.
+- Twelve stops and kills during one allocation, with another round queued behind it. A second server on the same data, data reached through a link, and data files cut short.
+- Data that the version before corrections saved in the middle of add/drop.
+- Strangers on the two routes that the last review left out, a late retry of older preferences, 30 copies of one request at once, and a token after logging out and a restart.
+- Names that need escaping in a path, years before 0 and after 9999 across a restart, and whether the log shows a section or a score.

@@ -188,7 +188,7 @@ pub fn separate_sections(benches: [Benches]) -> Catalog {
   Catalog {
     courses: List.filled_by(benches.size, i => Course { code: "C{i}" }),
     sections: List.filled_by(benches.size, i => {
-      meetings: List<Meeting> = [meeting(Weekday.all[i % 5], 9 + i / 5, 10 + i / 5)]
+      meetings: List<Meeting> = [meeting(Weekday.all[i % 7], i / 7, i / 7 + 1)]
       Section { code: "S{i}", course: "C{i}", benches: benches[i], meetings }
     }),
   }
@@ -201,6 +201,32 @@ pub fn wanting_all(catalog: Catalog, max_sections: SectionCount, drop: Int) -> P
   })
 
   Preferences { max_sections, short_list }
+}
+
+// Each group has `size` sections of its own, and a student for each of their benches, who ranks them
+// as the rest of the group does. Those sections and students come first. After them come one big
+// section, and `others` who list only that.
+pub data Groups {
+  count: Size = 1,
+  size: Size = 16,
+  benches: Benches = 1,
+  big: Benches = 300,
+  others: Size = 400,
+}
+
+pub fn Groups.sections(self) -> Size { @count * @size }
+pub fn Groups.members(self) -> Size { @sections() * @benches }
+
+// `more` has the benches of any further sections, which nobody lists.
+pub fn Groups.round(self, more: [Benches] = []) -> (Catalog, List<Preferences>) {
+  catalog = separate_sections(List.filled(@sections(), @benches) + [@big] + more)
+  members = List.filled_by(@members(), student => {
+    first = student / (@size * @benches) * @size
+    short_list = List.filled_by(@size, i => Wish { section: "S{first + i}", score: 100 - 5 * i })
+    Preferences { max_sections: 4, short_list }
+  })
+
+  (catalog, members + List.filled(@others, wanting(1, [("S{@sections()}", 100)])))
 }
 
 // The students copy one, two or three short lists, which mostly agree on the best sections and may

@@ -1,7 +1,7 @@
 import random
-import ./catalog { Benches, Catalog }
-import ./preferences { Preferences }
-import ./samples { chemistry, wanting }
+import ./catalog { Benches, Catalog, Code }
+import ./preferences { Pair, Preferences, Wish }
+import ./samples { Groups, chemistry, wanting }
 
 test "budgets all differ, and the lottery decides who gets which" {
   var rng = random.new(1)
@@ -96,4 +96,93 @@ test "prices nearly clear crowds of students who think alike" {
 
   expect percents_off.filter(percent => percent > 5).is_empty()
   expect percents_off.count(percent => percent <= 2) >= 90
+}
+
+// ## What one part of a round may do to another
+
+fn random_part(edit rng: Rng) -> (Catalog, List<Preferences>) {
+  match rng.below(3) {
+    0 => samples.ring_of_pairs(edit rng)
+    1 => Groups { size: rng.between(1, 6), big: rng.below(60), others: rng.below(60) }.round()
+    else => {
+      offered = samples.separate_sections(List.filled_by(5, _ => Benches(rng.below(5))))
+      (offered, List.filled_by(rng.below(12), _ => samples.random_wishes(edit rng, offered)))
+    }
+  }
+}
+
+// Returns the same wishes for a catalog in which this part's sections begin at `first`.
+fn moved(wanted: Preferences, part: Catalog, first: Int) -> Preferences {
+  Preferences {
+    max_sections: wanted.max_sections,
+    short_list: wanted.short_list.map(wish => {
+      Wish { ..wish, section: moved_code(wish.section, part, first) }
+    }),
+    pairs: wanted.pairs.map(pair => Pair {
+      ..pair,
+      first: moved_code(pair.first, part, first),
+      second: moved_code(pair.second, part, first),
+    }),
+  }
+}
+
+fn moved_code(code: Str, part: Catalog, first: Int) -> Code {
+  "S{first + (part.find_section(code) else panic("it's in the catalog"))}"
+}
+
+// The catalog begins with a section that has room for everyone.
+test "students who don't compete for any bench make no difference to each other's prices" (
+  seed: u32,
+) {
+  set_time_limit(5m)
+  var rng = random.new(seed), benches: List<Benches> = [1_000]
+  var parts = List<(Int, Int, List<Preferences>)>()
+  for _ in 0..2 {
+    (part, wishes) = random_part(edit rng)
+    var wanted = wishes.map(each => moved(each, part, benches.size))
+    if rng.chance(0.5) {
+      for edit each in wanted { each.short_list.push(Wish { section: "S0", score: 1 }) }
+    }
+
+    parts.push((benches.size, benches.size + part.sections.size, wanted))
+    benches.append(part.sections.map(section => section.benches))
+  }
+
+  offered = samples.separate_sections(benches)
+  everyone = parts[0].2 + parts[1].2
+  budgets = draw_budgets(everyone.size, edit rng)
+  together = search(offered, everyone, budgets).0
+  for at, (first, end, wanted) in parts {
+    alone = search(offered, wanted, budgets[at * parts[0].2.size..][..wanted.size]).0
+    expect together[first..end] == alone[first..end]
+  }
+}
+
+// Here the group does compete with the crowd, through students who list sections of both.
+test "prices clear a small group's sections, whatever the size of a crowd that it's linked to" {
+  set_time_limit(5m)
+  misses = List.filled_by(40, seed => {
+    var rng = random.new(seed)
+    others = rng.between(100, 600)
+    groups = Groups {
+      size: rng.between(8, 15),
+      benches: rng.between(1, 2),
+      big: rng.between(1, others - 1),
+      others,
+    }
+
+    var (offered, wanted) = groups.round()
+    if rng.chance(0.5) {
+      wanted.push(wanting(1, [("S{groups.size}", 100), ("S0", 50)]))
+    } else {
+      for edit each in wanted[..groups.members()] {
+        each.short_list.push(Wish { section: "S{groups.size}", score: 1 })
+      }
+    }
+
+    (prices, timetables) = search(offered, wanted, draw_budgets(wanted.size, edit rng))
+    misfits(offered, prices[..groups.size], timetables)
+  })
+
+  expect misses.count(places => places == 0) >= 34 and misses.all(places => places <= 4)
 }

@@ -3,7 +3,7 @@
 An HTTP service that shares out laboratory benches. Staff open a round and enroll students, who privately score a short list of sections and mark pairs that they'd like or dislike together. At closing the service:
 
 1. Gives each student a budget of 100,000 to 105,000 points, by lottery.
-2. Adjusts prices, up to 1,000 times, and keeps those at which everyone's best affordable timetable came closest to fitting the benches.
+2. Adjusts prices, up to 1,000 times, and keeps those at which everyone's best affordable timetable came closest to fitting the benches. Groups of students who don't compete for any bench get a search each.
 3. Removes any overbooking that's left, and tells each student who lost a place.
 4. Offers spare places, first to those students and then to whoever fared worst.
 

@@ -1,4 +1,5 @@
 // Budgets, and the search for prices at which students' choices fit the benches.
+import graph { UnionFind }
 import random { Rng }
 import ./catalog { Timetable }
 import ./menu { Menu }
@@ -64,9 +65,40 @@ fn excess(wanted: Int, benches: Int, price: Price) -> Int {
   if price == 0 { max(wanted - benches, 0) } else { wanted - benches }
 }
 
-fn gaps_at(prices: [Price], menus: [Menu], budgets: [Budget], benches: [Size]) -> List<Int> {
-  wanted = demand(choices(menus, budgets, prices), benches.size)
-  List.filled_by(benches.size, index => excess(wanted[index], benches[index], prices[index]))
+// Sections that may be overbooked, and all the students who list any of them. No student is in two
+// markets, so one's prices make no difference to the demand in another.
+data Market { sections: List<Int>, students: List<Int> }
+
+// `scarce` has the sections that may be overbooked, and `lists` has each student's.
+fn separate_markets(scarce: [Int], lists: [List<Int>]) -> List<Market> {
+  var links = UnionFind()
+  for list in lists {
+    for index in list { _ = links.union(list[0], index) }
+  }
+
+  students = List.filled_by(lists.size, student => student).filter(i => not lists[i].is_empty())
+  students.group_by(student => links.find(lists[student][0])).map((root, members) => {
+    Market { sections: scarce.filter(index => links.find(index) == root), students: members }
+  })
+}
+
+// `own` has a price for each of the market's sections, and `prices` for each of the catalog's.
+fn Market.post(self, own: [Price], edit prices: List<Price>) {
+  claim prices.size == old prices.size
+
+  for at, index in @sections { prices[index] = own[at] }
+}
+
+fn Market.gaps_at(
+  self,
+  prices: [Price],
+  menus: [Menu],
+  budgets: [Budget],
+  benches: [Size],
+) -> List<Int> {
+  chosen = @students.map(student => menus[student].best_affordable(prices, budgets[student]))
+  wanted = demand(chosen, benches.size)
+  @sections.map(index => excess(wanted[index], benches[index], prices[index]))
 }
 
 // The prices that have come closest to clearing so far. `error` is 0 if they clear.
@@ -74,7 +106,6 @@ type Closest { prices: List<Price>, error: Int = Int.max_value() }
 
 fn Closest.consider(edit self, prices: [Price], gaps: [Int]) {
   require prices.size == @prices.size
-  claim @prices.size == prices.size
 
   error = gaps.sum(gap => gap * gap)
   if error < @error { (@prices, @error) = (copy prices, error) }
@@ -84,9 +115,29 @@ fn Closest.consider(edit self, prices: [Price], gaps: [Int]) {
 pub fn find_prices(menus: [Menu], budgets: [Budget], benches: [Size]) -> List<Price> {
   claim result.size == benches.size
 
-  var closest = Closest { prices: benches.map(_ => Price(0)) }
-  adjust_together(edit closest, prices => gaps_at(prices, menus, budgets, benches))
-  adjust_separately(edit closest, prices => gaps_at(prices, menus, budgets, benches))
+  // A section with a bench for everyone who lists it stays free.
+  listed = menus.map(menu => menu.sections())
+  listers = demand(listed, benches.size)
+  scarce = List.filled_by(benches.size, index => index).filter(i => listers[i] > benches[i])
+  lists = listed.map(sections => scarce.filter(index => sections.has(index)))
+  var prices = benches.map(_ => Price(0))
+  for market in separate_markets(scarce, lists) {
+    found = search_market(market.sections.map(index => listers[index]), own => {
+      market.post(own, edit prices)
+      market.gaps_at(prices, menus, budgets, benches)
+    })
+
+    market.post(found, edit prices)
+  }
+
+  prices
+}
+
+// Finds one market's prices. `listers` has how many students list each of its sections.
+fn search_market(listers: [Int], find_gaps: fn([Price]) -> List<Int>) -> List<Price> {
+  var closest = Closest { prices: listers.map(_ => Price(0)) }
+  adjust_together(edit closest, listers, find_gaps)
+  adjust_separately(edit closest, find_gaps)
   closest.prices
 }
 
@@ -95,18 +146,19 @@ const first_joint_step = 10_000
 
 // Moves each price in proportion to its gap, by a step that slowly shrinks. Students who think
 // alike rush from one section to the next, and this way those swings cancel out, while the prices
-// that they all overbook keep rising together.
-fn adjust_together(edit closest: Closest, find_gaps: fn([Price]) -> List<Int>) {
-  claim closest.prices.size == (old closest).prices.size
-
+// that they all overbook keep rising together. A gap counts as a share of the students who list the
+// section, or a crowd's swings would leave the small sections' prices standing still.
+fn adjust_together(edit closest: Closest, listers: [Int], find_gaps: fn([Price]) -> List<Int>) {
   var prices = copy closest.prices, step = first_joint_step
   for _ in 0..joint_adjustments {
     gaps = find_gaps(prices)
     closest.consider(prices, gaps)
     if closest.error == 0 { return }
-    widest = gaps.map(gap => gap.abs()).max() else panic("some section hasn't cleared")
-    for index, gap in gaps {
-      prices[index] = (prices[index] + step * gap / widest).clamp(0, highest_price)
+    widest = List.filled_by(gaps.size, at => F64(gaps[at].abs()) / F64(listers[at]))
+      .find_max_by(share => share) else panic("some section hasn't cleared")
+    for at, gap in gaps {
+      change = step * gap * listers[widest] / (listers[at] * gaps[widest].abs())
+      prices[at] = (prices[at] + change).clamp(0, highest_price)
     }
 
     step -= step / 150
@@ -134,8 +186,6 @@ const adjustments_per_attempt = 100
 
 // Closes the last small gaps, with a dial for each section.
 fn adjust_separately(edit closest: Closest, find_gaps: fn([Price]) -> List<Int>) {
-  claim closest.prices.size == (old closest).prices.size
-
   var dials = closest.prices.map(price => Dial { price })
   for adjustment in 0..attempts * adjustments_per_attempt {
     if closest.error == 0 { return }

@@ -215,6 +215,9 @@ pub spec fn Menu.value(self, timetable: Timetable) -> Int {
   exact_worth(@picks_of(timetable), @listed, @pairs)
 }
 
+// Returns the sections of the short list that the student may take.
+pub fn Menu.sections(self) -> Set<Int> { Set.of(@listed.map(each => each.index)) }
+
 // Returns what a timetable is worth to the student.
 pub fn Menu.score(self, timetable: Timetable) -> Int {
   claim result == @value(timetable)

@@ -204,6 +204,16 @@ test "ten groups get nearly a bench each, though everyone also lists a section w
   expect left_out(groups, offered, wanted, lotteries: 10).filter(students => students > 3) == []
 }
 
+test "a section with no benches costs more than anyone has, whether or not it's listed" {
+  set_time_limit(5m)
+  var (offered, wanted) = Groups {}.round(more: [0, 0])
+  wanted.push(wanting(1, [("S17", 100)]))
+  applicants = wanted.map(each => Applicant { completed: [], wanted: each })
+  Allocation { sections, placements } = allocate(offered, applicants, each(0..10))
+  expect sections[17..] == List.filled(2, SectionOutcome { price: 105_001, demand: 0, filled: 0 })
+  expect placements[416].bought.is_empty() and placements[416].lost().is_empty()
+}
+
 // Everyone buys S0, nobody can afford the one bench of S1, and S2 has no benches.
 test "a section with no benches doesn't move a student up the queue" {
   offered = samples.separate_sections([2, 1, 0])

@@ -833,6 +833,27 @@ test "one more bench lets two students exchange sections" with scenarios {
   })
 }
 
+test "nobody can afford a section with no benches, but it can be given some later" with scenarios {
+  with_server(() => {
+    staff = log_in("staff")
+    form = round_form(offered: samples.separate_sections([0, 0]))
+    round = "/rounds/{staff.post("/rounds", form).text_at("id")}"
+    eve = enrolled(staff, round, "eve")
+    expect submit(eve, round, wanting(1, [("S0", 100)])).status() == 204
+    close_and_await(staff, round)
+    shown = eve.get("{round}/result")
+    expect shown.json_at("bought") == "[]" and shown.json_at("lost") == "[]"
+
+    _ = end_in(staff, round, day)
+    _ = set_benches(staff, round, "S0", 1)
+    expect summary(ask(eve, round, "S0")) == "S0 |"
+    for index in 0..2 {
+      expect eve.get("{round}/prices").json_at("prices.{index}")
+        == `{"section":"S` + "{index}" + `","price":105001,"benches":0,"demand":0,"filled":0}`
+    }
+  })
+}
+
 // Three students who can't all have their pairs also get Y-1, and one of them loses a place.
 test "a student who lost a place is ahead of one who holds fewer and asked first" with scenarios {
   var (offered, wanted) = samples.no_clearing_prices()

@@ -154,8 +154,10 @@ fn adjust_together(edit closest: Closest, listers: [Int], find_gaps: fn([Price])
     gaps = find_gaps(prices)
     closest.consider(prices, gaps)
     if closest.error == 0 { return }
-    widest = List.filled_by(gaps.size, at => F64(gaps[at].abs()) / F64(listers[at]))
-      .find_max_by(share => share) else panic("some section hasn't cleared")
+    widest = List
+        .filled_by(gaps.size, at => F64(gaps[at].abs()) / F64(listers[at]))
+        .find_max_by(share => share)
+      else panic("some section hasn't cleared")
     for at, gap in gaps {
       change = step * gap * listers[widest] / (listers[at] * gaps[widest].abs())
       prices[at] = (prices[at] + change).clamp(0, highest_price)

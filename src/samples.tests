@@ -203,9 +203,9 @@ pub fn wanting_all(catalog: Catalog, max_sections: SectionCount, drop: Int) -> P
   Preferences { max_sections, short_list }
 }
 
-// Each group has `size` sections of its own, and a student for each of their benches, who ranks them
-// as the rest of the group does. Those sections and students come first. After them come one big
-// section, and `others` who list only that.
+// Each group has `size` sections of its own, and a student for each of their benches, who ranks
+// them as the rest of the group does. Those sections and students come first. After them come one
+// big section, and `others` who list only that.
 pub data Groups {
   count: Size = 1,
   size: Size = 16,

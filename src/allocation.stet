@@ -60,6 +60,14 @@ pub fn allocate(catalog: Catalog, applicants: [Applicant], seed: Int) -> Allocat
     applicants[student].has_bought_best(catalog, placement, shown_prices)
   }
 
+  // Nobody buys a section that has no benches, so nobody gets priority by losing one.
+  claim every index, section in catalog.sections {
+    if section.benches == 0 {
+      result.sections[index].price == 105_001
+        and every placement in result.placements { not placement.bought.has(index) }
+    }
+  }
+
   // In the end, no empty bench would improve anyone's timetable.
   spec finals = result.placements.map(placement => placement.timetable)
   claim every student in 0..applicants.size {

@@ -22,6 +22,7 @@
 13. Nobody else sees which requests are mine.
 14. Once my record is corrected, what I ask for is judged by the new one.
 15. Only staff can correct my record, and a correction that's refused changes nothing.
+16. Nobody buys a section that has no benches.
 
 ## Other rules
 
@@ -37,7 +38,7 @@
 - The repair takes a place from whoever has lost the fewest so far, then whoever holds the most, and then the smallest budget. It never looks at scores.
 - A student is told of a lost place by a notice in their result. No mail is sent.
 - Faring worst means having the smallest share: the score of what a student holds after the repair, over that of their ideal timetable. The ideal leaves out sections with no benches, and their pairs. If it scores 0, the share is 1.
-- A section with no benches may be listed, is priced like any other, and isn't ruled out. Losing it in the repair gives priority, as any lost place does.
+- A section with no benches at closing may be listed, and isn't ruled out. Its price is 105,001, which nobody can afford. A result that an earlier version published stays as it is, with any priority that losing such a section gave.
 - Among those who lost a place, and among the rest, spare places go first to the smallest share of the ideal score, and then to the smallest budget. That order is fixed once, after the repair.
 - Priority is first refusal, and holds no bench in reserve. If a student who lost a place could only use a spare bench along with one that's still taken, it goes to someone behind them, who keeps it even if the other comes free later. That includes their own half of a pair, which they give back if it's worthless alone.
 - The sealed preferences answer an offer of a spare place. There's no step to accept it, so results are final as soon as they appear.

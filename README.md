@@ -100,7 +100,7 @@ With 5,000 students who each wait for 16 sections, the start takes about 0.3 sec
 - The places recorded as lost are the ones that the repair took, and each section loses just as many as it was overbooked by.
 - Those who lost a place have first refusal of spare ones. After the repair, students move one at a time, each to their best timetable from their own places and the empty benches. Nobody who lost no place moves while someone who lost one could gain.
 - Among those who lost a place, and among the rest, the queue puts a smaller share first. Nobody moves while someone ahead of them could gain. That the offers get this queue, made from the right shares, is only tested.
-- For the same places held, a student's share doesn't depend on what they say of a section with no benches, or of its pairs. Such a section can still affect prices, what's bought and who has priority (see NOTES.md).
+- A section with no benches is priced at 105,001, and nobody buys it. For the same places held, a student's share doesn't depend on what they say of such a section, or of its pairs.
 - The offers come to an end, never lower a student's score, and leave nobody able to do better with the empty benches.
 
 **Proved of add/drop's line.** Start from the claims of `serve`, in src/waiting_line.stet, and those in src/schedule.stet.

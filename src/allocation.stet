@@ -90,6 +90,7 @@ pub fn allocate(catalog: Catalog, applicants: [Applicant], seed: Int) -> Allocat
   prices = market.find_prices(menus, budgets, benches)
   placements = place(menus, budgets, benches, prices)
   proof offers_suit_applicants(catalog, applicants, menus, placements)
+  proof each_place_was_affordable(placements, prices)
 
   demand = market.demand(placements.map(placement => placement.bought), benches.size)
   filled = market.demand(placements.map(placement => placement.timetable), benches.size)

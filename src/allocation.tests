@@ -263,14 +263,3 @@ test "scores for a section that has no benches, and that nobody can afford, chan
 
   expect changed == []
 }
-
-// NOTES.md asks whether this should give priority.
-test "a section with no benches that's affordable is bought, and lost like any other" {
-  offered = samples.separate_sections([1, 0])
-  menus = [wanting(2, [("S0", 50), ("S1", 100)]), wanting(1, [("S0", 50)])].map(
-    wanted => Menu(offered, [], wanted)
-  )
-  placements = place(menus, [105_000, 100_000], offered.benches(), [105_001, 0])
-  expect placements.map(each => offered.codes(each.lost())) == [["S1"], []]
-  expect placements.map(each => offered.codes(each.timetable)) == [["S0"], []]
-}

@@ -71,6 +71,10 @@ data Market { sections: List<Int>, students: List<Int> }
 
 // `scarce` has the sections that may be overbooked, and `lists` has each student's.
 fn separate_markets(scarce: [Int], lists: [List<Int>]) -> List<Market> {
+  claim every market in result {
+    every index in market.sections { scarce.has(index) }
+  }
+
   var links = UnionFind()
   for list in lists {
     for index in list { _ = links.union(list[0], index) }
@@ -82,11 +86,13 @@ fn separate_markets(scarce: [Int], lists: [List<Int>]) -> List<Market> {
   })
 }
 
-// `own` has a price for each of the market's sections, and `prices` for each of the catalog's.
-fn Market.post(self, own: [Price], edit prices: List<Price>) {
-  claim prices.size == old prices.size
+// Returns the catalog's prices, with those of the market's sections replaced by `own`.
+fn Market.repriced(self, take prices: List<Price>, own: [Price]) -> List<Price> {
+  claim result.size == (old prices).size
+  claim every index, price in result { @sections.has(index) or price == (old prices)[index] }
 
   for at, index in @sections { prices[index] = own[at] }
+  prices
 }
 
 fn Market.gaps_at(
@@ -114,20 +120,22 @@ fn Closest.consider(edit self, prices: [Price], gaps: [Int]) {
 // Returns the prices that came closest to clearing every section. Exact ones may not exist.
 pub fn find_prices(menus: [Menu], budgets: [Budget], benches: [Size]) -> List<Price> {
   claim result.size == benches.size
+  claim every index, limit in benches {
+    if limit == 0 { result[index] == 105_001 }
+  }
 
-  // A section with a bench for everyone who lists it stays free.
+  // A section with no benches stays out of reach, and one with room for all who list it stays free.
   listed = menus.map(menu => menu.sections())
   listers = demand(listed, benches.size)
-  scarce = List.filled_by(benches.size, index => index).filter(i => listers[i] > benches[i])
+  scarce = List.filled_by(benches.size, index => index).filter(i => 0 < benches[i] < listers[i])
   lists = listed.map(sections => scarce.filter(index => sections.has(index)))
-  var prices = benches.map(_ => Price(0))
+  var prices = benches.map(limit => Price(if limit == 0 { highest_price } else { 0 }))
   for market in separate_markets(scarce, lists) {
     found = search_market(market.sections.map(index => listers[index]), own => {
-      market.post(own, edit prices)
-      market.gaps_at(prices, menus, budgets, benches)
+      market.gaps_at(market.repriced(prices, own), menus, budgets, benches)
     })
 
-    market.post(found, edit prices)
+    prices = market.repriced(prices, found)
   }
 
   prices

@@ -1,5 +1,5 @@
 // Lemmas that carry the claims about offers from the queue to the placements, and then from the
-// menus to the students' own preferences.
+// menus to the students' own preferences. The last one is about prices.
 part of allocation
 
 // This is what `allocate` claims of the offers, in terms of menus.
@@ -99,6 +99,16 @@ proof fn menus_agree_on_the_best(
   claim every student: Int {
     if is_content(student, menus, timetables, catalog.benches()) {
       has_no_use_for_spares(student, catalog, applicants, timetables)
+    }
+  }
+}
+
+proof fn each_place_was_affordable(placements: [Placement], prices: [Int]) {
+  require every price in prices { price >= 0 }
+  require every placement in placements { cost(placement.bought, prices) <= placement.budget }
+  claim every placement in placements {
+    every index, price in prices {
+      if placement.bought.has(index) { price <= placement.budget }
     }
   }
 }

@@ -644,7 +644,7 @@ fn correct(staff: TestClient, round: Str, name: Str, completed: [Str]) -> Reply 
   staff.put("{round}/students/{name}", form)
 }
 
-// Puts a timetable in a few words, as in "ORG-A | ORG-B for ORG-A at 2, BIO-A at 1".
+// Puts a timetable in a few words, as in "ORG-A | ORG-B for ORG-A at 2, BIO-A on hold".
 fn summary(shown: Reply) -> Text {
   places = List.filled_by(shown.int_at("places.size"), at => shown.text_at("places.{at}.section"))
   waiting = List.filled_by(shown.int_at("waiting.size"), at => {
@@ -654,7 +654,9 @@ fn summary(shown: Reply) -> Text {
       " for {shown.text_at("waiting.{at}.give_up")}"
     }
 
-    "{shown.text_at("waiting.{at}.section")}{offer} at {shown.int_at("waiting.{at}.position")}"
+    position = shown.json_at("waiting.{at}.position")
+    turn = if position == "null" { "on hold" } else { "at {position}" }
+    "{shown.text_at("waiting.{at}.section")}{offer} {turn}"
   })
 
   "{places.join(", ")} | {waiting.join(", ")}".trim()
@@ -1230,6 +1232,65 @@ test "a request that's left without its prerequisite lapses, and the line moves 
     _ = end_in(staff, round, day)
     _ = drop(ann, round, "ORG-A")
     expect summaries([bob, cat], round) == ["ORG-A |", "|"]
+  })
+}
+
+// Ann got ORG-A and BIO-A, and Bob got ORG-B, which leaves no bench empty. Cat and Dan submitted
+// nothing. All four have completed GEN.
+fn full_class(is_running: Bool = true) -> Class {
+  var offered = samples.chemistry()
+  _ = offered.sections.remove(2)  // PHYS-A
+  offered.sections[2].benches = 1
+  staff = log_in("staff")
+  round = "/rounds/{staff.post("/rounds", round_form(offered: offered)).text_at("id")}"
+  [ann, bob, cat, dan] =
+    ["ann", "bob", "cat", "dan"].map(name => enrolled(staff, round, name)) else panic("four")
+  expect submit(ann, round, wanting(2, [("ORG-A", 50), ("BIO-A", 50)])).status() == 204
+  expect submit(bob, round, wanting(1, [("ORG-B", 50)])).status() == 204
+  close_and_await(staff, round)
+  if is_running { expect end_in(staff, round, day).status() == 200 }
+  Class { staff, round, ann, bob, cat, dan }
+}
+
+test "a mistyped correction puts a request on hold, and mending it restores its turn"
+    with scenarios {
+  with_server(() => {
+    Class { staff, round, ann, cat, dan, .. } = full_class()
+    for student in [cat, dan] { _ = ask(student, round, "ORG-A") }
+    expect correct(staff, round, "cat", []).status() == 200
+    for _ in 0..2 {
+      expect cat.get("{round}/timetable").json_at("waiting")
+        == `[{"section":"ORG-A","give_up":null,"position":null}]`
+      expect summaries([dan], round) == ["| ORG-A at 1"]
+      expect staff.get("{round}/benches").int_at("sections.0.waiting") == 2
+      kill()
+      start([])
+    }
+
+    expect refusal_of(ask(cat, round, "ORG-A")) == "400 missing_prerequisite"
+    expect summaries([cat], round) == ["| ORG-A on hold"]
+    expect correct(staff, round, "cat", ["GEN"]).status() == 200
+    expect summaries([cat, dan], round) == ["| ORG-A at 1", "| ORG-A at 2"]
+    _ = drop(ann, round, "ORG-A")
+    expect summaries([cat, dan], round) == ["ORG-A |", "| ORG-A at 1"]
+  })
+}
+
+test "a request on hold is passed over, and may be granted as soon as it's restored"
+    with scenarios {
+  with_server(() => {
+    Class { staff, round, ann, bob, cat, dan } = full_class()
+    for section in ["ORG-A", "ORG-B"] { _ = ask(cat, round, section) }
+    _ = ask(dan, round, "ORG-A")
+    expect correct(staff, round, "cat", []).status() == 200
+    _ = drop(ann, round, "ORG-A")
+    expect summaries([cat, dan], round) == ["| ORG-A on hold, ORG-B on hold", "ORG-A |"]
+    _ = drop(bob, round, "ORG-B")
+    expect staff.get("{round}/benches").json_at("sections.1")
+      == `{"section":"ORG-B","benches":1,"filled":0,"waiting":1}`
+
+    expect correct(staff, round, "cat", ["GEN"]).status() == 200
+    expect summaries([cat], round) == ["ORG-B |"]
   })
 }
 

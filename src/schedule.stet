@@ -127,6 +127,14 @@ pub fn Schedule.after_correction(self, catalog: Catalog, completed: [Code]) -> S
       and result.requests == @requests.filter(request => catalog.admits(completed, request.section))
   }
 
+  // No correction costs a request its age.
+  claim if succeeds {
+    result.requests.size == @requests.size and every at, request in @requests {
+      result.requests[at].section == request.section
+        and result.requests[at].serial == request.serial
+    }
+  }
+
   // Whatever the transcript was, nothing is left that the new one doesn't allow.
   claim every earlier: List<Code> {
     if succeeds and @is_valid(catalog, earlier) { result.is_valid(catalog, completed) }

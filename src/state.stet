@@ -192,6 +192,22 @@ pub State is saved_state.Stored {
       requests_are_own,
     )
 
+    // A grant may make a student's other requests lapse.
+    requests_are_kept = schedules.all_changes(before.schedules, (key, _, _) => {
+      (was, own) = (before.schedule(key), after.schedule(key))
+      may_end =
+        key.1 == tx.user_id or not enrollments.has(key) or not was.places.has_all(own.places)
+      was.requests.all(earlier => {
+        serial = own.requests.first_where(request => request.section == earlier.section)?.serial
+        serial == earlier.serial or (serial is none and may_end)
+      })
+    })
+
+    tx.guard_rule(
+      "a request keeps its age, until its student cancels it, gets a place or is withdrawn",
+      requests_are_kept,
+    )
+
     places_are_kept = schedules.all_changes(before.schedules, (key, _, _) => {
       (round_id, student_id) = key
       (was, own) = (before.schedule(key), after.schedule(key))

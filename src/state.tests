@@ -217,6 +217,23 @@ test "places only change during add/drop, and are never taken away" {
   expect not is_allowed(before, "bo", state => set_schedule(edit state, "ann", [3]))
 }
 
+test "a request keeps its age, until its student cancels it, gets a place or is withdrawn" {
+  var before = running_state()
+  set_schedule(edit before, "ann", [0], [(1, 0), (2, 0)])
+  _ = before.add_drops.update("r", add_drop => { add_drop.benches = [1, 0, 0, 2] })
+  user = each("ann", "bo", "staff")
+  expect is_allowed(before, user, state => set_schedule(edit state, "ann", [0], [(1, 0)]))
+    == (user == "ann")
+  expect not is_allowed(before, user, state => {
+    var own: Schedule = copy state.schedule(("r", "ann"))
+    own.requests[1].serial = 2
+    state.schedules.put(("r", "ann"), Frozen.of(own))
+  })
+
+  _ = before.add_drops.update("r", add_drop => { add_drop.benches[1] = 1 })
+  expect is_allowed(before, user, state => set_schedule(edit state, "ann", [1]))
+}
+
 test "add/drop leaves every timetable valid" {
   expect is_allowed(running_state(), "ann", state => set_schedule(edit state, "ann", [0, 3]))
   (id, places): (Str, List<Int>) = each(("ann", [0, 1]), ("ann", [0, 2]), ("bo", [1, 3]))

@@ -3,7 +3,6 @@
 ## Open questions about the spec
 
 - **What should happen when a correction takes away a prerequisite of a place that the student holds?** The ticket says that the list is replaced, but keeping the place would break rule 2, and taking it would break rule 11. So that correction is refused, with 409 `prerequisite_in_use`, until the student drops or exchanges the place, or is withdrawn. None of those can happen before add/drop starts.
-- **Is it acceptable that staff can work out a request from the `waiting` counts?** A request that a correction leaves without a prerequisite lapses, since granting it would break rule 2 and passing over it would break rule 10. The reply says nothing of that, for rule 13. But that section's count falls by one, as it does when the student is withdrawn.
 
 ## Rules that must always hold
 
@@ -16,13 +15,14 @@
 7. If a section that I listed is ruled out, I'm told which and why, and nobody else is.
 8. No round that's opened or revised has a section whose own meetings overlap.
 9. My score for a section with no benches makes no difference to my share.
-10. While add/drop runs, no bench stays empty while someone waits for it, and it goes to the first in line.
+10. While add/drop runs, no bench stays empty while someone is in line for it, and it goes to the first in line. A request that's on hold isn't in line.
 11. After publishing, I only lose a place by dropping it, by getting what I offered it for, or by being withdrawn.
 12. Add/drop never overbooks a section, makes my timetable invalid or changes my result.
-13. Nobody else sees which requests are mine.
+13. Nobody else sees which requests are mine, though staff can tell by withdrawing me.
 14. Once my record is corrected, what I ask for is judged by the new one.
 15. Only staff can correct my record, and a correction that's refused changes nothing.
 16. Nobody buys a section that has no benches.
+17. I never get a place without its prerequisites, and no correction costs my request its age.
 
 ## Other rules
 
@@ -52,7 +52,7 @@
 - A request for a section whose own meetings overlap, which an older round may have, is a `clash`. Whoever already holds such a section keeps it, and may ask for others.
 - Losing a place in the repair gives priority in the line for good, even after getting it back, or being withdrawn and enrolled again.
 - Staff may correct an enrolled student from publishing until add/drop ends, even before it starts. The student keeps their places, their priority and the ages of their requests.
-- A request that lapses in a correction is gone, with no notice. Correcting the record back doesn't restore it.
+- A request that an earlier version ended in a correction stays gone.
 - A student who's corrected or enrolled again after publishing has their requests judged by the new transcript. Their `ruled_out`, in their enrollment as in their result, still follows the one that they had at closing.
 - Unless the round is open or add/drop is running, enrolling a name that nobody has joined under is `closed`, and not `no_such_account`.
 - Latecomers count toward a round's 5,000 students, and those who were withdrawn don't.

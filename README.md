@@ -86,7 +86,9 @@ Requests stand in one line: those who lost a place in the repair, then those who
 
 Requests may be made from publishing until the end, and cancelled at any time. Dropping, enrolling, withdrawing and changing benches need add/drop to be running, and are otherwise `closed`. A latecomer has no places and no result. A withdrawn student loses their places and requests, and sees their old result and preferences if they're enrolled again. Results, prices and the catalog stay as published.
 
-Staff may correct an enrolled student's `completed` list for as long as requests may be made. The student keeps their places, their priority and the ages of their requests, and their result and `ruled_out` don't change. A request that now lacks a prerequisite lapses. If a place that they hold would lack one, the correction is refused with 409 `prerequisite_in_use`, and can be sent again once they've dropped it.
+Staff may correct an enrolled student's `completed` list for as long as requests may be made. The student keeps their places, their priority and the ages of their requests, and their result and `ruled_out` don't change. If a place that they hold would lack one, the correction is refused with 409 `prerequisite_in_use`, and can be sent again once they've dropped it.
+
+A request that a correction leaves without a prerequisite goes on hold. It isn't granted, keeps no bench empty and counts in nobody's position, and its own `position` is null. When a correction restores its prerequisites, it rejoins the line at its old age, and may be granted at once. Otherwise it's like any request: it can be cancelled, counts toward the sixteen and in the section's `waiting`, has its `give_up` cleared by a drop, and lapses if a grant gives another reason to refuse it.
 
 With 5,000 students who each wait for 16 sections, the start takes about 0.3 seconds, and other changes take up to about 40 ms. Once add/drop has been used, a version from before it won't start on the data.
 

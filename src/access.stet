@@ -170,7 +170,7 @@ fn State.occupancy_of(self, round_id: Str, take round: Published) -> Occupancy {
 }
 
 // `positions` is in the order of the schedule's requests.
-pub data OwnTimetable { catalog: Catalog, schedule: Frozen<Schedule>, positions: List<Int> }
+pub data OwnTimetable { catalog: Catalog, schedule: Frozen<Schedule>, positions: List<Int?> }
 
 pub fn State.own_timetable(self, student: Student) -> OwnTimetable {
   @timetable_of((student.round_id, student.id), @published(student.round_id).catalog)

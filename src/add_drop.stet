@@ -64,7 +64,7 @@ fn set_benches(
 
 data RequestForm is Json { give_up: Code? }
 data PlaceView { section: Text, course: Text, meetings: List<Meeting> }
-data RequestView { section: Text, give_up: Text?, position: Int }
+data RequestView { section: Text, give_up: Text?, position: Int? }
 RequestView is Json { writes_null = true }
 data TimetableView is Json { places: List<PlaceView>, waiting: List<RequestView> }
 

@@ -1005,7 +1005,8 @@ fn expect_shown(desk: plain.Desk, staff: TestClient, class: [TestClient], round:
     if not person.is_enrolled { continue }
     waiting = desk.waits.filter(each => each.who == who).map(each => {
       offer = each.give_up.map(index => " for {desk.catalog.sections[index].code}") else ""
-      "{desk.catalog.sections[each.section].code}{offer} at {desk.position(each)}"
+      turn = desk.position(each).map(position => "at {position}") else "on hold"
+      "{desk.catalog.sections[each.section].code}{offer} {turn}"
     })
 
     expect summary(class[who].get("{round}/timetable"))
@@ -1210,11 +1211,12 @@ test "a correction that a held place stands in the way of is refused, and change
     _ = end_in(staff, round, day)
     _ = drop(ann, round, "ORG-A")
     expect correct(staff, round, "ann", ["MATH"]).status() == 200
-    expect summaries([ann], round) == ["|"]
+    expect summaries([ann], round) == ["| ORG-B on hold"]
   })
 }
 
-test "a request that's left without its prerequisite lapses, and the line moves up" with scenarios {
+test "a request that's left without its prerequisite is on hold, and the line moves up"
+    with scenarios {
   has_started = each(false, true)
   with_server(() => {
     Class { staff, round, ann, bob, cat, .. } = if has_started {
@@ -1226,12 +1228,12 @@ test "a request that's left without its prerequisite lapses, and the line moves 
     _ = ask(cat, round, "ORG-A")
     expect summary(ask(bob, round, "ORG-A", "ORG-B")) == "ORG-B | ORG-A for ORG-B at 2"
     expect correct(staff, round, "cat", []).body == `{"name":"cat","completed":[]}`
-    expect summaries([bob, cat], round) == ["ORG-B | ORG-A for ORG-B at 1", "|"]
+    expect summaries([bob, cat], round) == ["ORG-B | ORG-A for ORG-B at 1", "| ORG-A on hold"]
 
     expect correct(staff, round, "cat", ["GEN"]).status() == 200
     _ = end_in(staff, round, day)
     _ = drop(ann, round, "ORG-A")
-    expect summaries([bob, cat], round) == ["ORG-A |", "|"]
+    expect summaries([bob, cat], round) == ["ORG-B | ORG-A for ORG-B at 1", "ORG-A |"]
   })
 }
 
@@ -1342,7 +1344,8 @@ test "when a correction races with a drop, nobody gets a place that they don't q
     if not is_dan_in_time { expect refusal_of(replies[3]) == "400 missing_prerequisite" }
     if replies[0].status() == 200 {
       expect transcript_of(cat, round) == "[]"
-      expect summaries([cat, dan], round) == ["|", if is_dan_in_time { "ORG-A |" } else { "|" }]
+      expect summaries([cat, dan], round)
+        == ["| ORG-A on hold", if is_dan_in_time { "ORG-A |" } else { "|" }]
     } else {
       expect refusal_of(replies[0]) == "409 prerequisite_in_use"
       expect transcript_of(cat, round) == `["GEN"]`
@@ -1361,7 +1364,7 @@ test "whatever fails during a correction, all of it is saved or none is" with sc
     power_loss()
     start([])
     after = [transcript_of(cat, round)] + summaries([cat], round)
-    expect after == ["[]", "|"]
+    expect after == ["[]", "| ORG-A on hold"]
       or (reply.end is not :status(200) and after == [`["GEN"]`, "| ORG-A at 1"])
   })
 }
@@ -1559,13 +1562,16 @@ test "neither staff nor a classmate can tell whose request is waiting" with scen
   }, except: free_a_bench)
 }
 
-test "the reply to a correction doesn't tell staff whether a request lapsed" with scenarios {
+test "neither a correction's reply nor the counts tell staff that a request went on hold"
+    with scenarios {
   with_server(() => {
     Class { staff, round, cat, .. } = running_class()
     without_request = correct(staff, round, "cat", [])
     _ = correct(staff, round, "cat", ["GEN"])
     expect summary(ask(cat, round, "ORG-A")) == "| ORG-A at 1"
+    benches = staff.get("{round}/benches").body
     with_request = correct(staff, round, "cat", [])
     expect with_request.status() == 200 and with_request.body == without_request.body
+    expect staff.get("{round}/benches").body == benches
   })
 }

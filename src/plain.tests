@@ -167,13 +167,18 @@ fn Desk.held_after(self, wait: Wait) -> Timetable {
   Set.of(@people[wait.who].held.keys().filter(index => wait.give_up != index) + [wait.section])
 }
 
-fn Desk.refusal(self, wait: Wait) -> Text? {
-  Person { completed, held, .. } = @people[wait.who]
+fn Desk.is_qualified(self, who: Int, section: Int) -> Bool {
+  is_valid(@catalog, @people[who].completed, Set.of([section]))
+}
+
+// Returns any reason to refuse a request, other than a missing prerequisite.
+fn Desk.other_refusal(self, wait: Wait) -> Text? {
+  held = @people[wait.who].held
+  everything = @catalog.courses.flat_map(course => course.prerequisites)
   others = @waits.count(each => each.who == wait.who and each.section != wait.section)
-  if not is_valid(@catalog, completed, Set.of([wait.section])) { return "400 missing_prerequisite" }
   if held.has(wait.section) { return "409 already_held" }
   if wait.give_up is some(index) and not held.has(index) { return "409 not_held" }
-  if not is_valid(@catalog, completed, @held_after(wait)) { return "409 clash" }
+  if not is_valid(@catalog, everything, @held_after(wait)) { return "409 clash" }
   if overlaps_itself(@catalog.sections[wait.section].meetings) { return "409 clash" }
   if @held_after(wait).size == 5 or others == 16 { return "409 too_many" }
   none
@@ -185,7 +190,8 @@ fn overlaps_itself(meetings: [Meeting]) -> Bool {
 
 // Returns the refusal, if there is one.
 pub fn Desk.ask(edit self, wait: Wait) -> Text? {
-  if @refusal(wait) is some(reason) { return reason }
+  if not @is_qualified(wait.who, wait.section) { return "400 missing_prerequisite" }
+  if @other_refusal(wait) is some(reason) { return reason }
   match @waits.find_where(each => (each.who, each.section) == (wait.who, wait.section)) {
     some(at) => @waits[at] = wait
     none => @waits.push(wait)
@@ -194,13 +200,16 @@ pub fn Desk.ask(edit self, wait: Wait) -> Text? {
   none
 }
 
-// The sort is stable, so the oldest stays first among equals.
+// A request without its prerequisites is on hold. The sort is stable, so the oldest stays first
+// among equals.
 fn Desk.line(self) -> List<Wait> {
-  @waits.sorted_by(wait => (not @people[wait.who].has_lost_place, @people[wait.who].held.size))
+  @waits
+    .filter(wait => @is_qualified(wait.who, wait.section))
+    .sorted_by(wait => (not @people[wait.who].has_lost_place, @people[wait.who].held.size))
 }
 
-pub fn Desk.position(self, wait: Wait) -> Int {
-  1 + (@line().filter(each => each.section == wait.section).find(wait) else panic("it's waiting"))
+pub fn Desk.position(self, wait: Wait) -> Int? {
+  1 + (try @line().filter(each => each.section == wait.section).find(wait))
 }
 
 pub fn Desk.serve(edit self) {
@@ -208,15 +217,14 @@ pub fn Desk.serve(edit self) {
     line = @line()
     first = line.first_where(wait => @filled(wait.section) < @benches[wait.section]) else return
     @people[first.who].held = @held_after(first)
-    @waits = @waits.filter(wait => wait.who != first.who or @refusal(wait) is none)
+    @waits = @waits.filter(wait => wait.who != first.who or @other_refusal(wait) is none)
   }
 }
 
-// The timetable has to stay as it is, and valid. Requests stay if they could be made again.
+// The timetable has to stay as it is, and valid.
 fn Desk.correct(edit self, who: Int, completed: [Code]) -> Text? {
   if not is_valid(@catalog, completed, @people[who].held) { return "409 prerequisite_in_use" }
   @people[who].completed = completed
-  @waits = @waits.filter(wait => wait.who != who or @refusal(wait) is none)
   none
 }
 

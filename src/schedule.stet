@@ -6,8 +6,9 @@ import ./catalog { Catalog, Code, Timetable }
 pub const max_places = 4
 pub const max_requests = 16
 
-// Sections are given by their places in the catalog. An older request has a smaller `serial`.
-pub data Request { section: Int, give_up: Int?, serial: Int }
+// Sections are given by their places in the catalog. An older request has a smaller `serial`. A
+// request is on hold, and out of the line, while its student lacks one of its prerequisites.
+pub data Request { section: Int, give_up: Int?, serial: Int, is_on_hold: Bool = false }
 
 // `requests` is oldest first.
 pub data Schedule { has_lost_place: Bool, places: Timetable, requests: List<Request> = [] }
@@ -117,21 +118,19 @@ pub fn Schedule.drop(edit self, section: Int) {
 }
 
 // Returns the schedule under a corrected transcript. A place can neither be taken away nor held
-// without its prerequisites, so that correction is refused. A request lapses instead, since a
+// without its prerequisites, so that correction is refused. A request goes on hold instead, since a
 // refusal would tell staff whose it is.
 pub fn Schedule.after_correction(self, catalog: Catalog, completed: [Code]) -> Schedule {
   claim succeeds == every place in @places { catalog.admits(completed, place) }
   claim if succeeds {
-    result.places == @places
-      and result.has_lost_place == @has_lost_place
-      and result.requests == @requests.filter(request => catalog.admits(completed, request.section))
+    result.places == @places and result.has_lost_place == @has_lost_place
   }
 
   // No correction costs a request its age.
   claim if succeeds {
     result.requests.size == @requests.size and every at, request in @requests {
-      result.requests[at].section == request.section
-        and result.requests[at].serial == request.serial
+      result.requests[at]
+        == Request { ..request, is_on_hold: not catalog.admits(completed, request.section) }
     }
   }
 
@@ -147,15 +146,16 @@ pub fn Schedule.after_correction(self, catalog: Catalog, completed: [Code]) -> S
     )
   }
 
-  requests = @requests.filter(request => {
-    catalog.is_qualified(completed, catalog.sections[request.section])
+  requests = @requests.map(request => Request {
+    ..request,
+    is_on_hold: not catalog.is_qualified(completed, catalog.sections[request.section]),
   })
 
   Schedule { ..self, requests }
 }
 
-// Returns the schedule once this request is granted. The others lapse if they'd now be refused.
-// None was refused before, so only what has just changed is looked at.
+// Returns the schedule once this request is granted. The others lapse if they no longer fit, even
+// those on hold. They all did before, so only what has just changed is looked at.
 pub fn Schedule.after_grant(self, catalog: Catalog, granted: Request) -> Schedule {
   claim every index: Int {
     result.places.has(index)
@@ -165,9 +165,9 @@ pub fn Schedule.after_grant(self, catalog: Catalog, granted: Request) -> Schedul
   claim every request in result.requests { @requests.has(request) }
   claim result.requests.size < @requests.size or not @requests.has(granted)
   claim every completed: List<Code> {
-    if @is_valid(catalog, completed) and @requests.has(granted) {
+    if @is_valid(catalog, completed) and @requests.has(granted) and not granted.is_on_hold {
       result.is_valid(catalog, completed) and every request in @requests {
-        result.requests.has(request) == result.may_ask(catalog, completed, request)
+        result.requests.has(request) == result.can_fit(catalog, request)
       }
     }
   }
@@ -185,9 +185,13 @@ pub fn Schedule.after_grant(self, catalog: Catalog, granted: Request) -> Schedul
   after
 }
 
-// The sections that the student holds or waits for.
-pub fn Schedule.sections(self) -> Set<Int> {
-  @places.union(Set.of(@requests.map(request => request.section)))
+// The sections that the student holds or stands in line for.
+pub fn Schedule.sections_in_force(self) -> Set<Int> {
+  @places.union(Set.of(@requests.filter(each => not each.is_on_hold).map(each => each.section)))
+}
+
+pub fn Schedule.sections_on_hold(self) -> Set<Int> {
+  Set.of(@requests.filter(each => each.is_on_hold).map(each => each.section))
 }
 
 // Returns true if `later` has a section that the student offered this place for.
@@ -198,15 +202,21 @@ pub fn Schedule.has_exchanged(self, place: Int, later: Timetable) -> Bool {
 // ## The ticket's rule for a request
 // Claims use these, which share no code with the functions above.
 
-// The timetable is valid, and would still be if any one request were granted.
+// The timetable is valid, and would still be if any one request in the line were granted. Just
+// those that lack a prerequisite are on hold.
 pub spec fn Schedule.is_valid(self, catalog: Catalog, completed: [Code]) -> Bool {
-  catalog.permits(completed, @places)
-    and @places.size <= 4
-    and every request in @requests { @may_ask(catalog, completed, request) }
+  catalog.permits(completed, @places) and @places.size <= 4 and every request in @requests {
+    @can_fit(catalog, request) and request.is_on_hold != catalog.admits(completed, request.section)
+  }
 }
 
 pub spec fn Schedule.may_ask(self, catalog: Catalog, completed: [Code], request: Request) -> Bool {
-  catalog.admits(completed, request.section)
+  catalog.admits(completed, request.section) and @can_fit(catalog, request)
+}
+
+// There's no reason to refuse the request, apart from any missing prerequisite.
+pub spec fn Schedule.can_fit(self, catalog: Catalog, request: Request) -> Bool {
+  0 <= request.section < catalog.sections.size
     and catalog.sections[request.section].can_be_attended()
     and not @places.has(request.section)
     and (if request.give_up is some(index) { @places.has(index) })

@@ -53,11 +53,29 @@ test "a correction is refused if a place needs what it leaves out, even one that
   expect own.after_correction(offered, ["SAFE", "MATH", "GEN"]) == own
 }
 
-test "a correction makes just the requests that lack a prerequisite lapse" {
+test "a correction puts just the requests that lack a prerequisite on hold, until it's undone" {
   var offered = twenty_sections(), own = Schedule { ..holding([0]), has_lost_place: true }
   for course in [1, 3] { offered.courses[course].prerequisites = ["GEN"] }
   for section in [4, 3, 2, 1] { expect own.try_asking(offered, section, "S0") == "" }
   expect own.after_correction(offered, ["GEN"]) == own
-  expect own.after_correction(offered, [])
-    == Schedule { ..own, requests: [own.requests[0], own.requests[2]] }
+  corrected = own.after_correction(offered, [])
+  expect corrected.requests.map(request => request.is_on_hold) == [false, true, false, true]
+  expect corrected.after_correction(offered, ["GEN"]) == own
+}
+
+test "a request on hold counts toward sixteen, and is cancelled, cleared or lapses like any other" {
+  var offered = twenty_sections(), own = holding([18, 19])
+  for course in 0..4 { offered.courses[course].prerequisites = ["GEN"] }
+  offered.sections[3].meetings = offered.sections[4].meetings
+  for section in 0..16 {
+    expect own.try_asking(offered, section, if section == 1 { "S19" } else { none }) == ""
+  }
+
+  own = own.after_correction(offered, [])
+  expect own.try_asking(offered, 16) == "too_many"
+  own.cancel(0)
+  own.drop(19)
+  expect own.requests[0] == Request { section: 1, give_up: none, serial: 1, is_on_hold: true }
+  expect own.sections_on_hold() == Set.of([1, 2, 3])
+  expect own.after_grant(offered, own.requests[3]).sections_on_hold() == Set.of([1, 2])
 }

@@ -220,7 +220,8 @@ pub State is saved_state.Stored {
     tx.guard_rule("places only change during add/drop, and are never taken away", places_are_kept)
 
     leavers_hold_nothing = enrollments.all_changes(before.enrollments, (key, _, own) => {
-      own is not none or after.schedule(key).sections().is_empty()
+      left = after.schedule(key)
+      own is not none or (left.places.is_empty() and left.requests.is_empty())
     })
 
     tx.guard_rule("a withdrawn student has no places or requests", leavers_hold_nothing)
@@ -233,10 +234,14 @@ pub State is saved_state.Stored {
 
     stay_qualified = enrollments.all_changes(before.enrollments, (key, _, own) => {
       completed = own?.completed else return true
-      after.qualifies_for(key.0, completed, after.schedule(key).sections())
+      planned = after.schedule(key)
+      after.agrees_with(key.0, completed, planned.sections_in_force(), planned.sections_on_hold())
     })
 
-    tx.guard_rule("a transcript covers all that its student holds or waits for", stay_qualified)
+    tx.guard_rule(
+      "a transcript covers its student's places, and just the requests that aren't on hold",
+      stay_qualified,
+    )
 
     benches_are_used = changed_add_drops(before, after)
       .all(round_id => { after.makes_good_use_of_benches(round_id, tx.now) })
@@ -269,28 +274,38 @@ fn State.closing_transcript(self, key: (Text, Text)) -> Completed? {
   @closing_transcripts.get(key) else @enrollments.get(key)?.completed
 }
 
-fn State.qualifies_for(self, round_id: Str, completed: [Code], sections: Set<Int>) -> Bool {
+// The transcript has the prerequisites of each section in `in_force`, and of none in `on_hold`.
+fn State.agrees_with(
+  self,
+  round_id: Str,
+  completed: [Code],
+  in_force: Set<Int>,
+  on_hold: Set<Int>,
+) -> Bool {
   @rounds.read(round_id, round => {
-    sections.all(index => round.catalog.is_qualified(completed, round.catalog.sections[index]))
+    offered = round.catalog
+    in_force.all(index => offered.is_qualified(completed, offered.sections[index]))
+      and not on_hold.any(index => offered.is_qualified(completed, offered.sections[index]))
   }) == true
 }
 
-// A prerequisite is looked at here only when the section is asked for, which keeps the start of a
-// large add/drop quick. The rule on transcripts looks again whenever one changes.
+// A prerequisite is looked at here only when the section is asked for, or goes on or off hold,
+// which keeps the start of a large add/drop quick. The rule on transcripts looks again whenever one
+// changes.
 fn State.has_valid_schedule(self, key: (Text, Text), was: Schedule) -> Bool {
   own = @schedule(key)
-  added = own.sections().difference(was.sections())
-  is_valid = @rounds.read(key.0, round => {
+  added = own.sections_in_force().difference(was.sections_in_force())
+  put_on_hold = own.sections_on_hold().difference(was.sections_on_hold())
+  fits = @rounds.read(key.0, round => {
     own.places.size <= schedule.max_places
       and round.catalog.is_free_of_conflicts(own.places)
-      and added.all(index => {
-        section = round.catalog.sections[index]
-        completed = @enrollments.get(key)?.completed else return false
-        round.catalog.is_qualified(completed, section) and not section.clashes_with_itself()
-      })
+      and not added.any(index => round.catalog.sections[index].clashes_with_itself())
   })
 
-  is_valid == true
+  if fits != true { return false }
+  if added.is_empty() and put_on_hold.is_empty() { return true }
+  @enrollments.get(key) is some(student)
+    and @agrees_with(key.0, student.completed, added, put_on_hold)
 }
 
 // Returns the rounds in which a schedule, a bench or the end of add/drop has changed.
@@ -313,10 +328,12 @@ fn State.makes_good_use_of_benches(self, round_id: Str, now: Moment) -> Bool {
   AddDrop { ends_at, benches } = @add_drops.get(round_id) else return true
   schedules = @schedules.all().under(round_id).values()
   filled = waiting_line.filled(schedules, benches.size)
-  waiting = waiting_line.waiting(schedules, benches.size)
-  every index, limit in benches {
-    filled[index] == limit or (filled[index] < limit and (waiting[index] == 0 or now >= ends_at))
-  }
+  nobody_waits_in_vain = schedules.all(own => own.requests.all(request => {
+    request.is_on_hold or filled[request.section] == benches[request.section]
+  }))
+
+  (now >= ends_at or nobody_waits_in_vain)
+    and every index, limit in benches { filled[index] <= limit }
 }
 
 fn may_become(old_round: Round?, round: Round, is_staff: Bool, now: Moment) -> Bool {

@@ -310,19 +310,47 @@ test "a correction keeps the transcript behind a result" {
   })
 }
 
-test "a transcript covers all that its student holds or waits for" {
-  var before = each(published_state(), running_state())
+// Bo has completed GEN, and waits for ORG-A.
+fn with_request(take state: State) -> State {
+  set_transcript(edit state, "bo", ["GEN"])
+  set_schedule(edit state, "bo", [3], [(0, none)])
+  state
+}
+
+fn set_hold(edit state: State, is_on_hold: Bool) {
+  var own: Schedule = copy state.schedule(("r", "bo"))
+  own.requests[0].is_on_hold = is_on_hold
+  state.schedules.put(("r", "bo"), Frozen.of(own))
+}
+
+test "a transcript covers its student's places, and just the requests that aren't on hold" {
+  var before = with_request(each(published_state(), running_state()))
   expect not is_allowed(before, "staff", state => set_transcript(edit state, "ann", []))
   expect not is_allowed(before, "staff", state => {
     set_transcript(edit state, "ann", [])
     set_schedule(edit state, "ann", [])
   })
 
-  set_transcript(edit before, "bo", ["GEN"])
-  set_schedule(edit before, "bo", [3], [(0, none)])
-  lapses = each(false, true)
-  expect lapses == is_allowed(before, "staff", state => {
-    set_transcript(edit state, "bo", [])
-    if lapses { set_schedule(edit state, "bo", [3]) }
+  (changes_transcript, changes_hold) = (each(false, true), each(false, true))
+  for is_on_hold in [true, false] {
+    completed: Completed = if is_on_hold { [] } else { ["GEN"] }
+    expect (changes_transcript == changes_hold) == is_allowed(before, "staff", state => {
+      if changes_transcript { set_transcript(edit state, "bo", completed) }
+      if changes_hold { set_hold(edit state, is_on_hold) }
+    })
+
+    set_transcript(edit before, "bo", completed)
+    set_hold(edit before, is_on_hold)
+  }
+}
+
+test "a request on hold may leave a bench empty, and can't be granted" {
+  var before = with_request(running_state())
+  set_transcript(edit before, "bo", [])
+  set_hold(edit before, true)
+  is_granted = each(false, true)
+  expect is_granted != is_allowed(before, "ann", state => {
+    set_schedule(edit state, "ann", [])
+    if is_granted { set_schedule(edit state, "bo", [0, 3]) }
   })
 }

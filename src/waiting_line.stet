@@ -11,19 +11,28 @@ fn rank(schedule: Schedule, request: Request) -> Rank {
   (not schedule.has_lost_place, schedule.places.size, request.serial)
 }
 
-// Counts from 1 among the requests for the same section.
-pub fn position(schedules: [Frozen<Schedule>], own: Schedule, request: Request) -> Int {
-  claim result
-    == 1 + schedules.count(other => any rival in other.requests {
-      rival.section == request.section and goes_before(other, rival, own, request)
-    })
+// Counts from 1 among the requests for the same section. One that's on hold has no position.
+pub fn position(schedules: [Frozen<Schedule>], own: Schedule, request: Request) -> Int? {
+  claim (result is none) == request.is_on_hold
+  claim if result is some(found) {
+    found
+      == 1 + schedules.count(other => any rival in other.requests {
+        rival.section == request.section
+          and not rival.is_on_hold
+          and goes_before(other, rival, own, request)
+      })
+  }
 
+  if request.is_on_hold { return none }
   1 + schedules.count(other => other.requests.any(rival => {
-    rival.section == request.section and rank(other, rival) < rank(own, request)
+    rival.section == request.section
+      and not rival.is_on_hold
+      and rank(other, rival) < rank(own, request)
   }))
 }
 
-// Returns how many requests there are for each section.
+// Returns how many requests there are for each section. That includes those on hold, or a
+// correction would show staff whose they are.
 pub fn waiting(schedules: [Frozen<Schedule>], sections: Size) -> List<Int> {
   var counts = List.filled(sections, 0)
   for schedule in schedules {
@@ -60,7 +69,7 @@ fn add_places(edit counts: List<Int>, schedule: Schedule, amount: Int) {
   }
 }
 
-// Grants the first request whose section has an empty bench, again and again, until there's none.
+// Grants the first request in line whose section has an empty bench, until there's none.
 pub fn serve(catalog: Catalog, benches: [Size], edit schedules: List<Frozen<Schedule>>) {
   claim terminates
   claim schedules.size == old schedules.size
@@ -69,7 +78,7 @@ pub fn serve(catalog: Catalog, benches: [Size], edit schedules: List<Frozen<Sche
   }
 
   claim every own in schedules {
-    every request in own.requests { not has_empty_bench(request.section, schedules, benches) }
+    every request in own.requests { not can_be_granted(request, schedules, benches) }
   }
 
   claim every student, was in old schedules { is_fair_outcome(catalog, was, schedules[student]) }
@@ -133,6 +142,7 @@ fn join(edit lines: List<Heap<Entry>>, student: Int, schedule: Schedule) {
   for at, request in schedule.requests {
     invariant every earlier in 0..at { has_entry(lines, student, schedule, earlier) }
 
+    if request.is_on_hold { continue }
     lines[request.section].push(Entry { rank: rank(schedule, request), student, at }, is_ahead)
   }
 }
@@ -141,7 +151,9 @@ fn Entry.is_current(self, schedules: [Frozen<Schedule>], section: Int) -> Bool {
   claim result == @stands_for_request(schedules, section)
 
   request = schedules[@student].requests.get(@at) else return false
-  request.section == section and rank(schedules[@student], request) == @rank
+  request.section == section
+    and not request.is_on_hold
+    and rank(schedules[@student], request) == @rank
 }
 
 fn first_in(edit line: Heap<Entry>, schedules: [Frozen<Schedule>], section: Int) -> Entry? {
@@ -179,7 +191,7 @@ fn next_to_serve(
     is_next(first.student, first.at, schedules, benches)
   } else {
     every own in schedules {
-      every request in own.requests { not has_empty_bench(request.section, schedules, benches) }
+      every request in own.requests { not can_be_granted(request, schedules, benches) }
     }
   }
 
@@ -194,7 +206,9 @@ fn next_to_serve(
 
     invariant every own in schedules {
       every request in own.requests {
-        if 0 <= request.section < section and taken[request.section] < benches[request.section] {
+        if 0 <= request.section < section
+            and not request.is_on_hold
+            and taken[request.section] < benches[request.section] {
           best is some(found) and not (rank(own, request) < found.rank)
         }
       }
@@ -216,8 +230,11 @@ spec fn holders(schedules: [Frozen<Schedule>], section: Int) -> Int {
   schedules.count(own => own.places.has(section))
 }
 
-spec fn has_empty_bench(section: Int, schedules: [Frozen<Schedule>], benches: [Size]) -> Bool {
-  0 <= section < benches.size and holders(schedules, section) < benches[section]
+// The request isn't on hold, and its section has an empty bench.
+spec fn can_be_granted(request: Request, schedules: [Frozen<Schedule>], benches: [Size]) -> Bool {
+  not request.is_on_hold
+    and 0 <= request.section < benches.size
+    and holders(schedules, request.section) < benches[request.section]
 }
 
 spec fn goes_before(a: Schedule, a_request: Request, b: Schedule, b_request: Request) -> Bool {
@@ -226,15 +243,14 @@ spec fn goes_before(a: Schedule, a_request: Request, b: Schedule, b_request: Req
   a_request.serial < b_request.serial
 }
 
-// This request's section has an empty bench, and that's true of no request ahead of it.
+// This request can be granted, and that's true of no request ahead of it.
 spec fn is_next(student: Int, at: Int, schedules: [Frozen<Schedule>], benches: [Size]) -> Bool {
   schedules.get(student) is some(own)
     and own.requests.get(at) is some(request)
-    and has_empty_bench(request.section, schedules, benches)
+    and can_be_granted(request, schedules, benches)
     and every other in schedules {
       every rival in other.requests {
-        not (has_empty_bench(rival.section, schedules, benches)
-          and goes_before(other, rival, own, request))
+        not (can_be_granted(rival, schedules, benches) and goes_before(other, rival, own, request))
       }
     }
 }

@@ -45,6 +45,19 @@ fn random_line(edit rng: Rng) -> Pair {
     expect refusal == desk.ask(wait)
   }
 
+  // Some are then corrected, which may put requests on hold.
+  for who in 0..people.size {
+    if rng.chance(0.5) { continue }
+    completed = samples.random_transcript(edit rng)
+    var refusal: Text? = none
+    schedules[who] = schedules[who].after_correction(offered, completed) catch e {
+      refusal = "{e.status} {e.code}"
+      schedules[who]
+    }
+
+    expect refusal == desk.perform(:enroll(who, completed))
+  }
+
   Pair { schedules: schedules.map(each => Frozen.of(each)), desk }
 }
 
@@ -57,7 +70,7 @@ fn Pair.expect_agreement(self) {
   }
 }
 
-test "requests are refused, ranked, granted and lapsed as in the plain version" (seed: u32) {
+test "requests are refused, held, ranked, granted and lapsed as in the plain version" (seed: u32) {
   var rng = random.new(seed)
   for _ in 0..10 {
     var both = random_line(edit rng)

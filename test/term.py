@@ -126,26 +126,32 @@ def ask_for_sixteen(student, round_path):
 
 
 def correct_before_start(round_path, staff, student, transcript):
-    """All 16 requests outlast the first correction, and lapse in the second."""
+    """All 16 requests outlast the first correction, go on hold in the second and come back in the third."""
     name, token = student
     path, timetable = f"{round_path}/students/{name}", call("GET", f"{round_path}/timetable", token)
     timed("correcting", "PUT", path, staff, {"completed": transcript["completed"][::-1]})
     assert call("GET", f"{round_path}/timetable", token) == timetable
-    timed("correcting, with lapses", "PUT", path, staff, {"completed": transcript["completed"][:-1]})
-    assert call("GET", f"{round_path}/timetable", token)["waiting"] == []
+    timed("correcting, with holds", "PUT", path, staff, {"completed": transcript["completed"][:-1]})
+    assert call("GET", f"{round_path}/timetable", token)["waiting"] == [
+        {**request, "position": None} for request in timetable["waiting"]
+    ]
     call("PUT", path, staff, transcript)
-    ask_for_sixteen(student, round_path)
+    assert call("GET", f"{round_path}/timetable", token) == timetable
 
 
 def correct_latecomer(round_path, staff, student, transcript):
-    """The student waits for a full section, so the line is served again when that request lapses."""
+    """The student waits for a full section, so the line is served again when that request goes on hold."""
     name, token = student
     sections = call("GET", f"{round_path}/benches", staff)["sections"]
     full = next(each["section"] for each in sections if each["filled"] == each["benches"])
     assert len(call("PUT", f"{round_path}/requests/{full}", token, {})["waiting"]) == 1
     shorter = {"completed": transcript["completed"][:-1]}
     timed("correcting during add/drop", "PUT", f"{round_path}/students/{name}", staff, shorter)
-    assert call("GET", f"{round_path}/timetable", token) == {"places": [], "waiting": []}
+    assert call("GET", f"{round_path}/timetable", token) == {
+        "places": [],
+        "waiting": [{"section": full, "give_up": None, "position": None}],
+    }
+    timed("correcting back", "PUT", f"{round_path}/students/{name}", staff, transcript)
 
 
 def check_add_drop(round_path, staff, students):

@@ -13,9 +13,10 @@ spec fn only_grew(before: [Heap<Entry>], after: [Heap<Entry>]) -> Bool {
 
 spec fn has_entry(lines: [Heap<Entry>], student: Int, own: Schedule, at: Int) -> Bool {
   own.requests.get(at) is some(request)
-    and lines.get(request.section) is some(line)
-    and any entry in line.items() {
-      entry.student == student and entry.at == at and entry.rank == rank(own, request)
+    and if not request.is_on_hold {
+      lines.get(request.section) is some(line) and any entry in line.items() {
+        entry.student == student and entry.at == at and entry.rank == rank(own, request)
+      }
     }
 }
 
@@ -31,6 +32,7 @@ spec fn Entry.stands_for_request(self, schedules: [Frozen<Schedule>], section: I
   schedules.get(@student) is some(own)
     and own.requests.get(@at) is some(request)
     and request.section == section
+    and not request.is_on_hold
     and @rank == rank(own, request)
 }
 
@@ -42,6 +44,7 @@ proof fn stays_fair(
   after: Schedule,
 ) {
   require is_fair_outcome(catalog, was, before) and before.requests.has(granted)
+  require not granted.is_on_hold
   require identical(before.after_grant(catalog, granted), after)
   claim is_fair_outcome(catalog, was, after)
 }

@@ -1296,6 +1296,57 @@ test "a request on hold is passed over, and may be granted as soon as it's resto
   })
 }
 
+fn release(staff: TestClient, round: Str, name: Str, completed: [Str]) -> Reply {
+  form = json.object().put("completed", completed.map(code => "{code}")).put("release", true)
+  staff.put("{round}/students/{name}", form.finish())
+}
+
+test "staff are told which place is in a correction's way, and can release it" with scenarios {
+  with_server(() => {
+    Class { staff, round, ann, bob, cat, .. } = full_class()
+    published = ann.get("{round}/result").body
+    _ = ask(cat, round, "ORG-A")
+    _ = ask(ann, round, "ORG-B", "ORG-A")
+    for form in [`{"completed":["MATH"]}`, `{"completed":["MATH"],"release":false}`] {
+      refusal = staff.put("{round}/students/ann", form)
+      expect refusal_of(refusal) == "409 prerequisite_in_use"
+      expect refusal.text_at("message").contains("ORG-A") and not refusal.contains("BIO-A")
+      expect transcript_of(ann, round) == `["GEN"]`
+      expect summaries([ann, cat], round) == ["ORG-A, BIO-A | ORG-B for ORG-A at 1", "| ORG-A at 1"]
+    }
+
+    reply = release(staff, round, "ann", ["MATH"])
+    expect reply.status() == 200 and reply.body == `{"name":"ann","completed":["MATH"]}`
+    expect summaries([ann, cat], round) == ["BIO-A | ORG-B on hold", "ORG-A |"]
+    expect ann.get("{round}/result").body == published
+    _ = drop(bob, round, "ORG-B")
+    expect staff.get("{round}/benches").int_at("sections.1.filled") == 0
+  })
+}
+
+test "a bench that's released before add/drop starts waits for the start" with scenarios {
+  with_server(() => {
+    Class { staff, round, ann, bob, cat, .. } = full_class(is_running: false)
+    prices = staff.get("{round}/prices").body
+    _ = ask(cat, round, "ORG-A")
+    expect release(ann, round, "ann", []).status() == 403
+    expect release(staff, round, "ann", []).status() == 200
+    for _ in 0..2 {
+      expect summaries([ann, cat], round) == ["BIO-A |", "| ORG-A at 1"]
+      expect staff.get("{round}/class-lists").json_at("sections.0.students") == "[]"
+      benches = staff.get("{round}/benches")
+      expect [0, 1, 2].map(index => benches.int_at("sections.{index}.filled")) == [0, 1, 1]
+      expect staff.get("{round}/prices").body == prices
+      kill()
+      start([])
+    }
+
+    expect release(staff, round, "bob", ["GEN"]).status() == 200
+    _ = end_in(staff, round, day)
+    expect summaries([ann, bob, cat], round) == ["BIO-A |", "ORG-B |", "ORG-A |"]
+  })
+}
+
 test "corrections change neither a result nor what was ruled out" with scenarios {
   with_server(() => {
     Term { staff, round, ann, bob } = open_roomy_term()

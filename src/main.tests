@@ -957,14 +957,14 @@ test "after the end, requests stay and can be cancelled, and nothing else change
 fn random_step(edit rng: random.Rng, desk: plain.Desk) -> plain.Step {
   (who, section) = (rng.below(desk.people.size), rng.below(desk.benches.size))
   held = rng.choice(desk.people[who].held.keys()) else rng.below(desk.benches.size)
-  match rng.below(20) {
+  match rng.below(22) {
     0..=5 => :ask(plain.Wait { who, section, give_up: none })
     6..=9 => :ask(plain.Wait { who, section, give_up: held })
     10 => :cancel(who, section)
     11..=12 => :drop(who, held)
     13..=14 => :set_benches(section, rng.below(4))
-    15..=16 => :enroll(who, samples.random_transcript(edit rng))
-    17 => :withdraw(who)
+    15..=18 => :enroll(who, samples.random_transcript(edit rng), release: rng.chance(0.5))
+    19 => :withdraw(who)
     else => :set_end(is_past: rng.chance(0.25))
   }
 }
@@ -982,9 +982,9 @@ fn send(
     :cancel(who, section) => class[who].delete("{round}/requests/{codes[section]}")
     :drop(who, section) => drop(class[who], round, codes[section])
     :set_benches(section, benches) => set_benches(staff, round, codes[section], benches)
-    :enroll(who, completed) => staff.put(
+    :enroll(who, completed, releases) => staff.put(
       "{round}/students/{class[who].name}",
-      json.object().put("completed", completed).finish(),
+      json.object().put("completed", completed).put("release", releases).finish(),
     )
     :withdraw(who) => staff.delete("{round}/students/{class[who].name}")
     :set_end(is_past) => end_in(staff, round, if is_past { -1s } else { day })
@@ -1019,7 +1019,7 @@ test "add/drop follows the plain version, and changes no result" (seed: u32) wit
   var rng = random.new(seed)
   var (offered, wanted) = samples.ring_of_pairs(edit rng)
   offered.sections[1].meetings = offered.sections[rng.below(2)].meetings
-  offered.courses[2].prerequisites = ["GEN"]
+  for course in [2, rng.below(3)] { offered.courses[course].prerequisites = ["GEN"] }
   with_server(() => {
     staff = log_in("staff")
     round = "/rounds/{staff.post("/rounds", round_form(offered: offered)).text_at("id")}"
@@ -1046,6 +1046,11 @@ test "add/drop follows the plain version, and changes no result" (seed: u32) wit
       step = random_step(edit rng, desk)
       reply = send(step, staff, class, round, offered.sections.map(section => section.code))
       expect desk.perform(step) == if reply.status() < 300 { none } else { some(refusal_of(reply)) }
+      if step is :enroll(who, completed, _) and reply.contains("prerequisite_in_use") {
+        named = offered.sections.filter(section => reply.text_at("message").contains(section.code))
+        expect named.map(section => section.code) == offered.codes(desk.in_the_way(who, completed))
+      }
+
       if count % 10 == 0 { expect_shown(desk, staff, class, round) }
     }
 

@@ -221,11 +221,26 @@ pub fn Desk.serve(edit self) {
   }
 }
 
-// The timetable has to stay as it is, and valid.
-fn Desk.correct(edit self, who: Int, completed: [Code]) -> Text? {
-  if not is_valid(@catalog, completed, @people[who].held) { return "409 prerequisite_in_use" }
+// Returns the places that these courses don't qualify the student for.
+pub fn Desk.in_the_way(self, who: Int, completed: [Code]) -> Timetable {
+  @people[who].held.filter(index => not is_valid(@catalog, completed, Set.of([index])))
+}
+
+fn Desk.correct(edit self, who: Int, completed: [Code], release: Bool) -> Text? {
+  for section in @in_the_way(who, completed) {
+    if not release { return "409 prerequisite_in_use" }
+    @drop(who, section)
+  }
+
   @people[who].completed = completed
   none
+}
+
+fn Desk.drop(edit self, who: Int, section: Int) {
+  _ = @people[who].held.swap_remove(section)
+  for edit each in @waits {
+    if each.who == who and each.give_up == section { each.give_up = none }
+  }
 }
 
 pub type Step =
@@ -233,7 +248,7 @@ pub type Step =
   | cancel(who: Int, section: Int)
   | drop(who: Int, section: Int)
   | set_benches(section: Int, benches: Int)
-  | enroll(who: Int, completed: List<Code>)
+  | enroll(who: Int, completed: List<Code>, release: Bool)
   | withdraw(who: Int)
   | set_end(is_past: Bool)
 
@@ -251,8 +266,8 @@ fn Desk.apply(edit self, step: Step) -> Text? {
     return not_found
   }
 
-  if step is :enroll(who, completed) and @people[who].is_enrolled {
-    return if @period is :ended { closed } else { @correct(who, completed) }
+  if step is :enroll(who, completed, release) and @people[who].is_enrolled {
+    return if @period is :ended { closed } else { @correct(who, completed, release) }
   }
 
   if step is not :ask(_) | :cancel(_, _) | :set_end(_) and @period is not :running { return closed }
@@ -265,16 +280,13 @@ fn Desk.apply(edit self, step: Step) -> Text? {
     }
     :drop(who, section) => {
       if not @people[who].held.has(section) { return not_found }
-      _ = @people[who].held.swap_remove(section)
-      for edit each in @waits {
-        if each.who == who and each.give_up == section { each.give_up = none }
-      }
+      @drop(who, section)
     }
     :set_benches(section, benches) => {
       if benches < @filled(section) { return "409 overbooked" }
       @benches[section] = benches
     }
-    :enroll(who, completed) => @people[who] = Person {
+    :enroll(who, completed, _) => @people[who] = Person {
       ..@people[who],
       completed,
       is_enrolled: true,

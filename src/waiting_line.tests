@@ -55,7 +55,7 @@ fn random_line(edit rng: Rng) -> Pair {
       schedules[who]
     }
 
-    expect refusal == desk.perform(:enroll(who, completed))
+    expect refusal == desk.perform(:enroll(who, completed, release: false))
   }
 
   Pair { schedules: schedules.map(each => Frozen.of(each)), desk }

@@ -2,7 +2,7 @@
 
 ## Open questions about the spec
 
-- **What should happen when a correction takes away a prerequisite of a place that the student holds?** The ticket says that the list is replaced, but keeping the place would break rule 2, and taking it would break rule 11. So that correction is refused, with 409 `prerequisite_in_use`, until the student drops or exchanges the place, or is withdrawn. None of those can happen before add/drop starts.
+None.
 
 ## Rules that must always hold
 
@@ -16,7 +16,7 @@
 8. No round that's opened or revised has a section whose own meetings overlap.
 9. My score for a section with no benches makes no difference to my share.
 10. While add/drop runs, no bench stays empty while someone is in line for it, and it goes to the first in line. A request that's on hold isn't in line.
-11. After publishing, I only lose a place by dropping it, by getting what I offered it for, or by being withdrawn.
+11. After publishing, I only lose a place by dropping it, exchanging it, being withdrawn, or staff releasing it because I lack its prerequisite.
 12. Add/drop never overbooks a section, makes my timetable invalid or changes my result.
 13. Nobody else sees which requests are mine, though staff can tell by withdrawing me.
 14. Once my record is corrected, what I ask for is judged by the new one.
@@ -51,7 +51,7 @@
 - A student with 16 waiting requests gets `too_many` for another, even if its section has an empty bench.
 - A request for a section whose own meetings overlap, which an older round may have, is a `clash`. Whoever already holds such a section keeps it, and may ask for others.
 - Losing a place in the repair gives priority in the line for good, even after getting it back, or being withdrawn and enrolled again.
-- Staff may correct an enrolled student from publishing until add/drop ends, even before it starts. The student keeps their places, their priority and the ages of their requests.
+- Staff may correct an enrolled student from publishing until add/drop ends, even before it starts. A place that they release is gone, with no notice, and correcting the record back doesn't restore it.
 - A request that an earlier version ended in a correction stays gone.
 - A student who's corrected or enrolled again after publishing has their requests judged by the new transcript. Their `ruled_out`, in their enrollment as in their result, still follows the one that they had at closing.
 - Unless the round is open or add/drop is running, enrolling a name that nobody has joined under is `closed`, and not `no_such_account`.

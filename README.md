@@ -54,7 +54,7 @@ curl $round/result -H "$ann"
 | `POST /join`, `/login`, `/logout` | anyone | The first two return a bearer token |
 | `POST /rounds`, `PUT /rounds/:round` | staff | Opens a round, or revises one that's still open |
 | `GET /rounds`, `/rounds/:round` | staff, its students | `status` is `open`, `allocating` or `published`. Pass a list's `next` as `?from=` for its next page |
-| `PUT`, `DELETE /rounds/:round/students/:name` | staff | Enrolls an account with its `completed` courses, or withdraws it. That works before closing, and while add/drop runs. `PUT` also corrects an enrolled student, before closing and from publishing until add/drop ends |
+| `PUT`, `DELETE /rounds/:round/students/:name` | staff | Enrolls an account with its `completed` courses, or withdraws it. That works before closing, and while add/drop runs. `PUT` also corrects an enrolled student, before closing and from publishing until add/drop ends, and can `release` the places that stand in the way |
 | `GET /rounds/:round/students` | staff | Who's enrolled, and whether they've submitted |
 | `GET /rounds/:round/enrollment` | a student | The courses that they're recorded as having completed, and what's `ruled_out` |
 | `PUT`, `GET /rounds/:round/preferences` | a student | Their sealed preferences |
@@ -86,7 +86,7 @@ Requests stand in one line: those who lost a place in the repair, then those who
 
 Requests may be made from publishing until the end, and cancelled at any time. Dropping, enrolling, withdrawing and changing benches need add/drop to be running, and are otherwise `closed`. A latecomer has no places and no result. A withdrawn student loses their places and requests, and sees their old result and preferences if they're enrolled again. Results, prices and the catalog stay as published.
 
-Staff may correct an enrolled student's `completed` list for as long as requests may be made. The student keeps their places, their priority and the ages of their requests, and their result and `ruled_out` don't change. If a place that they hold would lack one, the correction is refused with 409 `prerequisite_in_use`, and can be sent again once they've dropped it.
+Staff may correct an enrolled student's `completed` list for as long as requests may be made. The student keeps their priority and the ages of their requests, and their result and `ruled_out` don't change. If a place that they hold would lack a prerequisite, the correction is refused with 409 `prerequisite_in_use`, whose message names each such section. With `"release": true` in the body it's accepted instead, and takes just those places, as if the student had dropped them. Before add/drop starts, the freed bench waits for the start.
 
 A request that a correction leaves without a prerequisite goes on hold. It isn't granted, keeps no bench empty and counts in nobody's position, and its own `position` is null. When a correction restores its prerequisites, it rejoins the line at its old age, and may be granted at once. Otherwise it's like any request: it can be cancelled, counts toward the sixteen and in the section's `waiting`, has its `give_up` cleared by a drop, and lapses if a grant gives another reason to refuse it.
 

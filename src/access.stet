@@ -154,10 +154,14 @@ pub fn State.occupancy(self, viewer: MaybeStaff<Text>, round_id: Str) -> Occupan
 fn State.occupancy_of(self, round_id: Str, take round: Published) -> Occupancy {
   add_drop = @add_drops.get(round_id)
   schedules = @schedules.all().under(round_id).values()
-  filled = if add_drop is none {
-    round.sections.map(outcome => outcome.filled)
-  } else {
-    waiting_line.filled(schedules, round.catalog.sections.size)
+  var filled = waiting_line.filled(schedules, round.catalog.sections.size)
+
+  // Until the start, a student without a schedule holds what was published.
+  if add_drop is none {
+    for row in @placements.all().under(round_id) {
+      if @schedules.has(row.key()) { continue }
+      for index in row.value().timetable { filled[index] += 1 }
+    }
   }
 
   Occupancy {

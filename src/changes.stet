@@ -57,7 +57,8 @@ fn State.is_late_change(self, round_id: Str, now: Moment) -> Bool {
   true
 }
 
-// Enrolls the account that has this name, or corrects what it has completed.
+// Enrolls the account that has this name, or corrects what it has completed. With `release`, a
+// correction takes the places that the new list lacks a prerequisite for.
 pub fn State.enroll(
   edit self,
   tx: Tx,
@@ -65,12 +66,13 @@ pub fn State.enroll(
   round_id: Str,
   name: Str,
   completed: Completed,
+  release: Bool,
 ) -> Enrollment {
   account = account_named(tx, name)
   if account is some(known)
       and @enrollments.has((round_id, known.id))
       and @takes_requests(round_id, tx.now) {
-    return @correct((round_id, known.id), completed, tx.now)
+    return @correct((round_id, known.id), completed, release, tx.now)
   }
 
   _ = @is_late_change(round_id, tx.now)  // Anything else needs an open round, or add/drop running.
@@ -87,20 +89,26 @@ pub fn State.enroll(
 }
 
 // Replaces an enrolled student's transcript after publishing.
-fn State.correct(edit self, key: (Text, Text), completed: Completed, now: Moment) -> Enrollment {
+fn State.correct(
+  edit self,
+  key: (Text, Text),
+  completed: Completed,
+  release: Bool,
+  now: Moment,
+) -> Enrollment {
   claim if succeeds { @enrollments.row(key)?.completed == completed }
   claim if fails { identical(self, old self) }
 
   was = error.found(@enrollments.get(key))
   offered = @published(key.0).catalog
   own = @schedule(key)
-  corrected = own.after_correction(offered, completed)
+  corrected = Frozen.of(own.after_correction(offered, completed, release))
 
   @keep_closing_transcript(key, was.completed)
   enrollment = Enrollment { ..was, completed }
   @enrollments.put(key, enrollment)
-  if corrected.requests != own.requests {
-    @schedules.put(key, Frozen.of(corrected))
+  if corrected != own {
+    @schedules.put(key, corrected)
     @serve_line(key.0, offered, now)
   }
 

@@ -2,6 +2,8 @@
 // searching for prices. NOTES.md lists the rules that must always hold.
 
 import cores
+import error
+import json
 import settings
 import system
 import server/auth
@@ -33,6 +35,18 @@ fn sign_in(request: http.SignInRequest) -> auth.SignIn<Text> {
   members.identify_caller(request, database.members())
 }
 
+// An error's own message is logged, so it can't have a section's code in it. A refused correction
+// carries those apart, and they're filled in here.
+fn errors(request: http.Request, failure: error.Error) -> http.Response {
+  if failure.sentence() is some((sentence, [("sections", codes)])) {
+    message = sentence.replace(`{sections}`, codes)
+    body = json.object().put("error", failure.client_code()).put("message", message)
+    return http.json(failure.status, body.finish())
+  }
+
+  http.coded_errors(request, failure)
+}
+
 fn main() {
   system.private_file_modes()  // so that this machine's other users can't read what it saves
   host = settings.host("HOST") else "127.0.0.1"
@@ -47,15 +61,7 @@ fn main() {
   with saved_state.Store = database.open(saved_state.Options { members: accounts_options }) {
     members.add_admin_from_env("ADMIN_NAME", "ADMIN_PASSWORD", database, role: staff_role)
     cores.each(config.core_count(port), _ => {
-      http.serve(
-        host,
-        port,
-        http_config,
-        sign_in,
-        http.coded_errors,
-        add_routes,
-        store: database.upkeep(),
-      )
+      http.serve(host, port, http_config, sign_in, errors, add_routes, store: database.upkeep())
     })
   }
 }

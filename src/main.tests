@@ -1352,6 +1352,60 @@ test "a bench that's released before add/drop starts waits for the start" with s
   })
 }
 
+test "a refusal names each place in the way, and a release works whenever a correction does"
+    with scenarios {
+  var offered = samples.roomy_term()
+  offered.courses[2].prerequisites = ["SAFE"]
+  with_server(() => {
+    Term { staff, round, ann, .. } = open_roomy_term()
+    _ = staff.put(round, round_form(offered: offered))
+    expect release(staff, round, "ann", ["SAFE", "GEN"]).status() == 200
+    close_and_await(staff, round)
+    expect correct(staff, round, "ann", ["GEN"]).text_at("message")
+      == "the student holds ORG-A, BIO-A, for which this list lacks a prerequisite"
+
+    _ = end_in(staff, round, -1s)
+    expect refusal_of(release(staff, round, "ann", ["GEN"])) == "409 closed"
+    _ = end_in(staff, round, day)
+    expect release(staff, round, "ann", ["GEN"]).status() == 200
+    expect summaries([ann], round) == ["PHYS-A |"]
+  })
+}
+
+test "when a release races with requests, the bench goes to someone who qualifies" with scenarios {
+  with_server(() => {
+    Class { staff, round, ann, bob, cat, dan } = full_class()
+    for student in [cat, dan] { _ = ask(student, round, "ORG-A") }
+    _ = ask(ann, round, "ORG-B", "ORG-A")
+    replies = simulate(only: [], () => tasks.map_index(3, i => match i {
+      0 => release(staff, round, "ann", [])
+      1 => release(staff, round, "cat", [])
+      else => drop(bob, round, "ORG-B")
+    }))
+
+    expect replies.all(reply => reply.status() == 200)
+    [of_ann, of_cat, of_dan] = summaries([ann, cat, dan], round) else panic("three")
+    expect of_ann is "BIO-A |" | "BIO-A | ORG-B on hold"
+    expect of_cat is "|" | "| ORG-A on hold"
+    expect of_dan == "ORG-A |"
+  })
+}
+
+test "whatever fails during a release, all that follows from it is saved or none is"
+    with scenarios {
+  set_time_limit(5m)
+  with_server(() => {
+    Class { staff, round, ann, cat, .. } = full_class()
+    _ = ask(cat, round, "ORG-A")
+    reply = simulate(() => release(staff, round, "ann", []))
+    power_loss()
+    start([])
+    after = [transcript_of(ann, round)] + summaries([ann, cat], round)
+    expect after == ["[]", "BIO-A |", "ORG-A |"]
+      or (reply.end is not :status(200) and after == [`["GEN"]`, "ORG-A, BIO-A |", "| ORG-A at 1"])
+  })
+}
+
 test "corrections change neither a result nor what was ruled out" with scenarios {
   with_server(() => {
     Term { staff, round, ann, bob } = open_roomy_term()

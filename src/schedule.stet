@@ -100,6 +100,7 @@ pub fn Schedule.cancel(edit self, section: Int) {
 // A request that offered this place was judged without it, so it still stands.
 pub fn Schedule.drop(edit self, section: Int) {
   claim succeeds == (old @places).has(section)
+  claim @keeps_requests_of(old self) and @has_lost_place == old @has_lost_place
   claim every index: Int {
     @places.has(index) == ((old @places).has(index) and index != section)
   }
@@ -117,20 +118,26 @@ pub fn Schedule.drop(edit self, section: Int) {
   }
 }
 
-// Returns the schedule under a corrected transcript. A place can neither be taken away nor held
-// without its prerequisites, so that correction is refused. A request goes on hold instead, since a
-// refusal would tell staff whose it is.
-pub fn Schedule.after_correction(self, catalog: Catalog, completed: [Code]) -> Schedule {
-  claim succeeds == every place in @places { catalog.admits(completed, place) }
+// Returns the schedule under a corrected transcript. A place can't be held without its
+// prerequisites, so that correction is refused unless staff release the place. A request goes on
+// hold instead, since a refusal would tell staff whose it is.
+pub fn Schedule.after_correction(
+  self,
+  catalog: Catalog,
+  completed: [Code],
+  release: Bool = false,
+) -> Schedule {
+  claim succeeds == (release or every place in @places { catalog.admits(completed, place) })
   claim if succeeds {
-    result.places == @places and result.has_lost_place == @has_lost_place
+    result.has_lost_place == @has_lost_place and every index: Int {
+      result.places.has(index) == (@places.has(index) and catalog.admits(completed, index))
+    }
   }
 
   // No correction costs a request its age.
   claim if succeeds {
-    result.requests.size == @requests.size and every at, request in @requests {
-      result.requests[at]
-        == Request { ..request, is_on_hold: not catalog.admits(completed, request.section) }
+    result.keeps_requests_of(self) and every request in result.requests {
+      request.is_on_hold != catalog.admits(completed, request.section)
     }
   }
 
@@ -139,19 +146,22 @@ pub fn Schedule.after_correction(self, catalog: Catalog, completed: [Code]) -> S
     if succeeds and @is_valid(catalog, earlier) { result.is_valid(catalog, completed) }
   }
 
-  if not @places.all(index => catalog.is_qualified(completed, catalog.sections[index])) {
-    fail error.conflict(
-      "the student holds a place that needs a course which this list leaves out",
-      code: "prerequisite_in_use",
+  in_the_way = @places.filter(index => not catalog.is_qualified(completed, catalog.sections[index]))
+  if not release and not in_the_way.is_empty() {
+    fail error.with_sentence(
+      error.conflict(code: "prerequisite_in_use"),
+      `the student holds {sections}, for which this list lacks a prerequisite`,
+      [("sections", catalog.codes(in_the_way).join(", "))],
     )
   }
 
-  requests = @requests.map(request => Request {
-    ..request,
-    is_on_hold: not catalog.is_qualified(completed, catalog.sections[request.section]),
-  })
+  var after = copy self
+  for place in in_the_way { after.drop(place) }
+  for edit request in after.requests {
+    request.is_on_hold = not catalog.is_qualified(completed, catalog.sections[request.section])
+  }
 
-  Schedule { ..self, requests }
+  after
 }
 
 // Returns the schedule once this request is granted. The others lapse if they no longer fit, even
@@ -207,6 +217,16 @@ pub fn Schedule.has_exchanged(self, place: Int, later: Timetable) -> Bool {
 pub spec fn Schedule.is_valid(self, catalog: Catalog, completed: [Code]) -> Bool {
   catalog.permits(completed, @places) and @places.size <= 4 and every request in @requests {
     @can_fit(catalog, request) and request.is_on_hold != catalog.admits(completed, request.section)
+  }
+}
+
+// Each request is still there at its age, and gives up the same place unless that has gone.
+spec fn Schedule.keeps_requests_of(self, was: Schedule) -> Bool {
+  @requests.size == was.requests.size and every at, earlier in was.requests {
+    has_gone = earlier.give_up is some(place) and was.places.has(place) and not @places.has(place)
+    @requests[at].section == earlier.section
+      and @requests[at].serial == earlier.serial
+      and @requests[at].give_up == if has_gone { none } else { earlier.give_up }
   }
 }
 

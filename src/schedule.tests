@@ -53,6 +53,19 @@ test "a correction is refused if a place needs what it leaves out, even one that
   expect own.after_correction(offered, ["SAFE", "MATH", "GEN"]) == own
 }
 
+test "a release takes just the places that lack a prerequisite, as if they were dropped" {
+  var offered = twenty_sections(), own = holding([0, 1, 2])
+  for course in [0, 2] { offered.courses[course].prerequisites = ["GEN"] }
+  for (section, give_up) in [(3, "S0"), (4, "S1"), (5, "S2")] {
+    expect own.try_asking(offered, section, give_up) == ""
+  }
+
+  expect own.after_correction(offered, ["GEN"], release: true) == own
+  released = own.after_correction(offered, [], release: true)
+  expect released.places == Set.of([1])
+  expect released.requests.map(request => request.give_up) == [none, 1, none]
+}
+
 test "a correction puts just the requests that lack a prerequisite on hold, until it's undone" {
   var offered = twenty_sections(), own = Schedule { ..holding([0]), has_lost_place: true }
   for course in [1, 3] { offered.courses[course].prerequisites = ["GEN"] }

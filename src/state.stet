@@ -208,16 +208,27 @@ pub State is saved_state.Stored {
       requests_are_kept,
     )
 
+    // Staff release a place by saving a transcript that lacks one of its prerequisites.
     places_are_kept = schedules.all_changes(before.schedules, (key, _, _) => {
       (round_id, student_id) = key
       (was, own) = (before.schedule(key), after.schedule(key))
-      if not after.is_add_drop_running(round_id, tx.now) { return own.places == was.places }
+      gone = was.places.filter(place => {
+        not own.places.has(place) and not (is_staff and after.lacks_prerequisite(key, place))
+      })
+
+      if not after.is_add_drop_running(round_id, tx.now) {
+        return gone.is_empty() and was.places.has_all(own.places)
+      }
+
       student_id == tx.user_id
         or not enrollments.has(key)
-        or was.places.all(place => own.places.has(place) or was.has_exchanged(place, own.places))
+        or gone.all(place => was.has_exchanged(place, own.places))
     })
 
-    tx.guard_rule("places only change during add/drop, and are never taken away", places_are_kept)
+    tx.guard_rule(
+      "places only change during add/drop and are never taken away, unless they're released",
+      places_are_kept,
+    )
 
     leavers_hold_nothing = enrollments.all_changes(before.enrollments, (key, _, own) => {
       left = after.schedule(key)
@@ -274,19 +285,24 @@ fn State.closing_transcript(self, key: (Text, Text)) -> Completed? {
   @closing_transcripts.get(key) else @enrollments.get(key)?.completed
 }
 
-// The transcript has the prerequisites of each section in `in_force`, and of none in `on_hold`.
+// The transcript has the prerequisites of each section in `met`, and of none in `unmet`.
 fn State.agrees_with(
   self,
   round_id: Str,
   completed: [Code],
-  in_force: Set<Int>,
-  on_hold: Set<Int>,
+  met: Set<Int>,
+  unmet: Set<Int>,
 ) -> Bool {
   @rounds.read(round_id, round => {
     offered = round.catalog
-    in_force.all(index => offered.is_qualified(completed, offered.sections[index]))
-      and not on_hold.any(index => offered.is_qualified(completed, offered.sections[index]))
+    met.all(index => offered.is_qualified(completed, offered.sections[index]))
+      and not unmet.any(index => offered.is_qualified(completed, offered.sections[index]))
   }) == true
+}
+
+fn State.lacks_prerequisite(self, key: (Text, Text), section: Int) -> Bool {
+  @enrollments.get(key) is some(student)
+    and @agrees_with(key.0, student.completed, met: Set(), unmet: Set.of([section]))
 }
 
 // A prerequisite is looked at here only when the section is asked for, or goes on or off hold,

@@ -205,7 +205,7 @@ fn running_state() -> State {
   state
 }
 
-test "places only change during add/drop, and are never taken away" {
+test "places only change during add/drop and are never taken away, unless they're released" {
   var before = running_state()
   expect is_allowed(before, "ann", state => set_schedule(edit state, "ann", []))
   expect not is_allowed(before, "ann", state => set_schedule(edit state, "ann", []), closing_time)
@@ -326,10 +326,6 @@ fn set_hold(edit state: State, is_on_hold: Bool) {
 test "a transcript covers its student's places, and just the requests that aren't on hold" {
   var before = with_request(each(published_state(), running_state()))
   expect not is_allowed(before, "staff", state => set_transcript(edit state, "ann", []))
-  expect not is_allowed(before, "staff", state => {
-    set_transcript(edit state, "ann", [])
-    set_schedule(edit state, "ann", [])
-  })
 
   (changes_transcript, changes_hold) = (each(false, true), each(false, true))
   for is_on_hold in [true, false] {
@@ -352,5 +348,23 @@ test "a request on hold may leave a bench empty, and can't be granted" {
   expect is_granted != is_allowed(before, "ann", state => {
     set_schedule(edit state, "ann", [])
     if is_granted { set_schedule(edit state, "bo", [0, 3]) }
+  })
+}
+
+test "staff release just the places that a correction leaves without a prerequisite" {
+  var before = each(published_state(), running_state())
+  set_schedule(edit before, "ann", [0, 3])
+  (completed, places): (Completed, List<Int>) = (each([], ["GEN"]), each([3], []))
+  expect (completed.is_empty() and places == [3]) == is_allowed(before, "staff", state => {
+    set_transcript(edit state, "ann", completed)
+    set_schedule(edit state, "ann", places)
+  })
+}
+
+test "a release before the start gives nobody a place" {
+  expect not is_allowed(with_request(published_state()), "staff", state => {
+    set_transcript(edit state, "ann", [])
+    set_schedule(edit state, "ann", [])
+    set_schedule(edit state, "bo", [0, 3])
   })
 }

@@ -13,7 +13,7 @@ pub fn add_routes(edit router: http.Router<Text>) {
   router.read("GET /rounds/:round/enrollment", show_own)
 }
 
-data EnrollmentForm is Json { completed: Completed }
+data EnrollmentForm is Json { completed: Completed, release: Bool = false }
 data EnrollmentView is Json { name: Text, completed: List<Code> }
 data OwnEnrollmentView is Json { name: Text, completed: List<Code>, ruled_out: List<RuledOut> }
 data StudentView { name: Text, completed: List<Code>, has_submitted: Bool }
@@ -41,7 +41,7 @@ fn enroll(
   form: EnrollmentForm,
 ) -> Response {
   database.write(request, staff, (state, tx) => {
-    http.json_of(200, view(state.enroll(tx, staff, round, name, form.completed)))
+    http.json_of(200, view(state.enroll(tx, staff, round, name, form.completed, form.release)))
   })
 }
 

@@ -45,17 +45,17 @@ fn random_line(edit rng: Rng) -> Pair {
     expect refusal == desk.ask(wait)
   }
 
-  // Some are then corrected, which may put requests on hold.
+  // Some are then corrected, which may release places and put requests on hold.
   for who in 0..people.size {
     if rng.chance(0.5) { continue }
-    completed = samples.random_transcript(edit rng)
+    (completed, release) = (samples.random_transcript(edit rng), rng.chance(0.5))
     var refusal: Text? = none
-    schedules[who] = schedules[who].after_correction(offered, completed) catch e {
+    schedules[who] = schedules[who].after_correction(offered, completed, release) catch e {
       refusal = "{e.status} {e.code}"
       schedules[who]
     }
 
-    expect refusal == desk.perform(:enroll(who, completed, release: false))
+    expect refusal == desk.perform(:enroll(who, completed, release))
   }
 
   Pair { schedules: schedules.map(each => Frozen.of(each)), desk }

@@ -154,6 +154,16 @@ def correct_latecomer(round_path, staff, student, transcript):
     timed("correcting back", "PUT", f"{round_path}/students/{name}", staff, transcript)
 
 
+def release_every_place(round_path, staff, student, transcript):
+    name, token = student
+    path = f"{round_path}/students/{name}"
+    held = [place["section"] for place in call("GET", f"{round_path}/timetable", token)["places"]]
+    assert held and ", ".join(held) in call("PUT", path, staff, {"completed": []}, status=409)["message"]
+    timed("releasing", "PUT", path, staff, {"completed": [], "release": True})
+    assert call("GET", f"{round_path}/timetable", token)["places"] == []
+    call("PUT", path, staff, transcript)
+
+
 def check_add_drop(round_path, staff, students):
     sections = timed("reading the benches", "GET", f"{round_path}/benches", staff)["sections"]
     seated, lines = ({each["section"]: [] for each in sections} for _ in range(2))
@@ -190,6 +200,7 @@ def add_and_drop(staff, form, students):
 
     name, token = students[0]
     last = timed("reading a timetable", "GET", f"{round_path}/timetable", token)["waiting"][15]["section"]
+    timed("reading the benches before the start", "GET", f"{round_path}/benches", staff)
     timed("cancelling", "DELETE", f"{round_path}/requests/{last}", token)
     timed("asking", "PUT", f"{round_path}/requests/{last}", token, {})
     correct_before_start(round_path, staff, students[0], transcript)
@@ -198,6 +209,7 @@ def add_and_drop(staff, form, students):
     refusal = timed("refusing a correction", "PUT", f"{round_path}/students/{name}", staff, {"completed": []}, status=409)
     assert refusal["error"] == "prerequisite_in_use"
     timed("dropping", "DELETE", f"{round_path}/places/{held}", token)
+    release_every_place(round_path, staff, students[1], transcript)
     timed("withdrawing", "DELETE", f"{round_path}/students/{name}", staff, status=204)
     timed("enrolling", "PUT", f"{round_path}/students/{name}", staff, transcript)
     correct_latecomer(round_path, staff, students[0], transcript)

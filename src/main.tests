@@ -899,6 +899,48 @@ test "a student who lost a place is ahead of one who holds fewer and asked first
   })
 }
 
+// Ann is whichever of three students loses half of her pair. She bought two places, and ends with
+// just P-1.
+test "a lost place gives priority for no more places than were bought" with scenarios {
+  var (offered, wanted) = samples.no_clearing_prices()
+  added = [
+    samples.section("P-1", 3, :wednesday),
+    samples.section("W-1", 0, :thursday),
+    samples.section("X-1", 0, :saturday),
+    samples.section("Y-1", 0, :sunday),
+  ]
+  offered = Catalog {
+    courses: offered.courses + added.map(section => Course { code: section.course }),
+    sections: offered.sections + added,
+  }
+
+  for edit each in wanted { each.short_list.push(Wish { section: "P-1", score: 1 }) }
+  with_server(() => {
+    staff = log_in("staff")
+    round = "/rounds/{staff.post("/rounds", round_form(offered: offered)).text_at("id")}"
+    class = ["al", "bo", "cy"].map(name => enrolled(staff, round, name))
+    for i, student in class { _ = submit(student, round, wanted[i]) }
+    dan = enrolled(staff, round, "dan")
+    close_and_await(staff, round)
+    ann = class.first_where(each => each.get("{round}/result").int_at("lost.size") == 1)
+      else panic("nobody lost a place")
+    expect ann.get("{round}/result").int_at("bought.size") == 2
+
+    _ = end_in(staff, round, day)
+    for student in [dan, ann] {
+      for section in ["W-1", "X-1", "Y-1"] { _ = ask(student, round, section) }
+    }
+
+    expect summaries([ann], round) == ["P-1 | W-1 at 1, X-1 at 1, Y-1 at 1"]
+    _ = set_benches(staff, round, "W-1", 1)
+    expect summaries([ann], round) == ["P-1, W-1 | X-1 at 2, Y-1 at 2"]
+    _ = set_benches(staff, round, "X-1", 1)
+    expect summary(ask(ann, round, "Y-1", "W-1")) == "P-1, W-1 | X-1 at 1, Y-1 for W-1 at 1"
+    _ = set_benches(staff, round, "Y-1", 1)
+    expect summaries([ann, dan], round) == ["P-1, Y-1 | X-1 at 1", "W-1, X-1 | Y-1 at 1"]
+  })
+}
+
 test "a latecomer gets a withdrawn student's place, whose result waits for them" with scenarios {
   with_server(() => {
     Class { staff, round, ann, .. } = running_class()

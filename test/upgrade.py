@@ -3,6 +3,9 @@
 
 That has two rounds, in each of which ORG-A meets on Monday 14:00-17:00 and 15:00-18:00, and ann
 listed it and BIO-A. Staff dropped BIO-A from the round "Published", and "Open" is still open.
+
+older_add_drop/ was written when a lost place gave priority for any number. In its round, ann bought
+two places, lost one and holds just P. dan and then ann asked for W and X, which have no benches.
 """
 import shutil
 import time
@@ -29,22 +32,28 @@ OLDER_RESULT = {
 
 
 @contextmanager
-def older_round(title):
-    """Gives the round's path and the tokens of staff and ann, on a fresh copy of the data."""
-    shutil.copytree(Path(__file__).parent / "older_data", "data")
+def started_on(folder):
+    """Gives the tokens of staff and ann, on a fresh copy of the data."""
+    shutil.copytree(Path(__file__).parent / folder, "data")
     server = start()
     try:
-        staff, ann = (
+        yield [
             call("POST", "/login", body={"name": name, "password": PASSWORD})["token"]
             for name in ("staff", "ann")
-        )
-        [path] = [f"/rounds/{each['id']}" for each in call("GET", "/rounds", staff)["rounds"] if each["title"] == title]
-        assert call("GET", path, ann)["catalog"]["sections"][0]["meetings"] == OVERLAPPING
-        yield path, staff, ann
+        ]
     finally:
         server.kill()
         server.wait()
         shutil.rmtree("data")
+
+
+@contextmanager
+def older_round(title):
+    """Gives the round's path and the tokens of staff and ann."""
+    with started_on("older_data") as (staff, ann):
+        [path] = [f"/rounds/{each['id']}" for each in call("GET", "/rounds", staff)["rounds"] if each["title"] == title]
+        assert call("GET", path, ann)["catalog"]["sections"][0]["meetings"] == OVERLAPPING
+        yield path, staff, ann
 
 
 def meetings_after_closing(path, staff, ann):
@@ -85,6 +94,18 @@ def a_published_round_can_have_corrections():
         assert call("GET", f"{path}/timetable", ann) == timetable
 
 
+def priority_is_limited_in_a_running_add_drop():
+    with started_on("older_add_drop") as (staff, ann):
+        path = "/rounds/" + call("GET", "/rounds", staff)["rounds"][0]["id"]
+
+        def positions():
+            return {each["section"]: each["position"] for each in call("GET", f"{path}/timetable", ann)["waiting"]}
+
+        assert positions() == {"W": 1, "X": 1}
+        call("PUT", f"{path}/benches/W", staff, {"benches": 1})
+        assert positions() == {"X": 2}
+
+
 def an_open_round_closes_as_it_is():
     with older_round("Open") as (path, staff, ann):
         assert meetings_after_closing(path, staff, ann) == OVERLAPPING
@@ -103,5 +124,6 @@ def a_revision_has_to_correct_the_section():
 a_result_only_gains_what_was_ruled_out()
 a_published_round_can_have_add_drop()
 a_published_round_can_have_corrections()
+priority_is_limited_in_a_running_add_drop()
 an_open_round_closes_as_it_is()
 a_revision_has_to_correct_the_section()

@@ -1,0 +1,2 @@
+
+77752677 13516 30 2 5611

@@ -1072,6 +1072,7 @@ test "add/drop follows the plain version, and changes no result" (seed: u32) wit
     var people = results.map(shown => plain.Person {
       completed: ["GEN"],
       has_lost_place: shown.int_at("lost.size") > 0,
+      bought: shown.int_at("bought.size"),
       held: sections_in(shown, offered, "timetable"),
     })
 
@@ -1079,6 +1080,7 @@ test "add/drop follows the plain version, and changes no result" (seed: u32) wit
     people.push(plain.Person {
       completed: [],
       has_lost_place: false,
+      bought: 0,
       held: Timetable(),
       is_enrolled: false,
     })

@@ -144,6 +144,7 @@ pub fn after_offers(catalog: Catalog, repaired_students: [Student]) -> List<Time
 pub data Person {
   completed: List<Code>,
   has_lost_place: Bool,
+  bought: Int,
   held: Timetable,
   is_enrolled: Bool = true,
 }
@@ -200,12 +201,16 @@ pub fn Desk.ask(edit self, wait: Wait) -> Text? {
   none
 }
 
+fn Desk.has_priority(self, wait: Wait) -> Bool {
+  @people[wait.who].has_lost_place and @held_after(wait).size <= @people[wait.who].bought
+}
+
 // A request without its prerequisites is on hold. The sort is stable, so the oldest stays first
 // among equals.
 fn Desk.line(self) -> List<Wait> {
   @waits
     .filter(wait => @is_qualified(wait.who, wait.section))
-    .sorted_by(wait => (not @people[wait.who].has_lost_place, @people[wait.who].held.size))
+    .sorted_by(wait => (not @has_priority(wait), @people[wait.who].held.size))
 }
 
 pub fn Desk.position(self, wait: Wait) -> Int? {

@@ -17,6 +17,7 @@ fn random_line(edit rng: Rng) -> Pair {
   people = List.filled_by(rng.between(1, 8), _ => Person {
     completed: samples.random_transcript(edit rng),
     has_lost_place: rng.chance(0.3),
+    bought: rng.between(1, 4),
     held: Timetable(),
   })
 
@@ -78,6 +79,33 @@ test "requests are refused, held, ranked, granted and lapsed as in the plain ver
     serve(both.desk.catalog, both.desk.catalog.benches(), edit both.schedules)
     both.desk.serve()
     both.expect_agreement()
+  }
+}
+
+// Everyone holds nothing at first, and asks for every section.
+test "nobody ends with more than they bought while a student with nothing waits for the same" (
+  seed: u32,
+) {
+  var rng = random.new(seed)
+  offered = samples.separate_sections(List.filled_by(rng.between(1, 6), _ => Benches(rng.below(3))))
+  people = List.filled_by(rng.between(2, 6), who => Person {
+    completed: [],
+    has_lost_place: who >= 2,
+    bought: rng.between(1, 4),
+    held: Timetable(),
+  })
+
+  var schedules = List.filled_by(people.size, who => Frozen.of(Schedule {
+    has_lost_place: people[who].has_lost_place,
+    places: Timetable(),
+    requests: List.filled_by(offered.sections.size, section => {
+      Request { section, give_up: none, serial: 10 * who + section }
+    }),
+  }))
+
+  serve(offered, offered.benches(), edit schedules)
+  if schedules.any(own => own.places.is_empty()) {
+    for who, own in schedules { expect own.places.size <= people[who].bought }
   }
 }
 

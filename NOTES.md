@@ -23,6 +23,7 @@ None.
 15. Only staff can correct my record, and a correction that's refused changes nothing.
 16. Nobody buys a section that has no benches.
 17. I never get a place without its prerequisites, and no correction costs my request its age.
+18. In add/drop, priority never takes me past the number of places that I bought.
 
 ## Other rules
 
@@ -50,7 +51,7 @@ None.
 - A `give_up` that's no section's code is `not_held`. If asking again is refused, the earlier request stays as it was. Cancelling and then asking again makes a new request, at a new age.
 - A student with 16 waiting requests gets `too_many` for another, even if its section has an empty bench.
 - A request for a section whose own meetings overlap, which an older round may have, is a `clash`. Whoever already holds such a section keeps it, and may ask for others.
-- Losing a place in the repair gives priority in the line for good, even after getting it back, or being withdrawn and enrolled again.
+- A student who lost a place in the repair has priority in the line, up to as many places as they bought, even after getting it back, dropping others, or being withdrawn and enrolled again.
 - Staff may correct an enrolled student from publishing until add/drop ends, even before it starts. A place that they release is gone, with no notice, and correcting the record back doesn't restore it.
 - A request that an earlier version ended in a correction stays gone.
 - A student who's corrected or enrolled again after publishing has their requests judged by the new transcript. Their `ruled_out`, in their enrollment as in their result, still follows the one that they had at closing.

@@ -82,7 +82,7 @@ A timetable is worth the sum of its sections' scores (0 to 100), plus the adjust
 
 A student may ask for any section, listed or not, free of charge. A place named in `give_up` is released only as the request is granted. Asking again replaces `give_up`, and keeps the request's age. A request is refused by the first of `missing_prerequisite`, `already_held`, `not_held` (of `give_up`), `clash` and `too_many` (a fifth place or a seventeenth request) that applies. The last two are judged without the `give_up` place.
 
-Requests stand in one line: those who lost a place in the repair, then those who now hold the fewest places, then the oldest request. With every change while add/drop runs, the first request whose section has an empty bench is granted, and the order is worked out again, until none can be. A grant makes that student's other requests lapse if they'd now be refused. A drop only clears a `give_up` that names it. Students who want each other's full sections both wait.
+Requests stand in one line: those with priority, then those whose students now hold the fewest places, then the oldest. A request has priority if its student lost a place in the repair, and granting it, with its `give_up`, would leave them with no more places than their result says they `bought`. With every change while add/drop runs, the first request whose section has an empty bench is granted, and the order is worked out again, until none can be. A grant makes that student's other requests lapse if they'd now be refused. A drop only clears a `give_up` that names it. Students who want each other's full sections both wait.
 
 Requests may be made from publishing until the end, and cancelled at any time. Dropping, enrolling, withdrawing and changing benches need add/drop to be running, and are otherwise `closed`. A latecomer has no places and no result. A withdrawn student loses their places and requests, and sees their old result and preferences if they're enrolled again. Results, prices and the catalog stay as published.
 

@@ -182,8 +182,13 @@ pub fn State.own_timetable(self, student: Student) -> OwnTimetable {
 
 fn State.timetable_of(self, key: (Text, Text), take catalog: Catalog) -> OwnTimetable {
   own = @schedule(key)
-  schedules = @schedules.all().under(key.0).values()
-  positions = own.requests.map(request => waiting_line.position(schedules, own, request))
+  rows = @schedules.all().under(key.0).to_list()
+  schedules = rows.map(((_, other)) => other)
+  quotas = rows.map(((other_key, other)) => @quota(other_key, other))
+  positions = own.requests.map(request => {
+    waiting_line.position(schedules, quotas, own, @quota(key, own), request)
+  })
+
   OwnTimetable { catalog, schedule: own, positions }
 }
 

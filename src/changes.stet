@@ -227,7 +227,7 @@ fn State.serve_line(edit self, round_id: Str, offered: Catalog, now: Moment) {
   if now >= ends_at { return }
   rows = @schedules.all().under(round_id).to_list()
   var served = rows.map(((_, own)) => own)
-  waiting_line.serve(offered, benches, edit served)
+  waiting_line.serve(offered, benches, rows.map(((key, own)) => @quota(key, own)), edit served)
   for student, (key, was) in rows {
     if served[student] != was { @schedules.put(key, served[student]) }
   }

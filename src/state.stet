@@ -385,3 +385,11 @@ fn State.takes_requests(self, round_id: Str, now: Moment) -> Bool {
 fn State.schedule(self, key: (Text, Text)) -> Frozen<Schedule> {
   @schedules.get(key) else Frozen.of(Schedule.as_published(@placements.get(key)))
 }
+
+// Returns how many places the student has priority for in add/drop's line.
+fn State.quota(self, key: (Text, Text), own: Schedule) -> Int {
+  claim result == if own.has_lost_place { @placements.row(key)?.bought.size else 0 } else { 0 }
+
+  if not own.has_lost_place { return 0 }
+  @placements.read(key, placement => placement.bought.size) else panic("a result is never removed")
+}

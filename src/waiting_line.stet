@@ -4,31 +4,45 @@ part proofs/waiting_line
 import ./catalog { Catalog, Code }
 import ./schedule { Request, Schedule }
 
+// A student's quota is how many places they have priority for: as many as they bought if they lost
+// one in the repair, and otherwise none. `quotas` is always in the order of `schedules`.
+
 // The smallest is first in line.
 type Rank = (Bool, Int, Int)
 
-fn rank(schedule: Schedule, request: Request) -> Rank {
-  (not schedule.has_lost_place, schedule.places.size, request.serial)
+fn rank(schedule: Schedule, quota: Int, request: Request) -> Rank {
+  places_after = schedule.places.size + Int(request.give_up is none)
+  (places_after > quota, schedule.places.size, request.serial)
 }
 
 // Counts from 1 among the requests for the same section. One that's on hold has no position.
-pub fn position(schedules: [Frozen<Schedule>], own: Schedule, request: Request) -> Int? {
+pub fn position(
+  schedules: [Frozen<Schedule>],
+  quotas: [Int],
+  own: Schedule,
+  quota: Int,
+  request: Request,
+) -> Int? {
+  require quotas.size == schedules.size
   claim (result is none) == request.is_on_hold
   claim if result is some(found) {
     found
-      == 1 + schedules.count(other => any rival in other.requests {
+      == 1 + range_list(0, schedules.size).count(other => any rival in schedules[other].requests {
         rival.section == request.section
           and not rival.is_on_hold
-          and goes_before(other, rival, own, request)
+          and goes_before(schedules[other], quotas[other], rival, own, quota, request)
       })
   }
 
   if request.is_on_hold { return none }
-  1 + schedules.count(other => other.requests.any(rival => {
-    rival.section == request.section
-      and not rival.is_on_hold
-      and rank(other, rival) < rank(own, request)
-  }))
+  1
+    + List
+      .filled_by(schedules.size, other => other)
+      .count(other => schedules[other].requests.any(rival => {
+        rival.section == request.section
+          and not rival.is_on_hold
+          and rank(schedules[other], quotas[other], rival) < rank(own, quota, request)
+      }))
 }
 
 // Returns how many requests there are for each section. That includes those on hold, or a
@@ -70,7 +84,13 @@ fn add_places(edit counts: List<Int>, schedule: Schedule, amount: Int) {
 }
 
 // Grants the first request in line whose section has an empty bench, until there's none.
-pub fn serve(catalog: Catalog, benches: [Size], edit schedules: List<Frozen<Schedule>>) {
+pub fn serve(
+  catalog: Catalog,
+  benches: [Size],
+  quotas: [Int],
+  edit schedules: List<Frozen<Schedule>>,
+) {
+  require quotas.size == schedules.size
   claim terminates
   claim schedules.size == old schedules.size
   claim every index, limit in benches {
@@ -88,18 +108,21 @@ pub fn serve(catalog: Catalog, benches: [Size], edit schedules: List<Frozen<Sche
   for student, schedule in schedules {
     invariant lines.size == benches.size and are_heaps(lines)
 
-    join(edit lines, student, schedule)
+    join(edit lines, student, schedule, quotas[student])
   }
 
   loop {
     decreases schedules.sum(own => own.requests.size)
-    invariant lines.size == benches.size and are_heaps(lines) and all_stand_in(lines, schedules)
+    invariant lines.size == benches.size
+      and are_heaps(lines)
+      and all_stand_in(lines, schedules, quotas)
     invariant every index, count in taken { count == holders(schedules, index) }
 
-    Entry { student, at, .. } = next_to_serve(edit lines, schedules, benches, taken) else return
+    Entry { student, at, .. } =
+      next_to_serve(edit lines, schedules, quotas, benches, taken) else return
     add_places(edit taken, schedules[student], -1)
     spec before = schedules[student]
-    grant(catalog, benches, edit schedules, student, at)
+    grant(catalog, benches, quotas, edit schedules, student, at)
     proof stays_fair(
       catalog,
       (old schedules)[student],
@@ -108,18 +131,19 @@ pub fn serve(catalog: Catalog, benches: [Size], edit schedules: List<Frozen<Sche
       schedules[student],
     )
     add_places(edit taken, schedules[student], 1)
-    join(edit lines, student, schedules[student])
+    join(edit lines, student, schedules[student], quotas[student])
   }
 }
 
 fn grant(
   catalog: Catalog,
   benches: [Size],
+  quotas: [Int],
   edit schedules: List<Frozen<Schedule>>,
   student: Int,
   at: Int,
 ) {
-  proved require is_next(student, at, schedules, benches)
+  proved require is_next(student, at, schedules, quotas, benches)
 
   own = schedules[student]
   schedules[student] = Frozen.of(own.after_grant(catalog, own.requests[at]))
@@ -135,44 +159,54 @@ data Entry { rank: Rank, student: Int, at: Int }
 
 fn is_ahead(a: Entry, b: Entry) -> Bool { a.rank < b.rank }
 
-fn join(edit lines: List<Heap<Entry>>, student: Int, schedule: Schedule) {
+fn join(edit lines: List<Heap<Entry>>, student: Int, schedule: Schedule, quota: Int) {
   proved require are_heaps(lines)
-  claim are_heaps(lines) and only_grew(old lines, lines) and stands_in(lines, student, schedule)
+  claim are_heaps(lines)
+    and only_grew(old lines, lines)
+    and stands_in(lines, student, schedule, quota)
 
   for at, request in schedule.requests {
-    invariant every earlier in 0..at { has_entry(lines, student, schedule, earlier) }
+    invariant every earlier in 0..at { has_entry(lines, student, schedule, quota, earlier) }
 
     if request.is_on_hold { continue }
-    lines[request.section].push(Entry { rank: rank(schedule, request), student, at }, is_ahead)
+    lines[request.section].push(
+      Entry { rank: rank(schedule, quota, request), student, at },
+      is_ahead,
+    )
   }
 }
 
-fn Entry.is_current(self, schedules: [Frozen<Schedule>], section: Int) -> Bool {
-  claim result == @stands_for_request(schedules, section)
+fn Entry.is_current(self, schedules: [Frozen<Schedule>], quotas: [Int], section: Int) -> Bool {
+  claim result == @stands_for_request(schedules, quotas, section)
 
   request = schedules[@student].requests.get(@at) else return false
   request.section == section
     and not request.is_on_hold
-    and rank(schedules[@student], request) == @rank
+    and rank(schedules[@student], quotas[@student], request) == @rank
 }
 
-fn first_in(edit line: Heap<Entry>, schedules: [Frozen<Schedule>], section: Int) -> Entry? {
+fn first_in(
+  edit line: Heap<Entry>,
+  schedules: [Frozen<Schedule>],
+  quotas: [Int],
+  section: Int,
+) -> Entry? {
   proved require is_heap(line.items(), is_ahead)
   claim is_heap(line.items(), is_ahead)
-  claim if result is some(first) { first.stands_for_request(schedules, section) }
+  claim if result is some(first) { first.stands_for_request(schedules, quotas, section) }
   claim every entry in (old line).items() {
-    if entry.stands_for_request(schedules, section) {
+    if entry.stands_for_request(schedules, quotas, section) {
       line.items().has(entry) and result is some(first) and not is_ahead(entry, first)
     }
   }
 
   loop {
     invariant every entry in (old line).items() {
-      if entry.stands_for_request(schedules, section) { line.items().has(entry) }
+      if entry.stands_for_request(schedules, quotas, section) { line.items().has(entry) }
     }
 
     first: Entry = try line.peek()
-    if first.is_current(schedules, section) { return first }
+    if first.is_current(schedules, quotas, section) { return first }
     line.pop(is_ahead)
   }
 }
@@ -180,15 +214,18 @@ fn first_in(edit line: Heap<Entry>, schedules: [Frozen<Schedule>], section: Int)
 fn next_to_serve(
   edit lines: List<Heap<Entry>>,
   schedules: [Frozen<Schedule>],
+  quotas: [Int],
   benches: [Size],
   taken: [Int],
 ) -> Entry? {
-  proved require lines.size == benches.size and are_heaps(lines) and all_stand_in(lines, schedules)
+  proved require lines.size == benches.size
+    and are_heaps(lines)
+    and all_stand_in(lines, schedules, quotas)
   proved require taken.size == benches.size
   proved require every index, count in taken { count == holders(schedules, index) }
-  claim lines.size == benches.size and are_heaps(lines) and all_stand_in(lines, schedules)
+  claim lines.size == benches.size and are_heaps(lines) and all_stand_in(lines, schedules, quotas)
   claim if result is some(first) {
-    is_next(first.student, first.at, schedules, benches)
+    is_next(first.student, first.at, schedules, quotas, benches)
   } else {
     every own in schedules {
       every request in own.requests { not can_be_granted(request, schedules, benches) }
@@ -197,25 +234,27 @@ fn next_to_serve(
 
   var best: Entry? = none
   for section, limit in benches {
-    invariant lines.size == benches.size and are_heaps(lines) and all_stand_in(lines, schedules)
+    invariant lines.size == benches.size
+      and are_heaps(lines)
+      and all_stand_in(lines, schedules, quotas)
     invariant if best is some(found) {
       any index in 0..section {
-        taken[index] < benches[index] and found.stands_for_request(schedules, index)
+        taken[index] < benches[index] and found.stands_for_request(schedules, quotas, index)
       }
     }
 
-    invariant every own in schedules {
+    invariant every student, own in schedules {
       every request in own.requests {
         if 0 <= request.section < section
             and not request.is_on_hold
             and taken[request.section] < benches[request.section] {
-          best is some(found) and not (rank(own, request) < found.rank)
+          best is some(found) and not (rank(own, quotas[student], request) < found.rank)
         }
       }
     }
 
     if taken[section] >= limit { continue }
-    first = first_in(edit lines[section], schedules, section) else continue
+    first = first_in(edit lines[section], schedules, quotas, section) else continue
     if best is some(earlier) and not is_ahead(first, earlier) { continue }
     best = first
   }
@@ -237,20 +276,41 @@ spec fn can_be_granted(request: Request, schedules: [Frozen<Schedule>], benches:
     and holders(schedules, request.section) < benches[request.section]
 }
 
-spec fn goes_before(a: Schedule, a_request: Request, b: Schedule, b_request: Request) -> Bool {
-  if a.has_lost_place != b.has_lost_place { return a.has_lost_place }
+// Granting the request would leave the student with no more places than their quota.
+spec fn has_priority(own: Schedule, quota: Int, request: Request) -> Bool {
+  own.places.size + 1 - (if request.give_up is none { 0 } else { 1 }) <= quota
+}
+
+spec fn goes_before(
+  a: Schedule,
+  a_quota: Int,
+  a_request: Request,
+  b: Schedule,
+  b_quota: Int,
+  b_request: Request,
+) -> Bool {
+  a_has_priority = has_priority(a, a_quota, a_request)
+  if a_has_priority != has_priority(b, b_quota, b_request) { return a_has_priority }
   if a.places.size != b.places.size { return a.places.size < b.places.size }
   a_request.serial < b_request.serial
 }
 
 // This request can be granted, and that's true of no request ahead of it.
-spec fn is_next(student: Int, at: Int, schedules: [Frozen<Schedule>], benches: [Size]) -> Bool {
-  schedules.get(student) is some(own)
+spec fn is_next(
+  student: Int,
+  at: Int,
+  schedules: [Frozen<Schedule>],
+  quotas: [Int],
+  benches: [Size],
+) -> Bool {
+  quotas.size == schedules.size
+    and schedules.get(student) is some(own)
     and own.requests.get(at) is some(request)
     and can_be_granted(request, schedules, benches)
-    and every other in schedules {
+    and every who, other in schedules {
       every rival in other.requests {
-        not (can_be_granted(rival, schedules, benches) and goes_before(other, rival, own, request))
+        not (can_be_granted(rival, schedules, benches)
+          and goes_before(other, quotas[who], rival, own, quotas[student], request))
       }
     }
 }

@@ -62,12 +62,18 @@ fn random_line(edit rng: Rng) -> Pair {
   Pair { schedules: schedules.map(each => Frozen.of(each)), desk }
 }
 
+fn quotas_of(people: [Person]) -> List<Int> {
+  people.map(each => if each.has_lost_place { each.bought } else { 0 })
+}
+
 fn Pair.expect_agreement(self) {
+  quotas = quotas_of(@desk.people)
   for who, own in @schedules {
     waits = @desk.waits.filter(wait => wait.who == who)
     expect own.places == @desk.people[who].held
-    expect own.requests.map(each => (each.section, each.give_up, position(@schedules, own, each)))
-      == waits.map(wait => (wait.section, wait.give_up, @desk.position(wait)))
+    expect own.requests.map(
+      each => (each.section, each.give_up, position(@schedules, quotas, own, quotas[who], each))
+    ) == waits.map(wait => (wait.section, wait.give_up, @desk.position(wait)))
   }
 }
 
@@ -76,7 +82,12 @@ test "requests are refused, held, ranked, granted and lapsed as in the plain ver
   for _ in 0..10 {
     var both = random_line(edit rng)
     both.expect_agreement()
-    serve(both.desk.catalog, both.desk.catalog.benches(), edit both.schedules)
+    serve(
+      both.desk.catalog,
+      both.desk.catalog.benches(),
+      quotas_of(both.desk.people),
+      edit both.schedules,
+    )
     both.desk.serve()
     both.expect_agreement()
   }
@@ -103,7 +114,7 @@ test "nobody ends with more than they bought while a student with nothing waits 
     }),
   }))
 
-  serve(offered, offered.benches(), edit schedules)
+  serve(offered, offered.benches(), quotas_of(people), edit schedules)
   if schedules.any(own => own.places.is_empty()) {
     for who, own in schedules { expect own.places.size <= people[who].bought }
   }
@@ -119,7 +130,7 @@ fn places_after_serving(students: [(List<Int>, List<(Int, Int, Int?)>)]) -> List
     requests: asked.map(((serial, section, give_up)) => Request { section, give_up, serial }),
   }))
 
-  serve(offered, offered.benches(), edit schedules)
+  serve(offered, offered.benches(), schedules.map(_ => 0), edit schedules)
   schedules.map(schedule => schedule.places.keys().sorted())
 }
 

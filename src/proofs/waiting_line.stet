@@ -11,29 +11,36 @@ spec fn only_grew(before: [Heap<Entry>], after: [Heap<Entry>]) -> Bool {
   }
 }
 
-spec fn has_entry(lines: [Heap<Entry>], student: Int, own: Schedule, at: Int) -> Bool {
+spec fn has_entry(lines: [Heap<Entry>], student: Int, own: Schedule, quota: Int, at: Int) -> Bool {
   own.requests.get(at) is some(request)
     and if not request.is_on_hold {
       lines.get(request.section) is some(line) and any entry in line.items() {
-        entry.student == student and entry.at == at and entry.rank == rank(own, request)
+        entry.student == student and entry.at == at and entry.rank == rank(own, quota, request)
       }
     }
 }
 
-spec fn stands_in(lines: [Heap<Entry>], student: Int, own: Schedule) -> Bool {
-  every at in 0..own.requests.size { has_entry(lines, student, own, at) }
+spec fn stands_in(lines: [Heap<Entry>], student: Int, own: Schedule, quota: Int) -> Bool {
+  every at in 0..own.requests.size { has_entry(lines, student, own, quota, at) }
 }
 
-spec fn all_stand_in(lines: [Heap<Entry>], schedules: [Frozen<Schedule>]) -> Bool {
-  every student, own in schedules { stands_in(lines, student, own) }
+spec fn all_stand_in(lines: [Heap<Entry>], schedules: [Frozen<Schedule>], quotas: [Int]) -> Bool {
+  quotas.size == schedules.size
+    and every student, own in schedules { stands_in(lines, student, own, quotas[student]) }
 }
 
-spec fn Entry.stands_for_request(self, schedules: [Frozen<Schedule>], section: Int) -> Bool {
+spec fn Entry.stands_for_request(
+  self,
+  schedules: [Frozen<Schedule>],
+  quotas: [Int],
+  section: Int,
+) -> Bool {
   schedules.get(@student) is some(own)
     and own.requests.get(@at) is some(request)
     and request.section == section
     and not request.is_on_hold
-    and @rank == rank(own, request)
+    and quotas.get(@student) is some(quota)
+    and @rank == rank(own, quota, request)
 }
 
 proof fn stays_fair(

@@ -146,7 +146,7 @@ pub fn Schedule.after_correction(
     if succeeds and @is_valid(catalog, earlier) { result.is_valid(catalog, completed) }
   }
 
-  in_the_way = @places.filter(index => not catalog.is_qualified(completed, catalog.sections[index]))
+  in_the_way = @places_lacking_prerequisites(catalog, completed)
   if not release and not in_the_way.is_empty() {
     fail error.with_sentence(
       error.conflict(code: "prerequisite_in_use"),
@@ -155,13 +155,75 @@ pub fn Schedule.after_correction(
     )
   }
 
+  @after_dropping(in_the_way).with_holds(catalog, completed)
+}
+
+fn Schedule.places_lacking_prerequisites(self, catalog: Catalog, completed: [Code]) -> Timetable {
+  claim every index: Int {
+    result.has(index) == (@places.has(index) and not catalog.admits(completed, index))
+  }
+
+  var lacking = Timetable()
+  for index in @places {
+    if not catalog.is_qualified(completed, catalog.sections[index]) { lacking.add(index) }
+  }
+
+  lacking
+}
+
+fn Schedule.after_dropping(self, dropped: Timetable) -> Schedule {
+  claim succeeds or not @places.has_all(dropped)
+  claim if succeeds {
+    result.has_lost_place == @has_lost_place
+      and result.keeps_requests_of(self)
+      and every index: Int {
+        result.places.has(index) == (@places.has(index) and not dropped.has(index))
+      }
+  }
+
+  claim every catalog: Catalog {
+    every completed: List<Code> {
+      if succeeds and @is_valid(catalog, completed) { result.is_valid(catalog, completed) }
+    }
+  }
+
   var after = copy self
-  for place in in_the_way { after.drop(place) }
-  for edit request in after.requests {
-    request.is_on_hold = not catalog.is_qualified(completed, catalog.sections[request.section])
+  for place in dropped {
+    invariant after.has_lost_place == @has_lost_place and after.keeps_requests_of(self)
+    invariant every index: Int {
+      after.places.has(index)
+        == (@places.has(index) and (_rest.has(index) or not dropped.has(index)))
+    }
+
+    invariant every catalog: Catalog {
+      every completed: List<Code> {
+        if @is_valid(catalog, completed) { after.is_valid(catalog, completed) }
+      }
+    }
+
+    after.drop(place)
   }
 
   after
+}
+
+fn Schedule.with_holds(self, catalog: Catalog, completed: [Code]) -> Schedule {
+  claim every request in result.requests {
+    request.is_on_hold != catalog.admits(completed, request.section)
+  }
+
+  claim every earlier: List<Code> {
+    if @is_valid(catalog, earlier) and every place in @places { catalog.admits(completed, place) } {
+      result.is_valid(catalog, completed)
+    }
+  }
+
+  requests = @requests.map(request => Request {
+    ..request,
+    is_on_hold: not catalog.is_qualified(completed, catalog.sections[request.section]),
+  })
+
+  Schedule { ..self, requests }
 }
 
 // Returns the schedule once this request is granted. The others lapse if they no longer fit, even

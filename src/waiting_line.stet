@@ -27,22 +27,28 @@ pub fn position(
   claim (result is none) == request.is_on_hold
   claim if result is some(found) {
     found
-      == 1 + range_list(0, schedules.size).count(other => any rival in schedules[other].requests {
-        rival.section == request.section
-          and not rival.is_on_hold
-          and goes_before(schedules[other], quotas[other], rival, own, quota, request)
+      == 1 + range_list(0, schedules.size).count(student => {
+        schedules.get(student) is some(other)
+          and quotas.get(student) is some(other_quota)
+          and any rival in other.requests {
+            rival.section == request.section
+              and not rival.is_on_hold
+              and goes_before(other, other_quota, rival, own, quota, request)
+          }
       })
   }
 
   if request.is_on_hold { return none }
-  1
-    + List
-      .filled_by(schedules.size, other => other)
-      .count(other => schedules[other].requests.any(rival => {
-        rival.section == request.section
-          and not rival.is_on_hold
-          and rank(schedules[other], quotas[other], rival) < rank(own, quota, request)
-      }))
+  var ahead = 0
+  for student, other in schedules {
+    ahead += Int(other.requests.any(rival => {
+      rival.section == request.section
+        and not rival.is_on_hold
+        and rank(other, quotas[student], rival) < rank(own, quota, request)
+    }))
+  }
+
+  1 + ahead
 }
 
 // Returns how many requests there are for each section. That includes those on hold, or a

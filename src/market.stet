@@ -152,22 +152,25 @@ fn search_market(listers: [Int], find_gaps: fn([Price]) -> List<Int>) -> List<Pr
 const joint_adjustments = 700
 const first_joint_step = 10_000
 
+// Where fewer students than this list a section, its gap counts as a share of this many. Otherwise
+// two students who can't be parted would hold back every other price, as a crowd could.
+const fewest_listers = 16
+
 // Moves each price in proportion to its gap, by a step that slowly shrinks. Students who think
 // alike rush from one section to the next, and this way those swings cancel out, while the prices
 // that they all overbook keep rising together. A gap counts as a share of the students who list the
 // section, or a crowd's swings would leave the small sections' prices standing still.
 fn adjust_together(edit closest: Closest, listers: [Int], find_gaps: fn([Price]) -> List<Int>) {
+  crowds = listers.map(students => max(students, fewest_listers))
   var prices = copy closest.prices, step = first_joint_step
   for _ in 0..joint_adjustments {
     gaps = find_gaps(prices)
     closest.consider(prices, gaps)
     if closest.error == 0 { return }
-    widest = List
-        .filled_by(gaps.size, at => F64(gaps[at].abs()) / F64(listers[at]))
-        .find_max_by(share => share)
-      else panic("some section hasn't cleared")
+    shares = List.filled_by(gaps.size, at => F64(gaps[at].abs()) / F64(crowds[at]))
+    widest = shares.find_max_by(share => share) else panic("some section hasn't cleared")
     for at, gap in gaps {
-      change = step * gap * listers[widest] / (listers[at] * gaps[widest].abs())
+      change = step * gap * crowds[widest] / (crowds[at] * gaps[widest].abs())
       prices[at] = (prices[at] + change).clamp(0, highest_price)
     }
 

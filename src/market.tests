@@ -186,3 +186,21 @@ test "prices clear a small group's sections, whatever the size of a crowd that i
 
   expect misses.count(places => places == 0) >= 34 and misses.all(places => places <= 4)
 }
+
+// Three more students each want two of three one-bench sections, which no prices can fill. They
+// also list one of the group's.
+test "a few students whose sections can't clear don't spoil a group that they're linked to" {
+  set_time_limit(5m)
+  var (offered, wanted) = Groups { others: 0 }.round(more: [1, 1, 1])
+  for (a, b) in [("S17", "S18"), ("S18", "S19"), ("S19", "S17")] {
+    wanted.push(wanting(2, [(a, 0), (b, 0), ("S0", 0)], [(a, b, 100)]))
+  }
+
+  misses = List.filled_by(10, seed => {
+    var rng = random.new(seed)
+    (prices, timetables) = search(offered, wanted, draw_budgets(wanted.size, edit rng))
+    misfits(offered, prices[..16], timetables)
+  })
+
+  expect misses.count(places => places == 0) >= 9
+}

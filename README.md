@@ -11,6 +11,14 @@ Faring worst means holding the smallest share of the score of one's ideal timeta
 
 Each student then sees their timetable and the prices behind it. Add/drop can follow, in which students drop places and wait in one line for others. NOTES.md has the finer rules.
 
+### The search's limit
+
+The search can miss prices that exist, and then the repair and the spare places share out what it got wrong. Students compete if they list the same section, unless it has no benches or one for everyone who lists it. Groups that no chain of such students links make no difference to each other's prices, apart from sharing the lottery. Linked groups share one search, which keeps one set of prices for all of them, so a section that's hard to clear can still cost the others a little.
+
+It's weakest where many sections have very few benches:
+- When 16 students rank 16 one-bench sections alike, someone gets nothing in about 1 lottery in 50. With ten such groups, one or two of the 160 get nothing in up to 1 lottery in 5, whether or not they're linked to a crowded section.
+- When sections have one to five benches, and students mark many pairs, the prices typically miss by 3% to 4% of the benches, and sometimes by 9%.
+
 ## Running it
 
     stet build
@@ -82,7 +90,7 @@ A timetable is worth the sum of its sections' scores (0 to 100), plus the adjust
 
 A student may ask for any section, listed or not, free of charge. A place named in `give_up` is released only as the request is granted. Asking again replaces `give_up`, and keeps the request's age. A request is refused by the first of `missing_prerequisite`, `already_held`, `not_held` (of `give_up`), `clash` and `too_many` (a fifth place or a seventeenth request) that applies. The last two are judged without the `give_up` place.
 
-Requests stand in one line: those with priority, then those whose students now hold the fewest places, then the oldest. A request has priority if its student lost a place in the repair, and granting it, with its `give_up`, would leave them with no more places than their result says they `bought`. With every change while add/drop runs, the first request whose section has an empty bench is granted, and the order is worked out again, until none can be. A grant makes that student's other requests lapse if they'd now be refused. A drop only clears a `give_up` that names it. Students who want each other's full sections both wait.
+Requests stand in one line: those with priority, then those whose students now hold the fewest places, then the oldest. A request has priority if its student lost a place in the repair, and granting it, with its `give_up`, would leave them with no more places than their result says they `bought`. With every change while add/drop runs, the first request in line whose section has an empty bench is granted, and the order is worked out again, until none can be. A grant makes that student's other requests lapse if they'd now be refused. A drop only clears a `give_up` that names it. Students who want each other's full sections both wait.
 
 Requests may be made from publishing until the end, and cancelled at any time. Dropping, enrolling, withdrawing and changing benches need add/drop to be running, and are otherwise `closed`. A latecomer has no places and no result. A withdrawn student loses their places and requests, and sees their old result and preferences if they're enrolled again. Results, prices and the catalog stay as published.
 
@@ -90,7 +98,7 @@ Staff may correct an enrolled student's `completed` list for as long as requests
 
 A request that a correction leaves without a prerequisite goes on hold. It isn't granted, keeps no bench empty and counts in nobody's position, and its own `position` is null. When a correction restores its prerequisites, it rejoins the line at its old age, and may be granted at once. Otherwise it's like any request: it can be cancelled, counts toward the sixteen and in the section's `waiting`, has its `give_up` cleared by a drop, and lapses if a grant gives another reason to refuse it.
 
-With 5,000 students who each wait for 16 sections, the start takes about 0.3 seconds, and other changes take up to about 40 ms. Once add/drop has been used, a version from before it won't start on the data.
+With 5,000 students who each wait for 16 sections, the start takes about 0.3 seconds, and other changes take up to about 40 ms. Once add/drop has been used, an earlier version may refuse to start on the data.
 
 ## What's proved, checked and tested
 
@@ -106,17 +114,17 @@ With 5,000 students who each wait for 16 sections, the start takes about 0.3 sec
 - The offers come to an end, never lower a student's score, and leave nobody able to do better with the empty benches.
 
 **Proved of add/drop's line.** Start from the claims of `serve`, in src/waiting_line.stet, and those in src/schedule.stet.
-- Each grant is of a request whose section has an empty bench, and no such request is ahead of it. `position` counts those ahead in the same order.
-- Granting comes to an end, overbooks no section, and leaves no bench empty that someone waits for.
-- Asking, dropping and granting keep a student's timetable and requests valid. Grants give them only sections that they asked for, and take only a place that they offered for one that they now hold.
-- When a student is granted a request, just those of their others lapse that would now be refused.
+- Each grant is of a request that isn't on hold and whose section has an empty bench, and no such request is ahead of it. A request has priority just if granting it keeps its student within the number of places that they have priority for. `position` counts those ahead in the same order, and leaves out requests on hold, which have none.
+- Granting comes to an end, overbooks no section, and leaves no bench empty that someone is in line for.
+- Asking, dropping and granting keep a student's timetable and requests valid, so nobody gets a place without its prerequisites. Grants give them only sections that they asked for, and take only a place that they offered for one that they now hold.
+- When a student is granted a request, just those of their others lapse that would now be refused for something other than a missing prerequisite.
 - A request that none of the refusals applies to is accepted, if the student has fewer than 16.
-- A student's places allow a correction exactly when the new list has all of their prerequisites. The places and the priority then stay, just the requests that lack a prerequisite lapse, and the rest keep their ages. What was valid by the old list is valid by the new one.
+- A drop keeps every request at its age, and clears just each `give_up` that names the place.
+- A student's places allow a correction exactly when the new list has all of their prerequisites, or staff release them. It takes just the places that lack one, and clears `give_up` as a drop does. Every request stays at its age, and just those that lack a prerequisite are on hold. What was valid by the old list is valid by the new one.
 
 Apart from what's checked below, the rest of add/drop is only tested:
-- That a request otherwise stays in line, at its age, until it's granted or cancelled.
-- That a student keeps their priority after a grant, a drop, a cancellation or a withdrawal.
-- Which refusal is given, asking again, cancelling, clearing `give_up` and the `waiting` counts.
+- That the line is given the right number of places for each student to have priority for, also after a grant, a cancellation or a withdrawal.
+- Which refusal is given, the sections that it names, asking again, cancelling and the `waiting` counts.
 - The routes, and the code that reads and saves the line.
 
 **Proved of the server,** taking the store's word for how it keeps rows:
@@ -136,19 +144,20 @@ Apart from what's checked below, the rest of add/drop is only tested:
 - Each enrolled student's saved timetable is valid, and no section is overbooked.
 
 **Checked on every change after publishing,** which is refused otherwise:
-- No section is overbooked, and while add/drop runs none has an empty bench that someone waits for.
-- A timetable has at most four places, no two of which conflict, and nobody comes to hold or wait for a section that they lack a prerequisite for or that clashes with itself.
-- A transcript that's saved has the prerequisites of all that its student holds or waits for.
-- Places only change while add/drop runs. Nobody else's change takes a student's place, unless it withdraws them or gives them what they offered it for.
+- No section is overbooked, and while add/drop runs none has an empty bench that someone is in line for.
+- A timetable has at most four places, no two of which conflict, and nobody comes to hold or be in line for a section that they lack a prerequisite for or that clashes with itself.
+- A student's transcript has the prerequisites of their places, and just the requests that it lacks one for are on hold.
+- Staff can take a place whose prerequisite the student lacks. That they asked to `release` it is only tested. Otherwise places only change while add/drop runs, and nobody else's change takes a student's place, unless it withdraws them or gives them what they offered it for.
+- A request's age never changes. Nobody else's change ends it, unless that withdraws the student or gives them a place.
 - Only a student makes their own requests, and one who's withdrawn has no places or requests.
 
 **Only tested:**
 - Who loses a place in the repair, who counts as having fared worst, and how ties are broken. These are compared with a plain version, src/plain.tests, both directly and through the server. Two tests count that the drawn rounds reach the repair, and that priority makes a difference in them.
 - An allocation finishes without a panic, and the lottery is even.
-- The prices come close to clearing. Everything that's proved above would hold at any prices. Exact ones don't always exist, and the search may miss them when they do. It's hardest when students want the same sections, and in 100 drawn rounds of that kind it misses by at most 5% of the benches.
+- How close the prices come to clearing, which nothing that's proved above depends on. Exact ones don't always exist. In 100 drawn rounds of students who want the same sections, the search misses by at most 5% of the benches. Groups that don't compete get the prices that they'd get alone, and a small group's sections nearly always clear when it's linked to a crowd.
 - No reply to anyone else, before or after publishing, depends on scores that made no difference to the allocation. Only staff can see another student's timetable.
-- Add/drop's replies, refusals and times agree with the plain version, and don't tell staff or a classmate whose request is waiting. Once it's granted, the class lists show it. Staff can also work it out from the `waiting` counts, by withdrawing the student or correcting away a prerequisite (see NOTES.md).
-- A correction is accepted at the right times, shows at once, and changes nothing if it's refused. Its reply doesn't say whether a request lapsed.
-- Closing, a correction, and a drop with the grants that follow it, survive crashes, disk faults and requests that race with them.
+- Add/drop's replies, refusals and times agree with the plain version, and don't tell staff or a classmate whose request is waiting. Once it's granted, the class lists show it. Staff can also work it out from the `waiting` counts, by withdrawing the student.
+- A correction is accepted at the right times, shows at once, and changes nothing if it's refused. Neither its reply nor the `waiting` counts say whether a request went on hold.
+- Closing, a correction, and a drop or a release with the grants that follow it, survive crashes, disk faults and requests that race with them.
 
-test/term.py runs a term and a busy add/drop through the built server, and slow/largest.sh does that with 5,000 students. test/upgrade.py starts it on data that an earlier version saved.
+test/term.py runs a term and a busy add/drop through the built server, and slow/largest.sh does that with 5,000 students. test/upgrade.py starts it on data that earlier versions saved.

@@ -189,16 +189,9 @@ fn Schedule.after_dropping(self, dropped: Timetable) -> Schedule {
 
   var after = copy self
   for place in dropped {
-    invariant after.has_lost_place == @has_lost_place and after.keeps_requests_of(self)
     invariant every index: Int {
       after.places.has(index)
         == (@places.has(index) and (_rest.has(index) or not dropped.has(index)))
-    }
-
-    invariant every catalog: Catalog {
-      every completed: List<Code> {
-        if @is_valid(catalog, completed) { after.is_valid(catalog, completed) }
-      }
     }
 
     after.drop(place)

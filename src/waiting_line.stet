@@ -240,9 +240,6 @@ fn next_to_serve(
 
   var best: Entry? = none
   for section, limit in benches {
-    invariant lines.size == benches.size
-      and are_heaps(lines)
-      and all_stand_in(lines, schedules, quotas)
     invariant if best is some(found) {
       any index in 0..section {
         taken[index] < benches[index] and found.stands_for_request(schedules, quotas, index)

@@ -2,7 +2,7 @@
 
 ## Open questions about the spec
 
-None.
+- **Is it acceptable that an empty bench can show that a request is on hold?** While add/drop runs, a section with an empty bench and a `waiting` count above 0 has only requests on hold, as in the ticket's case 7. Staff who have just corrected one student can guess whose that is. They'd have seen it in the class list if it had been granted, so this is allowed.
 
 ## Rules that must always hold
 

@@ -157,7 +157,7 @@ Apart from what's checked below, the rest of add/drop is only tested:
 - How close the prices come to clearing, which nothing that's proved above depends on. Exact ones don't always exist. In 100 drawn rounds of students who want the same sections, the search misses by at most 5% of the benches. Groups that don't compete get the prices that they'd get alone, and a small group's sections nearly always clear when it's linked to a crowd.
 - No reply to anyone else, before or after publishing, depends on scores that made no difference to the allocation. Only staff can see another student's timetable.
 - Add/drop's replies, refusals and times agree with the plain version, and don't tell staff or a classmate whose request is waiting. Once it's granted, the class lists show it. Staff can also work it out from the `waiting` counts, by withdrawing the student.
-- A correction is accepted at the right times, shows at once, and changes nothing if it's refused. Putting a request on hold changes neither its reply nor the `waiting` counts, though a bench that later stays empty can give it away (see NOTES.md).
+- A correction is accepted at the right times, shows at once, and changes nothing if it's refused. Putting a request on hold changes neither its reply nor the `waiting` counts.
 - Closing, a correction, and a drop or a release with the grants that follow it, survive crashes, disk faults and requests that race with them.
 
 test/term.py runs a term and a busy add/drop through the built server, and slow/largest.sh does that with 5,000 students. test/upgrade.py starts it on data that earlier versions saved.

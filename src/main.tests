@@ -1,5 +1,5 @@
 // These tests run the real server on a simulated network, disk and clock.
-import json
+import json { Json }
 import random
 import tasks
 import time { TimeOfDay }
@@ -9,7 +9,7 @@ import server/scenarios {
   Reply, TestClient, anonymous, as_user, becomes_true, day, kill, power_loss, start, wait,
 }
 import server/two_worlds
-import ./catalog { Benches, Catalog, Course, Meeting, Timetable, Weekday }
+import ./catalog { Benches, Catalog, Code, Course, Meeting, Timetable, Weekday }
 import ./plain
 import ./preferences { Adjustment, Preferences, Wish }
 import ./samples { wanting }
@@ -40,15 +40,31 @@ fn round_form(
 }
 
 // Returns the new round's path.
-fn open_round(staff: TestClient, title: Str = "Spring") -> Text {
-  "/rounds/{staff.post("/rounds", round_form(title)).text_at("id")}"
+fn open_round(
+  staff: TestClient,
+  offered: Catalog = samples.chemistry(),
+  title: Str = "Spring",
+) -> Text {
+  "/rounds/{staff.post("/rounds", round_form(title, offered: offered)).text_at("id")}"
 }
 
+// Enrolls an account, or corrects a student who's enrolled. `release` is only sent if it's given.
+fn put_student(
+  staff: TestClient,
+  round: Str,
+  name: Str,
+  completed: [Code],
+  release: Bool? = none,
+) -> Reply {
+  staff.put("{round}/students/{name}", json.encode(StudentForm { completed, release }))
+}
+
+data StudentForm is Json { completed: List<Code>, release: Bool? }
+
 // Signs a student up, and has staff enroll them.
-fn enrolled(staff: TestClient, round: Str, name: Str, completed: [Str] = ["GEN"]) -> TestClient {
+fn enrolled(staff: TestClient, round: Str, name: Str, completed: [Code] = ["GEN"]) -> TestClient {
   student = sign_up(name)
-  form = json.object().put("completed", completed.map(code => "{code}")).finish()
-  expect staff.put("{round}/students/{name}", form).status() == 200
+  expect put_student(staff, round, name, completed).status() == 200
   student
 }
 
@@ -148,7 +164,7 @@ test "a refusal points to the first section that clashes with itself" with scena
 test "a student sees a round only while they're enrolled in it" with scenarios {
   with_server(() => {
     staff = log_in("staff")
-    (spring, autumn) = (open_round(staff), open_round(staff, "Autumn"))
+    (spring, autumn) = (open_round(staff), open_round(staff, title: "Autumn"))
     ann = enrolled(staff, spring, "ann")
 
     kill()
@@ -171,15 +187,14 @@ test "staff enroll an account once, however its name is spelled, and not once it
     staff = log_in("staff")
     round = open_round(staff)
     ann = enrolled(staff, round, "ann")
-    form = `{"completed":[]}`
-    expect ann.put("{round}/students/ann", form).status() == 403
-    expect staff.put("{round}/students/nobody", form).text_at("error") == "no_such_account"
-    expect staff.put("{round}/students/ANN", form).text_at("name") == "ann"
+    expect put_student(ann, round, "ann", []).status() == 403
+    expect put_student(staff, round, "nobody", []).text_at("error") == "no_such_account"
+    expect put_student(staff, round, "ANN", []).text_at("name") == "ann"
     expect staff.get("{round}/students").int_at("students.size") == 1
 
     wait(day)
     for name in ["staff", "nobody"] {
-      expect staff.put("{round}/students/{name}", form).text_at("error") == "closed"
+      expect put_student(staff, round, name, []).text_at("error") == "closed"
     }
 
     expect staff.delete("{round}/students/ann").text_at("error") == "closed"
@@ -255,7 +270,7 @@ test "withdrawing a student deletes their preferences" with scenarios {
     ann = enrolled(staff, round, "ann")
     expect submit(ann, round, wanting(1, [("ORG-A", 50)])).status() == 204
     expect staff.delete("{round}/students/ann").status() == 204
-    expect staff.put("{round}/students/ann", `{"completed":[]}`).status() == 200
+    expect put_student(staff, round, "ann", []).status() == 200
     expect ann.get("{round}/preferences").status() == 404
   })
 }
@@ -311,7 +326,7 @@ test "closing uses the catalog and transcripts as staff last left them" with sce
     var revised = samples.chemistry()
     _ = revised.sections.remove(2)  // PHYS-A
     expect staff.put(round, round_form(offered: revised)).status() == 200
-    expect staff.put("{round}/students/ann", `{"completed":[]}`).status() == 200
+    expect put_student(staff, round, "ann", []).status() == 200
     close_and_await(staff, round)
     expect ann.get("{round}/result").json_at("bought") == `["BIO-A"]`
   })
@@ -358,7 +373,7 @@ test "a student who loses a place in the repair is told so" with scenarios {
   with_server(() => {
     staff = log_in("staff")
     (offered, wanted) = samples.no_clearing_prices()
-    round = "/rounds/{staff.post("/rounds", round_form(offered: offered)).text_at("id")}"
+    round = open_round(staff, offered)
     class = ["ann", "bo", "cy"].map(name => enrolled(staff, round, name))
     for i, student in class { _ = submit(student, round, wanted[i]) }
 
@@ -383,7 +398,7 @@ test "what each student is shown follows from their own preferences" (seed: u32)
   (offered, wanted) = samples.ring_of_pairs(edit rng)
   with_server(() => {
     staff = log_in("staff")
-    round = "/rounds/{staff.post("/rounds", round_form(offered: offered)).text_at("id")}"
+    round = open_round(staff, offered)
     class = List.filled_by(wanted.size, i => enrolled(staff, round, "student{i}", completed: []))
     for i, student in class { expect submit(student, round, wanted[i]).status() == 204 }
 
@@ -463,8 +478,7 @@ data Term { staff: TestClient, round: Text, ann: TestClient, bob: TestClient }
 
 fn open_roomy_term() -> Term {
   staff = log_in("staff")
-  form = round_form(offered: samples.roomy_term())
-  round = "/rounds/{staff.post("/rounds", form).text_at("id")}"
+  round = open_round(staff, samples.roomy_term())
   ann = enrolled(staff, round, "ann", ["GEN", "SAFE"])
   bob = enrolled(staff, round, "bob", [])
   expect submit(ann, round, all_three()).status() == 204
@@ -473,7 +487,7 @@ fn open_roomy_term() -> Term {
 
 fn ruled_out(student: TestClient, page: Str) -> Text { student.get(page).json_at("ruled_out") }
 
-fn timetable_of(student: TestClient, round: Str) -> List<Text> {
+fn places_in_result(student: TestClient, round: Str) -> List<Text> {
   shown = student.get("{round}/result")
   List.filled_by(shown.int_at("timetable.size"), at => shown.text_at("timetable.{at}.section"))
 }
@@ -484,7 +498,7 @@ test "nothing is ruled out while a short list still applies, or if there's none"
     for student in [ann, bob] { expect ruled_out(student, "{round}/enrollment") == "[]" }
     close_and_await(staff, round)
     for student in [ann, bob] { expect ruled_out(student, "{round}/result") == "[]" }
-    expect timetable_of(ann, round) == ["ORG-A", "PHYS-A", "BIO-A"]
+    expect places_in_result(ann, round) == ["ORG-A", "PHYS-A", "BIO-A"]
   })
 }
 
@@ -494,7 +508,7 @@ test "a student is told which sections were ruled out and why, before and after 
     Term { staff, round, ann, bob } = open_roomy_term()
     var revised = samples.roomy_term()
     _ = revised.sections.remove(2)  // BIO-A
-    expect staff.put("{round}/students/ann", `{"completed":[]}`).status() == 200
+    expect put_student(staff, round, "ann", []).status() == 200
     expect staff.put(round, round_form(offered: revised)).status() == 200
 
     told = `[{"section":"BIO-A","reason":"dropped","missing":[]},`
@@ -508,7 +522,7 @@ test "a student is told which sections were ruled out and why, before and after 
         expect ruled_out(ann, "{round}/{page}") == told and ruled_out(bob, "{round}/{page}") == "[]"
       }
 
-      expect timetable_of(ann, round) == ["PHYS-A"]
+      expect places_in_result(ann, round) == ["PHYS-A"]
       kill()
       start([])
     }
@@ -518,17 +532,16 @@ test "a student is told which sections were ruled out and why, before and after 
 test "what's ruled out follows the transcript, and staff aren't shown it" with scenarios {
   with_server(() => {
     Term { staff, round, ann, .. } = open_roomy_term()
-    expect staff.put("{round}/students/ann", `{"completed":["GEN"]}`).body
-      == `{"name":"ann","completed":["GEN"]}`
+    expect put_student(staff, round, "ann", ["GEN"]).body == `{"name":"ann","completed":["GEN"]}`
     expect staff.get("{round}/students").json_at("students.0")
       == `{"name":"ann","completed":["GEN"],"has_submitted":true}`
     expect ruled_out(ann, "{round}/enrollment")
       == `[{"section":"ORG-A","reason":"missing_prerequisite","missing":["SAFE"]}]`
 
-    expect staff.put("{round}/students/ann", `{"completed":["GEN","SAFE"]}`).status() == 200
+    expect put_student(staff, round, "ann", ["GEN", "SAFE"]).status() == 200
     expect ruled_out(ann, "{round}/enrollment") == "[]"
     close_and_await(staff, round)
-    expect timetable_of(ann, round) == ["ORG-A", "PHYS-A", "BIO-A"]
+    expect places_in_result(ann, round) == ["ORG-A", "PHYS-A", "BIO-A"]
   })
 }
 
@@ -558,12 +571,11 @@ test "whatever staff change, each student hears of just their own sections that 
   transcripts = wanted.map(_ => samples.random_transcript(edit rng))
   with_server(() => {
     staff = log_in("staff")
-    round = "/rounds/{staff.post("/rounds", round_form(offered: original)).text_at("id")}"
+    round = open_round(staff, original)
     class = ["ann", "bo"].map(name => enrolled(staff, round, name, ["GEN", "C0", "SAFE"]))
     for i, student in class {
       expect submit(student, round, wanted[i]).status() == 204
-      form = json.object().put("completed", transcripts[i]).finish()
-      expect staff.put("{round}/students/{student.name}", form).status() == 200
+      expect put_student(staff, round, student.name, transcripts[i]).status() == 200
     }
 
     expect staff.put(round, round_form(offered: revised)).status() == 200
@@ -587,8 +599,6 @@ test "whatever staff change, each student hears of just their own sections that 
 
 // ## Add/drop
 
-// Ann got ORG-A and Bob got ORG-B. Cat and Dan submitted nothing, and only Dan hasn't completed
-// GEN.
 data Class {
   staff: TestClient,
   round: Text,
@@ -598,30 +608,45 @@ data Class {
   dan: TestClient,
 }
 
-fn published_class() -> Class {
+// ORG-A and ORG-B have a bench each, and need GEN. Ann got ORG-A, Bob got ORG-B, and Cat and Dan
+// submitted nothing.
+// - With `some_empty`, nobody got the two benches of BIO-A, or the one of PHYS-A, which clashes
+//   with ORG-A. Everyone but Dan has completed GEN.
+// - With `all_full`, there's no PHYS-A, and Ann also got the one bench of BIO-A. Everyone has
+//   completed GEN.
+type Seating = some_empty | all_full
+
+// Returns a published round. If add/drop has started, it ends in a day.
+fn published_class(seating: Seating, has_started: Bool = true) -> Class {
   var offered = samples.chemistry()
-  offered.sections[2].benches = 1
-  offered.sections[2].meetings = [samples.meeting(:monday, 16, 19)]
-  offered.sections[3].meetings = [samples.meeting(:friday, 9, 12)]
+  (ann_wants, dan_completed): (Preferences, List<Code>) = match seating {
+    :some_empty => {
+      offered.sections[2].benches = 1
+      offered.sections[2].meetings = [samples.meeting(:monday, 16, 19)]
+      offered.sections[3].meetings = [samples.meeting(:friday, 9, 12)]
+      (wanting(1, [("ORG-A", 50)]), [])
+    }
+    :all_full => {
+      _ = offered.sections.remove(2)  // PHYS-A
+      offered.sections[2].benches = 1
+      (wanting(2, [("ORG-A", 50), ("BIO-A", 50)]), ["GEN"])
+    }
+  }
+
   staff = log_in("staff")
-  round = "/rounds/{staff.post("/rounds", round_form(offered: offered)).text_at("id")}"
+  round = open_round(staff, offered)
   [ann, bob, cat] =
     ["ann", "bob", "cat"].map(name => enrolled(staff, round, name)) else panic("three")
-  dan = enrolled(staff, round, "dan", completed: [])
-  expect submit(ann, round, wanting(1, [("ORG-A", 50)])).status() == 204
+  dan = enrolled(staff, round, "dan", dan_completed)
+  expect submit(ann, round, ann_wants).status() == 204
   expect submit(bob, round, wanting(1, [("ORG-B", 50)])).status() == 204
   close_and_await(staff, round)
+  if has_started { expect end_in(staff, round, day).status() == 200 }
   Class { staff, round, ann, bob, cat, dan }
 }
 
 fn end_in(staff: TestClient, round: Str, time_left: Duration) -> Reply {
   staff.put("{round}/add-drop", json.object().put("ends_at", Clock.now() + time_left).finish())
-}
-
-fn running_class() -> Class {
-  class = published_class()
-  expect end_in(class.staff, class.round, day).status() == 200
-  class
 }
 
 fn refusal_of(reply: Reply) -> Text { "{reply.status()} {reply.text_at("error")}" }
@@ -631,17 +656,16 @@ fn ask(student: TestClient, round: Str, section: Str, give_up: Str? = none) -> R
   student.put("{round}/requests/{section}", form)
 }
 
+fn cancel(student: TestClient, round: Str, section: Str) -> Reply {
+  student.delete("{round}/requests/{section}")
+}
+
 fn drop(student: TestClient, round: Str, section: Str) -> Reply {
   student.delete("{round}/places/{section}")
 }
 
 fn set_benches(staff: TestClient, round: Str, section: Str, benches: Int) -> Reply {
   staff.put("{round}/benches/{section}", json.object().put("benches", benches).finish())
-}
-
-fn correct(staff: TestClient, round: Str, name: Str, completed: [Str]) -> Reply {
-  form = json.object().put("completed", completed.map(code => "{code}")).finish()
-  staff.put("{round}/students/{name}", form)
 }
 
 // Puts a timetable in a few words, as in "ORG-A | ORG-B for ORG-A at 2, BIO-A on hold".
@@ -668,7 +692,7 @@ fn summaries(students: [TestClient], round: Str) -> List<Text> {
 
 test "places and benches begin as published" with scenarios {
   with_server(() => {
-    Class { staff, round, ann, dan, .. } = published_class()
+    Class { staff, round, ann, dan, .. } = published_class(:some_empty, has_started: false)
     expect ann.get("{round}/timetable").json_at("places")
       == `[{"section":"ORG-A","course":"ORG",`
         + `"meetings":[{"day":"monday","start":"14:00:00","end":"17:00:00"}]}]`
@@ -687,7 +711,7 @@ test "places and benches begin as published" with scenarios {
 
 test "staff set the end of add/drop, and can move it either way" with scenarios {
   with_server(() => {
-    Class { staff, round, ann, .. } = published_class()
+    Class { staff, round, ann, .. } = published_class(:some_empty, has_started: false)
     expect end_in(ann, round, day).status() == 403
     for year in ["2040", "2001", "9999"] {
       ends_at = "{year}-01-15T17:00:00.000Z"
@@ -707,7 +731,7 @@ test "there's no add/drop before publishing" with scenarios {
       set_benches(staff, round, "BIO-A", 3),
       drop(ann, round, "BIO-A"),
       ask(ann, round, "BIO-A"),
-      ann.delete("{round}/requests/NOPE"),
+      cancel(ann, round, "NOPE"),
     ]
     for reply in replies { expect refusal_of(reply) == "409 not_published" }
   })
@@ -715,7 +739,7 @@ test "there's no add/drop before publishing" with scenarios {
 
 test "asking again keeps a request's age, and cancelling it doesn't" with scenarios {
   with_server(() => {
-    Class { round, ann, bob, .. } = published_class()
+    Class { round, ann, bob, .. } = published_class(:some_empty, has_started: false)
     _ = ask(ann, round, "BIO-A")
     _ = ask(ann, round, "ORG-B", "ORG-A")
     expect summary(ask(bob, round, "BIO-A")) == "ORG-B | BIO-A at 2"
@@ -723,8 +747,8 @@ test "asking again keeps a request's age, and cancelling it doesn't" with scenar
       == "ORG-A | BIO-A for ORG-A at 1, ORG-B for ORG-A at 1"
     expect ann.get("{round}/benches").int_at("sections.3.waiting") == 2
 
-    expect summary(ann.delete("{round}/requests/BIO-A")) == "ORG-A | ORG-B for ORG-A at 1"
-    expect ann.delete("{round}/requests/BIO-A").status() == 404
+    expect summary(cancel(ann, round, "BIO-A")) == "ORG-A | ORG-B for ORG-A at 1"
+    expect cancel(ann, round, "BIO-A").status() == 404
     expect ann.put("{round}/requests/BIO-A", `{"give_up":null}`).status() == 200
     expect summaries([ann, bob], round)
       == ["ORG-A | ORG-B for ORG-A at 1, BIO-A at 2", "ORG-B | BIO-A at 1"]
@@ -733,7 +757,7 @@ test "asking again keeps a request's age, and cancelling it doesn't" with scenar
 
 test "requests wait for the start, and those who hold the fewest places go first" with scenarios {
   with_server(() => {
-    Class { staff, round, ann, bob, cat, .. } = published_class()
+    Class { staff, round, ann, bob, cat, .. } = published_class(:some_empty, has_started: false)
     for student in [ann, bob, cat] { expect ask(student, round, "BIO-A").status() == 200 }
     expect summaries([ann, bob, cat], round)
       == ["ORG-A | BIO-A at 2", "ORG-B | BIO-A at 3", "| BIO-A at 1"]
@@ -750,7 +774,7 @@ test "requests wait for the start, and those who hold the fewest places go first
 
 test "if the first end that staff set is past, nothing is granted until it's moved" with scenarios {
   with_server(() => {
-    Class { staff, round, cat, .. } = published_class()
+    Class { staff, round, cat, .. } = published_class(:some_empty, has_started: false)
     _ = ask(cat, round, "BIO-A")
     expect end_in(staff, round, -1s).int_at("sections.3.waiting") == 1
     expect refusal_of(ask(cat, round, "BIO-A")) == "409 closed"
@@ -760,7 +784,7 @@ test "if the first end that staff set is past, nothing is granted until it's mov
 
 test "a refused request changes nothing, and one for an empty bench is granted" with scenarios {
   with_server(() => {
-    Class { round, ann, dan, .. } = running_class()
+    Class { round, ann, dan, .. } = published_class(:some_empty)
     benches = ann.get("{round}/benches").body
     expect refusal_of(ask(ann, round, "ORG-A")) == "409 already_held"
     for section in ["ORG-B", "PHYS-A"] {
@@ -779,7 +803,7 @@ test "a refused request changes nothing, and one for an empty bench is granted" 
 
 test "one drop can move several students, and results and prices stay as published" with scenarios {
   with_server(() => {
-    Class { staff, round, ann, bob, cat, dan } = published_class()
+    Class { staff, round, ann, bob, cat, dan } = published_class(:some_empty, has_started: false)
     results = [ann, bob, cat, dan].map(student => student.get("{round}/result").body)
     prices = staff.get("{round}/prices").body
     _ = end_in(staff, round, day)
@@ -802,7 +826,7 @@ test "one drop can move several students, and results and prices stay as publish
 
 test "a grant makes other requests lapse, but a drop only clears what they give up" with scenarios {
   with_server(() => {
-    Class { round, ann, bob, cat, .. } = running_class()
+    Class { round, ann, bob, cat, .. } = published_class(:some_empty)
     for section in ["ORG-A", "ORG-B"] { _ = ask(cat, round, section) }
     expect summary(ask(bob, round, "ORG-A", "ORG-B")) == "ORG-B | ORG-A for ORG-B at 2"
     _ = drop(ann, round, "ORG-A")
@@ -815,7 +839,7 @@ test "a grant makes other requests lapse, but a drop only clears what they give 
 
 test "one more bench lets two students exchange sections" with scenarios {
   with_server(() => {
-    Class { staff, round, ann, bob, .. } = running_class()
+    Class { staff, round, ann, bob, .. } = published_class(:some_empty)
     catalog_before = staff.get(round).body
     expect summary(ask(ann, round, "ORG-B", "ORG-A")) == "ORG-A | ORG-B for ORG-A at 1"
     expect summary(ask(bob, round, "ORG-A", "ORG-B")) == "ORG-B | ORG-A for ORG-B at 1"
@@ -838,8 +862,7 @@ test "one more bench lets two students exchange sections" with scenarios {
 test "nobody can afford a section with no benches, but it can be given some later" with scenarios {
   with_server(() => {
     staff = log_in("staff")
-    form = round_form(offered: samples.separate_sections([0, 0]))
-    round = "/rounds/{staff.post("/rounds", form).text_at("id")}"
+    round = open_round(staff, samples.separate_sections([0, 0]))
     eve = enrolled(staff, round, "eve")
     expect submit(eve, round, wanting(1, [("S0", 100)])).status() == 204
     close_and_await(staff, round)
@@ -872,7 +895,7 @@ test "a student who lost a place is ahead of one who holds fewer and asked first
 
   with_server(() => {
     staff = log_in("staff")
-    round = "/rounds/{staff.post("/rounds", round_form(offered: offered)).text_at("id")}"
+    round = open_round(staff, offered)
     class = ["ann", "bo", "cy"].map(name => enrolled(staff, round, name))
     for i, student in class { _ = submit(student, round, wanted[i]) }
     _ = submit(enrolled(staff, round, "hal"), round, wanting(1, [("X-1", 50)]))
@@ -884,7 +907,7 @@ test "a student who lost a place is ahead of one who holds fewer and asked first
     _ = end_in(staff, round, day)
     for student in [gus, fay] { _ = ask(student, round, "X-1") }
     expect summaries([fay, gus], round) == ["Y-1 | X-1 at 1", "| X-1 at 2"]
-    expect correct(staff, round, fay.name, ["MATH"]).status() == 200
+    expect put_student(staff, round, fay.name, ["MATH"]).status() == 200
     expect summaries([fay, gus], round) == ["Y-1 | X-1 at 1", "| X-1 at 2"]
     expect set_benches(staff, round, "X-1", 2).json_at("sections.3")
       == `{"section":"X-1","benches":2,"filled":2,"waiting":1}`
@@ -892,7 +915,7 @@ test "a student who lost a place is ahead of one who holds fewer and asked first
 
     expect staff.delete("{round}/students/hal").status() == 204
     expect staff.delete("{round}/students/{fay.name}").status() == 204
-    expect staff.put("{round}/students/{fay.name}", `{"completed":[]}`).status() == 200
+    expect put_student(staff, round, fay.name, []).status() == 200
     _ = set_benches(staff, round, "X-1", 1)
     _ = ask(enrolled(staff, round, "ivy"), round, "X-1")
     expect summary(ask(fay, round, "X-1")) == "| X-1 at 1"
@@ -917,7 +940,7 @@ test "a lost place gives priority for no more places than were bought" with scen
   for edit each in wanted { each.short_list.push(Wish { section: "P-1", score: 1 }) }
   with_server(() => {
     staff = log_in("staff")
-    round = "/rounds/{staff.post("/rounds", round_form(offered: offered)).text_at("id")}"
+    round = open_round(staff, offered)
     class = ["al", "bo", "cy"].map(name => enrolled(staff, round, name))
     for i, student in class { _ = submit(student, round, wanted[i]) }
     dan = enrolled(staff, round, "dan")
@@ -943,14 +966,14 @@ test "a lost place gives priority for no more places than were bought" with scen
 
 test "a latecomer gets a withdrawn student's place, whose result waits for them" with scenarios {
   with_server(() => {
-    Class { staff, round, ann, .. } = running_class()
+    Class { staff, round, ann, .. } = published_class(:some_empty)
     pages = ["result", "preferences"]
     published = pages.map(page => ann.get("{round}/{page}").body)
     eve = enrolled(staff, round, "eve")
     expect eve.get("{round}/timetable").body == `{"places":[],"waiting":[]}`
     expect eve.get("{round}/result").status() == 404
     expect summary(ask(eve, round, "ORG-A")) == "| ORG-A at 1"
-    expect refusal_of(correct(staff, round, "ann", [])) == "409 prerequisite_in_use"
+    expect refusal_of(put_student(staff, round, "ann", [])) == "409 prerequisite_in_use"
 
     _ = ask(ann, round, "ORG-B", "ORG-A")
     for _ in 0..2 {
@@ -960,7 +983,7 @@ test "a latecomer gets a withdrawn student's place, whose result waits for them"
         and ask(ann, round, "BIO-A").status() == 404
       expect staff.get("{round}/class-lists").json_at("sections.0.students") == `["eve"]`
 
-      expect staff.put("{round}/students/ann", `{"completed":[]}`).status() == 200
+      expect put_student(staff, round, "ann", []).status() == 200
       expect summaries([ann, eve], round) == ["|", "ORG-A |"]
       expect pages.map(page => ann.get("{round}/{page}").body) == published
       for page in ["enrollment", "result"] { expect ruled_out(ann, "{round}/{page}") == "[]" }
@@ -972,7 +995,7 @@ test "a latecomer gets a withdrawn student's place, whose result waits for them"
 test "after the end, requests stay and can be cancelled, and nothing else changes" with scenarios {
   is_ended_early = each(false, true)
   with_server(() => {
-    Class { staff, round, ann, bob, cat, dan } = running_class()
+    Class { staff, round, ann, bob, cat, dan } = published_class(:some_empty)
     _ = sign_up("eve")
     for student in [cat, dan, bob] { _ = ask(student, round, "PHYS-A") }
     expect summaries([cat, dan, bob], round) == ["PHYS-A |", "| PHYS-A at 1", "ORG-B | PHYS-A at 2"]
@@ -981,12 +1004,12 @@ test "after the end, requests stay and can be cancelled, and nothing else change
     replies = [
       drop(cat, round, "PHYS-A"),
       ask(ann, round, "BIO-A"),
-      staff.put("{round}/students/eve", `{"completed":[]}`),
+      put_student(staff, round, "eve", []),
       staff.delete("{round}/students/cat"),
       set_benches(staff, round, "PHYS-A", 2),
     ]
     for reply in replies { expect refusal_of(reply) == "409 closed" }
-    expect summary(dan.delete("{round}/requests/PHYS-A")) == "|"
+    expect summary(cancel(dan, round, "PHYS-A")) == "|"
     expect summaries([bob], round) == ["ORG-B | PHYS-A at 1"]
 
     _ = end_in(staff, round, day)
@@ -1021,13 +1044,11 @@ fn send(
   match step {
     :ask(asked) =>
       ask(class[asked.who], round, codes[asked.section], asked.give_up.map(i => codes[i]))
-    :cancel(who, section) => class[who].delete("{round}/requests/{codes[section]}")
+    :cancel(who, section) => cancel(class[who], round, codes[section])
     :drop(who, section) => drop(class[who], round, codes[section])
     :set_benches(section, benches) => set_benches(staff, round, codes[section], benches)
-    :enroll(who, completed, releases) => staff.put(
-      "{round}/students/{class[who].name}",
-      json.object().put("completed", completed).put("release", releases).finish(),
-    )
+    :enroll(who, completed, release) =>
+      put_student(staff, round, class[who].name, completed, release)
     :withdraw(who) => staff.delete("{round}/students/{class[who].name}")
     :set_end(is_past) => end_in(staff, round, if is_past { -1s } else { day })
   }
@@ -1064,7 +1085,7 @@ test "add/drop follows the plain version, and changes no result" (seed: u32) wit
   for course in [2, rng.below(3)] { offered.courses[course].prerequisites = ["GEN"] }
   with_server(() => {
     staff = log_in("staff")
-    round = "/rounds/{staff.post("/rounds", round_form(offered: offered)).text_at("id")}"
+    round = open_round(staff, offered)
     var class = List.filled_by(wanted.size, i => enrolled(staff, round, "student{i}"))
     for i, student in class { expect submit(student, round, wanted[i]).status() == 204 }
     close_and_await(staff, round)
@@ -1108,7 +1129,7 @@ test "add/drop follows the plain version, and changes no result" (seed: u32) wit
 
 test "when a drop, a withdrawal and requests race, each bench goes to one student" with scenarios {
   with_server(() => {
-    Class { staff, round, ann, bob, cat, dan } = running_class()
+    Class { staff, round, ann, bob, cat, dan } = published_class(:some_empty)
     _ = ask(cat, round, "ORG-A")
     _ = set_benches(staff, round, "BIO-A", 1)
     replies = simulate(only: [], () => tasks.map_index(5, i => match i {
@@ -1128,7 +1149,7 @@ test "when a drop, a withdrawal and requests race, each bench goes to one studen
 test "whatever fails during a drop, all that follows from it is saved or none is" with scenarios {
   set_time_limit(5m)
   with_server(() => {
-    Class { round, ann, bob, cat, .. } = running_class()
+    Class { round, ann, bob, cat, .. } = published_class(:some_empty)
     _ = ask(cat, round, "ORG-A")
     _ = ask(ann, round, "ORG-B", "ORG-A")
     before = summaries([ann, bob, cat], round)
@@ -1149,9 +1170,9 @@ fn transcript_of(student: TestClient, round: Str) -> Text {
 
 test "a student who's corrected can ask for what they now qualify for" with scenarios {
   with_server(() => {
-    Class { staff, round, ann, dan, .. } = running_class()
+    Class { staff, round, ann, dan, .. } = published_class(:some_empty)
     expect refusal_of(ask(dan, round, "ORG-A")) == "400 missing_prerequisite"
-    reply = correct(staff, round, "dan", ["GEN"])
+    reply = put_student(staff, round, "dan", ["GEN"])
     expect reply.status() == 200 and reply.body == `{"name":"dan","completed":["GEN"]}`
     for _ in 0..2 {
       expect staff.get("{round}/students").json_at("students.3.completed") == `["GEN"]`
@@ -1168,12 +1189,12 @@ test "a student who's corrected can ask for what they now qualify for" with scen
 
 test "a student who's corrected keeps their places and their turn" with scenarios {
   with_server(() => {
-    Class { staff, round, bob, cat, dan, .. } = running_class()
+    Class { staff, round, bob, cat, dan, .. } = published_class(:some_empty)
     expect summary(ask(cat, round, "PHYS-A")) == "PHYS-A |"
     expect summary(ask(dan, round, "BIO-A")) == "BIO-A |"
     expect summary(ask(dan, round, "PHYS-A")) == "BIO-A | PHYS-A at 1"
     expect summary(ask(bob, round, "PHYS-A")) == "ORG-B | PHYS-A at 2"
-    expect correct(staff, round, "dan", ["GEN"]).status() == 200
+    expect put_student(staff, round, "dan", ["GEN"]).status() == 200
     expect summaries([dan, bob], round) == ["BIO-A | PHYS-A at 1", "ORG-B | PHYS-A at 2"]
     _ = drop(cat, round, "PHYS-A")
     expect summaries([dan, bob], round) == ["PHYS-A, BIO-A |", "ORG-B | PHYS-A at 1"]
@@ -1182,8 +1203,8 @@ test "a student who's corrected keeps their places and their turn" with scenario
 
 test "a correction replaces the whole list" with scenarios {
   with_server(() => {
-    Class { staff, round, cat, .. } = running_class()
-    expect correct(staff, round, "cat", ["MATH"]).status() == 200
+    Class { staff, round, cat, .. } = published_class(:some_empty)
+    expect put_student(staff, round, "cat", ["MATH"]).status() == 200
     expect transcript_of(cat, round) == `["MATH"]`
     expect refusal_of(ask(cat, round, "ORG-B")) == "400 missing_prerequisite"
     expect summary(ask(cat, round, "BIO-A")) == "BIO-A |"
@@ -1192,10 +1213,10 @@ test "a correction replaces the whole list" with scenarios {
 
 test "a latecomer can be corrected, and still has no result" with scenarios {
   with_server(() => {
-    Class { staff, round, .. } = running_class()
+    Class { staff, round, .. } = published_class(:some_empty)
     eve = enrolled(staff, round, "eve", completed: [])
     for _ in 0..2 {
-      expect correct(staff, round, "eve", ["GEN", "MATH"]).status() == 200
+      expect put_student(staff, round, "eve", ["GEN", "MATH"]).status() == 200
     }
 
     expect staff.get("{round}/students").int_at("students.size") == 5
@@ -1206,19 +1227,19 @@ test "a latecomer can be corrected, and still has no result" with scenarios {
 
 test "staff can correct a student before add/drop starts, but not after it ends" with scenarios {
   with_server(() => {
-    Class { staff, round, dan, .. } = published_class()
+    Class { staff, round, dan, .. } = published_class(:some_empty, has_started: false)
     _ = sign_up("eve")
-    expect correct(staff, round, "dan", ["GEN"]).status() == 200
-    expect refusal_of(staff.put("{round}/students/eve", `{"completed":[]}`)) == "409 closed"
+    expect put_student(staff, round, "dan", ["GEN"]).status() == 200
+    expect refusal_of(put_student(staff, round, "eve", [])) == "409 closed"
     expect summary(ask(dan, round, "ORG-A")) == "| ORG-A at 1"
 
     _ = end_in(staff, round, -1h)
-    expect refusal_of(correct(staff, round, "dan", ["GEN", "MATH"])) == "409 closed"
+    expect refusal_of(put_student(staff, round, "dan", ["GEN", "MATH"])) == "409 closed"
     expect transcript_of(dan, round) == `["GEN"]`
     _ = end_in(staff, round, day)
-    expect correct(staff, round, "dan", ["GEN", "MATH"]).status() == 200
+    expect put_student(staff, round, "dan", ["GEN", "MATH"]).status() == 200
     wait(day)
-    expect refusal_of(correct(staff, round, "dan", ["GEN"])) == "409 closed"
+    expect refusal_of(put_student(staff, round, "dan", ["GEN"])) == "409 closed"
   })
 }
 
@@ -1228,7 +1249,11 @@ test "a correction is refused while the round is allocating" with scenarios {
 
     // A simulated allocation takes no time, so the correction has to be right behind the closing.
     replies = tasks.map_index(2, i => {
-      if i == 0 { staff.post("{round}/close", "") } else { correct(staff, round, "bob", ["GEN"]) }
+      if i == 0 {
+        staff.post("{round}/close", "")
+      } else {
+        put_student(staff, round, "bob", ["GEN"])
+      }
     })
 
     expect replies[0].status() == 202 and refusal_of(replies[1]) == "409 closed"
@@ -1239,9 +1264,9 @@ test "a correction is refused while the round is allocating" with scenarios {
 test "a student can't correct their own record, and a malformed list changes nothing"
     with scenarios {
   with_server(() => {
-    Class { staff, round, dan, .. } = running_class()
-    expect correct(dan, round, "dan", ["GEN"]).status() == 403
-    expect correct(staff, round, "dan", ["gen"]).status() == 400
+    Class { staff, round, dan, .. } = published_class(:some_empty)
+    expect put_student(dan, round, "dan", ["GEN"]).status() == 403
+    expect staff.put("{round}/students/dan", `{"completed":["gen"]}`).status() == 400
     expect transcript_of(dan, round) == "[]"
     expect refusal_of(ask(dan, round, "ORG-A")) == "400 missing_prerequisite"
   })
@@ -1251,15 +1276,15 @@ test "a correction that a held place stands in the way of is refused, and change
     with scenarios {
   has_started = each(false, true)
   with_server(() => {
-    Class { staff, round, ann, .. } = if has_started { running_class() } else { published_class() }
+    Class { staff, round, ann, .. } = published_class(:some_empty, has_started)
     _ = ask(ann, round, "ORG-B", "ORG-A")
-    expect refusal_of(correct(staff, round, "ann", ["MATH"])) == "409 prerequisite_in_use"
+    expect refusal_of(put_student(staff, round, "ann", ["MATH"])) == "409 prerequisite_in_use"
     expect transcript_of(ann, round) == `["GEN"]`
     expect summaries([ann], round) == ["ORG-A | ORG-B for ORG-A at 1"]
 
     _ = end_in(staff, round, day)
     _ = drop(ann, round, "ORG-A")
-    expect correct(staff, round, "ann", ["MATH"]).status() == 200
+    expect put_student(staff, round, "ann", ["MATH"]).status() == 200
     expect summaries([ann], round) == ["| ORG-B on hold"]
   })
 }
@@ -1268,47 +1293,25 @@ test "a request that's left without its prerequisite is on hold, and the line mo
     with scenarios {
   has_started = each(false, true)
   with_server(() => {
-    Class { staff, round, ann, bob, cat, .. } = if has_started {
-      running_class()
-    } else {
-      published_class()
-    }
-
+    Class { staff, round, ann, bob, cat, .. } = published_class(:some_empty, has_started)
     _ = ask(cat, round, "ORG-A")
     expect summary(ask(bob, round, "ORG-A", "ORG-B")) == "ORG-B | ORG-A for ORG-B at 2"
-    expect correct(staff, round, "cat", []).body == `{"name":"cat","completed":[]}`
+    expect put_student(staff, round, "cat", []).body == `{"name":"cat","completed":[]}`
     expect summaries([bob, cat], round) == ["ORG-B | ORG-A for ORG-B at 1", "| ORG-A on hold"]
 
-    expect correct(staff, round, "cat", ["GEN"]).status() == 200
+    expect put_student(staff, round, "cat", ["GEN"]).status() == 200
     _ = end_in(staff, round, day)
     _ = drop(ann, round, "ORG-A")
     expect summaries([bob, cat], round) == ["ORG-B | ORG-A for ORG-B at 1", "ORG-A |"]
   })
 }
 
-// Ann got ORG-A and BIO-A, and Bob got ORG-B, which leaves no bench empty. Cat and Dan submitted
-// nothing. All four have completed GEN.
-fn full_class(is_running: Bool = true) -> Class {
-  var offered = samples.chemistry()
-  _ = offered.sections.remove(2)  // PHYS-A
-  offered.sections[2].benches = 1
-  staff = log_in("staff")
-  round = "/rounds/{staff.post("/rounds", round_form(offered: offered)).text_at("id")}"
-  [ann, bob, cat, dan] =
-    ["ann", "bob", "cat", "dan"].map(name => enrolled(staff, round, name)) else panic("four")
-  expect submit(ann, round, wanting(2, [("ORG-A", 50), ("BIO-A", 50)])).status() == 204
-  expect submit(bob, round, wanting(1, [("ORG-B", 50)])).status() == 204
-  close_and_await(staff, round)
-  if is_running { expect end_in(staff, round, day).status() == 200 }
-  Class { staff, round, ann, bob, cat, dan }
-}
-
 test "a mistyped correction puts a request on hold, and mending it restores its turn"
     with scenarios {
   with_server(() => {
-    Class { staff, round, ann, cat, dan, .. } = full_class()
+    Class { staff, round, ann, cat, dan, .. } = published_class(:all_full)
     for student in [cat, dan] { _ = ask(student, round, "ORG-A") }
-    expect correct(staff, round, "cat", []).status() == 200
+    expect put_student(staff, round, "cat", []).status() == 200
     for _ in 0..2 {
       expect cat.get("{round}/timetable").json_at("waiting")
         == `[{"section":"ORG-A","give_up":null,"position":null}]`
@@ -1320,7 +1323,7 @@ test "a mistyped correction puts a request on hold, and mending it restores its 
 
     expect refusal_of(ask(cat, round, "ORG-A")) == "400 missing_prerequisite"
     expect summaries([cat], round) == ["| ORG-A on hold"]
-    expect correct(staff, round, "cat", ["GEN"]).status() == 200
+    expect put_student(staff, round, "cat", ["GEN"]).status() == 200
     expect summaries([cat, dan], round) == ["| ORG-A at 1", "| ORG-A at 2"]
     _ = drop(ann, round, "ORG-A")
     expect summaries([cat, dan], round) == ["ORG-A |", "| ORG-A at 1"]
@@ -1330,29 +1333,24 @@ test "a mistyped correction puts a request on hold, and mending it restores its 
 test "a request on hold is passed over, and may be granted as soon as it's restored"
     with scenarios {
   with_server(() => {
-    Class { staff, round, ann, bob, cat, dan } = full_class()
+    Class { staff, round, ann, bob, cat, dan } = published_class(:all_full)
     for section in ["ORG-A", "ORG-B"] { _ = ask(cat, round, section) }
     _ = ask(dan, round, "ORG-A")
-    expect correct(staff, round, "cat", []).status() == 200
+    expect put_student(staff, round, "cat", []).status() == 200
     _ = drop(ann, round, "ORG-A")
     expect summaries([cat, dan], round) == ["| ORG-A on hold, ORG-B on hold", "ORG-A |"]
     _ = drop(bob, round, "ORG-B")
     expect staff.get("{round}/benches").json_at("sections.1")
       == `{"section":"ORG-B","benches":1,"filled":0,"waiting":1}`
 
-    expect correct(staff, round, "cat", ["GEN"]).status() == 200
+    expect put_student(staff, round, "cat", ["GEN"]).status() == 200
     expect summaries([cat], round) == ["ORG-B |"]
   })
 }
 
-fn release(staff: TestClient, round: Str, name: Str, completed: [Str]) -> Reply {
-  form = json.object().put("completed", completed.map(code => "{code}")).put("release", true)
-  staff.put("{round}/students/{name}", form.finish())
-}
-
 test "staff are told which place is in a correction's way, and can release it" with scenarios {
   with_server(() => {
-    Class { staff, round, ann, bob, cat, .. } = full_class()
+    Class { staff, round, ann, bob, cat, .. } = published_class(:all_full)
     published = ann.get("{round}/result").body
     _ = ask(cat, round, "ORG-A")
     _ = ask(ann, round, "ORG-B", "ORG-A")
@@ -1364,7 +1362,7 @@ test "staff are told which place is in a correction's way, and can release it" w
       expect summaries([ann, cat], round) == ["ORG-A, BIO-A | ORG-B for ORG-A at 1", "| ORG-A at 1"]
     }
 
-    reply = release(staff, round, "ann", ["MATH"])
+    reply = put_student(staff, round, "ann", ["MATH"], release: true)
     expect reply.status() == 200 and reply.body == `{"name":"ann","completed":["MATH"]}`
     expect summaries([ann, cat], round) == ["BIO-A | ORG-B on hold", "ORG-A |"]
     expect ann.get("{round}/result").body == published
@@ -1375,11 +1373,11 @@ test "staff are told which place is in a correction's way, and can release it" w
 
 test "a bench that's released before add/drop starts waits for the start" with scenarios {
   with_server(() => {
-    Class { staff, round, ann, bob, cat, .. } = full_class(is_running: false)
+    Class { staff, round, ann, bob, cat, .. } = published_class(:all_full, has_started: false)
     prices = staff.get("{round}/prices").body
     _ = ask(cat, round, "ORG-A")
-    expect release(ann, round, "ann", []).status() == 403
-    expect release(staff, round, "ann", []).status() == 200
+    expect put_student(ann, round, "ann", [], release: true).status() == 403
+    expect put_student(staff, round, "ann", [], release: true).status() == 200
     for _ in 0..2 {
       expect summaries([ann, cat], round) == ["BIO-A |", "| ORG-A at 1"]
       expect staff.get("{round}/class-lists").json_at("sections.0.students") == "[]"
@@ -1390,7 +1388,7 @@ test "a bench that's released before add/drop starts waits for the start" with s
       start([])
     }
 
-    expect release(staff, round, "bob", ["GEN"]).status() == 200
+    expect put_student(staff, round, "bob", ["GEN"], release: true).status() == 200
     _ = end_in(staff, round, day)
     expect summaries([ann, bob, cat], round) == ["BIO-A |", "ORG-B |", "ORG-A |"]
   })
@@ -1403,27 +1401,27 @@ test "a refusal names each place in the way, and a release works whenever a corr
   with_server(() => {
     Term { staff, round, ann, .. } = open_roomy_term()
     _ = staff.put(round, round_form(offered: offered))
-    expect release(staff, round, "ann", ["SAFE", "GEN"]).status() == 200
+    expect put_student(staff, round, "ann", ["SAFE", "GEN"], release: true).status() == 200
     close_and_await(staff, round)
-    expect correct(staff, round, "ann", ["GEN"]).text_at("message")
+    expect put_student(staff, round, "ann", ["GEN"]).text_at("message")
       == "the student holds ORG-A, BIO-A, for which this list lacks a prerequisite"
 
     _ = end_in(staff, round, -1s)
-    expect refusal_of(release(staff, round, "ann", ["GEN"])) == "409 closed"
+    expect refusal_of(put_student(staff, round, "ann", ["GEN"], release: true)) == "409 closed"
     _ = end_in(staff, round, day)
-    expect release(staff, round, "ann", ["GEN"]).status() == 200
+    expect put_student(staff, round, "ann", ["GEN"], release: true).status() == 200
     expect summaries([ann], round) == ["PHYS-A |"]
   })
 }
 
 test "when a release races with requests, the bench goes to someone who qualifies" with scenarios {
   with_server(() => {
-    Class { staff, round, ann, bob, cat, dan } = full_class()
+    Class { staff, round, ann, bob, cat, dan } = published_class(:all_full)
     for student in [cat, dan] { _ = ask(student, round, "ORG-A") }
     _ = ask(ann, round, "ORG-B", "ORG-A")
     replies = simulate(only: [], () => tasks.map_index(3, i => match i {
-      0 => release(staff, round, "ann", [])
-      1 => release(staff, round, "cat", [])
+      0 => put_student(staff, round, "ann", [], release: true)
+      1 => put_student(staff, round, "cat", [], release: true)
       else => drop(bob, round, "ORG-B")
     }))
 
@@ -1439,9 +1437,9 @@ test "whatever fails during a release, all that follows from it is saved or none
     with scenarios {
   set_time_limit(5m)
   with_server(() => {
-    Class { staff, round, ann, cat, .. } = full_class()
+    Class { staff, round, ann, cat, .. } = published_class(:all_full)
     _ = ask(cat, round, "ORG-A")
-    reply = simulate(() => release(staff, round, "ann", []))
+    reply = simulate(() => put_student(staff, round, "ann", [], release: true))
     power_loss()
     start([])
     after = [transcript_of(ann, round)] + summaries([ann, cat], round)
@@ -1453,9 +1451,9 @@ test "whatever fails during a release, all that follows from it is saved or none
 test "corrections change neither a result nor what was ruled out" with scenarios {
   with_server(() => {
     Term { staff, round, ann, bob } = open_roomy_term()
-    _ = correct(staff, round, "bob", ["GEN", "SAFE"])
+    _ = put_student(staff, round, "bob", ["GEN", "SAFE"])
     _ = submit(bob, round, all_three())
-    _ = correct(staff, round, "bob", ["GEN"])
+    _ = put_student(staff, round, "bob", ["GEN"])
     close_and_await(staff, round)
     class = [ann, bob]
     results = class.map(student => student.get("{round}/result"))
@@ -1463,14 +1461,14 @@ test "corrections change neither a result nor what was ruled out" with scenarios
 
     _ = end_in(staff, round, day)
     _ = drop(ann, round, "ORG-A")
-    transcripts: List<List<Str>> = [[], ["GEN", "SAFE"], ["SAFE"]]
+    transcripts: List<List<Code>> = [[], ["GEN", "SAFE"], ["SAFE"]]
     for count, completed in transcripts {
       for i, student in class {
         if count == 2 {
           expect staff.delete("{round}/students/{student.name}").status() == 204
         }
 
-        expect correct(staff, round, student.name, completed).status() == 200
+        expect put_student(staff, round, student.name, completed).status() == 200
         expect student.get("{round}/result").body == results[i].body
         expect ruled_out(student, "{round}/enrollment") == results[i].json_at("ruled_out")
       }
@@ -1484,12 +1482,12 @@ test "corrections change neither a result nor what was ruled out" with scenarios
 test "when a correction races with a drop, nobody gets a place that they don't qualify for"
     with scenarios {
   with_server(() => {
-    Class { staff, round, ann, cat, dan, .. } = running_class()
+    Class { staff, round, ann, cat, dan, .. } = published_class(:some_empty)
     _ = ask(cat, round, "ORG-A")
     replies = simulate(only: [], () => tasks.map_index(4, i => match i {
-      0 => correct(staff, round, "cat", [])
+      0 => put_student(staff, round, "cat", [])
       1 => drop(ann, round, "ORG-A")
-      2 => correct(staff, round, "dan", ["GEN"])
+      2 => put_student(staff, round, "dan", ["GEN"])
       else => ask(dan, round, "ORG-A")
     }))
 
@@ -1512,9 +1510,9 @@ test "when a correction races with a drop, nobody gets a place that they don't q
 test "whatever fails during a correction, all of it is saved or none is" with scenarios {
   set_time_limit(5m)
   with_server(() => {
-    Class { staff, round, cat, .. } = running_class()
+    Class { staff, round, cat, .. } = published_class(:some_empty)
     _ = ask(cat, round, "ORG-A")
-    reply = simulate(() => correct(staff, round, "cat", []))
+    reply = simulate(() => put_student(staff, round, "cat", []))
     power_loss()
     start([])
     after = [transcript_of(cat, round)] + summaries([cat], round)
@@ -1528,17 +1526,17 @@ test "whatever fails during a correction, all of it is saved or none is" with sc
 // Each customer is a student with two rounds of their own, of which one is published.
 fn set_up_customer(name: Str) -> Customer {
   staff = log_in("staff")
-  round = open_round(staff, "Term of {name}")
+  round = open_round(staff, title: "Term of {name}")
   _ = staff.put(round, round_form("Next term of {name}"))
   student = enrolled(staff, round, name)
   pairs: List<(Str, Str, Adjustment)> = [("ORG-A", "BIO-A", 5), ("ORG-B", "BIO-A", -5)]
   _ = submit(student, round, wanting(2, [("ORG-A", 50), ("ORG-B", 40), ("BIO-A", 20)], pairs))
-  past = open_round(staff, "Last term of {name}")
-  _ = staff.put("{past}/students/{name}", `{"completed":[]}`)
+  past = open_round(staff, title: "Last term of {name}")
+  _ = put_student(staff, past, name, [])
   _ = submit(student, past, wanting(1, [("BIO-A", 20)]))
   close_and_await(staff, past)
   _ = ask(student, past, "PHYS-A")
-  _ = student.delete("{past}/requests/PHYS-A")
+  _ = cancel(student, past, "PHYS-A")
   _ = ask(student, past, "PHYS-A", "BIO-A")
   _ = end_in(staff, past, day)
   _ = set_benches(staff, past, "BIO-A", 0)
@@ -1609,7 +1607,7 @@ test "neither staff nor a classmate can tell that a student's sections were rule
     var revised = samples.roomy_term()
     _ = revised.sections.remove(2)  // BIO-A
     expect staff.put(round, round_form(offered: revised)).status() == 200
-    expect staff.put("{round}/students/ann", `{"completed":[]}`).status() == 200
+    expect put_student(staff, round, "ann", []).status() == 200
     if closes {
       close_and_await(staff, round)
       try_late_changes([bob, staff, anonymous()], round, revised)
@@ -1633,7 +1631,7 @@ fn try_add_drop(outsiders: [TestClient], round: Str, offered: Catalog) {
   for outsider in outsiders {
     for section in offered.sections {
       _ = ask(outsider, round, section.code)
-      _ = outsider.delete("{round}/requests/{section.code}")
+      _ = cancel(outsider, round, section.code)
       _ = drop(outsider, round, section.code)
     }
   }
@@ -1671,7 +1669,7 @@ test "a round with a repair tells others nothing about the scale of a student's 
   two_worlds.run(with_server, worlds => {
     staff = log_in("staff")
     (offered, wanted) = samples.no_clearing_prices()
-    round = "/rounds/{staff.post("/rounds", round_form(offered: offered)).text_at("id")}"
+    round = open_round(staff, offered)
     class = ["ann", "bo", "cy"].map(name => enrolled(staff, round, name))
     for i in 1..3 { _ = submit(class[i], round, wanted[i]) }
     var milder = copy wanted[0]
@@ -1700,7 +1698,7 @@ const free_a_bench: [Str] = [
 test "neither staff nor a classmate can tell whose request is waiting" with scenarios {
   set_time_limit(5m)
   two_worlds.run(with_server, worlds => {
-    Class { staff, round, bob, cat, .. } = running_class()
+    Class { staff, round, bob, cat, .. } = published_class(:some_empty)
     eve = enrolled(staff, round, "eve")
     _ = worlds.secretly_either(
       owner: cat,
@@ -1719,12 +1717,12 @@ test "neither staff nor a classmate can tell whose request is waiting" with scen
 test "neither a correction's reply nor the counts tell staff that a request went on hold"
     with scenarios {
   with_server(() => {
-    Class { staff, round, cat, .. } = running_class()
-    without_request = correct(staff, round, "cat", [])
-    _ = correct(staff, round, "cat", ["GEN"])
+    Class { staff, round, cat, .. } = published_class(:some_empty)
+    without_request = put_student(staff, round, "cat", [])
+    _ = put_student(staff, round, "cat", ["GEN"])
     expect summary(ask(cat, round, "ORG-A")) == "| ORG-A at 1"
     benches = staff.get("{round}/benches").body
-    with_request = correct(staff, round, "cat", [])
+    with_request = put_student(staff, round, "cat", [])
     expect with_request.status() == 200 and with_request.body == without_request.body
     expect staff.get("{round}/benches").body == benches
   })

@@ -13,73 +13,12 @@ import ./catalog { Benches, Catalog, Code, Course, Meeting, Timetable, Weekday }
 import ./plain
 import ./preferences { Adjustment, Preferences, Wish }
 import ./samples { wanting }
-
-fn with_server(scenario: fn()) {
-  scenarios.run(main, settings: ["ADMIN_NAME=staff", "ADMIN_PASSWORD=staff password"], scenario)
+import ./scenes/calls {
+  ask, await_results, cancel, close_and_await, drop, end_in, enrolled, log_in, open_round,
+  places_in_result, put_student, refusal_of, round_form, ruled_out, sections_in, set_benches,
+  sign_up, submit, summaries, summary, transcript_of, with_server,
 }
-
-fn sign_up(name: Str) -> TestClient {
-  as_user(name).with_login(anonymous().post("/join", "name={name}&password={name}+password", :form))
-}
-
-fn log_in(name: Str) -> TestClient {
-  as_user(name)
-    .with_login(anonymous().post("/login", "name={name}&password={name}+password", :form))
-}
-
-fn round_form(
-  title: Str = "Spring",
-  closes_in: Duration = day,
-  offered: Catalog = samples.chemistry(),
-) -> Text {
-  json.object()
-    .put("title", title)
-    .put("closes_at", Clock.now() + closes_in)
-    .put("catalog", offered)
-    .finish()
-}
-
-// Returns the new round's path.
-fn open_round(
-  staff: TestClient,
-  offered: Catalog = samples.chemistry(),
-  title: Str = "Spring",
-) -> Text {
-  "/rounds/{staff.post("/rounds", round_form(title, offered: offered)).text_at("id")}"
-}
-
-// Enrolls an account, or corrects a student who's enrolled. `release` is only sent if it's given.
-fn put_student(
-  staff: TestClient,
-  round: Str,
-  name: Str,
-  completed: [Code],
-  release: Bool? = none,
-) -> Reply {
-  staff.put("{round}/students/{name}", json.encode(StudentForm { completed, release }))
-}
-
-data StudentForm is Json { completed: List<Code>, release: Bool? }
-
-// Signs a student up, and has staff enroll them.
-fn enrolled(staff: TestClient, round: Str, name: Str, completed: [Code] = ["GEN"]) -> TestClient {
-  student = sign_up(name)
-  expect put_student(staff, round, name, completed).status() == 200
-  student
-}
-
-fn submit(student: TestClient, round: Str, wanted: Preferences) -> Reply {
-  student.put("{round}/preferences", json.encode(wanted))
-}
-
-fn await_results(staff: TestClient, round: Str) {
-  expect becomes_true(10m, () => staff.get(round).text_at("status") == "published")
-}
-
-fn close_and_await(staff: TestClient, round: Str) {
-  expect staff.post("{round}/close", "").status() == 202
-  await_results(staff, round)
-}
+import ./scenes/setups { Class, Term, all_three, open_roomy_term, published_class }
 
 // ## Rounds
 
@@ -384,13 +323,6 @@ test "a student who loses a place in the repair is told so" with scenarios {
   })
 }
 
-// Returns the sections in one of a result's lists. `field` is the path to an item's code.
-fn sections_in(shown: Reply, offered: Catalog, list: Str, field: Str = ".section") -> Timetable {
-  Set.of(List.filled_by(shown.int_at("{list}.size"), at => {
-    offered.find_section(shown.text_at("{list}.{at}{field}")) else panic("it's in the catalog")
-  }))
-}
-
 // This covers the job and the routes that join the proved parts.
 test "what each student is shown follows from their own preferences" (seed: u32) with scenarios {
   set_time_limit(5m)
@@ -470,27 +402,6 @@ test "whatever fails during closing, one allocation is published and then stays"
 }
 
 // ## Sections that are ruled out
-
-fn all_three() -> Preferences { wanting(3, [("BIO-A", 30), ("PHYS-A", 40), ("ORG-A", 90)]) }
-
-// Ann may take all three sections, and lists them. Bob has completed nothing, and submits nothing.
-data Term { staff: TestClient, round: Text, ann: TestClient, bob: TestClient }
-
-fn open_roomy_term() -> Term {
-  staff = log_in("staff")
-  round = open_round(staff, samples.roomy_term())
-  ann = enrolled(staff, round, "ann", ["GEN", "SAFE"])
-  bob = enrolled(staff, round, "bob", [])
-  expect submit(ann, round, all_three()).status() == 204
-  Term { staff, round, ann, bob }
-}
-
-fn ruled_out(student: TestClient, page: Str) -> Text { student.get(page).json_at("ruled_out") }
-
-fn places_in_result(student: TestClient, round: Str) -> List<Text> {
-  shown = student.get("{round}/result")
-  List.filled_by(shown.int_at("timetable.size"), at => shown.text_at("timetable.{at}.section"))
-}
 
 test "nothing is ruled out while a short list still applies, or if there's none" with scenarios {
   with_server(() => {
@@ -598,97 +509,6 @@ test "whatever staff change, each student hears of just their own sections that 
 }
 
 // ## Add/drop
-
-data Class {
-  staff: TestClient,
-  round: Text,
-  ann: TestClient,
-  bob: TestClient,
-  cat: TestClient,
-  dan: TestClient,
-}
-
-// ORG-A and ORG-B have a bench each, and need GEN. Ann got ORG-A, Bob got ORG-B, and Cat and Dan
-// submitted nothing.
-// - With `some_empty`, nobody got the two benches of BIO-A, or the one of PHYS-A, which clashes
-//   with ORG-A. Everyone but Dan has completed GEN.
-// - With `all_full`, there's no PHYS-A, and Ann also got the one bench of BIO-A. Everyone has
-//   completed GEN.
-type Seating = some_empty | all_full
-
-// Returns a published round. If add/drop has started, it ends in a day.
-fn published_class(seating: Seating, has_started: Bool = true) -> Class {
-  var offered = samples.chemistry()
-  (ann_wants, dan_completed): (Preferences, List<Code>) = match seating {
-    :some_empty => {
-      offered.sections[2].benches = 1
-      offered.sections[2].meetings = [samples.meeting(:monday, 16, 19)]
-      offered.sections[3].meetings = [samples.meeting(:friday, 9, 12)]
-      (wanting(1, [("ORG-A", 50)]), [])
-    }
-    :all_full => {
-      _ = offered.sections.remove(2)  // PHYS-A
-      offered.sections[2].benches = 1
-      (wanting(2, [("ORG-A", 50), ("BIO-A", 50)]), ["GEN"])
-    }
-  }
-
-  staff = log_in("staff")
-  round = open_round(staff, offered)
-  [ann, bob, cat] =
-    ["ann", "bob", "cat"].map(name => enrolled(staff, round, name)) else panic("three")
-  dan = enrolled(staff, round, "dan", dan_completed)
-  expect submit(ann, round, ann_wants).status() == 204
-  expect submit(bob, round, wanting(1, [("ORG-B", 50)])).status() == 204
-  close_and_await(staff, round)
-  if has_started { expect end_in(staff, round, day).status() == 200 }
-  Class { staff, round, ann, bob, cat, dan }
-}
-
-fn end_in(staff: TestClient, round: Str, time_left: Duration) -> Reply {
-  staff.put("{round}/add-drop", json.object().put("ends_at", Clock.now() + time_left).finish())
-}
-
-fn refusal_of(reply: Reply) -> Text { "{reply.status()} {reply.text_at("error")}" }
-
-fn ask(student: TestClient, round: Str, section: Str, give_up: Str? = none) -> Reply {
-  form = if give_up is some(code) { json.object().put("give_up", code).finish() } else { "\{}" }
-  student.put("{round}/requests/{section}", form)
-}
-
-fn cancel(student: TestClient, round: Str, section: Str) -> Reply {
-  student.delete("{round}/requests/{section}")
-}
-
-fn drop(student: TestClient, round: Str, section: Str) -> Reply {
-  student.delete("{round}/places/{section}")
-}
-
-fn set_benches(staff: TestClient, round: Str, section: Str, benches: Int) -> Reply {
-  staff.put("{round}/benches/{section}", json.object().put("benches", benches).finish())
-}
-
-// Puts a timetable in a few words, as in "ORG-A | ORG-B for ORG-A at 2, BIO-A on hold".
-fn summary(shown: Reply) -> Text {
-  places = List.filled_by(shown.int_at("places.size"), at => shown.text_at("places.{at}.section"))
-  waiting = List.filled_by(shown.int_at("waiting.size"), at => {
-    offer = if shown.json_at("waiting.{at}.give_up") == "null" {
-      ""
-    } else {
-      " for {shown.text_at("waiting.{at}.give_up")}"
-    }
-
-    position = shown.json_at("waiting.{at}.position")
-    turn = if position == "null" { "on hold" } else { "at {position}" }
-    "{shown.text_at("waiting.{at}.section")}{offer} {turn}"
-  })
-
-  "{places.join(", ")} | {waiting.join(", ")}".trim()
-}
-
-fn summaries(students: [TestClient], round: Str) -> List<Text> {
-  students.map(student => summary(student.get("{round}/timetable")))
-}
 
 test "places and benches begin as published" with scenarios {
   with_server(() => {
@@ -1163,10 +983,6 @@ test "whatever fails during a drop, all that follows from it is saved or none is
 }
 
 // ## Corrections after publishing
-
-fn transcript_of(student: TestClient, round: Str) -> Text {
-  student.get("{round}/enrollment").json_at("completed")
-}
 
 test "a student who's corrected can ask for what they now qualify for" with scenarios {
   with_server(() => {

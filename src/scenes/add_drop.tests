@@ -339,6 +339,57 @@ test "after the end, requests stay and can be cancelled, and nothing else change
   })
 }
 
+test "before the start and after the end, each call is refused in its own words" with scenarios {
+  with_server(() => {
+    Class { staff, round, ann, cat, .. } = published_class(:all_full, has_started: false)
+    eve = sign_up("eve")
+    not_running = `{"error":"closed","message":"add/drop isn't running"}`
+    closed = `{"error":"closed","message":"the round has closed"}`
+    for has_ended in [false, true] {
+      if has_ended { expect end_in(staff, round, -1h).status() == 200 }
+      for reply in [drop(ann, round, "ORG-A"), set_benches(staff, round, "ORG-A", 2)] {
+        expect reply.status() == 409 and reply.body == not_running
+      }
+
+      for reply in [put_student(staff, round, "eve", []), staff.delete("{round}/students/ann")] {
+        expect reply.status() == 409 and reply.body == closed
+      }
+
+      for reply in [
+        drop(ann, round, "NOPE"),
+        set_benches(staff, round, "NOPE", 2),
+        drop(eve, round, "ORG-A"),
+      ] {
+        expect reply.status() == 404
+      }
+
+      (request, correction) = (ask(cat, round, "ORG-A"), put_student(staff, round, "dan", []))
+      for reply in [request, correction] {
+        expect reply.status() == if has_ended { 409 } else { 200 }
+      }
+
+      if has_ended {
+        expect request.body == not_running and correction.body == closed
+      }
+    }
+  })
+}
+
+test "a drop that's sent again under its key gets the first reply, and drops nothing"
+    with scenarios {
+  with_server(() => {
+    Class { round, ann, .. } = published_class(:all_full)
+    with_key = ann.with_header("idempotency-key", "first-drop")
+    first = drop(with_key, round, "BIO-A")
+    expect summary(first) == "ORG-A |"
+    expect summary(ask(ann, round, "BIO-A")) == "ORG-A, BIO-A |"
+
+    repeat = drop(with_key, round, "BIO-A")
+    expect repeat.status() == 200 and repeat.body == first.body
+    expect summaries([ann], round) == ["ORG-A, BIO-A |"]
+  })
+}
+
 test "when a drop, a withdrawal and requests race, each bench goes to one student" with scenarios {
   with_server(() => {
     Class { staff, round, ann, bob, cat, dan } = published_class(:some_empty)

@@ -5,10 +5,10 @@ import server/scenarios { day, kill, power_loss, start, wait }
 import ../catalog { Code }
 import ../samples
 import ./calls {
-  ask, close_and_await, drop, end_in, enrolled, put_student, refusal_of, round_form, ruled_out,
-  sign_up, submit, summaries, summary, transcript_of, with_server,
+  ask, cancel, close_and_await, drop, end_in, enrolled, put_student, refusal_of, round_form,
+  ruled_out, sign_up, submit, summaries, summary, transcript_of, with_server,
 }
-import ./setups { Class, Term, all_three, open_roomy_term, published_class }
+import ./setups { Class, Term, all_three, open_roomy_term, publish_round, published_class }
 
 test "a student who's corrected can ask for what they now qualify for" with scenarios {
   with_server(() => {
@@ -190,6 +190,23 @@ test "a request on hold is passed over, and may be granted as soon as it's resto
   })
 }
 
+test "a request on hold ends with a withdrawal, and can be cancelled after the end" with scenarios {
+  with_server(() => {
+    Class { staff, round, cat, dan, .. } = published_class(:all_full)
+    for student in [cat, dan] { expect ask(student, round, "ORG-A").status() == 200 }
+    for name in ["cat", "dan"] { expect put_student(staff, round, name, []).status() == 200 }
+    expect staff.delete("{round}/students/dan").status() == 204
+    expect put_student(staff, round, "dan", ["GEN"]).status() == 200
+    expect summaries([dan], round) == ["|"]
+    expect staff.get("{round}/benches").int_at("sections.0.waiting") == 1
+
+    expect end_in(staff, round, -1h).status() == 200
+    expect summaries([cat], round) == ["| ORG-A on hold"]
+    expect cancel(cat, round, "ORG-A").status() == 200
+    expect staff.get("{round}/benches").int_at("sections.0.waiting") == 0
+  })
+}
+
 test "staff are told which place is in a correction's way, and can release it" with scenarios {
   with_server(() => {
     Class { staff, round, ann, bob, cat, .. } = published_class(:all_full)
@@ -253,6 +270,39 @@ test "a refusal names each place in the way, and a release works whenever a corr
     _ = end_in(staff, round, day)
     expect put_student(staff, round, "ann", ["GEN"], release: true).status() == 200
     expect summaries([ann], round) == ["PHYS-A |"]
+  })
+}
+
+test "a release in one round changes nothing in another" with scenarios {
+  with_server(() => {
+    Class { staff, round, ann, bob, cat, dan } = published_class(:all_full)
+    other = publish_round(staff, [ann, bob, cat, dan], :all_full)
+    expect summary(ask(cat, other, "ORG-A")) == "| ORG-A at 1"
+    expect summary(ask(dan, round, "ORG-A")) == "| ORG-A at 1"
+    expect summary(ask(cat, round, "ORG-A")) == "| ORG-A at 2"
+
+    expect put_student(staff, round, "ann", [], release: true).status() == 200
+    expect summaries([ann, cat, dan], round) == ["BIO-A |", "| ORG-A at 1", "ORG-A |"]
+    expect summaries([ann, cat, dan], other) == ["ORG-A, BIO-A |", "| ORG-A at 1", "|"]
+  })
+}
+
+test "a release takes a true, isn't undone by a correction, and may come with an enrollment"
+    with scenarios {
+  with_server(() => {
+    Class { staff, round, ann, .. } = published_class(:all_full)
+    refusal = staff.put("{round}/students/ann", `{"completed":[],"release":"yes"}`)
+    expect refusal.status() == 400 and refusal.text_at("field") == "release"
+    expect summaries([ann], round) == ["ORG-A, BIO-A |"]
+
+    expect put_student(staff, round, "ann", [], release: true).status() == 200
+    expect put_student(staff, round, "ann", ["GEN"]).status() == 200
+    expect summaries([ann], round) == ["BIO-A |"]
+    expect summary(ask(ann, round, "ORG-A")) == "ORG-A, BIO-A |"
+
+    eve = sign_up("eve")
+    expect put_student(staff, round, "eve", [], release: true).status() == 200
+    expect summaries([eve], round) == ["|"]
   })
 }
 

@@ -1,7 +1,7 @@
 // Staff open a round and enroll students, who submit their preferences.
 import json
 import time { TimeOfDay }
-import server/scenarios { anonymous, day, kill, start, wait }
+import server/scenarios { Reply, anonymous, day, kill, start, wait }
 import ../catalog { Meeting, Weekday }
 import ../samples { wanting }
 import ./calls {
@@ -19,6 +19,10 @@ fn form_with_meetings(times: [(Weekday, Str, Str)]) -> Text {
   })
 
   round_form(offered: offered)
+}
+
+fn titles(page: Reply) -> List<Text> {
+  List.filled_by(page.int_at("rounds.size"), at => page.text_at("rounds.{at}.title"))
 }
 
 // ## Rounds
@@ -84,6 +88,22 @@ test "a refusal points to the first section that clashes with itself" with scena
 
     refusal = log_in("staff").post("/rounds", round_form(offered: offered))
     expect refusal.text_at("field") == "catalog.sections[2].meetings"
+  })
+}
+
+test "rounds are listed newest first, fifty to a page" with scenarios {
+  with_server(() => {
+    staff = log_in("staff")
+    rounds = List.filled_by(51, i => open_round(staff, title: "R{i + 1}"))
+    ann = enrolled(staff, rounds[0], "ann")
+    expect put_student(staff, rounds[50], "ann", []).status() == 200
+
+    first = staff.get("/rounds")
+    expect titles(first) == List.filled_by(50, i => "R{51 - i}")
+    second = staff.get("/rounds?from={first.text_at("next")}")
+    expect titles(second) == ["R1"] and second.json_at("next") == "null"
+    own = ann.get("/rounds")
+    expect titles(own) == ["R51", "R1"] and own.json_at("next") == "null"
   })
 }
 

@@ -3,7 +3,9 @@ import server/scenarios { TestClient, day }
 import ../catalog { Code }
 import ../preferences { Preferences }
 import ../samples { wanting }
-import ./calls { close_and_await, end_in, enrolled, log_in, open_round, submit }
+import ./calls {
+  close_and_await, end_in, enrolled, log_in, open_round, put_student, sign_up, submit,
+}
 
 // ## An open round
 
@@ -40,8 +42,22 @@ pub data Class {
 //   completed GEN.
 pub type Seating = some_empty | all_full
 
-// Returns a published round. If add/drop has started, it ends in a day.
+// If add/drop has started, it ends in a day.
 pub fn published_class(seating: Seating, has_started: Bool = true) -> Class {
+  staff = log_in("staff")
+  students = ["ann", "bob", "cat", "dan"].map(sign_up)
+  round = publish_round(staff, students, seating, has_started)
+  [ann, bob, cat, dan] = students else panic("four")
+  Class { staff, round, ann, bob, cat, dan }
+}
+
+// Returns the new round's path. `students` are Ann, Bob, Cat and Dan.
+pub fn publish_round(
+  staff: TestClient,
+  students: [TestClient],
+  seating: Seating,
+  has_started: Bool = true,
+) -> Text {
   var offered = samples.chemistry()
   (ann_wants, dan_completed): (Preferences, List<Code>) = match seating {
     :some_empty => {
@@ -57,14 +73,16 @@ pub fn published_class(seating: Seating, has_started: Bool = true) -> Class {
     }
   }
 
-  staff = log_in("staff")
   round = open_round(staff, offered)
-  [ann, bob, cat] =
-    ["ann", "bob", "cat"].map(name => enrolled(staff, round, name)) else panic("three")
-  dan = enrolled(staff, round, "dan", dan_completed)
+  [ann, bob, cat, dan] = students else panic("four")
+  for student in [ann, bob, cat] {
+    expect put_student(staff, round, student.name, ["GEN"]).status() == 200
+  }
+
+  expect put_student(staff, round, dan.name, dan_completed).status() == 200
   expect submit(ann, round, ann_wants).status() == 204
   expect submit(bob, round, wanting(1, [("ORG-B", 50)])).status() == 204
   close_and_await(staff, round)
   if has_started { expect end_in(staff, round, day).status() == 200 }
-  Class { staff, round, ann, bob, cat, dan }
+  round
 }

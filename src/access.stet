@@ -63,6 +63,11 @@ pub fn State.own_ruled_out(self, student: Student) -> List<RuledOut> {
     else panic("a round is never removed")
 }
 
+// Until closing, this is the transcript as it stands.
+fn State.closing_transcript(self, key: (Text, Text)) -> Completed? {
+  @closing_transcripts.get(key) else @enrollments.get(key)?.completed
+}
+
 // Staff may know whether a student has submitted, so as to remind them, but not what.
 pub data RosterEntry { enrollment: Enrollment, has_submitted: Bool }
 

@@ -19,7 +19,7 @@ pub fn State.revise_round(
   round_id: Str,
   take round: Round,
 ) {
-  _ = @open_round(round_id, tx.now)
+  @check_time(:revise, round_id, tx.now)
   check_is_open(round, tx.now)
   check_meetings(round.catalog)
   @rounds.put(round_id, round)
@@ -37,29 +37,12 @@ fn check_meetings(offered: Catalog) {
   fail error.with_field(refusal, "catalog.sections[{index}].meetings")
 }
 
-fn already_closed() -> error.Error { error.conflict("the round has closed", code: "closed") }
-
-// Returns a round that may still be changed.
-fn State.open_round(self, round_id: Str, now: Moment) -> Round {
-  round = error.found(@rounds.get(round_id))
-  if not round.is_open(now) { fail already_closed() }
-  round
-}
-
 // Staff check with the student whose account it is, so an unconfirmed email address is as good as
 // any other name.
 fn account_named(tx: Tx, name: Str) -> Member? { tx.members.any_by_name(name) }
 
-// Returns false while the round is open, and true while add/drop runs. Otherwise it fails.
-fn State.is_late_change(self, round_id: Str, now: Moment) -> Bool {
-  if error.found(@rounds.read(round_id, round => round.is_open(now))) { return false }
-  if not @is_add_drop_running(round_id, now) { fail already_closed() }
-  true
-}
-
-// Enrolls the account that has this name, or corrects what it has completed. With `release`, a
-// correction takes the places that the new list lacks a prerequisite for.
-pub fn State.enroll(
+// Enrolls the account that has this name, or corrects it if it's enrolled already.
+pub fn State.enroll_or_correct(
   edit self,
   tx: Tx,
   _staff: Staff<Text>,
@@ -69,26 +52,34 @@ pub fn State.enroll(
   release: Bool,
 ) -> Enrollment {
   account = account_named(tx, name)
-  if account is some(known)
-      and @enrollments.has((round_id, known.id))
-      and @takes_requests(round_id, tx.now) {
-    return @correct((round_id, known.id), completed, release, tx.now)
+  if account is some(member) and @enrollments.has((round_id, member.id)) {
+    @correct((round_id, member.id), completed, release, tx.now)
+  } else {
+    @enroll(round_id, account, completed, tx.now)
   }
+}
 
-  _ = @is_late_change(round_id, tx.now)  // Anything else needs an open round, or add/drop running.
+fn State.enroll(
+  edit self,
+  round_id: Str,
+  account: Member?,
+  completed: Completed,
+  now: Moment,
+) -> Enrollment {
+  @check_time(:enroll, round_id, now)
   member =
     account else fail error.new(404, "nobody has joined by that name", code: "no_such_account")
-  is_new = not @enrollments.has((round_id, member.id))
-  if is_new and @enrollments.count_under(round_id) >= max_students {
+  if @enrollments.count_under(round_id) >= max_students {
     fail error.conflict("the round has as many students as it can take", code: "round_full")
   }
 
   enrollment = Enrollment { name: member.name, completed }
-  @enrollments.put((round_id, member.id), enrollment)
+  @enrollments.insert((round_id, member.id), enrollment)
   enrollment
 }
 
-// Replaces an enrolled student's transcript after publishing.
+// Replaces an enrolled student's transcript. With `release`, it takes any places that the new list
+// lacks a prerequisite for.
 fn State.correct(
   edit self,
   key: (Text, Text),
@@ -99,20 +90,31 @@ fn State.correct(
   claim if succeeds { @enrollments.row(key)?.completed == completed }
   claim if fails { identical(self, old self) }
 
+  @check_time(:correct, key.0, now)
   was = error.found(@enrollments.get(key))
+  if @is_published(key.0) {
+    @correct_schedule(key, completed, release, now)
+    @keep_closing_transcript(key, was.completed)
+  }
+
+  enrollment = Enrollment { ..was, completed }
+  @enrollments.put(key, enrollment)
+  enrollment
+}
+
+fn State.correct_schedule(
+  edit self,
+  key: (Text, Text),
+  completed: Completed,
+  release: Bool,
+  now: Moment,
+) {
   offered = @published(key.0).catalog
   own = @schedule(key)
   corrected = Frozen.of(own.after_correction(offered, completed, release))
-
-  @keep_closing_transcript(key, was.completed)
-  enrollment = Enrollment { ..was, completed }
-  @enrollments.put(key, enrollment)
-  if corrected != own {
-    @schedules.put(key, corrected)
-    @serve_line(key.0, offered, now)
-  }
-
-  enrollment
+  if corrected == own { return }
+  @schedules.put(key, corrected)
+  @serve_line(key.0, offered, now)
 }
 
 // A result depends on the transcript at closing, so the first to be replaced or removed is saved.
@@ -123,11 +125,11 @@ fn State.keep_closing_transcript(edit self, key: (Text, Text), completed: Comple
 }
 
 pub fn State.withdraw(edit self, tx: Tx, _staff: Staff<Text>, round_id: Str, name: Str) {
-  is_late = @is_late_change(round_id, tx.now)
+  @check_time(:withdraw, round_id, tx.now)
   key: (Text, Text) = (round_id, error.found(account_named(tx, name)).id)
   completed = error.found(@enrollments.get(key)).completed
   @enrollments.remove(key)
-  if not is_late { return @preferences.remove(key) }
+  if not @is_published(round_id) { return @preferences.remove(key) }
 
   // Their result and preferences stay, for if they're enrolled again.
   @keep_closing_transcript(key, completed)
@@ -148,7 +150,8 @@ pub fn State.submit(edit self, tx: Tx, round_id: Str, wanted: Preferences) {
   claim if succeeds { @preferences.row((round_id, tx.user_id)) == wanted }
 
   enrollment = error.found(@enrollments.get((round_id, tx.user_id)))
-  round = @open_round(round_id, tx.now)
+  @check_time(:submit, round_id, tx.now)
+  round = error.found(@rounds.get(round_id))
   wanted.check_against(round.catalog, enrollment.completed)
   @preferences.put((round_id, tx.user_id), wanted)
 }
@@ -210,7 +213,7 @@ pub fn State.set_benches(
 ) -> Occupancy {
   round = @published(round_id)
   section = error.found(round.catalog.find_section(code))
-  @check_add_drop_is_running(round_id, tx.now)
+  @check_time(:set_benches, round_id, tx.now)
   holders = @schedules.all().under(round_id).values().count(own => own.places.has(section))
   if benches < holders {
     fail error.conflict("more benches than that are filled", code: "overbooked")
@@ -223,8 +226,8 @@ pub fn State.set_benches(
 
 // Every change to a schedule, a bench or the end of add/drop finishes with this.
 fn State.serve_line(edit self, round_id: Str, offered: Catalog, now: Moment) {
-  AddDrop { ends_at, benches } = @add_drops.get(round_id) else return
-  if now >= ends_at { return }
+  if @phase(round_id, now) is not some(:during_add_drop) { return }
+  benches = @add_drops.get(round_id)?.benches else panic("add/drop has started")
   rows = @schedules.all().under(round_id).to_list()
   var served = rows.map(((_, own)) => own)
   waiting_line.serve(offered, benches, rows.map(((key, own)) => @quota(key, own)), edit served)
@@ -233,53 +236,47 @@ fn State.serve_line(edit self, round_id: Str, offered: Catalog, now: Moment) {
   }
 }
 
-fn add_drop_closed() -> error.Error { error.conflict("add/drop isn't running", code: "closed") }
-
-fn State.check_add_drop_is_running(self, round_id: Str, now: Moment) {
-  if not @is_add_drop_running(round_id, now) { fail add_drop_closed() }
-}
-
 // Asks for a place for the caller.
 pub fn State.ask(edit self, tx: Tx, round_id: Str, code: Str, give_up: Code?) -> OwnTimetable {
-  completed = error.found(@enrollments.get((round_id, tx.user_id))).completed
-  offered = @published(round_id).catalog
-  section = error.found(offered.find_section(code))
-  if @has_add_drop_ended(round_id, tx.now) { fail add_drop_closed() }
   @requests_made += 1
   serial = @requests_made
-  @edit_own_schedule(tx, round_id, offered, own => {
-    own.ask(offered, completed, section, give_up, serial)
+  @edit_own_schedule(tx, :ask, round_id, code, (own, target) => {
+    own.ask(target.catalog, target.completed, target.section, give_up, serial)
   })
 }
 
-// Cancels one of the caller's requests, even after add/drop has ended.
+// Cancels one of the caller's requests.
 pub fn State.cancel(edit self, tx: Tx, round_id: Str, code: Str) -> OwnTimetable {
-  if not @enrollments.has((round_id, tx.user_id)) { fail error.not_found() }
-  offered = @published(round_id).catalog
-  section = error.found(offered.find_section(code))
-  @edit_own_schedule(tx, round_id, offered, own => own.cancel(section))
+  @edit_own_schedule(tx, :cancel, round_id, code, (own, target) => own.cancel(target.section))
 }
 
 // Drops one of the caller's places.
 pub fn State.drop(edit self, tx: Tx, round_id: Str, code: Str) -> OwnTimetable {
-  if not @enrollments.has((round_id, tx.user_id)) { fail error.not_found() }
-  offered = @published(round_id).catalog
-  section = error.found(offered.find_section(code))
-  @check_add_drop_is_running(round_id, tx.now)
-  @edit_own_schedule(tx, round_id, offered, own => own.drop(section))
+  @edit_own_schedule(tx, :drop, round_id, code, (own, target) => own.drop(target.section))
 }
 
+// The section that a student has named, and what's needed to judge whether they may have it.
+data Target { catalog: Catalog, section: Int, completed: Completed }
+
+// The order of the lookups is the order of their refusals.
 fn State.edit_own_schedule(
   edit self,
   tx: Tx,
+  action: Action,
   round_id: Str,
-  offered: Catalog,
-  make_edit: fn(edit Schedule) fails error.Error,
+  code: Str,
+  make_edit: fn(edit Schedule, Target) fails error.Error,
 ) -> OwnTimetable {
   key: (Text, Text) = (round_id, tx.user_id)
+  completed = error.found(@enrollments.get(key)).completed
+  offered = @published(round_id).catalog
+  section = error.found(offered.find_section(code))
+  @check_time(action, round_id, tx.now)
+
+  target = Target { catalog: offered, section, completed }
   var own: Schedule = copy @schedule(key)
-  make_edit(edit own)
+  make_edit(edit own, target)
   @schedules.put(key, Frozen.of(own))
-  @serve_line(round_id, offered, tx.now)
-  @timetable_of(key, offered)
+  @serve_line(round_id, target.catalog, tx.now)
+  @timetable_of(key, target.catalog)
 }

@@ -135,13 +135,12 @@ fn no_section_clashes_with_itself(before: State, after: State) -> Bool {
 
 fn only_staff_enroll(before: State, after: State, tx: Tx) -> Bool {
   after.enrollments.all_changes(before.enrollments, ((round_id, _), was, own) => {
-    is_late = if was is none or own is none {
-      before.is_add_drop_running(round_id, tx.now)
-    } else {
-      before.takes_requests(round_id, tx.now)
+    is_correction = was is not none and own is not none
+    is_by_staff(tx) and match before.phase(round_id, tx.now) {
+      some(:open) | some(:during_add_drop) => true
+      some(:before_add_drop) => is_correction
+      some(:allocating) | some(:after_add_drop) | none => false
     }
-
-    is_by_staff(tx) and (before.is_open(round_id, tx.now) or is_late)
   })
 }
 
@@ -157,7 +156,7 @@ fn preferences_stay_sealed(before: State, after: State, tx: Tx) -> Bool {
   after.preferences.all_changes(before.preferences, (key, _, submitted) => {
     (round_id, student_id) = key
     is_withdrawal = submitted is none and not after.enrollments.has(key)
-    before.is_open(round_id, tx.now) and (student_id == tx.user_id or is_withdrawal)
+    before.phase(round_id, tx.now) is some(:open) and (student_id == tx.user_id or is_withdrawal)
   })
 }
 
@@ -193,7 +192,7 @@ fn results_are_final(before: State, after: State) -> Bool {
 
 fn closing_transcripts_are_final(before: State, after: State, tx: Tx) -> Bool {
   after.enrollments.all_changes(before.enrollments, (key, _, _) => {
-    before.is_open(key.0, tx.now) or keeps_closing_transcript(before, after, key)
+    before.phase(key.0, tx.now) is some(:open) or keeps_closing_transcript(before, after, key)
   })
     and after.closing_transcripts.all_changes(before.closing_transcripts, (key, _, _) => {
       keeps_closing_transcript(before, after, key)
@@ -296,7 +295,7 @@ fn places_are_kept(before: State, after: State, tx: Tx) -> Bool {
       not own.places.has(place) and not after.is_released(tx, key, place)
     })
 
-    if not after.is_add_drop_running(round_id, tx.now) {
+    if after.phase(round_id, tx.now) is not some(:during_add_drop) {
       return gone.is_empty() and was.places.has_all(own.places)
     }
 

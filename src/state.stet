@@ -1,6 +1,6 @@
 // The stored data. The tables are private, so routes reach them only through the methods in
 // access.stet and changes.stet. Every change has to follow the rules in rules.stet.
-part access, changes, privacy, rules
+part access, changes, phases, privacy, rules
 
 import error
 import server/http { MaybeStaff, SignedIn, Staff }
@@ -72,28 +72,6 @@ pub type State {
 pub State is store.Tables
 
 pub const database = saved_state.Database<State>.new()
-
-// The rules ask this for every student's row, and `get` would copy the whole catalog each time.
-fn State.is_published(self, round_id: Str) -> Bool {
-  @rounds.read(round_id, round => round.stage is :published(_)) == true
-}
-
-fn State.is_open(self, round_id: Str, now: Moment) -> Bool {
-  @rounds.read(round_id, round => round.is_open(now)) == true
-}
-
-fn State.is_add_drop_running(self, round_id: Str, now: Moment) -> Bool {
-  @add_drops.read(round_id, add_drop => now < add_drop.ends_at) == true
-}
-
-fn State.has_add_drop_ended(self, round_id: Str, now: Moment) -> Bool {
-  @add_drops.read(round_id, add_drop => now >= add_drop.ends_at) == true
-}
-
-// That's from publishing until add/drop ends, even before it has started.
-fn State.takes_requests(self, round_id: Str, now: Moment) -> Bool {
-  @add_drops.read(round_id, add_drop => now < add_drop.ends_at) else @is_published(round_id)
-}
 
 fn State.schedule(self, key: (Text, Text)) -> Frozen<Schedule> {
   @schedules.get(key) else Frozen.of(Schedule.as_published(@placements.get(key)))

@@ -41,7 +41,8 @@ fn enroll(
   form: EnrollmentForm,
 ) -> Response {
   database.write(request, staff, (state, tx) => {
-    http.json_of(200, view(state.enroll(tx, staff, round, name, form.completed, form.release)))
+    enrollment = state.enroll_or_correct(tx, staff, round, name, form.completed, form.release)
+    http.json_of(200, view(enrollment))
   })
 }
 

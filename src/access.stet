@@ -80,7 +80,7 @@ pub fn State.roster(self, _staff: Staff<Text>, round_id: Str) -> List<RosterEntr
 
 pub data Published { catalog: Catalog, sections: List<SectionOutcome> }
 
-pub fn Round.published(self) -> Published {
+pub fn Round.published(take self) -> Published {
   :published(sections) =
     @stage else fail error.conflict("the results aren't ready", code: "not_published")
   Published { catalog: @catalog, sections }
@@ -143,7 +143,8 @@ pub fn State.timetables(
   (occupancy, timetables)
 }
 
-// How full each section is now. The lists are in the catalog's order.
+// How full each section is now. The lists are in the catalog's order. `waiting` includes the
+// requests on hold, or a correction would show staff whose they are.
 pub data Occupancy {
   catalog: Catalog,
   ends_at: Moment?,
@@ -158,22 +159,12 @@ pub fn State.occupancy(self, viewer: MaybeStaff<Text>, round_id: Str) -> Occupan
 
 fn State.occupancy_of(self, round_id: Str, take round: Published) -> Occupancy {
   add_drop = @add_drops.get(round_id)
-  schedules = @schedules.all().under(round_id).values()
-  var filled = waiting_line.filled(schedules, round.catalog.sections.size)
-
-  // Until the start, a student without a schedule holds what was published.
-  if add_drop is none {
-    for row in @placements.all().under(round_id) {
-      if @schedules.has(row.key()) { continue }
-      for index in row.value().timetable { filled[index] += 1 }
-    }
-  }
-
+  counts = @headcounts(round_id, round.catalog.sections.size)
   Occupancy {
     ends_at: add_drop?.ends_at,
     benches: add_drop?.benches else round.catalog.benches(),
-    filled,
-    waiting: waiting_line.waiting(schedules, round.catalog.sections.size),
+    filled: counts.filled,
+    waiting: counts.waiting,
     catalog: round.catalog,
   }
 }
@@ -187,7 +178,7 @@ pub fn State.own_timetable(self, student: Student) -> OwnTimetable {
 
 fn State.timetable_of(self, key: (Text, Text), take catalog: Catalog) -> OwnTimetable {
   own = @schedule(key)
-  rows = @schedules.all().under(key.0).to_list()
+  rows = @line(key.0)
   schedules = rows.map(((_, other)) => other)
   quotas = rows.map(((other_key, other)) => @quota(other_key, other))
   positions = own.requests.map(request => {

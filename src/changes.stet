@@ -195,8 +195,7 @@ pub fn State.set_end_of_add_drop(
 ) -> Occupancy {
   round = @published(round_id)
   if not @add_drops.update(round_id, add_drop => { add_drop.ends_at = ends_at }) {
-    @add_drops.insert(round_id, AddDrop { ends_at, benches: round.catalog.benches() })
-    for key in @placements.all().under(round_id).keys() { @schedules.put(key, @schedule(key)) }
+    @start_add_drop(round_id, AddDrop { ends_at, benches: round.catalog.benches() })
   }
 
   @serve_line(round_id, round.catalog, tx.now)
@@ -214,8 +213,7 @@ pub fn State.set_benches(
   round = @published(round_id)
   section = error.found(round.catalog.find_section(code))
   @check_time(:set_benches, round_id, tx.now)
-  holders = @schedules.all().under(round_id).values().count(own => own.places.has(section))
-  if benches < holders {
+  if benches < @headcounts(round_id, round.catalog.sections.size).filled[section] {
     fail error.conflict("more benches than that are filled", code: "overbooked")
   }
 
@@ -228,7 +226,7 @@ pub fn State.set_benches(
 fn State.serve_line(edit self, round_id: Str, offered: Catalog, now: Moment) {
   if @phase(round_id, now) is not some(:during_add_drop) { return }
   benches = @add_drops.get(round_id)?.benches else panic("add/drop has started")
-  rows = @schedules.all().under(round_id).to_list()
+  rows = @line(round_id)
   var served = rows.map(((_, own)) => own)
   waiting_line.serve(offered, benches, rows.map(((key, own)) => @quota(key, own)), edit served)
   for student, (key, was) in rows {

@@ -230,23 +230,19 @@ fn benches_are_well_used(before: State, after: State, tx: Tx) -> Bool {
 
 fn State.makes_good_use_of_benches(self, round_id: Str, now: Moment) -> Bool {
   AddDrop { ends_at, benches } = @add_drops.get(round_id) else return true
-  schedules = @schedules.all().under(round_id).values()
-  filled = waiting_line.filled(schedules, benches.size)
-  nobody_waits_in_vain = schedules.all(own => own.requests.all(request => {
-    request.is_on_hold or filled[request.section] == benches[request.section]
-  }))
-
-  (now >= ends_at or nobody_waits_in_vain)
-    and every index, limit in benches { filled[index] <= limit }
+  Headcounts { filled, in_line, .. } = @headcounts(round_id, benches.size)
+  every index, limit in benches {
+    is_waited_for = now < ends_at and in_line[index] > 0
+    if is_waited_for { filled[index] == limit } else { filled[index] <= limit }
+  }
 }
 
 // ## Places after publishing
 
 // An older round may have a section that clashes with itself, which only its holders may keep.
 fn timetables_fit_together(before: State, after: State) -> Bool {
-  after.schedules.all_changes(before.schedules, (key, _, _) => {
-    own = after.schedule(key)
-    added = own.sections_in_force().difference(before.schedule(key).sections_in_force())
+  all_schedule_changes(before, after, (key, was, own) => {
+    added = own.sections_in_force().difference(was.sections_in_force())
     after.rounds.read(key.0, round => {
       own.places.size <= schedule.max_places
         and round.catalog.is_free_of_conflicts(own.places)
@@ -264,8 +260,7 @@ fn prerequisites_are_met(before: State, after: State) -> Bool {
   })
 
   // Only what's new in a schedule is looked at, which keeps the start of a large add/drop quick.
-  schedules_fit = after.schedules.all_changes(before.schedules, (key, _, _) => {
-    (was, own) = (before.schedule(key), after.schedule(key))
+  schedules_fit = all_schedule_changes(before, after, (key, was, own) => {
     after.transcript_fits(
       key,
       in_force: own.sections_in_force().difference(was.sections_in_force()),
@@ -288,9 +283,8 @@ fn State.transcript_fits(self, key: (Text, Text), in_force: Set<Int>, on_hold: S
 }
 
 fn places_are_kept(before: State, after: State, tx: Tx) -> Bool {
-  after.schedules.all_changes(before.schedules, (key, _, _) => {
+  all_schedule_changes(before, after, (key, was, own) => {
     (round_id, student_id) = key
-    (was, own) = (before.schedule(key), after.schedule(key))
     gone = was.places.filter(place => {
       not own.places.has(place) and not after.is_released(tx, key, place)
     })
@@ -317,10 +311,9 @@ fn State.is_released(self, tx: Tx, key: (Text, Text), place: Int) -> Bool {
 // ## Requests
 
 fn requests_are_own(before: State, after: State, tx: Tx) -> Bool {
-  after.schedules.all_changes(before.schedules, (key, _, _) => {
+  all_schedule_changes(before, after, (key, was, own) => {
     (round_id, student_id) = key
-    was = before.schedule(key)
-    is_asking = after.schedule(key).requests.any(request => {
+    is_asking = own.requests.any(request => {
       not was.requests.any(earlier => earlier.section == request.section)
     })
 
@@ -330,8 +323,7 @@ fn requests_are_own(before: State, after: State, tx: Tx) -> Bool {
 
 // A grant may make a student's other requests lapse.
 fn requests_are_kept(before: State, after: State, tx: Tx) -> Bool {
-  after.schedules.all_changes(before.schedules, (key, _, _) => {
-    (was, own) = (before.schedule(key), after.schedule(key))
+  all_schedule_changes(before, after, (key, was, own) => {
     may_end =
       key.1 == tx.user_id or not after.enrollments.has(key) or not was.places.has_all(own.places)
     was.requests.all(earlier => {

@@ -1,6 +1,6 @@
 // The stored data. The tables are private, so routes reach them only through the methods in
 // access.stet and changes.stet. Every change has to follow the rules in rules.stet.
-part access, changes, phases, privacy, rules
+part access, changes, holdings, phases, privacy, rules
 
 import error
 import server/http { MaybeStaff, SignedIn, Staff }
@@ -11,7 +11,7 @@ import ./allocation { Allocation, Applicant, Placement, SectionOutcome }
 import ./catalog { Benches, Catalog, Code, Completed, Timetable }
 import ./preferences { Preferences }
 import ./ruled_out { RuledOut }
-import ./schedule { Schedule }
+import ./schedule { Request, Schedule }
 import ./waiting_line
 
 pub const staff_role = 1
@@ -59,8 +59,8 @@ pub type State {
   placements: store.Table<(Text, Text), Placement> = store.Table(),
   add_drops: store.Table<Text, AddDrop> = store.Table(),
 
-  // A student without one holds what was published. From the start of add/drop, everyone who holds
-  // a place has one. They're Frozen so that a walk over a whole round copies nothing.
+  // Not every student has one, so read these by the methods in holdings.stet. They're Frozen so
+  // that a walk over a whole round copies nothing.
   schedules: store.Table<(Text, Text), Frozen<Schedule>> = store.Table(),
   requests_made: Int = 0,
 
@@ -72,15 +72,3 @@ pub type State {
 pub State is store.Tables
 
 pub const database = saved_state.Database<State>.new()
-
-fn State.schedule(self, key: (Text, Text)) -> Frozen<Schedule> {
-  @schedules.get(key) else Frozen.of(Schedule.as_published(@placements.get(key)))
-}
-
-// Returns how many places the student has priority for in add/drop's line.
-fn State.quota(self, key: (Text, Text), own: Schedule) -> Int {
-  claim result == if own.has_lost_place { @placements.row(key)?.bought.size else 0 } else { 0 }
-
-  if not own.has_lost_place { return 0 }
-  @placements.read(key, placement => placement.bought.size) else panic("a result is never removed")
-}

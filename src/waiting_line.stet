@@ -1,7 +1,7 @@
 // The one order in which a round's requests stand, and how they're granted.
 part proofs/waiting_line
 
-import ./catalog { Catalog, Code }
+import ./catalog { Catalog, Code, Timetable }
 import ./schedule { Request, Schedule }
 
 // A student's quota is how many places they have priority for: as many as they bought if they lost
@@ -51,38 +51,26 @@ pub fn position(
   1 + ahead
 }
 
-// Returns how many requests there are for each section. That includes those on hold, or a
-// correction would show staff whose they are.
-pub fn waiting(schedules: [Frozen<Schedule>], sections: Size) -> List<Int> {
-  var counts = List.filled(sections, 0)
-  for schedule in schedules {
-    for request in schedule.requests { counts[request.section] += 1 }
-  }
-
-  counts
-}
-
 // Returns how many students hold each section.
-pub fn filled(schedules: [Frozen<Schedule>], sections: Size) -> List<Int> {
+fn filled(schedules: [Frozen<Schedule>], sections: Size) -> List<Int> {
   claim result.size == sections
   claim every index, count in result { count == holders(schedules, index) }
 
   var counts = List.filled(sections, 0)
-  for schedule in schedules { add_places(edit counts, schedule, 1) }
+  for schedule in schedules { add_places(edit counts, schedule.places, 1) }
   counts
 }
 
-fn add_places(edit counts: List<Int>, schedule: Schedule, amount: Int) {
+pub fn add_places(edit counts: List<Int>, places: Timetable, amount: Int) {
   claim counts.size == old counts.size
   claim every index, count in counts {
-    count == (old counts)[index] + if schedule.places.has(index) { amount } else { 0 }
+    count == (old counts)[index] + if places.has(index) { amount } else { 0 }
   }
 
-  for place in schedule.places {
+  for place in places {
     invariant every index, count in counts {
       count
-        == (old counts)[index]
-          + if schedule.places.has(index) and not _rest.has(index) { amount } else { 0 }
+        == (old counts)[index] + if places.has(index) and not _rest.has(index) { amount } else { 0 }
     }
 
     counts[place] += amount
@@ -126,7 +114,7 @@ pub fn serve(
 
     Entry { student, at, .. } =
       next_to_serve(edit lines, schedules, quotas, benches, taken) else return
-    add_places(edit taken, schedules[student], -1)
+    add_places(edit taken, schedules[student].places, -1)
     spec before = schedules[student]
     grant(catalog, benches, quotas, edit schedules, student, at)
     proof stays_fair(
@@ -136,7 +124,7 @@ pub fn serve(
       before.requests[at],
       schedules[student],
     )
-    add_places(edit taken, schedules[student], 1)
+    add_places(edit taken, schedules[student].places, 1)
     join(edit lines, student, schedules[student], quotas[student])
   }
 }

@@ -1,0 +1,64 @@
+// Who holds and waits for what, after publishing. A student who has no row in `schedules` holds
+// what was published and waits for nothing. So other code reads that table only by these methods.
+part of state
+
+fn State.schedule(self, key: (Text, Text)) -> Frozen<Schedule> {
+  @schedules.get(key) else Frozen.of(Schedule.as_published(@placements.get(key)))
+}
+
+// Visits the places and requests of everyone in the round, whether or not they have a row.
+fn State.visit_schedules(self, round_id: Str, visit: fn(Timetable, [Request])) {
+  for own in @schedules.all().under(round_id).values() { visit(own.places, own.requests) }
+  if @add_drops.has(round_id) { return }  // `start_add_drop` has given everyone a row.
+  for row in @placements.all().under(round_id) {
+    if not @schedules.has(row.key()) { visit(row.value().timetable, []) }
+  }
+}
+
+// Everyone who has a result is given a row, so that no later change has to search for the others.
+fn State.start_add_drop(edit self, round_id: Str, add_drop: AddDrop) {
+  @add_drops.insert(round_id, add_drop)
+  for key in @placements.all().under(round_id).keys() { @schedules.put(key, @schedule(key)) }
+}
+
+// Tests each schedule whose row has changed, as it was and as it is.
+fn all_schedule_changes(
+  before: State,
+  after: State,
+  rule: fn((Text, Text), Schedule, Schedule) -> Bool,
+) -> Bool {
+  after.schedules.all_changes(before.schedules, (key, was, own) => {
+    rule(key, was else before.schedule(key), own else after.schedule(key))
+  })
+}
+
+// Each list has a count for each section. `in_line` leaves out the requests that are on hold.
+data Headcounts { filled: List<Int>, waiting: List<Int>, in_line: List<Int> }
+
+fn State.headcounts(self, round_id: Str, sections: Size) -> Headcounts {
+  zeros = List.filled(sections, 0)
+  var counts = Headcounts { filled: zeros, waiting: zeros, in_line: zeros }
+  @visit_schedules(round_id, (places, requests) => {
+    waiting_line.add_places(edit counts.filled, places, 1)
+    for request in requests {
+      counts.waiting[request.section] += 1
+      counts.in_line[request.section] += Int(not request.is_on_hold)
+    }
+  })
+
+  counts
+}
+
+// Returns everyone who has a request, which is all that a position depends on. While add/drop runs
+// it also has everyone who holds a place, as granting needs.
+fn State.line(self, round_id: Str) -> List<((Text, Text), Frozen<Schedule>)> {
+  @schedules.all().under(round_id).to_list()
+}
+
+// Returns how many places the student has priority for in add/drop's line.
+fn State.quota(self, key: (Text, Text), own: Schedule) -> Int {
+  claim result == if own.has_lost_place { @placements.row(key)?.bought.size else 0 } else { 0 }
+
+  if not own.has_lost_place { return 0 }
+  @placements.read(key, placement => placement.bought.size) else panic("a result is never removed")
+}

@@ -178,13 +178,15 @@ pub fn State.own_timetable(self, student: Student) -> OwnTimetable {
 
 fn State.timetable_of(self, key: (Text, Text), take catalog: Catalog) -> OwnTimetable {
   own = @schedule(key)
-  rows = @line(key.0)
-  schedules = rows.map(((_, other)) => other)
-  quotas = rows.map(((other_key, other)) => @quota(other_key, other))
-  positions = own.requests.map(request => {
-    waiting_line.position(schedules, quotas, own, @quota(key, own), request)
-  })
+  if own.requests.is_empty() {
+    return OwnTimetable { catalog, schedule: own, positions: [] }
+  }
 
+  line = @line(key.0)
+  (_, contender) =
+    line.first_where(((id, _)) => id == key.1) else panic("all who wait are in the line")
+  contenders = line.map(((_, each)) => each)
+  positions = own.requests.map(request => waiting_line.position(contenders, contender, request))
   OwnTimetable { catalog, schedule: own, positions }
 }
 

@@ -133,8 +133,7 @@ pub fn State.withdraw(edit self, tx: Tx, _staff: Staff<Text>, round_id: Str, nam
 
   // Their result and preferences stay, for if they're enrolled again.
   @keep_closing_transcript(key, completed)
-  emptied = Schedule { has_lost_place: @schedule(key).has_lost_place, places: Timetable() }
-  @schedules.put(key, Frozen.of(emptied))
+  @schedules.put(key, Frozen.of(Schedule { places: Timetable() }))
   @serve_line(round_id, @published(round_id).catalog, tx.now)
 }
 
@@ -226,11 +225,11 @@ pub fn State.set_benches(
 fn State.serve_line(edit self, round_id: Str, offered: Catalog, now: Moment) {
   if @phase(round_id, now) is not some(:during_add_drop) { return }
   benches = @add_drops.get(round_id)?.benches else panic("add/drop has started")
-  rows = @line(round_id)
-  var served = rows.map(((_, own)) => own)
-  waiting_line.serve(offered, benches, rows.map(((key, own)) => @quota(key, own)), edit served)
-  for student, (key, was) in rows {
-    if served[student] != was { @schedules.put(key, served[student]) }
+  line = @line(round_id)
+  var served = line.map(((_, own)) => own)
+  waiting_line.serve(offered, benches, edit served)
+  for student, (id, was) in line {
+    if served[student] != was { @schedules.put((round_id, id), served[student].schedule) }
   }
 }
 

@@ -49,16 +49,38 @@ fn State.headcounts(self, round_id: Str, sections: Size) -> Headcounts {
   counts
 }
 
-// Returns everyone who has a request, which is all that a position depends on. While add/drop runs
-// it also has everyone who holds a place, as granting needs.
-fn State.line(self, round_id: Str) -> List<((Text, Text), Frozen<Schedule>)> {
-  @schedules.all().under(round_id).to_list()
+// Returns everyone who has a request, with their ids, which is all that a position depends on.
+// While add/drop runs it also has everyone who holds a place, as granting needs.
+fn State.line(self, round_id: Str) -> List<(Text, Contender)> {
+  claim every (id, own) in result { own.quota == @quota_of((round_id, id)) }
+
+  quotas = @quotas(round_id)
+  @schedules.all().under(round_id).map(row => {
+    (_, id) = row.key()
+    (id, Contender { schedule: row.value(), quota: quotas.get(id) else 0 })
+  })
 }
 
-// Returns how many places the student has priority for in add/drop's line.
-fn State.quota(self, key: (Text, Text), own: Schedule) -> Int {
-  claim result == if own.has_lost_place { @placements.row(key)?.bought.size else 0 } else { 0 }
+// Returns the quota of each student who lost a place in the repair, by their id.
+fn State.quotas(self, round_id: Str) -> Map<Text, Int> {
+  claim every id: Text { (result.get(id) else 0) == @quota_of((round_id, id)) }
 
-  if not own.has_lost_place { return 0 }
-  @placements.read(key, placement => placement.bought.size) else panic("a result is never removed")
+  losers = @placements.all_with_key(it => it.losers_by_round, round_id).to_list()
+  prove every (key, placement) in losers {
+    key.0 == round_id and placement.bought.size == @quota_of(key)
+  }
+
+  prove every id: Text {
+    if @quota_of((round_id, id)) != 0 {
+      any (key, _) in losers { key.1 == id }
+    }
+  }
+
+  Map.of(losers, ((key, placement)) => (key.1, placement.bought.size))
+}
+
+// A student who lost a place in the repair has priority for as many places as they bought.
+spec fn State.quota_of(self, key: (Text, Text)) -> Int {
+  saved = @placements.row(key) else return 0
+  if any index in saved.bought { not saved.kept.has(index) } { saved.bought.size } else { 0 }
 }

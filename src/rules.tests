@@ -181,7 +181,7 @@ test "only staff set add/drop's end and benches, and only after publishing" {
 // Gives the student these places, and requests that are each a section and what it gives up.
 fn set_schedule(edit state: State, id: Str, places: [Int], asked: [(Int, Int?)] = []) {
   requests = asked.map(((section, give_up)) => schedule.Request { section, give_up, serial: 1 })
-  own = Schedule { has_lost_place: false, places: Set.of(places), requests }
+  own = Schedule { places: Set.of(places), requests }
   state.schedules.put(("r", id), Frozen.of(own))
 }
 

@@ -1,5 +1,6 @@
 // What one student holds after publishing, and what they're waiting for.
 import error
+import server/store
 import ./allocation { Placement }
 import ./catalog { Catalog, Code, Timetable }
 
@@ -11,16 +12,16 @@ pub const max_requests = 16
 pub data Request { section: Int, give_up: Int?, serial: Int, is_on_hold: Bool = false }
 
 // `requests` is oldest first.
-pub data Schedule { has_lost_place: Bool, places: Timetable, requests: List<Request> = [] }
+pub data Schedule { places: Timetable, requests: List<Request> = [] }
+
+// Older rows have this field, which repeated what the student's result says.
+pub Schedule is store.Row { removed = ["has_lost_place"] }
 
 // A latecomer has no placement.
 pub fn Schedule.as_published(placement: Placement?) -> Schedule {
   claim result.requests.is_empty() and result.places == (placement?.timetable else Timetable())
-  claim result.has_lost_place
-    == (placement is some(saved) and any index in saved.bought { not saved.kept.has(index) })
 
-  own = placement else return Schedule { has_lost_place: false, places: Timetable() }
-  Schedule { has_lost_place: not own.lost().is_empty(), places: own.timetable }
+  Schedule { places: placement?.timetable else Timetable() }
 }
 
 // Adds a request, or replaces what an earlier one for this section gives up.
@@ -32,7 +33,7 @@ pub fn Schedule.ask(
   give_up: Code?,
   serial: Int,
 ) {
-  claim identical(@places, old @places) and @has_lost_place == old @has_lost_place
+  claim identical(@places, old @places)
   claim if (old self).is_valid(catalog, completed) { @is_valid(catalog, completed) }
   claim if fails { @requests == old @requests }
 
@@ -100,7 +101,7 @@ pub fn Schedule.cancel(edit self, section: Int) {
 // A request that offered this place was judged without it, so it still stands.
 pub fn Schedule.drop(edit self, section: Int) {
   claim succeeds == (old @places).has(section)
-  claim @keeps_requests_of(old self) and @has_lost_place == old @has_lost_place
+  claim @keeps_requests_of(old self)
   claim every index: Int {
     @places.has(index) == ((old @places).has(index) and index != section)
   }
@@ -129,7 +130,7 @@ pub fn Schedule.after_correction(
 ) -> Schedule {
   claim succeeds == (release or every place in @places { catalog.admits(completed, place) })
   claim if succeeds {
-    result.has_lost_place == @has_lost_place and every index: Int {
+    every index: Int {
       result.places.has(index) == (@places.has(index) and catalog.admits(completed, index))
     }
   }
@@ -174,11 +175,9 @@ fn Schedule.places_lacking_prerequisites(self, catalog: Catalog, completed: [Cod
 fn Schedule.after_dropping(self, dropped: Timetable) -> Schedule {
   claim succeeds or not @places.has_all(dropped)
   claim if succeeds {
-    result.has_lost_place == @has_lost_place
-      and result.keeps_requests_of(self)
-      and every index: Int {
-        result.places.has(index) == (@places.has(index) and not dropped.has(index))
-      }
+    result.keeps_requests_of(self) and every index: Int {
+      result.places.has(index) == (@places.has(index) and not dropped.has(index))
+    }
   }
 
   claim every catalog: Catalog {
@@ -237,7 +236,7 @@ pub fn Schedule.after_grant(self, catalog: Catalog, granted: Request) -> Schedul
     }
   }
 
-  var after = Schedule { has_lost_place: @has_lost_place, places: @places }
+  var after = Schedule { places: @places }
   if granted.give_up is some(released) { _ = after.places.swap_remove(released) }
   after.places.add(granted.section)
   after.requests = @requests.filter(other => {

@@ -1,7 +1,7 @@
 import ./catalog { Benches }
 import ./samples
 
-fn holding(places: [Int]) -> Schedule { Schedule { has_lost_place: false, places: Set.of(places) } }
+fn holding(places: [Int]) -> Schedule { Schedule { places: Set.of(places) } }
 
 // Returns the refusal's code, or "" if there's none.
 fn Schedule.try_asking(edit self, offered: Catalog, section: Int, give_up: Code? = none) -> Text {
@@ -67,7 +67,7 @@ test "a release takes just the places that lack a prerequisite, as if they were 
 }
 
 test "a correction puts just the requests that lack a prerequisite on hold, until it's undone" {
-  var offered = twenty_sections(), own = Schedule { ..holding([0]), has_lost_place: true }
+  var offered = twenty_sections(), own = holding([0])
   for course in [1, 3] { offered.courses[course].prerequisites = ["GEN"] }
   for section in [4, 3, 2, 1] { expect own.try_asking(offered, section, "S0") == "" }
   expect own.after_correction(offered, ["GEN"]) == own

@@ -12,7 +12,7 @@ import ./catalog { Benches, Catalog, Code, Completed, Timetable }
 import ./preferences { Preferences }
 import ./ruled_out { RuledOut }
 import ./schedule { Request, Schedule }
-import ./waiting_line
+import ./waiting_line { Contender }
 
 pub const staff_role = 1
 pub const max_students = 5_000  // in one round
@@ -46,6 +46,15 @@ EnrollmentIndexes is store.Indexes<(Text, Text), Enrollment> {
   fn add_keys(edit self, key: (Text, Text), _enrollment: Enrollment) { @student.add(key.1) }
 }
 
+// This finds the few students who have priority in add/drop, without a walk over every result.
+data PlacementIndexes { losers_by_round: store.Index<Text> }
+
+PlacementIndexes is store.Indexes<(Text, Text), Placement> {
+  fn add_keys(edit self, key: (Text, Text), placement: Placement) {
+    if not placement.kept.has_all(placement.bought) { @losers_by_round.add(key.0) }
+  }
+}
+
 // A published round has this once staff have started add/drop. `benches` is in the catalog's order,
 // and takes over from the catalog's own, which stay as published.
 data AddDrop { ends_at: Moment, benches: List<Size> }
@@ -56,7 +65,8 @@ pub type State {
   enrollments: store.Table<(Text, Text), Enrollment, store.InMemory, EnrollmentIndexes> =
     store.Table(),
   preferences: store.Table<(Text, Text), Preferences> = store.Table(),
-  placements: store.Table<(Text, Text), Placement> = store.Table(),
+  placements: store.Table<(Text, Text), Placement, store.InMemory, PlacementIndexes> =
+    store.Table(),
   add_drops: store.Table<Text, AddDrop> = store.Table(),
 
   // Not every student has one, so read these by the methods in holdings.stet. They're Frozen so

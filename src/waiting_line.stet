@@ -4,47 +4,39 @@ part proofs/waiting_line
 import ./catalog { Catalog, Code, Timetable }
 import ./schedule { Request, Schedule }
 
-// A student's quota is how many places they have priority for: as many as they bought if they lost
-// one in the repair, and otherwise none. `quotas` is always in the order of `schedules`.
+// A student in the line. `quota` is how many places they have priority for.
+pub data Contender { schedule: Frozen<Schedule>, quota: Int }
 
-// The smallest is first in line.
-type Rank = (Bool, Int, Int)
+// Ranks are compared field by field, and the smallest is first in line.
+data Rank is Ordered { lacks_priority: Bool, places_held: Int, serial: Int }
 
-fn rank(schedule: Schedule, quota: Int, request: Request) -> Rank {
-  places_after = schedule.places.size + Int(request.give_up is none)
-  (places_after > quota, schedule.places.size, request.serial)
+fn rank(own: Contender, request: Request) -> Rank {
+  places_held = own.schedule.places.size
+  places_after = places_held + Int(request.give_up is none)
+  Rank { lacks_priority: places_after > own.quota, places_held, serial: request.serial }
 }
 
 // Counts from 1 among the requests for the same section. One that's on hold has no position.
-pub fn position(
-  schedules: [Frozen<Schedule>],
-  quotas: [Int],
-  own: Schedule,
-  quota: Int,
-  request: Request,
-) -> Int? {
-  require quotas.size == schedules.size
+pub fn position(contenders: [Contender], own: Contender, request: Request) -> Int? {
   claim (result is none) == request.is_on_hold
   claim if result is some(found) {
     found
-      == 1 + range_list(0, schedules.size).count(student => {
-        schedules.get(student) is some(other)
-          and quotas.get(student) is some(other_quota)
-          and any rival in other.requests {
-            rival.section == request.section
-              and not rival.is_on_hold
-              and goes_before(other, other_quota, rival, own, quota, request)
-          }
+      == 1 + contenders.count(other => {
+        any rival in other.schedule.requests {
+          rival.section == request.section
+            and not rival.is_on_hold
+            and goes_before(other, rival, own, request)
+        }
       })
   }
 
   if request.is_on_hold { return none }
   var ahead = 0
-  for student, other in schedules {
-    ahead += Int(other.requests.any(rival => {
+  for other in contenders {
+    ahead += Int(other.schedule.requests.any(rival => {
       rival.section == request.section
         and not rival.is_on_hold
-        and rank(other, quotas[student], rival) < rank(own, quota, request)
+        and rank(other, rival) < rank(own, request)
     }))
   }
 
@@ -52,12 +44,12 @@ pub fn position(
 }
 
 // Returns how many students hold each section.
-fn filled(schedules: [Frozen<Schedule>], sections: Size) -> List<Int> {
+fn filled(contenders: [Contender], sections: Size) -> List<Int> {
   claim result.size == sections
-  claim every index, count in result { count == holders(schedules, index) }
+  claim every index, count in result { count == holders(contenders, index) }
 
   var counts = List.filled(sections, 0)
-  for schedule in schedules { add_places(edit counts, schedule.places, 1) }
+  for own in contenders { add_places(edit counts, own.schedule.places, 1) }
   counts
 }
 
@@ -78,69 +70,63 @@ pub fn add_places(edit counts: List<Int>, places: Timetable, amount: Int) {
 }
 
 // Grants the first request in line whose section has an empty bench, until there's none.
-pub fn serve(
-  catalog: Catalog,
-  benches: [Size],
-  quotas: [Int],
-  edit schedules: List<Frozen<Schedule>>,
-) {
-  require quotas.size == schedules.size
+pub fn serve(catalog: Catalog, benches: [Size], edit contenders: List<Contender>) {
   claim terminates
-  claim schedules.size == old schedules.size
+  claim contenders.size == old contenders.size
   claim every index, limit in benches {
-    holders(schedules, index) <= max(limit, holders(old schedules, index))
+    holders(contenders, index) <= max(limit, holders(old contenders, index))
   }
 
-  claim every own in schedules {
-    every request in own.requests { not can_be_granted(request, schedules, benches) }
+  claim every own in contenders {
+    every request in own.schedule.requests { not can_be_granted(request, contenders, benches) }
   }
 
-  claim every student, was in old schedules { is_fair_outcome(catalog, was, schedules[student]) }
+  claim every student, was in old contenders {
+    is_fair_outcome(catalog, was.schedule, contenders[student].schedule)
+  }
 
-  var taken = filled(schedules, benches.size)
+  claim every student, was in old contenders { contenders[student].quota == was.quota }
+
+  var taken = filled(contenders, benches.size)
   var lines = List.filled_by(benches.size, _ => Heap<Entry>())
-  for student, schedule in schedules {
+  for student, own in contenders {
     invariant lines.size == benches.size and are_heaps(lines)
 
-    join(edit lines, student, schedule, quotas[student])
+    join(edit lines, student, own)
   }
 
   loop {
-    decreases schedules.sum(own => own.requests.size)
-    invariant lines.size == benches.size
-      and are_heaps(lines)
-      and all_stand_in(lines, schedules, quotas)
-    invariant every index, count in taken { count == holders(schedules, index) }
+    decreases contenders.sum(own => own.schedule.requests.size)
+    invariant lines.size == benches.size and are_heaps(lines) and all_stand_in(lines, contenders)
+    invariant every index, count in taken { count == holders(contenders, index) }
 
-    Entry { student, at, .. } =
-      next_to_serve(edit lines, schedules, quotas, benches, taken) else return
-    add_places(edit taken, schedules[student].places, -1)
-    spec before = schedules[student]
-    grant(catalog, benches, quotas, edit schedules, student, at)
+    Entry { student, at, .. } = next_to_serve(edit lines, contenders, benches, taken) else return
+    add_places(edit taken, contenders[student].schedule.places, -1)
+    spec before = contenders[student].schedule
+    grant(catalog, benches, edit contenders, student, at)
     proof stays_fair(
       catalog,
-      (old schedules)[student],
+      (old contenders)[student].schedule,
       before,
       before.requests[at],
-      schedules[student],
+      contenders[student].schedule,
     )
-    add_places(edit taken, schedules[student].places, 1)
-    join(edit lines, student, schedules[student], quotas[student])
+    add_places(edit taken, contenders[student].schedule.places, 1)
+    join(edit lines, student, contenders[student])
   }
 }
 
 fn grant(
   catalog: Catalog,
   benches: [Size],
-  quotas: [Int],
-  edit schedules: List<Frozen<Schedule>>,
+  edit contenders: List<Contender>,
   student: Int,
   at: Int,
 ) {
-  proved require is_next(student, at, schedules, quotas, benches)
+  proved require is_next(student, at, contenders, benches)
 
-  own = schedules[student]
-  schedules[student] = Frozen.of(own.after_grant(catalog, own.requests[at]))
+  was = contenders[student].schedule
+  contenders[student].schedule = Frozen.of(was.after_grant(catalog, was.requests[at]))
 }
 
 // ## Finding the first in line
@@ -153,76 +139,63 @@ data Entry { rank: Rank, student: Int, at: Int }
 
 fn is_ahead(a: Entry, b: Entry) -> Bool { a.rank < b.rank }
 
-fn join(edit lines: List<Heap<Entry>>, student: Int, schedule: Schedule, quota: Int) {
+fn join(edit lines: List<Heap<Entry>>, student: Int, own: Contender) {
   proved require are_heaps(lines)
-  claim are_heaps(lines)
-    and only_grew(old lines, lines)
-    and stands_in(lines, student, schedule, quota)
+  claim are_heaps(lines) and only_grew(old lines, lines) and stands_in(lines, student, own)
 
-  for at, request in schedule.requests {
-    invariant every earlier in 0..at { has_entry(lines, student, schedule, quota, earlier) }
+  for at, request in own.schedule.requests {
+    invariant every earlier in 0..at { has_entry(lines, student, own, earlier) }
 
     if request.is_on_hold { continue }
-    lines[request.section].push(
-      Entry { rank: rank(schedule, quota, request), student, at },
-      is_ahead,
-    )
+    lines[request.section].push(Entry { rank: rank(own, request), student, at }, is_ahead)
   }
 }
 
-fn Entry.is_current(self, schedules: [Frozen<Schedule>], quotas: [Int], section: Int) -> Bool {
-  claim result == @stands_for_request(schedules, quotas, section)
+fn Entry.is_current(self, contenders: [Contender], section: Int) -> Bool {
+  claim result == @stands_for_request(contenders, section)
 
-  request = schedules[@student].requests.get(@at) else return false
+  request = contenders[@student].schedule.requests.get(@at) else return false
   request.section == section
     and not request.is_on_hold
-    and rank(schedules[@student], quotas[@student], request) == @rank
+    and rank(contenders[@student], request) == @rank
 }
 
-fn first_in(
-  edit line: Heap<Entry>,
-  schedules: [Frozen<Schedule>],
-  quotas: [Int],
-  section: Int,
-) -> Entry? {
+fn first_in(edit line: Heap<Entry>, contenders: [Contender], section: Int) -> Entry? {
   proved require is_heap(line.items(), is_ahead)
   claim is_heap(line.items(), is_ahead)
-  claim if result is some(first) { first.stands_for_request(schedules, quotas, section) }
+  claim if result is some(first) { first.stands_for_request(contenders, section) }
   claim every entry in (old line).items() {
-    if entry.stands_for_request(schedules, quotas, section) {
+    if entry.stands_for_request(contenders, section) {
       line.items().has(entry) and result is some(first) and not is_ahead(entry, first)
     }
   }
 
   loop {
     invariant every entry in (old line).items() {
-      if entry.stands_for_request(schedules, quotas, section) { line.items().has(entry) }
+      if entry.stands_for_request(contenders, section) { line.items().has(entry) }
     }
 
     first: Entry = try line.peek()
-    if first.is_current(schedules, quotas, section) { return first }
+    if first.is_current(contenders, section) { return first }
     line.pop(is_ahead)
   }
 }
 
 fn next_to_serve(
   edit lines: List<Heap<Entry>>,
-  schedules: [Frozen<Schedule>],
-  quotas: [Int],
+  contenders: [Contender],
   benches: [Size],
   taken: [Int],
 ) -> Entry? {
-  proved require lines.size == benches.size
-    and are_heaps(lines)
-    and all_stand_in(lines, schedules, quotas)
+  proved require lines.size == benches.size and are_heaps(lines) and all_stand_in(lines, contenders)
   proved require taken.size == benches.size
-  proved require every index, count in taken { count == holders(schedules, index) }
-  claim lines.size == benches.size and are_heaps(lines) and all_stand_in(lines, schedules, quotas)
+  proved require every index, count in taken { count == holders(contenders, index) }
+  claim lines.size == benches.size and are_heaps(lines) and all_stand_in(lines, contenders)
   claim if result is some(first) {
-    is_next(first.student, first.at, schedules, quotas, benches)
+    is_next(first.student, first.at, contenders, benches)
   } else {
-    every own in schedules {
-      every request in own.requests { not can_be_granted(request, schedules, benches) }
+    every own in contenders {
+      every request in own.schedule.requests { not can_be_granted(request, contenders, benches) }
     }
   }
 
@@ -230,22 +203,22 @@ fn next_to_serve(
   for section, limit in benches {
     invariant if best is some(found) {
       any index in 0..section {
-        taken[index] < benches[index] and found.stands_for_request(schedules, quotas, index)
+        taken[index] < benches[index] and found.stands_for_request(contenders, index)
       }
     }
 
-    invariant every student, own in schedules {
-      every request in own.requests {
+    invariant every own in contenders {
+      every request in own.schedule.requests {
         if 0 <= request.section < section
             and not request.is_on_hold
             and taken[request.section] < benches[request.section] {
-          best is some(found) and not (rank(own, quotas[student], request) < found.rank)
+          best is some(found) and not (rank(own, request) < found.rank)
         }
       }
     }
 
     if taken[section] >= limit { continue }
-    first = first_in(edit lines[section], schedules, quotas, section) else continue
+    first = first_in(edit lines[section], contenders, section) else continue
     if best is some(earlier) and not is_ahead(first, earlier) { continue }
     best = first
   }
@@ -256,52 +229,40 @@ fn next_to_serve(
 // ## The ticket's rules for the line
 // Claims use these, which share no code with the functions above.
 
-spec fn holders(schedules: [Frozen<Schedule>], section: Int) -> Int {
-  schedules.count(own => own.places.has(section))
+spec fn holders(contenders: [Contender], section: Int) -> Int {
+  contenders.count(own => own.schedule.places.has(section))
 }
 
 // The request isn't on hold, and its section has an empty bench.
-spec fn can_be_granted(request: Request, schedules: [Frozen<Schedule>], benches: [Size]) -> Bool {
+spec fn can_be_granted(request: Request, contenders: [Contender], benches: [Size]) -> Bool {
   not request.is_on_hold
     and 0 <= request.section < benches.size
-    and holders(schedules, request.section) < benches[request.section]
+    and holders(contenders, request.section) < benches[request.section]
 }
 
 // Granting the request would leave the student with no more places than their quota.
-spec fn has_priority(own: Schedule, quota: Int, request: Request) -> Bool {
-  own.places.size + 1 - (if request.give_up is none { 0 } else { 1 }) <= quota
+spec fn has_priority(own: Contender, request: Request) -> Bool {
+  own.schedule.places.size + 1 - (if request.give_up is none { 0 } else { 1 }) <= own.quota
 }
 
-spec fn goes_before(
-  a: Schedule,
-  a_quota: Int,
-  a_request: Request,
-  b: Schedule,
-  b_quota: Int,
-  b_request: Request,
-) -> Bool {
-  a_has_priority = has_priority(a, a_quota, a_request)
-  if a_has_priority != has_priority(b, b_quota, b_request) { return a_has_priority }
-  if a.places.size != b.places.size { return a.places.size < b.places.size }
+spec fn goes_before(a: Contender, a_request: Request, b: Contender, b_request: Request) -> Bool {
+  a_has_priority = has_priority(a, a_request)
+  if a_has_priority != has_priority(b, b_request) { return a_has_priority }
+  if a.schedule.places.size != b.schedule.places.size {
+    return a.schedule.places.size < b.schedule.places.size
+  }
+
   a_request.serial < b_request.serial
 }
 
 // This request can be granted, and that's true of no request ahead of it.
-spec fn is_next(
-  student: Int,
-  at: Int,
-  schedules: [Frozen<Schedule>],
-  quotas: [Int],
-  benches: [Size],
-) -> Bool {
-  quotas.size == schedules.size
-    and schedules.get(student) is some(own)
-    and own.requests.get(at) is some(request)
-    and can_be_granted(request, schedules, benches)
-    and every who, other in schedules {
-      every rival in other.requests {
-        not (can_be_granted(rival, schedules, benches)
-          and goes_before(other, quotas[who], rival, own, quotas[student], request))
+spec fn is_next(student: Int, at: Int, contenders: [Contender], benches: [Size]) -> Bool {
+  contenders.get(student) is some(own)
+    and own.schedule.requests.get(at) is some(request)
+    and can_be_granted(request, contenders, benches)
+    and every other in contenders {
+      every rival in other.schedule.requests {
+        not (can_be_granted(rival, contenders, benches) and goes_before(other, rival, own, request))
       }
     }
 }

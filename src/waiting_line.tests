@@ -4,7 +4,7 @@ import ./plain { Desk, Person, Wait }
 import ./samples
 
 // One round, as both the real code and the plain version have it.
-data Pair { schedules: List<Frozen<Schedule>>, desk: Desk }
+data Pair { contenders: List<Contender>, desk: Desk }
 
 // Everyone is given what they ask for at first, while there are benches. Then they ask for more.
 fn random_line(edit rng: Rng) -> Pair {
@@ -29,10 +29,7 @@ fn random_line(edit rng: Rng) -> Pair {
   }
 
   desk.waits.clear()
-  var schedules = desk.people.map(each => {
-    Schedule { has_lost_place: each.has_lost_place, places: each.held }
-  })
-
+  var schedules = desk.people.map(each => Schedule { places: each.held })
   for serial in 0..rng.below(10 * sections + 1) {
     (who, section) = (rng.below(people.size), rng.below(sections))
     give_up = rng.choice([rng.below(sections)] + desk.people[who].held.keys())
@@ -59,20 +56,25 @@ fn random_line(edit rng: Rng) -> Pair {
     expect refusal == desk.perform(:enroll(who, completed, release))
   }
 
-  Pair { schedules: schedules.map(each => Frozen.of(each)), desk }
+  Pair {
+    contenders: List.filled_by(people.size, who => contender(people[who], schedules[who])),
+    desk,
+  }
 }
 
-fn quotas_of(people: [Person]) -> List<Int> {
-  people.map(each => if each.has_lost_place { each.bought } else { 0 })
+fn contender(person: Person, own: Schedule) -> Contender {
+  Contender {
+    schedule: Frozen.of(own),
+    quota: if person.has_lost_place { person.bought } else { 0 },
+  }
 }
 
 fn Pair.expect_agreement(self) {
-  quotas = quotas_of(@desk.people)
-  for who, own in @schedules {
+  for who, own in @contenders {
     waits = @desk.waits.filter(wait => wait.who == who)
-    expect own.places == @desk.people[who].held
-    expect own.requests.map(
-      each => (each.section, each.give_up, position(@schedules, quotas, own, quotas[who], each))
+    expect own.schedule.places == @desk.people[who].held
+    expect own.schedule.requests.map(
+      each => (each.section, each.give_up, position(@contenders, own, each))
     ) == waits.map(wait => (wait.section, wait.give_up, @desk.position(wait)))
   }
 }
@@ -82,12 +84,7 @@ test "requests are refused, held, ranked, granted and lapsed as in the plain ver
   for _ in 0..10 {
     var both = random_line(edit rng)
     both.expect_agreement()
-    serve(
-      both.desk.catalog,
-      both.desk.catalog.benches(),
-      quotas_of(both.desk.people),
-      edit both.schedules,
-    )
+    serve(both.desk.catalog, both.desk.catalog.benches(), edit both.contenders)
     both.desk.serve()
     both.expect_agreement()
   }
@@ -106,17 +103,16 @@ test "nobody ends with more than they bought while a student with nothing waits 
     held: Timetable(),
   })
 
-  var schedules = List.filled_by(people.size, who => Frozen.of(Schedule {
-    has_lost_place: people[who].has_lost_place,
+  var contenders = List.filled_by(people.size, who => contender(people[who], Schedule {
     places: Timetable(),
     requests: List.filled_by(offered.sections.size, section => {
       Request { section, give_up: none, serial: 10 * who + section }
     }),
   }))
 
-  serve(offered, offered.benches(), quotas_of(people), edit schedules)
-  if schedules.any(own => own.places.is_empty()) {
-    for who, own in schedules { expect own.places.size <= people[who].bought }
+  serve(offered, offered.benches(), edit contenders)
+  if contenders.any(own => own.schedule.places.is_empty()) {
+    for who, own in contenders { expect own.schedule.places.size <= people[who].bought }
   }
 }
 
@@ -124,14 +120,13 @@ test "nobody ends with more than they bought while a student with nothing waits 
 // what it gives up. Each section has one bench.
 fn places_after_serving(students: [(List<Int>, List<(Int, Int, Int?)>)]) -> List<List<Int>> {
   offered = samples.separate_sections(List.filled(6, Benches(1)))
-  var schedules = students.map(((places, asked)) => Frozen.of(Schedule {
-    has_lost_place: false,
-    places: Set.of(places),
-    requests: asked.map(((serial, section, give_up)) => Request { section, give_up, serial }),
-  }))
+  var contenders = students.map(((places, asked)) => {
+    requests = asked.map(((serial, section, give_up)) => Request { section, give_up, serial })
+    Contender { schedule: Frozen.of(Schedule { places: Set.of(places), requests }), quota: 0 }
+  })
 
-  serve(offered, offered.benches(), schedules.map(_ => 0), edit schedules)
-  schedules.map(schedule => schedule.places.keys().sorted())
+  serve(offered, offered.benches(), edit contenders)
+  contenders.map(own => own.schedule.places.keys().sorted())
 }
 
 test "the order is worked out again after each grant" {

@@ -1,11 +1,17 @@
 #!/usr/bin/env python3
-"""Starts the built server on older_data/, which was written when a section could clash with itself.
+"""Starts the built server on each folder of data that an earlier version saved.
 
-That has two rounds, in each of which ORG-A meets on Monday 14:00-17:00 and 15:00-18:00, and ann
-listed it and BIO-A. Staff dropped BIO-A from the round "Published", and "Open" is still open.
+older_data/ was written when a section could clash with itself. It has two rounds, in each of which
+ORG-A meets on Monday 14:00-17:00 and 15:00-18:00, and ann listed it and BIO-A. Staff dropped BIO-A
+from the round "Published", and "Open" is still open.
 
 older_add_drop/ was written when a lost place gave priority for any number. In its round, ann bought
 two places, lost one and holds just P. dan and then ann asked for W and X, which have no benches.
+
+older_requests/ was written when a schedule said whether its student had lost a place. Add/drop
+hasn't started. ann bought two places, lost one and holds just P, and bob holds B and C. cat, dan
+and ann asked for W in that order, which has no benches. Staff then corrected cat, which released
+her place in P and put her request on hold.
 """
 import shutil
 import time
@@ -106,6 +112,26 @@ def priority_is_limited_in_a_running_add_drop():
         assert positions() == {"X": 2}
 
 
+def places_holds_and_priority_outlast_the_start():
+    with started_on("older_requests") as (staff, ann):
+        path = "/rounds/" + call("GET", "/rounds", staff)["rounds"][0]["id"]
+
+        def counts():
+            return [(each["filled"], each["waiting"]) for each in call("GET", f"{path}/benches", staff)["sections"]]
+
+        def class_lists():
+            return {each["section"]: each["students"] for each in call("GET", f"{path}/class-lists", staff)["sections"]}
+
+        assert counts() == [(0, 0), (1, 0), (1, 0), (1, 0), (0, 3)]
+        assert call("GET", f"{path}/timetable", ann)["waiting"][0]["position"] == 1
+        call("PUT", f"{path}/add-drop", staff, {"ends_at": "2999-01-01T00:00:00Z"})
+        call("PUT", f"{path}/benches/W", staff, {"benches": 1})
+        assert class_lists() == {"A": [], "B": ["bob"], "C": ["bob"], "P": ["ann"], "W": ["ann"]}
+        call("PUT", f"{path}/benches/W", staff, {"benches": 3})
+        assert counts() == [(0, 0), (1, 0), (1, 0), (1, 0), (2, 1)]
+        assert class_lists()["W"] == ["ann", "dan"]
+
+
 def an_open_round_closes_as_it_is():
     with older_round("Open") as (path, staff, ann):
         assert meetings_after_closing(path, staff, ann) == OVERLAPPING
@@ -125,5 +151,6 @@ a_result_only_gains_what_was_ruled_out()
 a_published_round_can_have_add_drop()
 a_published_round_can_have_corrections()
 priority_is_limited_in_a_running_add_drop()
+places_holds_and_priority_outlast_the_start()
 an_open_round_closes_as_it_is()
 a_revision_has_to_correct_the_section()

@@ -11,36 +11,29 @@ spec fn only_grew(before: [Heap<Entry>], after: [Heap<Entry>]) -> Bool {
   }
 }
 
-spec fn has_entry(lines: [Heap<Entry>], student: Int, own: Schedule, quota: Int, at: Int) -> Bool {
-  own.requests.get(at) is some(request)
+spec fn has_entry(lines: [Heap<Entry>], student: Int, own: Contender, at: Int) -> Bool {
+  own.schedule.requests.get(at) is some(request)
     and if not request.is_on_hold {
       lines.get(request.section) is some(line) and any entry in line.items() {
-        entry.student == student and entry.at == at and entry.rank == rank(own, quota, request)
+        entry.student == student and entry.at == at and entry.rank == rank(own, request)
       }
     }
 }
 
-spec fn stands_in(lines: [Heap<Entry>], student: Int, own: Schedule, quota: Int) -> Bool {
-  every at in 0..own.requests.size { has_entry(lines, student, own, quota, at) }
+spec fn stands_in(lines: [Heap<Entry>], student: Int, own: Contender) -> Bool {
+  every at in 0..own.schedule.requests.size { has_entry(lines, student, own, at) }
 }
 
-spec fn all_stand_in(lines: [Heap<Entry>], schedules: [Frozen<Schedule>], quotas: [Int]) -> Bool {
-  quotas.size == schedules.size
-    and every student, own in schedules { stands_in(lines, student, own, quotas[student]) }
+spec fn all_stand_in(lines: [Heap<Entry>], contenders: [Contender]) -> Bool {
+  every student, own in contenders { stands_in(lines, student, own) }
 }
 
-spec fn Entry.stands_for_request(
-  self,
-  schedules: [Frozen<Schedule>],
-  quotas: [Int],
-  section: Int,
-) -> Bool {
-  schedules.get(@student) is some(own)
-    and own.requests.get(@at) is some(request)
+spec fn Entry.stands_for_request(self, contenders: [Contender], section: Int) -> Bool {
+  contenders.get(@student) is some(own)
+    and own.schedule.requests.get(@at) is some(request)
     and request.section == section
     and not request.is_on_hold
-    and quotas.get(@student) is some(quota)
-    and @rank == rank(own, quota, request)
+    and @rank == rank(own, request)
 }
 
 proof fn stays_fair(

@@ -159,12 +159,12 @@ pub fn State.occupancy(self, viewer: MaybeStaff<Text>, round_id: Str) -> Occupan
 
 fn State.occupancy_of(self, round_id: Str, take round: Published) -> Occupancy {
   add_drop = @add_drops.get(round_id)
-  counts = @headcounts(round_id, round.catalog.sections.size)
+  Headcounts { filled, in_line, on_hold } = @headcounts(round_id, round.catalog.sections.size)
   Occupancy {
     ends_at: add_drop?.ends_at,
     benches: add_drop?.benches else round.catalog.benches(),
-    filled: counts.filled,
-    waiting: counts.waiting,
+    filled,
+    waiting: List.filled_by(in_line.size, index => in_line[index] + on_hold[index]),
     catalog: round.catalog,
   }
 }

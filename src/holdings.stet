@@ -3,12 +3,19 @@
 part of state
 
 fn State.schedule(self, key: (Text, Text)) -> Frozen<Schedule> {
-  @schedules.get(key) else Frozen.of(Schedule.as_published(@placements.get(key)))
+  claim if not @schedules.has(key) {
+    result.requests.is_empty()
+      and result.places == (@placements.row(key)?.timetable else Timetable())
+  }
+
+  if @schedules.get(key) is some(own) { return own }
+  published = @placements.read(key, placement => placement.timetable)  // A latecomer has none.
+  Frozen.of(Schedule { places: published else Timetable() })
 }
 
 // Visits the places and requests of everyone in the round, whether or not they have a row.
 fn State.visit_schedules(self, round_id: Str, visit: fn(Timetable, [Request])) {
-  for own in @schedules.all().under(round_id).values() { visit(own.places, own.requests) }
+  for row in @schedules.all().under(round_id) { visit(row.value().places, row.value().requests) }
   if @add_drops.has(round_id) { return }  // `start_add_drop` has given everyone a row.
   for row in @placements.all().under(round_id) {
     if not @schedules.has(row.key()) { visit(row.value().timetable, []) }
@@ -18,7 +25,9 @@ fn State.visit_schedules(self, round_id: Str, visit: fn(Timetable, [Request])) {
 // Everyone who has a result is given a row, so that no later change has to search for the others.
 fn State.start_add_drop(edit self, round_id: Str, add_drop: AddDrop) {
   @add_drops.insert(round_id, add_drop)
-  for key in @placements.all().under(round_id).keys() { @schedules.put(key, @schedule(key)) }
+  for key in @placements.all().under(round_id).keys() {
+    if not @schedules.has(key) { @schedules.insert(key, @schedule(key)) }
+  }
 }
 
 // Tests each schedule whose row has changed, as it was and as it is.
@@ -32,17 +41,17 @@ fn all_schedule_changes(
   })
 }
 
-// Each list has a count for each section. `in_line` leaves out the requests that are on hold.
-data Headcounts { filled: List<Int>, waiting: List<Int>, in_line: List<Int> }
+// How many students hold each section, stand in line for it, or have a request for it on hold.
+data Headcounts { filled: List<Int>, in_line: List<Int>, on_hold: List<Int> }
 
 fn State.headcounts(self, round_id: Str, sections: Size) -> Headcounts {
   zeros = List.filled(sections, 0)
-  var counts = Headcounts { filled: zeros, waiting: zeros, in_line: zeros }
+  var counts = Headcounts { filled: zeros, in_line: zeros, on_hold: zeros }
   @visit_schedules(round_id, (places, requests) => {
     waiting_line.add_places(edit counts.filled, places, 1)
     for request in requests {
-      counts.waiting[request.section] += 1
-      counts.in_line[request.section] += Int(not request.is_on_hold)
+      edit tally = if request.is_on_hold { counts.on_hold } else { counts.in_line }
+      tally[request.section] += 1
     }
   })
 

@@ -242,13 +242,17 @@ fn State.makes_good_use_of_benches(self, round_id: Str, now: Moment) -> Bool {
 // An older round may have a section that clashes with itself, which only its holders may keep.
 fn timetables_fit_together(before: State, after: State) -> Bool {
   all_schedule_changes(before, after, (key, was, own) => {
-    added = own.sections_in_force().difference(was.sections_in_force())
+    added = added_to(was.sections_in_force(), own.sections_in_force())
     after.rounds.read(key.0, round => {
       own.places.size <= schedule.max_places
         and round.catalog.is_free_of_conflicts(own.places)
         and not added.any(index => round.catalog.sections[index].clashes_with_itself())
     }) == true
   })
+}
+
+fn added_to(before: [Int], after: [Int]) -> List<Int> {
+  after.filter(index => not before.has(index))
 }
 
 // Nobody holds a place, or stands in line for one, without its prerequisites. A request is only on
@@ -263,8 +267,8 @@ fn prerequisites_are_met(before: State, after: State) -> Bool {
   schedules_fit = all_schedule_changes(before, after, (key, was, own) => {
     after.transcript_fits(
       key,
-      in_force: own.sections_in_force().difference(was.sections_in_force()),
-      on_hold: own.sections_on_hold().difference(was.sections_on_hold()),
+      in_force: added_to(was.sections_in_force(), own.sections_in_force()),
+      on_hold: added_to(was.sections_on_hold(), own.sections_on_hold()),
     )
   })
 
@@ -272,7 +276,7 @@ fn prerequisites_are_met(before: State, after: State) -> Bool {
 }
 
 // The student qualifies for each section that's in force, and for none that's on hold.
-fn State.transcript_fits(self, key: (Text, Text), in_force: Set<Int>, on_hold: Set<Int>) -> Bool {
+fn State.transcript_fits(self, key: (Text, Text), in_force: [Int], on_hold: [Int]) -> Bool {
   if in_force.is_empty() and on_hold.is_empty() { return true }
   student = @enrollments.get(key) else return false
   @rounds.read(key.0, round => {

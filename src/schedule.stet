@@ -1,7 +1,6 @@
 // What one student holds after publishing, and what they're waiting for.
 import error
 import server/store
-import ./allocation { Placement }
 import ./catalog { Catalog, Code, Timetable }
 
 pub const max_places = 4
@@ -16,13 +15,6 @@ pub data Schedule { places: Timetable, requests: List<Request> = [] }
 
 // Older rows have this field, which repeated what the student's result says.
 pub Schedule is store.Row { removed = ["has_lost_place"] }
-
-// A latecomer has no placement.
-pub fn Schedule.as_published(placement: Placement?) -> Schedule {
-  claim result.requests.is_empty() and result.places == (placement?.timetable else Timetable())
-
-  Schedule { places: placement?.timetable else Timetable() }
-}
 
 // Adds a request, or replaces what an earlier one for this section gives up.
 pub fn Schedule.ask(
@@ -250,12 +242,17 @@ pub fn Schedule.after_grant(self, catalog: Catalog, granted: Request) -> Schedul
 }
 
 // The sections that the student holds or stands in line for.
-pub fn Schedule.sections_in_force(self) -> Set<Int> {
-  @places.union(Set.of(@requests.filter(each => not each.is_on_hold).map(each => each.section)))
+pub fn Schedule.sections_in_force(self) -> List<Int> {
+  var sections = @places.keys()
+  for request in @requests {
+    if not request.is_on_hold { sections.push(request.section) }
+  }
+
+  sections
 }
 
-pub fn Schedule.sections_on_hold(self) -> Set<Int> {
-  Set.of(@requests.filter(each => each.is_on_hold).map(each => each.section))
+pub fn Schedule.sections_on_hold(self) -> List<Int> {
+  @requests.filter(each => each.is_on_hold).map(each => each.section)
 }
 
 // Returns true if `later` has a section that the student offered this place for.

@@ -89,6 +89,6 @@ test "a request on hold counts toward sixteen, and is cancelled, cleared or laps
   own.cancel(0)
   own.drop(19)
   expect own.requests[0] == Request { section: 1, give_up: none, serial: 1, is_on_hold: true }
-  expect own.sections_on_hold() == Set.of([1, 2, 3])
-  expect own.after_grant(offered, own.requests[3]).sections_on_hold() == Set.of([1, 2])
+  expect own.sections_on_hold() == [1, 2, 3]
+  expect own.after_grant(offered, own.requests[3]).sections_on_hold() == [1, 2]
 }

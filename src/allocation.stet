@@ -92,8 +92,8 @@ pub fn allocate(catalog: Catalog, applicants: [Applicant], seed: Int) -> Allocat
   proof offers_suit_applicants(catalog, applicants, menus, placements)
   proof each_place_was_affordable(placements, prices)
 
-  demand = market.demand(placements.map(placement => placement.bought), benches.size)
-  filled = market.demand(placements.map(placement => placement.timetable), benches.size)
+  demand = market.count_by_section(placements.map(placement => placement.bought), benches.size)
+  filled = market.count_by_section(placements.map(placement => placement.timetable), benches.size)
   sections = List.filled_by(benches.size, index => {
     SectionOutcome { price: prices[index], demand: demand[index], filled: filled[index] }
   })

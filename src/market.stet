@@ -32,8 +32,9 @@ pub spec fn holders(timetables: [Timetable], index: Int) -> Int {
   timetables.count(timetable => timetable.has(index))
 }
 
-// Returns how many of the timetables have each section.
-pub fn demand(timetables: [Timetable], sections: Size) -> List<Int> {
+// Returns how many of the timetables have each section. They may be the ones that students want or
+// hold, or any other sets of sections.
+pub fn count_by_section(timetables: [Timetable], sections: Size) -> List<Int> {
   claim result.size == sections
   claim every index, count in result { count == holders(timetables, index) }
 
@@ -69,19 +70,22 @@ fn excess(wanted: Int, benches: Int, price: Price) -> Int {
 // markets, so one's prices make no difference to the demand in another.
 data Market { sections: List<Int>, students: List<Int> }
 
-// `scarce` has the sections that may be overbooked, and `lists` has each student's.
-fn separate_markets(scarce: [Int], lists: [List<Int>]) -> List<Market> {
+// `scarce` has the sections that may be overbooked, and `scarce_by_student` has those of them that
+// each student lists.
+fn separate_markets(scarce: [Int], scarce_by_student: [List<Int>]) -> List<Market> {
   claim every market in result {
     every index in market.sections { scarce.has(index) }
   }
 
   var links = UnionFind()
-  for list in lists {
-    for index in list { _ = links.union(list[0], index) }
+  for own in scarce_by_student {
+    for index in own { _ = links.union(own[0], index) }
   }
 
-  students = List.filled_by(lists.size, student => student).filter(i => not lists[i].is_empty())
-  students.group_by(student => links.find(lists[student][0])).map((root, members) => {
+  students = List
+    .filled_by(scarce_by_student.size, student => student)
+    .filter(student => not scarce_by_student[student].is_empty())
+  students.group_by(student => links.find(scarce_by_student[student][0])).map((root, members) => {
     Market { sections: scarce.filter(index => links.find(index) == root), students: members }
   })
 }
@@ -103,7 +107,7 @@ fn Market.gaps_at(
   benches: [Size],
 ) -> List<Int> {
   chosen = @students.map(student => menus[student].best_affordable(prices, budgets[student]))
-  wanted = demand(chosen, benches.size)
+  wanted = count_by_section(chosen, benches.size)
   @sections.map(index => excess(wanted[index], benches[index], prices[index]))
 }
 
@@ -125,13 +129,13 @@ pub fn find_prices(menus: [Menu], budgets: [Budget], benches: [Size]) -> List<Pr
   }
 
   // A section with no benches stays out of reach, and one with room for all who list it stays free.
-  listed = menus.map(menu => menu.sections())
-  listers = demand(listed, benches.size)
-  scarce = List.filled_by(benches.size, index => index).filter(i => 0 < benches[i] < listers[i])
-  lists = listed.map(sections => scarce.filter(index => sections.has(index)))
+  short_lists = menus.map(menu => menu.sections())
+  interest = count_by_section(short_lists, benches.size)  // how many students list each section
+  scarce = List.filled_by(benches.size, index => index).filter(i => 0 < benches[i] < interest[i])
+  scarce_by_student = short_lists.map(sections => scarce.filter(index => sections.has(index)))
   var prices = benches.map(limit => Price(if limit == 0 { highest_price } else { 0 }))
-  for market in separate_markets(scarce, lists) {
-    found = search_market(market.sections.map(index => listers[index]), own => {
+  for market in separate_markets(scarce, scarce_by_student) {
+    found = search_market(market.sections.map(index => interest[index]), own => {
       market.gaps_at(market.repriced(prices, own), menus, budgets, benches)
     })
 
@@ -141,10 +145,10 @@ pub fn find_prices(menus: [Menu], budgets: [Budget], benches: [Size]) -> List<Pr
   prices
 }
 
-// Finds one market's prices. `listers` has how many students list each of its sections.
-fn search_market(listers: [Int], find_gaps: fn([Price]) -> List<Int>) -> List<Price> {
-  var closest = Closest { prices: listers.map(_ => Price(0)) }
-  adjust_together(edit closest, listers, find_gaps)
+// Finds one market's prices. `interest` has how many students list each of its sections.
+fn search_market(interest: [Int], find_gaps: fn([Price]) -> List<Int>) -> List<Price> {
+  var closest = Closest { prices: interest.map(_ => Price(0)) }
+  adjust_together(edit closest, interest, find_gaps)
   adjust_separately(edit closest, find_gaps)
   closest.prices
 }
@@ -154,23 +158,38 @@ const first_joint_step = 10_000
 
 // Where fewer students than this list a section, its gap counts as a share of this many. Otherwise
 // two students who can't be parted would hold back every other price, as a crowd could.
-const fewest_listers = 16
+const least_interest = 16
 
-// Moves each price in proportion to its gap, by a step that slowly shrinks. Students who think
-// alike rush from one section to the next, and this way those swings cancel out, while the prices
-// that they all overbook keep rising together. A gap counts as a share of the students who list the
-// section, or a crowd's swings would leave the small sections' prices standing still.
-fn adjust_together(edit closest: Closest, listers: [Int], find_gaps: fn([Price]) -> List<Int>) {
-  crowds = listers.map(students => max(students, fewest_listers))
+// A fraction, which is kept in two parts so that a change of price is only rounded once.
+data Share { part: Int, whole: Int }
+
+fn Share.magnitude(self) -> F64 { F64(@part.abs()) / F64(@whole) }
+
+// Divides by the other's magnitude, and so keeps its own sign.
+fn Share.relative_to(self, other: Share) -> Share {
+  Share { part: @part * other.whole, whole: @whole * other.part.abs() }
+}
+
+fn Share.of(self, amount: Int) -> Int { amount * @part / @whole }
+
+// Moves the price with the widest gap by a step that slowly shrinks, and the others in proportion.
+// Students who think alike rush from one section to the next, and this way those swings cancel out,
+// while the prices that they all overbook keep rising together. A gap counts as a share of the
+// students who list the section, or a crowd's swings would leave the small sections' prices
+// standing still.
+fn adjust_together(edit closest: Closest, interest: [Int], find_gaps: fn([Price]) -> List<Int>) {
   var prices = copy closest.prices, step = first_joint_step
   for _ in 0..joint_adjustments {
     gaps = find_gaps(prices)
     closest.consider(prices, gaps)
     if closest.error == 0 { return }
-    shares = List.filled_by(gaps.size, at => F64(gaps[at].abs()) / F64(crowds[at]))
-    widest = shares.find_max_by(share => share) else panic("some section hasn't cleared")
-    for at, gap in gaps {
-      change = step * gap * crowds[widest] / (crowds[at] * gaps[widest].abs())
+    shares = List.filled_by(gaps.size, at => {
+      Share { part: gaps[at], whole: max(interest[at], least_interest) }
+    })
+
+    widest = shares.max_by(share => share.magnitude()) else panic("some section hasn't cleared")
+    for at, share in shares {
+      change = share.relative_to(widest).of(step)
       prices[at] = (prices[at] + change).clamp(0, highest_price)
     }
 

@@ -48,7 +48,7 @@ test "prices nearly clear a crowded term" {
   wanted = List.filled_by(200, _ => samples.term_wishes(edit rng, offered, listed: 8))
   (prices, timetables) = search(offered, wanted, draw_budgets(200, edit rng))
 
-  counts = demand(timetables, 20)
+  counts = count_by_section(timetables, 20)
   expect prices.count(price => price > 0) >= 15
   expect List.filled_by(20, index => excess(counts[index], 15, prices[index]).abs()).sum() <= 4
 }
@@ -58,7 +58,7 @@ test "prices clear even if everyone wants the same" {
   for edit section in offered.sections { section.benches = 20 }
   wanted = wanting(3, [("ORG-A", 90), ("ORG-B", 70), ("PHYS-A", 50), ("BIO-A", 30)])
   (_, timetables) = search(offered, List.filled(60, wanted), draw_budgets(60, edit rng))
-  expect demand(timetables, 4) == [20, 20, 20, 20]
+  expect count_by_section(timetables, 4) == [20, 20, 20, 20]
 }
 
 test "prices clear four courses that are each a tenth short, when everyone ranks them alike" {
@@ -69,8 +69,9 @@ test "prices clear four courses that are each a tenth short, when everyone ranks
 
   // Such prices exist.
   menus = wanted.map(each => Menu(offered, [], each))
-  expect demand(choices(menus, budgets, [99_000, 1_500, 1_000, 500]), 4) == [270, 270, 270, 270]
-  expect demand(search(offered, wanted, budgets).1, 4) == [270, 270, 270, 270]
+  expect count_by_section(choices(menus, budgets, [99_000, 1_500, 1_000, 500]), 4)
+    == [270, 270, 270, 270]
+  expect count_by_section(search(offered, wanted, budgets).1, 4) == [270, 270, 270, 270]
 }
 
 // Counts the places that are overbooked, and the benches that have a price but no buyer.

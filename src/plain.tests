@@ -75,7 +75,7 @@ pub fn ruled_out(catalog: Catalog, completed: [Code], wanted: Preferences) -> Li
   told
 }
 
-// ## What happens after buying, as NOTES.md tells it
+// ## What happens after buying, as README.md and NOTES.md tell it
 
 pub data Student {
   completed: List<Code>,
@@ -139,7 +139,7 @@ pub fn after_offers(catalog: Catalog, repaired_students: [Student]) -> List<Time
   }
 }
 
-// ## Add/drop, as its ticket tells it
+// ## Add/drop, as README.md tells it
 
 pub data Person {
   completed: List<Code>,

@@ -1,6 +1,6 @@
 // The final repair, which removes whatever overbooking the prices left.
 import ./catalog { Timetable }
-import ./market { Budget, demand, holders }
+import ./market { Budget, count_by_section, holders }
 
 // Returns what each student keeps. This is never given the scores, so exaggerating one can't
 // protect a place.
@@ -11,7 +11,7 @@ pub fn remove_overbooking(
 ) -> List<Timetable> {
   claim removes_just_the_overbooking(bought, result, benches)
 
-  wanted = demand(bought, benches.size)
+  wanted = count_by_section(bought, benches.size)
   var kept = copy bought
   for index, limit in benches {
     invariant every other, other_limit in benches {

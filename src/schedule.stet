@@ -260,7 +260,7 @@ pub fn Schedule.has_exchanged(self, place: Int, later: Timetable) -> Bool {
   @requests.any(request => request.give_up == place and later.has(request.section))
 }
 
-// ## The ticket's rule for a request
+// ## What makes a request valid
 // Claims use these, which share no code with the functions above.
 
 // The timetable is valid, and would still be if any one request in the line were granted. Just

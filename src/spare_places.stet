@@ -2,7 +2,7 @@
 part proofs/spare_places
 
 import ./catalog { Catalog, Code, Timetable }
-import ./market { Budget, demand, holders }
+import ./market { Budget, count_by_section, holders }
 import ./menu { Menu }
 import ./moves { Move, is_open_to, is_reached, leads }
 import ./preferences { Preferences }
@@ -174,7 +174,7 @@ pub fn offer(menus: [Menu], kept: [Timetable], benches: [Size], order: [Int]) ->
   claim every student in order { is_content(student, menus, result, benches) }
 
   spec var made: List<Move> = []
-  var timetables = copy kept, taken = demand(kept, benches.size), turn = 0
+  var timetables = copy kept, taken = count_by_section(kept, benches.size), turn = 0
   while turn < order.size {
     invariant fits(timetables, benches) and only_improves(menus, kept, timetables)
 
@@ -211,7 +211,7 @@ pub fn offer(menus: [Menu], kept: [Timetable], benches: [Size], order: [Int]) ->
       prove opens_nothing(latest, benches)
     }
 
-    taken = demand(timetables, benches.size)
+    taken = count_by_section(timetables, benches.size)
   }
 
   timetables

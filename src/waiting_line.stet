@@ -226,7 +226,7 @@ fn next_to_serve(
   best
 }
 
-// ## The ticket's rules for the line
+// ## Who is next in line, and what a grant may do
 // Claims use these, which share no code with the functions above.
 
 spec fn holders(contenders: [Contender], section: Int) -> Int {

@@ -4,10 +4,10 @@ import ./plain { Desk, Person, Wait }
 import ./samples
 
 // One round, as both the real code and the plain version have it.
-data Pair { contenders: List<Contender>, desk: Desk }
+data BothVersions { contenders: List<Contender>, desk: Desk }
 
 // Everyone is given what they ask for at first, while there are benches. Then they ask for more.
-fn random_line(edit rng: Rng) -> Pair {
+fn random_line(edit rng: Rng) -> BothVersions {
   offered = if rng.chance(0.5) {
     samples.random_catalog(edit rng)
   } else {
@@ -56,7 +56,7 @@ fn random_line(edit rng: Rng) -> Pair {
     expect refusal == desk.perform(:enroll(who, completed, release))
   }
 
-  Pair {
+  BothVersions {
     contenders: List.filled_by(people.size, who => contender(people[who], schedules[who])),
     desk,
   }
@@ -69,7 +69,7 @@ fn contender(person: Person, own: Schedule) -> Contender {
   }
 }
 
-fn Pair.expect_agreement(self) {
+fn BothVersions.expect_agreement(self) {
   for who, own in @contenders {
     waits = @desk.waits.filter(wait => wait.who == who)
     expect own.schedule.places == @desk.people[who].held

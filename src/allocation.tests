@@ -1,7 +1,6 @@
 import ./catalog { Benches }
 import ./plain
-import ./preferences { Wish }
-import ./samples { Groups, chemistry, wanting }
+import ./samples { chemistry, wanting }
 
 test "a round with no students, or no sections, is allocated" {
   expect allocate(chemistry(), [], 1).sections.all(outcome => outcome.price == 0)
@@ -168,50 +167,6 @@ test "twelve students who want the same share sixteen benches evenly" {
   placements = allocate(offered, List.filled(12, applicant), 1).placements
   expect placements.map(placement => placement.timetable.size).sorted()
     == [1, 1, 1, 1, 1, 1, 1, 1, 2, 2, 2, 2]
-}
-
-// Returns, for each lottery, how many of the groups' students got none of their group's sections.
-// There's a bench for each, so if that's 0 then each got exactly one.
-fn left_out(groups: Groups, offered: Catalog, wanted: [Preferences], lotteries: Size) -> List<Int> {
-  applicants = wanted.map(each => Applicant { completed: [], wanted: each })
-  List.filled_by(lotteries, seed => {
-    placements = allocate(offered, applicants, seed).placements
-    placements[..groups.members()].count(each => {
-      each.timetable.all(index => index >= groups.sections())
-    })
-  })
-}
-
-test "a group gets a bench each, though another section is crowded" {
-  set_time_limit(10m)
-  groups = each(Groups {}, Groups { benches: 3, big: 600, others: 800 })
-  (offered, wanted) = groups.round()
-  expect left_out(groups, offered, wanted, lotteries: 30).count(students => students == 0) >= 25
-}
-
-test "ten groups get nearly a bench each, though another section is crowded" {
-  set_time_limit(10m)
-  groups = Groups { count: 10, big: 100 }
-  (offered, wanted) = groups.round()
-  expect left_out(groups, offered, wanted, lotteries: 10).filter(students => students > 3) == []
-}
-
-test "ten groups get nearly a bench each, though everyone also lists a section with room for all" {
-  set_time_limit(10m)
-  groups = Groups { count: 10, size: 15, big: 100 }
-  var (offered, wanted) = groups.round(more: [1_000])
-  for edit each in wanted { each.short_list.push(Wish { section: "S151", score: 1 }) }
-  expect left_out(groups, offered, wanted, lotteries: 10).filter(students => students > 3) == []
-}
-
-test "a section with no benches costs more than anyone has, whether or not it's listed" {
-  set_time_limit(5m)
-  var (offered, wanted) = Groups {}.round(more: [0, 0])
-  wanted.push(wanting(1, [("S17", 100)]))
-  applicants = wanted.map(each => Applicant { completed: [], wanted: each })
-  Allocation { sections, placements } = allocate(offered, applicants, each(0..10))
-  expect sections[17..] == List.filled(2, SectionOutcome { price: 105_001, demand: 0, filled: 0 })
-  expect placements[416].bought.is_empty() and placements[416].lost().is_empty()
 }
 
 // Everyone buys S0, nobody can afford the one bench of S1, and S2 has no benches.

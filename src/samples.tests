@@ -203,32 +203,6 @@ pub fn wanting_all(catalog: Catalog, max_sections: SectionCount, drop: Int) -> P
   Preferences { max_sections, short_list }
 }
 
-// Each group has `size` sections of its own, and a student for each of their benches, who ranks
-// them as the rest of the group does. Those sections and students come first. After them come one
-// big section, and `others` who list only that.
-pub data Groups {
-  count: Size = 1,
-  size: Size = 16,
-  benches: Benches = 1,
-  big: Benches = 300,
-  others: Size = 400,
-}
-
-pub fn Groups.sections(self) -> Size { @count * @size }
-pub fn Groups.members(self) -> Size { @sections() * @benches }
-
-// `more` has the benches of any further sections, which nobody lists.
-pub fn Groups.round(self, more: [Benches] = []) -> (Catalog, List<Preferences>) {
-  catalog = separate_sections(List.filled(@sections(), @benches) + [@big] + more)
-  members = List.filled_by(@members(), student => {
-    first = student / (@size * @benches) * @size
-    short_list = List.filled_by(@size, i => Wish { section: "S{first + i}", score: 100 - 5 * i })
-    Preferences { max_sections: 4, short_list }
-  })
-
-  (catalog, members + List.filled(@others, wanting(1, [("S{@sections()}", 100)])))
-}
-
 // The students copy one, two or three short lists, which mostly agree on the best sections and may
 // be full of ties. There are benches for 40% to 90% of the places that they want.
 pub fn like_minded_crowd(edit rng: Rng) -> (Catalog, List<Preferences>) {

@@ -1,5 +1,5 @@
 // What may happen when. Changes ask `State.check_time`. The rules name the phases themselves, so
-// that they'd catch a slip in the table.
+// that they don't share a slip in the table.
 part of state
 
 // A round passes through these in order, except that staff can move add/drop's end after it's over.

@@ -96,6 +96,7 @@ pub fn serve(catalog: Catalog, benches: [Size], edit contenders: List<Contender>
   }
 
   loop {
+    // Each grant uses up a request. Between grants, the heaps and the counts are up to date.
     decreases contenders.sum(own => own.schedule.requests.size)
     invariant lines.size == benches.size and are_heaps(lines) and all_stand_in(lines, contenders)
     invariant every index, count in taken { count == holders(contenders, index) }
@@ -144,8 +145,6 @@ fn join(edit lines: List<Heap<Entry>>, student: Int, own: Contender) {
   claim are_heaps(lines) and only_grew(old lines, lines) and stands_in(lines, student, own)
 
   for at, request in own.schedule.requests {
-    invariant every earlier in 0..at { has_entry(lines, student, own, earlier) }
-
     if request.is_on_hold { continue }
     lines[request.section].push(Entry { rank: rank(own, request), student, at }, is_ahead)
   }
